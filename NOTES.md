@@ -1,0 +1,57 @@
+# Notes
+
+## Open questions
+- **Which topics and kinds of activity does the ward's own form have?** The brief names none. The
+  app has the fourteen topics of the national activity record, and seven kinds of activity.
+- **May a commissioner explain a total in words?** The brief says that the clerk sees only totals,
+  so there's no reply box, where a resident's name could slip in. To say that a questioned total is
+  right, a commissioner hands it in again unchanged, and the clerk is told so.
+- **Is an accepted return final?** Here it's never changed, but a commissioner may hand in a
+  correction. The accepted totals go on counting until the clerk accepts that too.
+- **Should the screens be in Japanese?** They're in English, as the brief is. A diary can be written
+  and searched in any language.
+
+## Rules that must always hold
+Who may see and do what:
+- A **commissioner** keeps their own diary, and sees and hands in their own returns. They see
+  nothing of anyone else's.
+- A **clerk** sees the totals that were handed in, accepts a return or questions one total, and
+  invites and disables commissioners. A clerk has no diary.
+- An **admin** is a clerk who also gives out roles.
+- A **visitor** can only sign in or ask for a new password. Nobody joins without an invitation.
+
+The diary:
+- Nobody but me can read or change my diary. That includes clerks and admins.
+- The ward office can't tell what's in my diary, or that I've changed it, except from the totals
+  that I hand in.
+- Nothing is recorded for a day that hasn't come yet.
+
+The totals:
+- Several activities on one date make one active day.
+- Each consultation counts under exactly one topic, so the topics add up to the consultations.
+- The totals that I hand in are worked out from my diary for that month. Nobody types them.
+- For any total, I can see exactly the entries that made it up when I handed it in.
+
+The return:
+- Editing my diary never changes a return that I've handed in. Only handing in again does, and the
+  earlier versions are kept as they were.
+- Only I can hand in my return, and only once its month is over.
+- Only a clerk can accept or question a return, and never their own.
+- A clerk decides on the version that they saw, and I hand in the totals that I saw.
+- Each version is decided once, and a question is about one total.
+- The ward's figures count each commissioner's month once, and only totals that were accepted.
+
+## Other rules that a user would notice
+- Days and months are Japan's, wherever the device is. A year runs from April to March.
+- One entry is one activity. A visit with a consultation counts as one of each. Meetings, training,
+  community work and contact with a service count only towards active days.
+- A month with no entries can be handed in, as a return of zeros.
+- Handing in again with the same totals is refused, unless it answers a question.
+- Handing in again while a version is waiting replaces that version.
+- A return keeps the date, kind and topic of each entry that it counted, for its commissioner alone.
+  It keeps no names or notes, so deleting an entry removes those from the app.
+- A return is due for each month from a commissioner's first month, which the clerk sets. Someone
+  who is disabled, or hasn't accepted their invitation, isn't listed as owing one.
+- A commissioner who is made a clerk can't open their diary until they're a commissioner again.
+  Their returns stay with the ward.
+- A date before the year 2000 is taken for a slip, and refused.
