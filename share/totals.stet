@@ -1,0 +1,103 @@
+// How a month's activities become its totals.
+import time { Date }
+import ./activity { Activity, Topic }
+
+// One line of the return. A clerk's question is about one of these.
+pub type Line = visits | consultations | active_days | topic(Topic)
+
+pub const main_lines: List<Line> = [:visits, :consultations, :active_days]
+pub const topic_lines: List<Line> = Topic.all.map(topic => Line.topic(topic))
+pub const all_lines: List<Line> = main_lines + topic_lines
+
+pub fn Line.label(self) -> Text {
+  match self {
+    :visits => "Visits"
+    :consultations => "Consultations"
+    :active_days => "Active days"
+    :topic(topic) => topic.label
+  }
+}
+
+// What stands for the line in an address.
+pub fn Line.slug(self) -> Text {
+  match self {
+    :visits => "visits"
+    :consultations => "consultations"
+    :active_days => "active_days"
+    :topic(topic) => topic.name
+  }
+}
+
+pub fn line_with_slug(slug: Str) -> Line? { all_lines.first_where(line => line.slug() == slug) }
+
+// Whether the activity is one of those that make up this line's total.
+pub fn Line.includes(self, activity: Activity) -> Bool {
+  match self {
+    :visits => activity.kind.is_visit
+    :consultations => activity.kind.is_consultation
+    :active_days => true
+    :topic(topic) => activity.topic == topic
+  }
+}
+
+pub data TopicCount { topic: Topic, count: Size }
+
+// All that the ward office is told about a month.
+pub data Totals { visits: Size, consultations: Size, active_days: Size, topics: List<TopicCount> }
+
+pub fn Totals.on(self, line: Line) -> Int {
+  match line {
+    :visits => @visits
+    :consultations => @consultations
+    :active_days => @active_days
+    :topic(topic) => @topics.sum(it => if it.topic == topic { it.count } else { 0 })
+  }
+}
+
+pub fn tally(activities: [Activity]) -> Totals {
+  claim result.visits == activities.count(it => it.kind is :visit | :visit_with_consultation)
+  claim result.consultations
+    == activities.count(it => it.kind is :consultation | :visit_with_consultation)
+  claim result.active_days == active_dates(activities).size
+
+  claim every topic: Topic {
+    result.on(:topic(topic)) == activities.count(it => it.topic == topic)
+  }
+
+  // No consultation is lost, or counted under two topics.
+  claim result.topics.sum(it => it.count) == result.consultations
+
+  Totals {
+    visits: activities.count(it => it.kind.is_visit),
+    consultations: activities.count(it => it.kind.is_consultation),
+    active_days: active_dates(activities).size,
+    topics: Topic.all.map(topic => TopicCount {
+      topic,
+      count: activities.count(it => it.topic == topic),
+    }),
+  }
+}
+
+pub fn active_dates(activities: [Activity]) -> Set<Date> {
+  claim every date: Date { result.has(date) == activities.any(it => it.date == date) }
+
+  // A date's first activity adds an active day, and no later one does.
+  claim result.size
+    == range_list(0, activities.size).count(i => is_first_on_its_date(activities, i))
+
+  var dates = Set<Date>()
+  for activity in activities { dates.add(activity.date) }
+  dates
+}
+
+// The entries that are shown for a total are as many as that total. Active days count their dates.
+pub proof fn each_total_is_its_entries(activities: [Activity], line: Line) {
+  claim if line is not :active_days {
+    tally(activities).on(line) == activities.count(it => line.includes(it))
+  }
+}
+
+spec fn is_first_on_its_date(activities: [Activity], index: Int) -> Bool {
+  date = activities.get(index)?.date
+  every earlier in 0..index { activities.get(earlier)?.date != date }
+}
