@@ -5,7 +5,7 @@ import time { YearMonth }
 import server/backend { Tx, User }
 import server/private_rows { Private, Reader }
 import ./roles { Role }
-import ./state { DiaryEntry, SavedEntry, State }
+import ./state { DiaryEntry, Entry, SavedEntry, State }
 
 pub fn own_diary(user: User) -> Reader {
   claim succeeds == (user.role < Role.clerk.rank())
@@ -37,6 +37,30 @@ pub fn entries_in(db: State, reader: Reader, month: YearMonth) -> List<DiaryEntr
     .from((reader.owner, month.first_day()))
     .through((reader.owner, month.last_day()))
     .map(row => DiaryEntry { id: row.key().1, entry: open(row.value(), reader).entry })
+}
+
+// Someone else's id finds nothing, just as a deleted entry's does.
+pub fn entry(db: State, reader: Reader, id: Str) -> SavedEntry? {
+  open(try db.entries.get((reader.owner, id)), reader)
+}
+
+// The newest `limit` entries that pass the test.
+pub fn newest_entries(
+  db: State,
+  reader: Reader,
+  limit: Int,
+  is_wanted: fn(Entry) -> Bool,
+) -> List<DiaryEntry> {
+  var found = List<DiaryEntry>()
+  for row in db.entries.all_by(it => it.date).under(reader.owner).reversed() {
+    if found.size >= limit { break }
+    saved = open(row.value(), reader)
+    if is_wanted(saved.entry) {
+      found.push(DiaryEntry { id: row.key().1, entry: saved.entry })
+    }
+  }
+
+  found
 }
 
 fn open(stored: Private<SavedEntry>, reader: Reader) -> SavedEntry {

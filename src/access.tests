@@ -47,6 +47,10 @@ fn set_up_users(name: Str) -> Customer {
   ((clerk, _), (leaver, leaver_id)) = (invited("clerk-{name}", :clerk), invited("left-{name}"))
   for commissioner in [copy user, copy leaver] {
     write(commissioner, entry_on("2027-03-01", :consultation, :health, "A friend of {name}"))
+    write(
+      commissioner,
+      entry_on("2027-02-01", :visit_with_consultation, :work, "{name}'s neighbor"),
+    )
   }
 
   Customer {

@@ -1,11 +1,12 @@
 // A commissioner's own diary.
-import calls
+import calls { Edit, Seen }
+import text_search
 import time { Date, YearMonth }
 import server/backend { Now, Tx, User }
 import server/private_rows { Private }
 import ../share/calendar
 import ./access
-import ./state { DiaryEntry, Entry, SavedEntry, State }
+import ./state { DiaryEntry, Entry, Note, SavedEntry, State }
 
 pub data DiaryMonth { month: YearMonth, today: Date, entries: List<DiaryEntry> }
 
@@ -17,11 +18,55 @@ export query month(user: User, db: State, now: Now, month: YearMonth?) -> DiaryM
   DiaryMonth { month: shown, today, entries: access.entries_in(db, reader, shown) }
 }
 
+pub data Found { entries: List<DiaryEntry>, has_more: Bool }
+
+const max_found = 100
+
+// Finds the newest entries that have every word in their name, note, kind or topic.
+export query search(user: User, db: State, words: Note) -> Found {
+  reader = access.own_diary(user)
+  wanted = search_words(words)
+  if wanted.is_empty() { return Found { entries: [], has_more: false } }
+
+  var entries = access.newest_entries(db, reader, max_found + 1, entry => has_words(entry, wanted))
+  has_more = entries.size > max_found
+  entries.truncate(max_found)
+  Found { entries, has_more }
+}
+
+// A Japanese keyboard types a wide space between words.
+fn search_words(typed: Str) -> List<Text> {
+  text_search.fold(typed.replace("\u{3000}", " ")).words().list().map(word => Text(word))
+}
+
+fn has_words(entry: Entry, words: [Text]) -> Bool {
+  (kind, topic) = (entry.activity.kind.label, entry.activity.topic?.label else "")
+  text = text_search.fold("{entry.who} {entry.note} {kind} {topic}")
+  words.all(word => text.contains(word))
+}
+
 export mutation add(edit db: State, edit tx: Tx, entry: Entry) {
   reader = access.diary_to_change(tx)
   check_has_happened(entry, tx.now)
   saved = SavedEntry { entry, written_at: tx.now }
   db.entries.insert((reader.owner, tx.new_id()), Private(reader.owner, saved))
+}
+
+export mutation update(edit db: State, edit tx: Tx, id: Text, change: Edit<Entry>) -> Entry {
+  reader = access.diary_to_change(tx)
+  saved = access.entry(db, reader, id) else fail calls.not_found("That entry has been deleted.")
+  entry = change.over(saved.entry)
+  check_has_happened(entry, tx.now)
+  db.entries.put((reader.owner, id), Private(reader.owner, SavedEntry { ..saved, entry }))
+  entry
+}
+
+export mutation delete(edit db: State, edit tx: Tx, seen: Seen<DiaryEntry>) {
+  reader = access.diary_to_change(tx)
+  id = seen.value.id
+  saved = access.entry(db, reader, id) else fail calls.not_found("That entry has been deleted.")
+  seen.check_unchanged(DiaryEntry { id, entry: saved.entry })
+  db.entries.remove((reader.owner, id))
 }
 
 fn check_has_happened(entry: Entry, now: Moment) {

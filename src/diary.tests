@@ -17,6 +17,14 @@ pub fn entries_of(commissioner: TestClient, shown: YearMonth = february) -> List
   copy commissioner.send(Server.diary.month(shown)).entries
 }
 
+pub fn correct(commissioner: TestClient, row: DiaryEntry, entry: Entry) {
+  _ = commissioner.send(Server.diary.update(row.id, Edit.of(row.entry, entry)))
+}
+
+pub fn erase(commissioner: TestClient, row: DiaryEntry) {
+  commissioner.send(Server.diary.delete(Seen.of(row)))
+}
+
 test "a month has just its own entries, by date" with scenarios {
   play(() => {
     (ann, bo) = (joined("ann"), joined("bo"))
@@ -74,5 +82,74 @@ test "an entry is written once, even if it's sent again after the server is kill
     start([])
     write(same_call, entry_on("2027-02-01"))
     expect entries_of(ann).size == 1
+  })
+}
+
+test "an entry can be moved to another month, but not into the future" with scenarios {
+  play(() => {
+    ann = joined("ann")
+    write(ann, entry_on("2027-02-28"))
+    row = copy entries_of(ann)[0]
+    expect correct(ann, row, entry_on("2099-02-28")) fails e and e.message.contains("hasn't come")
+    correct(ann, row, entry_on("2027-03-01"))
+    expect entries_of(ann).is_empty() and entries_of(ann, march).map(it => it.id) == [row.id]
+  })
+}
+
+test "a screen that's behind can't overwrite or delete an entry" with scenarios {
+  play(() => {
+    ann = joined("ann")
+    write(ann, entry_on("2027-02-10"))
+    as_it_was = copy entries_of(ann)[0]
+    correct(ann, as_it_was, entry_on("2027-02-11"))
+    expect correct(ann, as_it_was, entry_on("2027-02-12")) fails e and e.code == "changed_elsewhere"
+    expect erase(ann, as_it_was) fails e and e.code == "changed_elsewhere"
+
+    erase(ann, entries_of(ann)[0])
+    expect entries_of(ann).is_empty()
+    expect correct(ann, as_it_was, entry_on("2027-02-12")) fails e
+      and e.message == "That entry has been deleted."
+  })
+}
+
+test "nobody else can change an entry, even if they know its id" with scenarios {
+  play(() => {
+    (ann, bo, admin) = (joined("ann"), joined("bo"), signed_in("admin"))
+    write(ann, entry_on("2027-02-10"))
+    row = copy entries_of(ann)[0]
+    expect correct(bo, row, entry_on("2027-02-11")) fails e and e.kind is :not_found
+    expect erase(bo, row) fails e and e.kind is :not_found
+    expect erase(admin, row) fails e and e.kind is :forbidden
+    expect entries_of(ann) == [row]
+  })
+}
+
+test "a search finds one's own entries that have every word, newest first" with scenarios {
+  play(() => {
+    (ann, bo) = (joined("ann"), joined("bo"))
+    write(ann, entry_on("2027-02-03", :consultation, :housing, "Mrs Satō"))
+    write(ann, entry_on("2026-11-20", who: "Mr Sato"))
+    write(ann, Entry { ..entry_on("2027-01-05", who: "田中さん"), note: "膝が痛い" })
+    write(bo, entry_on("2027-02-04", who: "Ms Sato"))
+    for (words, names) in [
+      ("SATO", "Mrs Satō, Mr Sato"),
+      ("housing sato", "Mrs Satō"),
+      ("田中\u{3000}膝", "田中さん"),
+      (" ", ""),
+    ] {
+      found = ann.send(Server.diary.search(words))
+      expect found.entries.map(it => it.entry.who).join(", ") == names and not found.has_more
+    }
+  })
+}
+
+test "a search says when there are more entries than it shows" with scenarios {
+  play(() => {
+    ann = joined("ann")
+    for _ in 0..100 { write(ann, entry_on("2027-02-03")) }
+    expect not ann.send(Server.diary.search("visit")).has_more
+    write(ann, entry_on("2027-01-03"))
+    found = ann.send(Server.diary.search("visit"))
+    expect found.has_more and found.entries.size == 100
   })
 }
