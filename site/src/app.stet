@@ -1,20 +1,33 @@
 // The page. Each screen is a view with an address. To add one, write it in a file of its own and
 // import that file here.
 import calls { CallError }
+import router
 import site
-import ./layout { Layout }
+import ../../src/account
+import ./layout { Porch, Shell }
 import ./account_screen
 import ./diary_screen
 import ./people_screen
 import ./reset_screens
 import ./sign_in { SignInForm }
 
-// The page's settings, which an ordinary app leaves as they are.
-const config = site.Config {}
+// A commissioner's family may share their device, so a sign-out leaves nothing on it.
+const config = site.Config { erase_unsent_at_sign_out: true }
+
+// Sends each person to the screen where their work is.
+view Home() at "/" in Shell {
+  live me = await Server.account.me()
+
+  task go_on {
+    router.replace(if @me.role is :commissioner { "/diary" } else { "/people" })
+  }
+
+  <main></main>
+}
 
 // This takes a screen's place if there's no such address, or if a query that the screen awaits is
 // refused.
-view ErrorPage(error: CallError) at else in Layout {
+view ErrorPage(error: CallError) at else in Porch {
   // If a session has just ended, the layout is already offering a sign-in.
   if error.kind is :signed_out and not Server.session_ended {
     <SignInForm/>

@@ -1,4 +1,9 @@
 // What the screens share.
+import icons { Icon }
+import router
+import widgets/dialog
+import widgets/toasts
+import ../../src/account
 import ./sign_in { SignInAgain }
 
 // Goes around every screen.
@@ -6,13 +11,55 @@ pub view Layout(children: view()) {
   <title>"Diary and Return"</title>
   if Server.session_ended { <SignInAgain/> }
 
-  // Put any header in here too. An invisible screen keeps its typing and its scroll position.
+  // An invisible screen keeps its typing and its scroll position.
   <div class.signed-out={Server.session_ended}>
-    <main class="flow narrow">children()</main>
+    children()
+    <dialog.ConfirmDialog/>
+    <toasts.ToastList/>
   </div>
 
   // The last title wins, and the screen's may be private.
   if Server.session_ended { <title>"Sign in again"</title> }
+}
+
+// Goes around the screens that need no account.
+pub view Porch(children: view()) in Layout {
+  <main class="flow narrow porch">
+    <p class="brand"><Icon name={icons.notebook_pen}/>"Diary and Return"</p>
+    children()
+  </main>
+}
+
+// Goes around the screens that need an account.
+pub view Shell(children: view()) in Layout {
+  live me = await Server.account.me()
+
+  task live { await Server.follow_changes() }
+
+  <div class="shell">
+    <header>
+      <a class="brand" href="/"><Icon name={icons.notebook_pen}/>"Diary and Return"</a>
+      <nav aria-label="Main">
+        if @me.role is :commissioner {
+          <NavLink section="diary"><Icon name={icons.book_lock}/>"Diary"</NavLink>
+        } else {
+          <NavLink section="people"><Icon name={icons.users}/>"People"</NavLink>
+        }
+        <NavLink section="account"><Icon name={icons.circle_user}/>"Account"</NavLink>
+      </nav>
+      <div class="row">
+        <span class="muted wide-only">{@me.name}</span>
+        <button class="ghost" on.click={Server.sign_out("/")}>"Sign out"</button>
+      </div>
+    </header>
+    children()
+  </div>
+}
+
+view NavLink(section: Str, children: view()) {
+  <a href="/{section}" aria-current={if router.segments().first() == section { "page" }}>
+    children()
+  </a>
 }
 
 // An input and its label. If what's typed is refused, Stet puts the reason after the label, inside

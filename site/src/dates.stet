@@ -1,0 +1,42 @@
+// How dates and months are written and stepped through.
+import icons { Icon }
+import locale
+import time { Date, YearMonth }
+
+// "February 2027"
+pub fn month_title(month: YearMonth) -> Text { locale.date(month.first_day(), :month_and_year) }
+
+// "February"
+pub fn month_name(month: YearMonth) -> Text { locale.month_name(month.month) }
+
+// "Wed, Feb 3"
+pub fn day_title(date: Date) -> Text {
+  "{locale.date(date, :short_weekday)}, {locale.date(date, :month_and_day)}"
+}
+
+// Links to the months on either side, on the screen at /`section`. None is later than `latest`.
+pub view MonthStepper(section: Str, month: YearMonth, latest: YearMonth) {
+  live (previous, next) = (month.plus_months(-1), month.plus_months(1))
+
+  <Stepper
+    unit="month"
+    previous={if @previous is some(to) { "/{section}?month={to}" } else { none }}
+    next={if @next is some(to) and to <= latest { "/{section}?month={to}" } else { none }}
+  />
+}
+
+pub view Stepper(unit: Str, previous: Href?, next: Href?) {
+  <div class="stepper">
+    <a
+      class="button icon"
+      href={previous}
+      aria-label="Previous {unit}"
+      aria-disabled={previous is none}
+    >
+      <Icon name={icons.chevron_left}/>
+    </a>
+    <a class="button icon" href={next} aria-label="Next {unit}" aria-disabled={next is none}>
+      <Icon name={icons.chevron_right}/>
+    </a>
+  </div>
+}

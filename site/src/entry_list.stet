@@ -1,0 +1,69 @@
+// Diary entries, as the diary, a search and a return list them.
+import icons { Icon }
+import locale
+import time { Date }
+import ../../share/activity { Activity, Kind }
+import ../../src/state { DiaryEntry }
+
+// One date's entries. Its children are list items.
+pub view Day(date: Date, children: view()) {
+  <section class="day" aria-label={locale.date(date, :long)}>
+    <h3><b>"{date.day}"</b> " " <small>{locale.date(date, :short_weekday)}</small></h3>
+    <ul>children()</ul>
+  </section>
+}
+
+// The entries' dates, once each and in the order that they come.
+pub fn dates_of(entries: [DiaryEntry]) -> List<Date> {
+  var dates = List<Date>()
+  for row in entries {
+    if dates.last() != row.entry.activity.date { dates.push(row.entry.activity.date) }
+  }
+
+  dates
+}
+
+pub view EntryDays(entries: [DiaryEntry]) {
+  for date in dates_of(entries) key date {
+    <Day date={date}>
+      for row in entries if row.entry.activity.date == date { <EntryRow row={row}/> }
+    </Day>
+  }
+}
+
+pub view EntryRow(row: DiaryEntry) {
+  <li class="entry" tabindex="-1">
+    <KindIcon kind={row.entry.activity.kind}/>
+    <div>
+      <EntryHeading activity={row.entry.activity} who={row.entry.who}/>
+      if not row.entry.note.is_blank() { <p class="note">{row.entry.note}</p> }
+    </div>
+  </li>
+}
+
+pub view EntryHeading(activity: Activity, who: Str) {
+  <p class="entry-title">
+    if who.is_blank() {
+      <strong>{activity.kind.label}</strong>
+    } else {
+      <strong>{who}</strong> " " <span class="muted">{activity.kind.label}</span>
+    }
+    if activity.topic is some(topic) { " " <span class="badge primary">{topic.label}</span> }
+  </p>
+}
+
+pub view KindIcon(kind: Kind) {
+  live shape = match kind {
+    :visit => icons.door_open
+    :visit_with_consultation => icons.house_heart
+    :consultation => icons.messages_square
+    :service_contact => icons.phone
+    :meeting => icons.users
+    :training => icons.graduation_cap
+    :community_work => icons.hand_heart
+  }
+
+  <span class="kind-icon" class.counted={kind.is_visit or kind.is_consultation}>
+    <Icon name={@shape}/>
+  </span>
+}
