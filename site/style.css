@@ -6,6 +6,7 @@
 /* Many commissioners are retired, so the type is a size larger than usual. */
 :root {
   --font-size: 17px;
+  --spacing: 4.5px;
   --font-heading: "Iowan Old Style", Charter, Georgia, "Hiragino Mincho ProN", "Yu Mincho", serif;
   --seal: light-dark(#c03a20, #ff9078);
   --paper: light-dark(#faf7f1, #171614);
@@ -26,9 +27,11 @@ fieldset[name=code] { display: contents }
 
 /* A screen's heading */
 main > header > hgroup { flex: 1 1 12rem }
-.stepper { display: flex; gap: .25rem }
+.stepper { display: flex; gap: .25rem; margin-inline-end: .5rem }
 .stepper [aria-disabled=true] { opacity: .35; pointer-events: none }
 .private { display: flex; gap: .35rem; align-items: center }
+.stats.three { grid-template-columns: repeat(3, 1fr); gap: 1rem }
+.badge { font-size: .82rem }
 
 /* Diary entries */
 .diary { padding: .25rem .75rem .25rem .25rem; border: 1px solid var(--border); border-radius: var(--radius); background: var(--card) }
@@ -41,3 +44,28 @@ main > header > hgroup { flex: 1 1 12rem }
 .entry .note { margin-top: .15rem; white-space: pre-line; color: var(--muted-foreground) }
 .kind-icon { display: grid; flex: none; place-items: center; width: 2rem; height: 2rem; border-radius: 50%; background: var(--muted); color: var(--muted-foreground) }
 .kind-icon.counted { background: color-mix(in oklab, var(--primary) 13%, transparent); color: var(--primary-text) }
+.entry-buttons { display: flex; flex: none; color: var(--muted-foreground) }
+
+/* The entry form */
+.entry-dialog { width: 38rem }
+.date-and-who { display: grid; grid-template-columns: 11rem minmax(0, 1fr); gap: 1rem }
+.kinds { display: flex; flex-flow: row wrap; gap: .4rem; padding: 0; border: 0 }
+.kinds legend { margin-bottom: .4rem; padding: 0 }
+.kinds label { position: relative; display: flex; gap: .45rem; align-items: center; padding: .25rem .8rem .25rem .3rem; border: 1px solid var(--input); border-radius: 2rem; font-weight: 400; cursor: pointer }
+.kinds input { position: absolute; inset: 0; width: 100%; height: 100%; margin: 0; opacity: 0; cursor: pointer }
+.kinds label:has(:checked) { border-color: var(--primary); background: var(--primary); color: var(--primary-foreground) }
+.kinds label:has(:checked) .kind-icon { background: none; color: inherit }
+.kinds label:has(:focus-visible) { outline: 2px solid var(--ring); outline-offset: 2px }
+
+/* A main column, and a narrow one that goes under it on a phone */
+.with-aside { display: grid; grid-template-columns: minmax(0, 1fr) 21rem; gap: 1.5rem; align-items: start }
+
+@media (max-width: 56rem) {
+  .with-aside { grid-template-columns: minmax(0, 1fr) }
+}
+
+@media (max-width: 30rem) {
+  .date-and-who { grid-template-columns: minmax(0, 1fr) }
+  .kind-icon { display: none }
+  .kinds label { padding: .4rem .8rem }
+}

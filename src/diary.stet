@@ -45,11 +45,13 @@ fn has_words(entry: Entry, words: [Text]) -> Bool {
   words.all(word => text.contains(word))
 }
 
-export mutation add(edit db: State, edit tx: Tx, entry: Entry) {
+// Returns the entry's date, so that the page can turn to it.
+export mutation add(edit db: State, edit tx: Tx, entry: Entry) -> Date {
   reader = access.diary_to_change(tx)
   check_has_happened(entry, tx.now)
   saved = SavedEntry { entry, written_at: tx.now }
   db.entries.insert((reader.owner, tx.new_id()), Private(reader.owner, saved))
+  entry.activity.date
 }
 
 export mutation update(edit db: State, edit tx: Tx, id: Text, change: Edit<Entry>) -> Entry {

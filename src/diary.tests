@@ -11,7 +11,9 @@ pub fn entry_on(date: Str, kind: Kind = :visit, topic: Topic? = none, who: Str =
   Entry { activity: Activity { date: Date.parse(date) else never, kind, topic }, who }
 }
 
-pub fn write(commissioner: TestClient, entry: Entry) { commissioner.send(Server.diary.add(entry)) }
+pub fn write(commissioner: TestClient, entry: Entry) {
+  _ = commissioner.send(Server.diary.add(entry))
+}
 
 pub fn entries_of(commissioner: TestClient, shown: YearMonth = february) -> List<DiaryEntry> {
   copy commissioner.send(Server.diary.month(shown)).entries

@@ -1,9 +1,14 @@
 // Diary entries, as the diary, a search and a return list them.
+import calls
 import icons { Icon }
 import locale
 import time { Date }
+import widgets/dialog
+import ../../src/diary
+import ./dates { day_title }
+import ./entry_form { EditEntryDialog }
 import ../../share/activity { Activity, Kind }
-import ../../src/state { DiaryEntry }
+import ../../src/state { DiaryEntry, Entry }
 
 // One date's entries. Its children are list items.
 pub view Day(date: Date, children: view()) {
@@ -32,13 +37,49 @@ pub view EntryDays(entries: [DiaryEntry]) {
 }
 
 pub view EntryRow(row: DiaryEntry) {
+  live decision = calls.deciding_on(row)
+  live title = describe(row.entry)
+  var is_editing = false
+
+  action delete() {
+    skip if running
+
+    detail = "{@title}. A return that you've already handed in won't change."
+    if await dialog.confirm(
+      "Delete this entry?",
+      detail: detail,
+      accept: "Delete",
+      is_destructive: true,
+    ) {
+      await Server.diary.delete(@decision.seen)
+    }
+  }
+
   <li class="entry" tabindex="-1">
     <KindIcon kind={row.entry.activity.kind}/>
     <div>
       <EntryHeading activity={row.entry.activity} who={row.entry.who}/>
-      if not row.entry.note.is_blank() { <p class="note">{row.entry.note}</p> }
+      if not row.entry.note.is_blank() {
+        <p class="note">{row.entry.note}</p>
+      }
     </div>
+    <div class="entry-buttons">
+      <button class="ghost icon" aria-label="Edit {@title}" on.click={@is_editing = true}>
+        <Icon name={icons.pencil}/>
+      </button>
+      <button class="ghost icon" aria-label="Delete {@title}" on.click={delete()}>
+        <Icon name={icons.trash_2}/>
+      </button>
+    </div>
+    if @is_editing {
+      <EditEntryDialog row={row} on.close={@is_editing = false}/>
+    }
   </li>
+}
+
+fn describe(entry: Entry) -> Text {
+  name = if entry.who.is_blank() { entry.activity.kind.label } else { entry.who[..] }
+  "{name} on {day_title(entry.activity.date)}"
 }
 
 pub view EntryHeading(activity: Activity, who: Str) {

@@ -1,7 +1,7 @@
 import test_tabs { css }
-import server/scenarios
+import server/scenarios { wait }
 import ../account { joined, signed_in }
-import ../diary { write_february }
+import ../diary { entries_of, entry_on, march, write, write_february }
 import ../main { play }
 
 test "a month shows its entries and totals, newest first" with scenarios, test_tabs {
@@ -32,5 +32,84 @@ test "an empty month says so, and a clerk is told why there's no diary" with sce
     expect signed_in("admin")
       .open_tab("/diary")
       .has_text(css("h1"), "Only commissioners keep a diary")
+  })
+}
+
+test "the calendar circles the active days, and begins on the right weekday"
+    with scenarios, test_tabs {
+  play(() => {
+    ann = joined("ann")
+    write_february(ann)
+    tab = ann.open_tab("/diary?month=2027-02")
+    expect tab.texts(css(".calendar .active")) == ["1", "2", "9", "13", "18", "28"]
+    expect tab.is_visible("Feb 1, 3 entries") and tab.count(css(".calendar .blank")) == 1
+    tab.visit("/diary?month=2026-11")
+    expect tab.count(css(".calendar .blank")) == 0 and tab.count(css(".calendar button")) == 30
+    tab.visit("/diary")
+    expect tab.is_disabled("Mar 2, 0 entries") and not tab.is_disabled("Mar 1, 1 entry")
+  })
+}
+
+test "a round of visits is written in one sitting, and makes one active day"
+    with scenarios, test_tabs {
+  play(() => {
+    tab = joined("ann").open_tab("/diary")
+    tab.click("New entry")
+    tab.type("Date", "2027-02-20")
+    tab.type("Who or where", "Mr Ito")
+    tab.click("Save and add another")
+    expect tab.value("Date") == "2027-02-20" and tab.value("Who or where") == ""
+
+    tab.click("Visit with consultation")
+    tab.type("Topic", "Housing")
+    tab.click("Save")
+    expect tab.address() == "/diary?month=2027-02"
+    expect tab.texts(css(".entry-title")) == ["Visit with consultation Housing", "Mr Ito Visit"]
+    expect tab.texts(css(".stats dd")) == ["2", "1", "1"]
+  })
+}
+
+test "the form asks for a topic, and refuses a day that hasn't come" with scenarios, test_tabs {
+  play(() => {
+    ann = joined("ann")
+    tab = ann.open_tab("/diary")
+    tab.click("Mar 1, 0 entries")
+    tab.click("Consultation")
+    tab.click("Save")
+    expect tab.count(css(".field-error")) == 1
+    tab.type("Topic", "Work")
+    tab.type("Date", "2027-03-02")
+    tab.click("Save")
+    expect tab.texts(css(".field-error")) == ["That day hasn't come yet."]
+    expect entries_of(ann, march).is_empty()
+  })
+}
+
+test "a consultation that's changed to a visit loses its topic, and can be deleted"
+    with scenarios, test_tabs {
+  play(() => {
+    ann = joined("ann")
+    write(ann, entry_on("2027-03-01", :consultation, :work, "Ms Mori"))
+    tab = ann.open_tab("/diary")
+    tab.click("Edit Ms Mori on Mon, Mar 1")
+    tab.click("Visit")
+    tab.click("Save")
+    expect entries_of(ann, march).map(it => it.entry) == [entry_on("2027-03-01", who: "Ms Mori")]
+
+    tab.click("Delete Ms Mori on Mon, Mar 1")
+    tab.click("Delete")
+    expect tab.is_visible("Nothing is written for March yet.")
+  })
+}
+
+test "an entry whose reply is lost is saved once" with scenarios, test_tabs {
+  play(() => {
+    ann = joined("ann")
+    tab = ann.open_tab("/diary")
+    tab.click("New entry")
+    tab.set_network(:lost_reply(1), only: "/_calls/diary/add")
+    tab.click("Save")
+    wait(1m)
+    expect tab.texts(css(".stats dd")) == ["1", "0", "1"] and tab.count(css("dialog")) == 0
   })
 }

@@ -1,0 +1,114 @@
+// The dialogs in which an entry is written and corrected. What's typed is about residents, so the
+// forms never store it on the device.
+import editing { Draft }
+import time { Date, YearMonth }
+import widgets/dialog
+import widgets/toasts
+import ../../share/activity { Kind, Topic }
+import ../../src/diary
+import ../../src/state { DiaryEntry, Entry }
+import ./dates { day_title }
+import ./entry_list { KindIcon }
+
+// `on.written` gives the entry's month, when the dialog is about to close.
+pub view NewEntryDialog(date: Date, on.written: YearMonth, on.close) {
+  // On a round of visits, each entry begins with the date of the one before.
+  var first_date = date
+  var wants_another = false
+  var draft = Draft<Entry>.blank().preset((edit new) => {
+    new.activity.date.set(@first_date)
+    new.activity.kind.set(:visit)
+  })
+
+  <dialog.AlertDialog aria-label="New entry" class="entry-dialog" on.close={on.close()}>
+    <h2>"New entry"</h2>
+    <form
+      edits={edit @draft}
+      key={1}
+      data-never-store=""
+      on.submit={
+        @first_date = await Server.diary.add(form)
+        toasts.show("Written for {day_title(@first_date)}.", kind: :success)
+        form.reset()
+        if @wants_another {
+          Window.focus("entry-who")
+        } else {
+          await on.written(@first_date.year_month())
+        }
+      }
+    >
+      <EntryFields entry={edit @draft}/>
+      <footer>
+        <button class="primary" on.click={@wants_another = false}>"Save"</button>
+        <button on.click={@wants_another = true}>"Save and add another"</button>
+        <button type="button" class="ghost" on.click={on.close()}>"Cancel"</button>
+      </footer>
+    </form>
+  </dialog.AlertDialog>
+}
+
+pub view EditEntryDialog(row: DiaryEntry, on.close) {
+  var draft = Draft.of(row.entry)
+
+  <dialog.AlertDialog aria-label="Edit entry" class="entry-dialog" on.close={on.close()}>
+    <h2>"Edit entry"</h2>
+    <form
+      edits={edit @draft}
+      key={row.id}
+      data-never-store=""
+      on.submit={
+        await Server.diary.update(row.id, form)
+        toasts.show("Your diary has been changed.", kind: :success)
+        await on.close()
+      }
+    >
+      <EntryFields entry={edit @draft}/>
+      <footer>
+        <button class="primary">"Save"</button>
+        <button type="button" class="ghost" on.click={on.close()}>"Cancel"</button>
+      </footer>
+    </form>
+  </dialog.AlertDialog>
+}
+
+view EntryFields(edit entry: Draft<Entry>) {
+  live has_topic = @entry.activity.kind.value()?.is_consultation else false
+
+  <div class="date-and-who">
+    <div><label>"Date" <input type="date" value={edit @entry.activity.date} required/></label></div>
+    <div>
+      <label>
+        "Who or where"
+        <input id="entry-who" value={edit @entry.who} autocomplete="off" autofocus/>
+      </label>
+    </div>
+  </div>
+  <fieldset class="kinds">
+    <legend>"What did you do?"</legend>
+    for kind in Kind.all key kind {
+      <label>
+        <input
+          type="radio"
+          value={kind}
+          checked={edit @entry.activity.kind}
+          on.change={@entry.activity.topic.switch(kind.is_consultation)}
+        />
+        <KindIcon kind={kind}/>
+        {kind.label}
+      </label>
+    }
+  </fieldset>
+  if @has_topic {
+    <div>
+      <label>
+        "Topic"
+        <select value={edit @entry.activity.topic} required>
+          <option value="">"Choose one"</option>
+          for topic in Topic.all key topic { <option value={topic}>{topic.label}</option> }
+        </select>
+      </label>
+      <small class="muted">"If you talked about several things, choose the main one."</small>
+    </div>
+  }
+  <div><label>"Private note" <textarea rows="2" value={edit @entry.note}></textarea></label></div>
+}
