@@ -9,6 +9,7 @@ import ./account_screen
 import ./diary_screen
 import ./people_screen
 import ./reset_screens
+import ./search_screen
 import ./sign_in { SignInForm }
 
 // A commissioner's family may share their device, so a sign-out leaves nothing on it.

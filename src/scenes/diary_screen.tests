@@ -113,3 +113,17 @@ test "an entry whose reply is lost is saved once" with scenarios, test_tabs {
     expect tab.texts(css(".stats dd")) == ["1", "0", "1"] and tab.count(css("dialog")) == 0
   })
 }
+
+test "a search lists a resident's entries under their months" with scenarios, test_tabs {
+  play(() => {
+    ann = joined("ann")
+    write_february(ann)
+    tab = ann.open_tab("/search")
+    tab.type("Words to find", "tanaka")
+    expect tab.is_visible("2 entries found") and tab.address() == "/search"
+    expect tab.texts(css("main h2")) == ["March 2027", "February 2027"]
+    expect tab.texts(css(".entry-title")) == ["Mrs Tanaka Visit", "Mrs Tanaka Visit"]
+    tab.type("Words to find", "tanaka clinic")
+    expect tab.is_visible("0 entries found")
+  })
+}

@@ -1,0 +1,52 @@
+// Looks through every month of the diary, as before a visit.
+import time { YearMonth }
+import ../../src/diary
+import ../../src/state { DiaryEntry, Note }
+import ./dates { month_title }
+import ./entry_list { EntryDays, dates_of }
+import ./layout { Shell }
+
+view SearchScreen() at "/search" in Shell {
+  // The words are often a resident's name, so they stay out of the address and the history.
+  var words = ""
+  live found = Server.diary.search(Note.of(@words) else "")
+
+  <title>"Search"</title>
+  <main class="flow narrow">
+    <h1>"Search your diary"</h1>
+    <input
+      type="search"
+      aria-label="Words to find"
+      placeholder="A name, a topic or a word from a note"
+      value={edit @words}
+      autocomplete="off"
+      data-never-store=""
+      autofocus
+    />
+    if @words.is_blank() {
+      <p class="empty">
+        "Type a resident's name to see when you last met, and what you talked about."
+      </p>
+    } else if @found is some(found) {
+      <p role="status" class="muted">
+        if found.has_more {
+          "These are the newest {found.entries.size}. Add a word to narrow them down."
+        } else {
+          "{found.entries.size.with_noun("entry", "entries")} found"
+        }
+      </p>
+      for month in months_of(found.entries) key month {
+        <h2><a href="/diary?month={month}">{month_title(month)}</a></h2>
+        <div class="diary">
+          <EntryDays
+            entries={found.entries.filter(row => row.entry.activity.date.year_month() == month)}
+          />
+        </div>
+      }
+    }
+  </main>
+}
+
+fn months_of(entries: [DiaryEntry]) -> Set<YearMonth> {
+  Set.of(dates_of(entries).map(date => date.year_month()))
+}
