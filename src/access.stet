@@ -5,7 +5,9 @@ import time { YearMonth }
 import server/backend { Tx, User }
 import server/private_rows { Private, Reader }
 import ./roles { Role }
-import ./state { DiaryEntry, Entry, SavedEntry, State }
+import ./state { CountedEntry, DiaryEntry, Entry, EntryKey, SavedEntry, State }
+
+type Row = (EntryKey, Private<SavedEntry>)
 
 pub fn own_diary(user: User) -> Reader {
   claim succeeds == (user.role < Role.clerk.rank())
@@ -30,33 +32,42 @@ fn check_keeps_diary(rank: Int) {
   }
 }
 
-// A month's entries, in the order of their dates and then as they were written.
+// A month's entries, in the order of their ids.
 pub fn entries_in(db: State, reader: Reader, month: YearMonth) -> List<DiaryEntry> {
-  db.entries
-    .all_by(it => it.date)
-    .from((reader.owner, month.first_day()))
-    .through((reader.owner, month.last_day()))
-    .map(row => DiaryEntry { id: row.key().1, entry: open(row.value(), reader).entry })
+  rows = rows_in(db, reader, month)
+  rows.map(((key, stored)) => DiaryEntry { id: key.2, entry: open(stored, reader).entry })
+}
+
+// The same entries, with only what a return counts.
+pub fn countable(db: State, reader: Reader, month: YearMonth) -> List<CountedEntry> {
+  without_words(rows_in(db, reader, month), reader)
+}
+
+fn rows_in(db: State, reader: Reader, month: YearMonth) -> List<Row> {
+  db.entries.all().under((reader.owner, month)).to_list()
+}
+
+fn without_words(rows: [Row], reader: Reader) -> List<CountedEntry> {
+  claim result.size == rows.size
+
+  rows.map(((key, stored)) => CountedEntry {
+    id: key.2,
+    activity: open(stored, reader).entry.activity,
+  })
 }
 
 // Someone else's id finds nothing, just as a deleted entry's does.
 pub fn entry(db: State, reader: Reader, id: Str) -> SavedEntry? {
-  open(try db.entries.get((reader.owner, id)), reader)
+  (_, stored) = try db.entries.find(it => it.id, (reader.owner, id))
+  open(stored, reader)
 }
 
-// The newest `limit` entries that pass the test.
-pub fn newest_entries(
-  db: State,
-  reader: Reader,
-  limit: Int,
-  is_wanted: fn(Entry) -> Bool,
-) -> List<DiaryEntry> {
+pub fn entries_where(db: State, reader: Reader, is_wanted: fn(Entry) -> Bool) -> List<DiaryEntry> {
   var found = List<DiaryEntry>()
-  for row in db.entries.all_by(it => it.date).under(reader.owner).reversed() {
-    if found.size >= limit { break }
+  for row in db.entries.all().under(reader.owner) {
     saved = open(row.value(), reader)
     if is_wanted(saved.entry) {
-      found.push(DiaryEntry { id: row.key().1, entry: saved.entry })
+      found.push(DiaryEntry { id: row.key().2, entry: saved.entry })
     }
   }
 

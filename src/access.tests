@@ -5,6 +5,7 @@ import ./account { joined, signed_in }
 import ./diary { entry_on, write }
 import ./main { play }
 import ./people { invited }
+import ./returns { hand_in_month }
 
 // This fails if a user can see or change what's another's, or use what's only for staff. It finds
 // each export by itself, so keep it when you replace the example. If the app is meant to share
@@ -51,6 +52,7 @@ fn set_up_users(name: Str) -> Customer {
       commissioner,
       entry_on("2027-02-01", :visit_with_consultation, :work, "{name}'s neighbor"),
     )
+    hand_in_month(commissioner)
   }
 
   Customer {

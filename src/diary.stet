@@ -3,10 +3,10 @@ import calls { Edit, Seen }
 import text_search
 import time { Date, YearMonth }
 import server/backend { Now, Tx, User }
-import server/private_rows { Private }
+import server/private_rows { Private, Reader }
 import ../share/calendar
 import ./access
-import ./state { DiaryEntry, Entry, Note, SavedEntry, State }
+import ./state { DiaryEntry, Entry, EntryKey, Note, SavedEntry, State }
 
 pub data DiaryMonth { month: YearMonth, today: Date, entries: List<DiaryEntry> }
 
@@ -15,7 +15,12 @@ export query month(user: User, db: State, now: Now, month: YearMonth?) -> DiaryM
   reader = access.own_diary(user)
   today = calendar.today(now)
   shown = month else today.year_month()
-  DiaryMonth { month: shown, today, entries: access.entries_in(db, reader, shown) }
+  DiaryMonth { month: shown, today, entries: newest_first(access.entries_in(db, reader, shown)) }
+}
+
+// Ids are in the order that the entries were written.
+fn newest_first(entries: [DiaryEntry]) -> List<DiaryEntry> {
+  entries.sorted_by(row => (row.entry.activity.date, row.id[..])).reversed()
 }
 
 pub data Found { entries: List<DiaryEntry>, has_more: Bool }
@@ -28,7 +33,7 @@ export query search(user: User, db: State, words: Note) -> Found {
   wanted = search_words(words)
   if wanted.is_empty() { return Found { entries: [], has_more: false } }
 
-  var entries = access.newest_entries(db, reader, max_found + 1, entry => has_words(entry, wanted))
+  var entries = newest_first(access.entries_where(db, reader, entry => has_words(entry, wanted)))
   has_more = entries.size > max_found
   entries.truncate(max_found)
   Found { entries, has_more }
@@ -50,7 +55,7 @@ export mutation add(edit db: State, edit tx: Tx, entry: Entry) -> Date {
   reader = access.diary_to_change(tx)
   check_has_happened(entry, tx.now)
   saved = SavedEntry { entry, written_at: tx.now }
-  db.entries.insert((reader.owner, tx.new_id()), Private(reader.owner, saved))
+  db.entries.insert(key_of(reader, entry, tx.new_id()), Private(reader.owner, saved))
   entry.activity.date
 }
 
@@ -59,7 +64,8 @@ export mutation update(edit db: State, edit tx: Tx, id: Text, change: Edit<Entry
   saved = access.entry(db, reader, id) else fail calls.not_found("That entry has been deleted.")
   entry = change.over(saved.entry)
   check_has_happened(entry, tx.now)
-  db.entries.put((reader.owner, id), Private(reader.owner, SavedEntry { ..saved, entry }))
+  db.entries.remove(key_of(reader, saved.entry, id))
+  db.entries.insert(key_of(reader, entry, id), Private(reader.owner, SavedEntry { ..saved, entry }))
   entry
 }
 
@@ -68,7 +74,11 @@ export mutation delete(edit db: State, edit tx: Tx, seen: Seen<DiaryEntry>) {
   id = seen.value.id
   saved = access.entry(db, reader, id) else fail calls.not_found("That entry has been deleted.")
   seen.check_unchanged(DiaryEntry { id, entry: saved.entry })
-  db.entries.remove((reader.owner, id))
+  db.entries.remove(key_of(reader, saved.entry, id))
+}
+
+fn key_of(reader: Reader, entry: Entry, id: Str) -> EntryKey {
+  (reader.owner, entry.activity.date.year_month(), id)
 }
 
 fn check_has_happened(entry: Entry, now: Moment) {

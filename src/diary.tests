@@ -53,7 +53,7 @@ pub fn write_february(commissioner: TestClient) {
   }
 }
 
-test "a month has just its own entries, by date" with scenarios {
+test "a month has just its own entries, newest first" with scenarios {
   play(() => {
     (ann, bo) = (joined("ann"), joined("bo"))
     for date in ["2027-02-28", "2027-01-31", "2027-03-01", "2027-02-01", "2026-02-10"] {
@@ -61,7 +61,7 @@ test "a month has just its own entries, by date" with scenarios {
     }
 
     write(bo, entry_on("2027-02-15"))
-    expect entries_of(ann).map(it => "{it.entry.activity.date}") == ["2027-02-01", "2027-02-28"]
+    expect entries_of(ann).map(it => "{it.entry.activity.date}") == ["2027-02-28", "2027-02-01"]
     expect ann.send(Server.diary.month(none)).month == march
   })
 }

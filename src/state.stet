@@ -1,13 +1,14 @@
 // What the server saves, and the rules that it follows. Rows are held in memory, and each change is
 // synced to a log on disk before the reply is sent.
-import time { Date }
+import time { YearMonth }
 import server/members
 import server/private_rows { Private }
 import server/saved_state
 import server/store
 import ../share/activity { Activity }
-import ../share/calendar
+import ../share/totals { Totals }
 import ./roles { Role }
+import ./rules
 
 // A form shows the message that follows each `where`.
 pub type UserName = Text
@@ -22,22 +23,41 @@ pub data Entry { activity: Activity, who: Who = "", note: Note = "" }
 pub data SavedEntry { entry: Entry, written_at: Moment }
 pub data DiaryEntry { key id: Text, entry: Entry }
 
-// The commissioner's id, and then the entry's.
-pub type EntryKey = (Text, Text)
+// The commissioner's id, the month of the entry's date, and the entry's id.
+pub type EntryKey = (Text, YearMonth, Text)
 
-pub data EntryIndexes { date: store.Index<(Text, Date)> }
+// An entry keeps its id when it's moved to another month.
+pub data EntryIndexes { id: store.Index<(Text, Text)> }
 
 pub EntryIndexes is store.Indexes<EntryKey, Private<SavedEntry>> {
-  fn add_keys(edit self, _key: EntryKey, stored: Private<SavedEntry>) {
-    date = stored.read_for_index(@date).entry.activity.date
-    @date.add((stored.owner, date))
+  fn add_keys(edit self, key: EntryKey, _stored: Private<SavedEntry>) {
+    @id.add_unique((key.0, key.2))
   }
+}
+
+pub type Outcome = waiting | replaced
+
+// One version of a return.
+pub data Submission { totals: Totals, handed_in_at: Moment, outcome: Outcome = :waiting }
+
+// The commissioner's id, the month, and the version's number, which starts at 1.
+pub type SubmissionKey = (Text, YearMonth, Int)
+
+// The entries that a return's latest version counted, as they were then. Their names and notes
+// aren't copied, so that deleting an entry deletes those.
+pub data Counted { number: Int, entries: List<CountedEntry> }
+pub data CountedEntry { id: Text, activity: Activity }
+
+pub fn counted_totals(entries: [CountedEntry]) -> Totals {
+  totals.tally(entries.map(it => it.activity))
 }
 
 pub type State {
   pub names: store.Table<Text, UserName> = store.Table(),  // by account id
   pub entries: store.Table<EntryKey, Private<SavedEntry>, store.InMemory, EntryIndexes> =
     store.Table(),
+  pub submissions: store.Table<SubmissionKey, Submission> = store.Table(),
+  pub counted: store.Table<(Text, YearMonth), Private<Counted>> = store.Table(),
 }
 
 pub State is store.Tables
@@ -63,26 +83,55 @@ pub State is saved_state.Stored {
   // This runs after every change, whichever mutation or job made it. If a rule is broken, nothing
   // is saved. state.tests breaks each one on purpose.
   fn rules(before: State, after: State, edit tx: saved_state.Tx) {
-    State { names, entries } = after
-    is_clerk = tx.role >= Role.clerk.rank()
+    State { names, entries: _, submissions: _, counted: _ } = after
+    reader = private_rows.read_as(tx.user_id)
 
     only_own_name = names.all_changes(before.names, (id, _, _) => id == tx.user_id)
-    tx.guard_rule("only a clerk can set someone else's name", only_own_name or is_clerk)
+    tx.guard_rule(
+      "only a clerk can set someone else's name",
+      only_own_name or rules.is_by_clerk(tx),
+    )
 
-    is_own_diary = entries.all_changes(before.entries, ((owner, _), _, entry) => {
-      owner == tx.user_id and not is_clerk and (entry?.owner else owner) == owner
-    })
+    own_diary = tx.keeps_rule(
+      "only its commissioner can change a diary",
+      rules.changes_only_own_diary(before, after, tx),
+    )
+    proved require own_diary
 
-    kept_own_diary = tx.keeps_rule("only its commissioner can change a diary", is_own_diary)
-    proved require kept_own_diary
+    dated = tx.keeps_rule(
+      "an entry is filed under its own month, and is never ahead of its day",
+      rules.dates_entries_truly(before, after, tx, reader),
+    )
+    proved require dated
 
-    reader = private_rows.read_as(tx.user_id)
-    has_happened = entries.all_changes(before.entries, (_, _, stored) => {
-      saved = stored?.read(reader) else return true
-      saved.entry.activity.date <= calendar.today(tx.now)
-    })
+    unchanged = tx.keeps_rule(
+      "what was handed in never changes",
+      rules.keeps_what_was_handed_in(before, after),
+    )
+    proved require unchanged
 
-    kept_has_happened = tx.keeps_rule("nothing is recorded ahead of its day", has_happened)
-    proved require kept_has_happened
+    own_return = tx.keeps_rule(
+      "only its commissioner hands in a month, once it's over",
+      rules.hands_in_own_finished_month(before, after, tx),
+    )
+    proved require own_return
+
+    from_diary = tx.keeps_rule(
+      "a return has the diary's totals and entries",
+      rules.hands_in_the_diary(before, after, reader),
+    )
+    proved require from_diary
+
+    same_entries = tx.keeps_rule(
+      "only handing in changes what was counted",
+      rules.recounts_only_at_hand_in(before, after, reader),
+    )
+    proved require same_entries
+
+    in_order = tx.keeps_rule(
+      "a new version waits, in place of the last",
+      rules.follows_the_last_version(before, after),
+    )
+    proved require in_order
   }
 }

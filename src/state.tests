@@ -1,6 +1,10 @@
 // These tests break each rule in `State.rules` on purpose. The mutations never do, so nothing else
 // would notice if a rule were weakened or removed.
+import time { Date }
 import ../share/activity { Kind }
+import ../share/totals
+import ./access
+import ./diary { february, march }
 
 const now = time.parse("2027-03-01T09:00:00Z") else never
 
@@ -9,11 +13,26 @@ fn entry_of(owner: Str, date: Str, kind: Kind = :visit) -> Private<SavedEntry> {
   Private(owner, SavedEntry { entry, written_at: now })
 }
 
-// Ann has made one visit in February.
+const january = YearMonth { year: 2027, month: 1 }
+
+// Ann has made one visit in February, and her return for January is waiting.
 fn sample_state() -> State {
   var sample = State {}
-  sample.entries.insert(("ann", "1"), entry_of("ann", "2027-02-10"))
+  sample.entries.insert(("ann", february, "1"), entry_of("ann", "2027-02-10"))
+  force_hand_in(edit sample, january)
   sample
+}
+
+// Saves a version of Ann's return, with none of the mutation's checks.
+fn force_hand_in(edit db: State, month: YearMonth, number: Int = 1) {
+  entries = access.countable(db, private_rows.read_as("ann"), month)
+  figures = totals.tally(entries.map(it => it.activity))
+  db.submissions.put(("ann", month, number), Submission { totals: figures, handed_in_at: now })
+  db.counted.put(("ann", month), Private("ann", Counted { number, entries }))
+}
+
+fn edit_version(edit db: State, month: YearMonth, change: fn(edit Submission)) {
+  expect db.submissions.update(("ann", month, 1), change)
 }
 
 // Returns the name of the rule that this edit breaks, or "" if it's allowed.
@@ -34,15 +53,74 @@ test "only a clerk can set someone else's name" {
 test "only its commissioner can change a diary" {
   rule = "only its commissioner can change a diary"
   anns = entry_of("ann", "2027-02-11")
-  expect broken_by("ann", db => db.entries.put(("ann", each("1", "2")), anns)) == ""
-  expect broken_by("ann", db => db.entries.remove(("ann", "1"))) == ""
-  expect broken_by("bo", each(Role.all), db => db.entries.remove(("ann", "1"))) == rule
-  expect broken_by("bo", db => db.entries.put((each("ann", "bo"), "2"), anns)) == rule
-  expect broken_by("ann", :clerk, db => db.entries.put(("ann", "2"), anns)) == rule
+  expect broken_by("ann", db => db.entries.put(("ann", february, each("1", "2")), anns)) == ""
+  expect broken_by("ann", db => db.entries.remove(("ann", february, "1"))) == ""
+  expect broken_by("bo", each(Role.all), db => db.entries.remove(("ann", february, "1"))) == rule
+  expect broken_by("bo", db => db.entries.put((each("ann", "bo"), february, "2"), anns)) == rule
+  expect broken_by("ann", :clerk, db => db.entries.put(("ann", february, "2"), anns)) == rule
 }
 
-test "nothing is recorded ahead of its day" {
-  expect broken_by("ann", db => db.entries.put(("ann", "1"), entry_of("ann", "2027-03-01"))) == ""
-  expect broken_by("ann", db => db.entries.put(("ann", "1"), entry_of("ann", "2027-03-02")))
-    == "nothing is recorded ahead of its day"
+test "an entry is filed under its own month, and is never ahead of its day" {
+  key = ("ann", march, "2")
+  expect broken_by("ann", db => db.entries.put(key, entry_of("ann", "2027-03-01"))) == ""
+  expect broken_by(
+    "ann",
+    db => db.entries.put(key, entry_of("ann", each("2027-03-02", "2027-02-28"))),
+  ) == "an entry is filed under its own month, and is never ahead of its day"
+}
+
+test "what was handed in never changes" {
+  rule = "what was handed in never changes"
+  role = each(Role.all)
+  expect broken_by("ann", role, db => edit_version(edit db, january, it => {
+    it.totals.visits = 9
+  })) == rule
+
+  expect broken_by("ann", role, db => edit_version(edit db, january, it => {
+    it.handed_in_at += 1s
+  })) == rule
+
+  expect broken_by("ann", role, db => db.submissions.remove(("ann", january, 1))) == rule
+}
+
+test "only its commissioner hands in a month, once it's over" {
+  rule = "only its commissioner hands in a month, once it's over"
+  expect broken_by("ann", db => force_hand_in(edit db, february)) == ""
+  expect broken_by("ann", db => force_hand_in(edit db, march)) == rule
+  expect broken_by("ann", :clerk, db => force_hand_in(edit db, february)) == rule
+  expect broken_by("bo", each(Role.all), db => force_hand_in(edit db, february)) == rule
+}
+
+test "a return has the diary's totals and entries" {
+  is_total_wrong = each(true, false)
+  broken = broken_by("ann", db => {
+    force_hand_in(edit db, february)
+    if is_total_wrong {
+      edit_version(edit db, february, it => { it.totals.active_days = 2 })
+    } else {
+      db.counted.put(("ann", february), Private("ann", Counted { number: 1, entries: [] }))
+    }
+  })
+
+  expect broken == "a return has the diary's totals and entries"
+}
+
+test "only handing in changes what was counted" {
+  rule = "only handing in changes what was counted"
+  invented = Counted {
+    number: each(1, 2),
+    entries: access.countable(sample_state(), private_rows.read_as("ann"), february),
+  }
+
+  expect broken_by("ann", db => db.counted.put(("ann", january), Private("ann", invented))) == rule
+  expect broken_by("ann", db => db.counted.remove(("ann", january))) == rule
+}
+
+test "a new version waits, in place of the last" {
+  rule = "a new version waits, in place of the last"
+  expect broken_by("ann", db => force_hand_in(edit db, january, each(2, 3))) == rule
+  expect broken_by("ann", db => {
+    force_hand_in(edit db, february)
+    edit_version(edit db, february, it => { it.outcome = :replaced })
+  }) == rule
 }

@@ -35,7 +35,7 @@ view DiaryScreen(month: YearMonth? = none) at "/diary" in Shell {
           if @page.entries.is_empty() {
             <p class="empty">"Nothing is written for {month_name(@page.month)} yet."</p>
           }
-          <EntryDays entries={@page.entries.reversed()}/>
+          <EntryDays entries={@page.entries}/>
         </div>
       </div>
       <aside class="stack">

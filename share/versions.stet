@@ -1,0 +1,40 @@
+// A month's return, as both its commissioner and the ward office see it. Each time that it's handed
+// in makes a new version.
+import time { Date, YearMonth }
+import ./totals { Line, Totals }
+
+pub table Status | label: Str {
+  not_handed_in  | "Not handed in"
+  waiting        | "Waiting"
+  questioned     | "Questioned"
+  accepted       | "Accepted"
+  replaced       | "Replaced"
+}
+
+pub type ReturnMonth = YearMonth where it.year >= 2000, "Check the year."
+
+pub data Version { key number: Int, totals: Totals, handed_in_at: Moment, status: Status }
+
+// A return stands as its latest version does.
+pub fn status_of(versions: [Version]) -> Status { versions.last()?.status else :not_handed_in }
+
+pub table Obstacle | message: Str {
+  month_not_over   | "A return can be handed in once its month is over."
+  nothing_new      | "You've already handed in these totals."
+}
+
+// Why these totals can't be handed in now, or none if they can.
+pub fn obstacle(month: YearMonth, today: Date, totals: Totals, latest: Version?) -> Obstacle? {
+  spec is_over = month.year < today.year or (month.year == today.year and month.month < today.month)
+  claim if not is_over { result is not none }
+
+  // Nobody is stuck with a missing return, an open question or totals that they know are wrong.
+  claim if is_over and latest is none { result is none }
+  claim if is_over and latest is some(version) {
+    (result is none) == (version.status is :questioned or version.totals != totals)
+  }
+
+  if month >= today.year_month() { return :month_not_over }
+  version = try latest
+  if version.totals == totals and version.status is not :questioned { :nothing_new } else { none }
+}

@@ -1,0 +1,65 @@
+// A commissioner's own returns.
+import calls { Seen }
+import time { YearMonth }
+import server/backend { Now, Tx, User }
+import server/private_rows { Private, Reader }
+import ../share/calendar
+import ../share/totals { Totals }
+import ../share/versions { Obstacle, ReturnMonth, Version }
+import ./access
+import ./state { Counted, State, Submission, counted_totals }
+import ./submissions
+
+// What a commissioner is looking at when they hand in: the diary's totals, and what they follow.
+pub data Offer { month: ReturnMonth, totals: Totals, latest: Version? }
+
+pub data OwnReturn { offer: Offer, obstacle: Obstacle?, versions: List<Version> }
+
+export query month(user: User, db: State, now: Now, month: ReturnMonth) -> OwnReturn {
+  reader = access.own_diary(user)
+  offer = offer_for(db, reader, month)
+  OwnReturn {
+    offer,
+    obstacle: versions.obstacle(month, calendar.today(now), offer.totals, offer.latest),
+    versions: submissions.versions_of(db, reader.owner, month),
+  }
+}
+
+fn offer_for(db: State, reader: Reader, month: ReturnMonth) -> Offer {
+  claim result.month == month
+
+  Offer {
+    month,
+    totals: counted_totals(access.countable(db, reader, month)),
+    latest: submissions.versions_of(db, reader.owner, month).last(),
+  }
+}
+
+// The totals in `seen` are only compared. Those that are saved come from the diary.
+export mutation hand_in(edit db: State, edit tx: Tx, seen: Seen<Offer>) {
+  reader = access.diary_to_change(tx)
+  (owner, month) = (reader.owner, seen.value.month)
+  offer = offer_for(db, reader, month)
+  seen.check_unchanged(
+    offer,
+    "Your diary or this return has changed. Please check the totals again.",
+  )
+  if versions.obstacle(month, calendar.today(tx.now), offer.totals, offer.latest)
+      is some(obstacle) {
+    fail calls.invalid(obstacle.message)
+  }
+
+  entries = access.countable(db, reader, month)
+  if offer.latest is some(latest) { replace_if_waiting(edit db, owner, month, latest.number) }
+  counted = Counted { number: (offer.latest?.number else 0) + 1, entries }
+  submission = Submission { totals: counted_totals(entries), handed_in_at: tx.now }
+  db.submissions.insert((owner, month, counted.number), submission)
+  db.counted.put((owner, month), Private(owner, counted))
+}
+
+fn replace_if_waiting(edit db: State, owner: Str, month: YearMonth, number: Int) {
+  saved = db.submissions.get((owner, month, number)) else panic("that's the latest version")
+  if saved.outcome is :waiting {
+    db.submissions.put((owner, month, number), Submission { ..saved, outcome: :replaced })
+  }
+}

@@ -1,0 +1,69 @@
+// The tests that `State.rules` makes of every change. Each compares the State before and after it.
+import server/private_rows { Reader }
+import server/saved_state { Tx }
+import ../share/calendar
+import ../share/totals
+import ./access
+import ./roles { Role }
+import ./state { Counted, State, counted_totals }
+
+pub fn is_by_clerk(tx: Tx) -> Bool { tx.role >= Role.clerk.rank() }
+
+// ## The diary
+
+pub fn changes_only_own_diary(before: State, after: State, tx: Tx) -> Bool {
+  after.entries.all_changes(before.entries, ((owner, _, _), _, entry) => {
+    owner == tx.user_id and not is_by_clerk(tx) and (entry?.owner else owner) == owner
+  })
+}
+
+pub fn dates_entries_truly(before: State, after: State, tx: Tx, reader: Reader) -> Bool {
+  after.entries.all_changes(before.entries, ((_, month, _), _, stored) => {
+    date = stored?.read(reader)?.entry.activity.date else return true
+    date.year_month() == month and date <= calendar.today(tx.now)
+  })
+}
+
+// ## Handing in
+
+pub fn keeps_what_was_handed_in(before: State, after: State) -> Bool {
+  after.submissions.all_changes(before.submissions, (_, old_row, new_row) => {
+    was = old_row else return true
+    new_row is some(now) and now.totals == was.totals and now.handed_in_at == was.handed_in_at
+  })
+}
+
+pub fn hands_in_own_finished_month(before: State, after: State, tx: Tx) -> Bool {
+  after.submissions.all_changes(before.submissions, ((owner, month, _), old_row, _) => {
+    is_over = month < calendar.today(tx.now).year_month()
+    old_row is not none or (owner == tx.user_id and not is_by_clerk(tx) and is_over)
+  })
+}
+
+// A new version has the diary's totals, and comes with a record of the entries that it counted.
+pub fn hands_in_the_diary(before: State, after: State, reader: Reader) -> Bool {
+  after.submissions.all_changes(before.submissions, ((owner, month, number), old_row, new_row) => {
+    if old_row is not none { return true }
+    entries = access.countable(before, reader, month)
+    new_row?.totals == counted_totals(entries)
+      and after.counted.get((owner, month))?.read(reader) == Counted { number, entries }
+  })
+}
+
+pub fn recounts_only_at_hand_in(before: State, after: State, reader: Reader) -> Bool {
+  after.counted.all_changes(before.counted, ((owner, month), _, stored) => {
+    counted = stored?.read(reader) else return false
+    key = (owner, month, counted.number)
+    after.submissions.has(key) and not before.submissions.has(key)
+  })
+}
+
+// So only the latest version can be waiting for a clerk.
+pub fn follows_the_last_version(before: State, after: State) -> Bool {
+  after.submissions.all_changes(before.submissions, ((owner, month, number), old_row, new_row) => {
+    if old_row is not none { return true }
+    previous = after.submissions.get((owner, month, number - 1))
+    new_row?.outcome == :waiting
+      and (number == 1 or (previous is some(row) and row.outcome is not :waiting))
+  })
+}
