@@ -13,7 +13,22 @@ pub table Status | label: Str {
 
 pub type ReturnMonth = YearMonth where it.year >= 2000, "Check the year."
 
-pub data Version { key number: Int, totals: Totals, handed_in_at: Moment, status: Status }
+pub type Message = Text
+  where not it.is_blank() and it.char_count() <= 500,
+    "Write your question, in up to 500 characters."
+
+pub data Question { line: Line, message: Message }
+
+// A clerk's decision. It has no question if they accepted.
+pub data Review { clerk: Text, at: Moment, question: Question? }
+
+pub data Version {
+  key number: Int,
+  totals: Totals,
+  handed_in_at: Moment,
+  status: Status,
+  review: Review?,
+}
 
 // A return stands as its latest version does.
 pub fn status_of(versions: [Version]) -> Status { versions.last()?.status else :not_handed_in }

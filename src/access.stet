@@ -5,9 +5,13 @@ import time { YearMonth }
 import server/backend { Tx, User }
 import server/private_rows { Private, Reader }
 import ./roles { Role }
-import ./state { CountedEntry, DiaryEntry, Entry, EntryKey, SavedEntry, State }
+import ./state {
+  CountedEntry, DiaryEntry, Entry, EntryKey, SavedEntry, State, Submission, SubmissionKey,
+}
 
 type Row = (EntryKey, Private<SavedEntry>)
+
+// ## The diary
 
 pub fn own_diary(user: User) -> Reader {
   claim succeeds == (user.role < Role.clerk.rank())
@@ -76,4 +80,28 @@ pub fn entries_where(db: State, reader: Reader, is_wanted: fn(Entry) -> Bool) ->
 
 fn open(stored: Private<SavedEntry>, reader: Reader) -> SavedEntry {
   stored.read(reader) else panic("an entry is filed under its owner")
+}
+
+// ## The ward office
+
+// Returns the version, if the caller may accept or question it now.
+pub fn version_to_decide(db: State, tx: Tx, key: SubmissionKey) -> Submission {
+  // The rules would hold if every decision were refused, so this says exactly when one is allowed.
+  claim succeeds
+    == (tx.role >= Role.clerk.rank()
+      and key.0 != tx.user_id
+      and db.submissions.row(key)?.outcome == :waiting)
+  claim if succeeds { identical(db.submissions.row(key), some(result)) }
+
+  roles.check_at_least(tx.role, :clerk)
+  if key.0 == tx.user_id {
+    fail calls.forbidden("Another clerk has to decide on your own return.")
+  }
+
+  saved = db.submissions.get(key) else fail calls.not_found("That return hasn't been handed in.")
+  match saved.outcome {
+    :waiting => saved
+    :replaced => fail calls.invalid("A newer version has been handed in. Please look at that one.")
+    :decided(_) => fail calls.invalid("A clerk has already decided on this version.")
+  }
 }

@@ -67,3 +67,18 @@ pub fn follows_the_last_version(before: State, after: State) -> Bool {
       and (number == 1 or (previous is some(row) and row.outcome is not :waiting))
   })
 }
+
+// ## Deciding
+
+pub fn decides_once(before: State, after: State, tx: Tx) -> Bool {
+  after.submissions.all_changes(before.submissions, ((owner, month, number), old_row, new_row) => {
+    (some(was), some(now)) = (old_row, new_row) else return true
+    match (was.outcome, now.outcome) {
+      (:waiting, :decided(decision)) =>
+        is_by_clerk(tx) and decision.clerk_id == tx.user_id and owner != tx.user_id
+      (:waiting, :replaced) =>
+        owner == tx.user_id and after.submissions.has((owner, month, number + 1))
+      (earlier, later) => earlier == later
+    }
+  })
+}

@@ -7,6 +7,7 @@ import server/saved_state
 import server/store
 import ../share/activity { Activity }
 import ../share/totals { Totals }
+import ../share/versions { Question }
 import ./roles { Role }
 import ./rules
 
@@ -35,7 +36,11 @@ pub EntryIndexes is store.Indexes<EntryKey, Private<SavedEntry>> {
   }
 }
 
-pub type Outcome = waiting | replaced
+pub type Verdict = accepted | questioned(Question)
+pub data Decision { verdict: Verdict, clerk_id: Text, at: Moment }
+
+// A version is replaced if its commissioner hands in another before a clerk has decided.
+pub type Outcome = waiting | replaced | decided(Decision)
 
 // One version of a return.
 pub data Submission { totals: Totals, handed_in_at: Moment, outcome: Outcome = :waiting }
@@ -133,5 +138,11 @@ pub State is saved_state.Stored {
       rules.follows_the_last_version(before, after),
     )
     proved require in_order
+
+    decided_once = tx.keeps_rule(
+      "a version is decided once, by a clerk who didn't hand it in",
+      rules.decides_once(before, after, tx),
+    )
+    proved require decided_once
   }
 }

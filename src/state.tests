@@ -36,8 +36,12 @@ fn edit_version(edit db: State, month: YearMonth, change: fn(edit Submission)) {
 }
 
 // Returns the name of the rule that this edit breaks, or "" if it's allowed.
-fn broken_by(user_id: Str, role: Role = :commissioner, make_edit: fn(edit State)) -> Text {
-  before = sample_state()
+fn broken_by(
+  user_id: Str,
+  role: Role = :commissioner,
+  before: State = sample_state(),
+  make_edit: fn(edit State),
+) -> Text {
   var after = copy before, tx = saved_state.fake_tx(user_id, now, role.rank())
   make_edit(edit after)
   saved_state.run_rules(before, after, edit tx)
@@ -123,4 +127,24 @@ test "a new version waits, in place of the last" {
     force_hand_in(edit db, february)
     edit_version(edit db, february, it => { it.outcome = :replaced })
   }) == rule
+}
+
+fn accept_as(edit db: State, clerk_id: Str) {
+  decision = Decision { verdict: :accepted, clerk_id, at: now }
+  edit_version(edit db, january, it => { it.outcome = :decided(decision) })
+}
+
+test "a version is decided once, by a clerk who didn't hand it in" {
+  rule = "a version is decided once, by a clerk who didn't hand it in"
+  expect broken_by("cy", :clerk, db => accept_as(edit db, "cy")) == ""
+  expect broken_by("bo", db => accept_as(edit db, "bo")) == rule
+  expect broken_by("ann", :clerk, db => accept_as(edit db, "ann")) == rule
+  expect broken_by("cy", :clerk, db => accept_as(edit db, "di")) == rule
+  expect broken_by(each("ann", "cy"), each(Role.all), db => edit_version(edit db, january, it => {
+    it.outcome = :replaced
+  })) == rule
+
+  var accepted = sample_state()
+  accept_as(edit accepted, "cy")
+  expect broken_by("di", :clerk, before: accepted, db => accept_as(edit db, "di")) == rule
 }

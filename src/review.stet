@@ -1,0 +1,47 @@
+// A clerk reads one return, and accepts it or questions one of its totals.
+import calls { Seen }
+import time { YearMonth }
+import server/backend { Staff, Tx }
+import ../share/totals { Line, Totals }
+import ../share/versions { Message, Question, ReturnMonth, Version }
+import ./access
+import ./state { Decision, State, Submission, Verdict }
+import ./submissions
+
+// The version that a clerk is looking at. Its totals never change, so its number is enough.
+pub data Case { commissioner_id: Text, month: ReturnMonth, number: Int }
+
+// `month_before` is what was last handed in for the previous month, to compare with.
+pub data WardReturn { name: Text, versions: List<Version>, month_before: Totals? }
+
+export query one(_: Staff, db: State, commissioner_id: Text, month: ReturnMonth) -> WardReturn {
+  name = db.names.get(commissioner_id) else fail calls.not_found("There's no such commissioner.")
+  previous = month.plus_months(-1) else panic("a return's month is after 1999")
+  WardReturn {
+    name,
+    versions: submissions.versions_of(db, commissioner_id, month),
+    month_before: submissions.versions_of(db, commissioner_id, previous).last()?.totals,
+  }
+}
+
+export mutation accept(_: Staff, edit db: State, edit tx: Tx, seen: Seen<Case>) {
+  decide(edit db, tx, seen.value, :accepted)
+}
+
+export mutation question(
+  _: Staff,
+  edit db: State,
+  edit tx: Tx,
+  seen: Seen<Case>,
+  line: Line,
+  message: Message,
+) {
+  decide(edit db, tx, seen.value, :questioned(Question { line, message }))
+}
+
+fn decide(edit db: State, tx: Tx, case: Case, verdict: Verdict) {
+  key = (case.commissioner_id, case.month, case.number)
+  saved = access.version_to_decide(db, tx, key)
+  decision = Decision { verdict, clerk_id: tx.user_id, at: tx.now }
+  db.submissions.put(key, Submission { ..saved, outcome: :decided(decision) })
+}
