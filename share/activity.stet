@@ -1,5 +1,6 @@
 // What a commissioner can record having done. This is all that the totals depend on.
 import time { Date }
+import ./calendar { first_year }
 
 // Every kind makes its date an active day.
 pub table Kind            | label: Str                | is_visit: Bool | is_consultation: Bool {
@@ -30,7 +31,7 @@ pub table Topic    | label: Str {
   other            | "Other"
 }
 
-pub type DiaryDate = Date where it.year >= 2000, "Check the year."
+pub type DiaryDate = Date where it.year >= first_year, "Check the year."
 
 pub data Activity { date: DiaryDate, kind: Kind, topic: Topic? = none }
   where @kind.is_consultation == (@topic is not none),

@@ -1,6 +1,7 @@
 // A month's return, as both its commissioner and the ward office see it. Each time that it's handed
 // in makes a new version.
 import time { Date, YearMonth }
+import ./calendar { first_year }
 import ./totals { Line, Totals }
 
 pub table Status | label: Str {
@@ -11,7 +12,7 @@ pub table Status | label: Str {
   replaced       | "Replaced"
 }
 
-pub type ReturnMonth = YearMonth where it.year >= 2000, "Check the year."
+pub type ReturnMonth = YearMonth where it.year >= first_year, "Check the year."
 
 pub type Message = Text
   where not it.is_blank() and it.char_count() <= 500,

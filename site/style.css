@@ -57,6 +57,26 @@ main > header > hgroup { flex: 1 1 12rem }
 .kinds label:has(:checked) .kind-icon { background: none; color: inherit }
 .kinds label:has(:focus-visible) { outline: 2px solid var(--ring); outline-offset: 2px }
 
+/* A return */
+.standing { display: grid; gap: .3rem }
+.standing p { margin: 0 }
+.standing q { font-size: 1.1rem; color: var(--foreground); overflow-wrap: anywhere }
+.sheet { background: var(--card) }
+.sheet .line { display: flex; gap: .4rem; align-items: center }
+.sheet tr:has(.line:not(.topic)) td { font-size: 1.1rem; font-weight: 600 }
+.sheet .topic { padding-inline-start: 1.1rem }
+.sheet .questioned svg { flex: none; color: var(--warning) }
+.sheet .differs { margin-inline-end: -.4rem; padding: .1rem .4rem; border-radius: .3rem; background: color-mix(in oklab, var(--warning) 20%, transparent) }
+.seal { display: grid; flex: none; place-content: center; width: 7.5rem; height: 7.5rem; margin: 0; border: 3px double var(--seal); border-radius: 50%; font: .8rem/1.5 var(--font-heading); text-align: center; color: var(--seal); rotate: -9deg }
+.seal b { border-bottom: 1px solid; font-size: 1.15rem }
+.seal span { max-width: 5.5rem; overflow: hidden; text-overflow: ellipsis; white-space: nowrap }
+.history { margin: 0; padding: 0; list-style: none }
+.history li { position: relative; margin: 0 0 0 .3rem; padding: 0 0 .9rem 1.1rem; border-inline-start: 2px solid var(--border); font-size: .92rem; overflow-wrap: anywhere }
+.history li:last-child { border-color: transparent }
+.history li::before { content: ""; position: absolute; inset: .4rem auto auto -6px; width: 10px; height: 10px; border-radius: 50%; background: var(--muted-foreground) }
+.history p { margin: 0 }
+.history small { color: var(--muted-foreground) }
+
 /* A main column, and a narrow one that goes under it on a phone */
 .with-aside { display: grid; grid-template-columns: minmax(0, 1fr) 21rem; gap: 1.5rem; align-items: start }
 

@@ -1,6 +1,6 @@
 // A commissioner's own returns.
 import calls { Seen }
-import time { YearMonth }
+import time { Date, YearMonth }
 import server/backend { Now, Tx, User }
 import server/private_rows { Private, Reader }
 import ../share/calendar
@@ -13,14 +13,15 @@ import ./submissions
 // What a commissioner is looking at when they hand in: the diary's totals, and what they follow.
 pub data Offer { month: ReturnMonth, totals: Totals, latest: Version? }
 
-pub data OwnReturn { offer: Offer, obstacle: Obstacle?, versions: List<Version> }
+pub data OwnReturn { offer: Offer, today: Date, obstacle: Obstacle?, versions: List<Version> }
 
 export query month(user: User, db: State, now: Now, month: ReturnMonth) -> OwnReturn {
   reader = access.own_diary(user)
-  offer = offer_for(db, reader, month)
+  (offer, today) = (offer_for(db, reader, month), calendar.today(now))
   OwnReturn {
     offer,
-    obstacle: versions.obstacle(month, calendar.today(now), offer.totals, offer.latest),
+    today,
+    obstacle: versions.obstacle(month, today, offer.totals, offer.latest),
     versions: submissions.versions_of(db, reader.owner, month),
   }
 }

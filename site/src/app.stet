@@ -9,6 +9,7 @@ import ./account_screen
 import ./diary_screen
 import ./people_screen
 import ./reset_screens
+import ./return_screen
 import ./search_screen
 import ./sign_in { SignInForm }
 

@@ -2,6 +2,7 @@
 import icons { Icon }
 import locale
 import time { Date, YearMonth }
+import ../../share/calendar { first_year }
 
 // "February 2027"
 pub fn month_title(month: YearMonth) -> Text { locale.date(month.first_day(), :month_and_year) }
@@ -14,14 +15,28 @@ pub fn day_title(date: Date) -> Text {
   "{locale.date(date, :short_weekday)}, {locale.date(date, :month_and_day)}"
 }
 
-// Links to the months on either side, on the screen at /`section`. None is later than `latest`.
-pub view MonthStepper(section: Str, month: YearMonth, latest: YearMonth) {
+// "Mar 1, 2027", as it was in Japan.
+pub fn day_of(moment: Moment) -> Text { locale.date(calendar.today(moment)) }
+
+pub type MonthScreen = diary | own_return
+
+fn address_of(screen: MonthScreen, month: YearMonth) -> Href {
+  match screen {
+    :diary => "/diary?month={month}"
+    :own_return => "/returns/{month}"
+  }
+}
+
+// Links to the months on either side, up to `latest`.
+pub view MonthStepper(screen: MonthScreen, month: YearMonth, latest: YearMonth) {
   live (previous, next) = (month.plus_months(-1), month.plus_months(1))
 
   <Stepper
     unit="month"
-    previous={if @previous is some(to) { "/{section}?month={to}" } else { none }}
-    next={if @next is some(to) and to <= latest { "/{section}?month={to}" } else { none }}
+    previous={
+      if @previous is some(to) and to.year >= first_year { address_of(screen, to) } else { none }
+    }
+    next={if @next is some(to) and to <= latest { address_of(screen, to) } else { none }}
   />
 }
 

@@ -19,7 +19,7 @@ view DiaryScreen(month: YearMonth? = none) at "/diary" in Shell {
   <title>"Diary, {month_title(@page.month)}"</title>
   <main class="flow">
     <header>
-      <MonthStepper section="diary" month={@page.month} latest={@page.today.year_month()}/>
+      <MonthStepper screen={:diary} month={@page.month} latest={@page.today.year_month()}/>
       <hgroup>
         <h1>{month_title(@page.month)}</h1>
         <p class="private"><Icon name={icons.lock}/>"Only you can read your diary"</p>

@@ -1,0 +1,91 @@
+import test_tabs { BrowserTab, css }
+import server/scenarios { wait }
+import ../account { joined, signed_in }
+import ../diary { entry_on, write, write_february }
+import ../main { play }
+import ../people { invited }
+import ../returns { hand_in_month, return_of }
+import ../review { accept_month, question_month }
+
+// Each line of the return, as in "Visits 5".
+pub fn sheet_of(tab: BrowserTab) -> List<Text> {
+  cells = tab.texts(css(".sheet tbody td"))
+  cells.chunks(tab.count(css(".sheet thead th"))).map(row => row.join(" "))
+}
+
+test "a commissioner checks a month's totals and hands them in" with scenarios, test_tabs {
+  play(() => {
+    ann = joined("ann")
+    write_february(ann)
+    tab = ann.open_tab("/returns/2027-02")
+    expect sheet_of(tab) == [
+      "Visits 5",
+      "Consultations 4",
+      "Health and medical care 2",
+      "Living costs 1",
+      "Housing 1",
+      "Active days 6",
+    ]
+
+    tab.click("Hand in")
+    expect tab.has_text(css("dialog"), "5 visits, 4 consultations and 6 active days")
+    tab.set_network(:lost_reply(1), only: "/_calls/returns/hand_in")
+    tab.click("Send the totals")
+    wait(1m)
+    expect tab.texts(css("hgroup .badge")) == ["Waiting"]
+      and tab.count(css("main .primary:enabled")) == 0
+    expect tab.texts(css(".history p"))
+      == ["Version 1 was handed in: 5 visits, 4 consultations and 6 active days"]
+  })
+}
+
+test "a month that isn't over can be looked at, but not handed in" with scenarios, test_tabs {
+  play(() => {
+    tab = joined("ann").open_tab("/returns/2027-03")
+    expect sheet_of(tab) == ["Visits 0", "Consultations 0", "Active days 0"]
+    expect tab.has_text(css(".standing"), "once its month is over")
+      and not tab.is_visible("Hand in")
+  })
+}
+
+test "an accepted return is shown beside a diary that has changed since" with scenarios, test_tabs {
+  play(() => {
+    (ann, ann_id) = invited("ann")
+    write(ann, entry_on("2027-02-03"))
+    hand_in_month(ann)
+    accept_month(signed_in("admin"), ann_id)
+    write(ann, entry_on("2027-02-03", :consultation, :work))
+    tab = ann.open_tab("/returns/2027-02")
+    expect tab.texts(css(".sheet thead th")) == ["Total", "Handed in", "Diary now"]
+    expect sheet_of(tab) == ["Visits 1 1", "Consultations 0 1", "Work 0 1", "Active days 1 1"]
+    expect tab.count(css(".differs")) == 2 and tab.is_visible("Hand in a correction")
+    expect tab.has_text(css(".standing"), "still has the totals that you handed in")
+  })
+}
+
+test "a question appears on an open screen, and is answered with the same totals"
+    with scenarios, test_tabs {
+  play(() => {
+    (ann, ann_id) = invited("ann")
+    hand_in_month(ann)
+    tab = ann.open_tab("/returns/2027-02")
+    question_month(signed_in("admin"), ann_id, :topic(:work))
+    wait(2s)
+    expect tab.is_visible("Admin has a question about Work") and sheet_of(tab).has("Work 0")
+    tab.click("Hand in unchanged")
+    tab.click("Send the totals")
+    expect tab.texts(css("hgroup .badge")) == ["Waiting"] and tab.count(css(".history li")) == 3
+  })
+}
+
+test "totals that change while the question is being asked aren't sent" with scenarios, test_tabs {
+  play(() => {
+    ann = joined("ann")
+    tab = ann.open_tab("/returns/2027-02")
+    tab.click("Hand in")
+    write(ann, entry_on("2027-02-03"))
+    wait(2s)
+    tab.click("Send the totals")
+    expect tab.has_text(css("body"), "changed since") and return_of(ann).versions.is_empty()
+  })
+}
