@@ -44,6 +44,8 @@ main > header > hgroup { flex: 1 1 12rem }
 .entry .note { margin-top: .15rem; white-space: pre-line; color: var(--muted-foreground) }
 .kind-icon { display: grid; flex: none; place-items: center; width: 2rem; height: 2rem; border-radius: 50%; background: var(--muted); color: var(--muted-foreground) }
 .kind-icon.counted { background: color-mix(in oklab, var(--primary) 13%, transparent); color: var(--primary-text) }
+.entry .remark { margin-top: .15rem; font-size: .9rem; font-weight: 600; color: var(--seal) }
+.entry.deleted strong { text-decoration: line-through }
 .entry-buttons { display: flex; flex: none; color: var(--muted-foreground) }
 
 /* The entry form */
@@ -58,6 +60,10 @@ main > header > hgroup { flex: 1 1 12rem }
 .kinds label:has(:focus-visible) { outline: 2px solid var(--ring); outline-offset: 2px }
 
 /* A return */
+.return { display: grid; grid-template: auto 1fr / 27rem minmax(0, 1fr); gap: 1.5rem 2rem; align-items: start }
+.return > .breakdown { grid-area: 1 / 2 / 3; margin: 0; padding: 0; border: 0 }
+.breakdown > header { display: flex; gap: 1rem; align-items: start; justify-content: space-between }
+.breakdown > header > button { flex: none }
 .standing { display: grid; gap: .3rem }
 .standing p { margin: 0 }
 .standing q { font-size: 1.1rem; color: var(--foreground); overflow-wrap: anywhere }
@@ -82,10 +88,19 @@ main > header > hgroup { flex: 1 1 12rem }
 
 @media (max-width: 56rem) {
   .with-aside { grid-template-columns: minmax(0, 1fr) }
+  .return { grid-template: auto / minmax(0, 1fr) }
+  .return > .breakdown { grid-area: auto }
 }
 
 @media (max-width: 30rem) {
   .date-and-who { grid-template-columns: minmax(0, 1fr) }
   .kind-icon { display: none }
   .kinds label { padding: .4rem .8rem }
+}
+
+/* A printed return may be passed on, so it leaves out the diary entries. */
+@media print {
+  body { background: none }
+  .return { display: block }
+  .breakdown, .standing, .stepper, .screen-only, main > header > button { display: none !important }
 }

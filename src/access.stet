@@ -60,6 +60,12 @@ fn without_words(rows: [Row], reader: Reader) -> List<CountedEntry> {
   })
 }
 
+// What the month's latest version counted, which is nothing if it hasn't been handed in.
+pub fn counted_entries(db: State, reader: Reader, month: YearMonth) -> List<CountedEntry> {
+  stored = db.counted.get((reader.owner, month)) else return []
+  open(stored, reader).entries
+}
+
 // Someone else's id finds nothing, just as a deleted entry's does.
 pub fn entry(db: State, reader: Reader, id: Str) -> SavedEntry? {
   (_, stored) = try db.entries.find(it => it.id, (reader.owner, id))
@@ -78,8 +84,8 @@ pub fn entries_where(db: State, reader: Reader, is_wanted: fn(Entry) -> Bool) ->
   found
 }
 
-fn open(stored: Private<SavedEntry>, reader: Reader) -> SavedEntry {
-  stored.read(reader) else panic("an entry is filed under its owner")
+fn open<T: Copy + Owned>(stored: Private<T>, reader: Reader) -> T {
+  stored.read(reader) else panic("a private row is filed under its owner")
 }
 
 // ## The ward office

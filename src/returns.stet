@@ -3,17 +3,28 @@ import calls { Seen }
 import time { Date, YearMonth }
 import server/backend { Now, Tx, User }
 import server/private_rows { Private, Reader }
+import ../share/activity { Activity }
 import ../share/calendar
 import ../share/totals { Totals }
 import ../share/versions { Obstacle, ReturnMonth, Version }
 import ./access
-import ./state { Counted, State, Submission, counted_totals }
+import ./state { Counted, CountedEntry, DiaryEntry, Entry, State, Submission, counted_totals }
 import ./submissions
 
 // What a commissioner is looking at when they hand in: the diary's totals, and what they follow.
 pub data Offer { month: ReturnMonth, totals: Totals, latest: Version? }
 
-pub data OwnReturn { offer: Offer, today: Date, obstacle: Obstacle?, versions: List<Version> }
+// An entry as the latest version counted it, and as it is now. It wasn't `counted` if it has come
+// into the month since, and it has no `current` if it has been deleted.
+pub data Trace { key id: Text, counted: Activity?, current: Entry? }
+
+pub data OwnReturn {
+  offer: Offer,
+  today: Date,
+  obstacle: Obstacle?,
+  versions: List<Version>,
+  traces: List<Trace>,
+}
 
 export query month(user: User, db: State, now: Now, month: ReturnMonth) -> OwnReturn {
   reader = access.own_diary(user)
@@ -23,7 +34,22 @@ export query month(user: User, db: State, now: Now, month: ReturnMonth) -> OwnRe
     today,
     obstacle: versions.obstacle(month, today, offer.totals, offer.latest),
     versions: submissions.versions_of(db, reader.owner, month),
+    traces: traces_for(db, reader, month),
   }
+}
+
+fn traces_for(db: State, reader: Reader, month: YearMonth) -> List<Trace> {
+  var traces = Map<Text, Trace>()
+  for CountedEntry { id, activity } in access.counted_entries(db, reader, month) {
+    // It's looked up by id, since it may have moved to another month.
+    traces[id] = Trace { id, counted: activity, current: access.entry(db, reader, id)?.entry }
+  }
+
+  for DiaryEntry { id, entry } in access.entries_in(db, reader, month) {
+    if not traces.has(id) { traces[id] = Trace { id, counted: none, current: entry } }
+  }
+
+  traces.values()
 }
 
 fn offer_for(db: State, reader: Reader, month: ReturnMonth) -> Offer {

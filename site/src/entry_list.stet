@@ -36,7 +36,9 @@ pub view EntryDays(entries: [DiaryEntry]) {
   }
 }
 
-pub view EntryRow(row: DiaryEntry) {
+// A return lists an entry as it was `counted_as`, with a remark as its child if that has changed.
+pub view EntryRow(row: DiaryEntry, counted_as: Activity? = none, children: view() = view() {}) {
+  live activity = counted_as else row.entry.activity
   live decision = calls.deciding_on(row)
   live title = describe(row.entry)
   var is_editing = false
@@ -56,12 +58,13 @@ pub view EntryRow(row: DiaryEntry) {
   }
 
   <li class="entry" tabindex="-1">
-    <KindIcon kind={row.entry.activity.kind}/>
+    <KindIcon kind={@activity.kind}/>
     <div>
-      <EntryHeading activity={row.entry.activity} who={row.entry.who}/>
+      <EntryHeading activity={@activity} who={row.entry.who}/>
       if not row.entry.note.is_blank() {
         <p class="note">{row.entry.note}</p>
       }
+      children()
     </div>
     <div class="entry-buttons">
       <button class="ghost icon" aria-label="Edit {@title}" on.click={@is_editing = true}>

@@ -7,15 +7,18 @@ import ../../share/totals { Line }
 import ../../share/versions { ReturnMonth }
 import ../../src/account
 import ../../src/returns { OwnReturn }
+import ./breakdown { Breakdown }
 import ./dates { MonthStepper, day_of, month_name, month_title }
 import ./layout { Shell }
 import ./sheet { Figures, History, Seal, Sheet, StatusBadge, summary }
 
-view ReturnScreen(month: ReturnMonth) at "/returns/{month}" in Shell {
+// `total` is the line whose entries are shown. Until one is chosen, that's the questioned one.
+view ReturnScreen(month: ReturnMonth, edit total: Text = "") at "/returns/{month}" in Shell {
   live me = await Server.account.me()
   live own = await Server.returns.month(month)
   live latest = @own.offer.latest
   live questioned = @latest?.review?.question?.line
+  live chosen = totals.line_with_slug(@total) else @questioned else Line.visits
 
   <title>"Return for {month_title(month)}"</title>
   <main class="flow">
@@ -25,18 +28,33 @@ view ReturnScreen(month: ReturnMonth) at "/returns/{month}" in Shell {
         <h1>"Return for {month_title(month)}"</h1>
         <p>"{@me.name} " <StatusBadge status={versions.status_of(@own.versions)}/></p>
       </hgroup>
+      <Seal version={@latest}/>
       <button class="ghost wide-only" on.click={Window.print()}>
         <Icon name={icons.printer}/>"Print"
       </button>
       <HandInButton own={@own}/>
     </header>
     <Standing own={@own}/>
-    <div class="stack">
-      <Sheet figures={columns_for(@own)} questioned={@questioned}>
-        view label(line) { {line.label()} }
-      </Sheet>
-      <Seal version={@latest}/>
-      <History versions={@own.versions}/>
+    <div class="return">
+      <div class="stack">
+        <Sheet figures={columns_for(@own)} questioned={@questioned}>
+          view label(line) {
+            <button
+              class="link row-link"
+              aria-current={if line == @chosen { "true" }}
+              on.click={
+                @total = line.slug()
+                Window.scroll_into_view("breakdown")
+              }
+            >
+              {line.label()}
+            </button>
+          }
+        </Sheet>
+        <small class="muted screen-only">"Press a total to see the entries behind it."</small>
+      </div>
+      <Breakdown own={@own} line={@chosen}/>
+      <div class="stack"><History versions={@own.versions}/></div>
     </div>
   </main>
 }

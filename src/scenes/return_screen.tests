@@ -1,7 +1,7 @@
 import test_tabs { BrowserTab, css }
 import server/scenarios { wait }
 import ../account { joined, signed_in }
-import ../diary { entry_on, write, write_february }
+import ../diary { correct, entries_of, entry_on, erase, write, write_february }
 import ../main { play }
 import ../people { invited }
 import ../returns { hand_in_month, return_of }
@@ -87,5 +87,75 @@ test "totals that change while the question is being asked aren't sent" with sce
     wait(2s)
     tab.click("Send the totals")
     expect tab.has_text(css("body"), "changed since") and return_of(ann).versions.is_empty()
+  })
+}
+
+fn titles_in(tab: BrowserTab, box: Str) -> Text { tab.texts(css("{box} .entry strong")).join(", ") }
+
+test "each total lists just the entries that make it up" with scenarios, test_tabs {
+  play(() => {
+    ann = joined("ann")
+    write_february(ann)
+    if each(true, false) { hand_in_month(ann) }
+    tab = ann.open_tab("/returns/2027-02")
+    expect titles_in(tab, ".breakdown") == "Mrs Tanaka, Mr Ito, Mr Ogawa, Mrs Abe, Mr Noda"
+    tab.click("Consultations")
+    expect titles_in(tab, ".breakdown") == "Mr Ogawa, Ms Mori, The Kato family, Mrs Abe"
+    tab.click("Housing")
+    expect titles_in(tab, ".breakdown") == "Ms Mori" and tab.is_visible("Housing: 1")
+    tab.click("Active days")
+    expect tab.texts(css(".day h3 b")) == ["1", "2", "9", "13", "18", "28"]
+    expect tab.is_visible("Active days: 6") and tab.count(css(".entry")) == 9
+  })
+}
+
+test "a questioned total is corrected in place, and handed in again" with scenarios, test_tabs {
+  play(() => {
+    (ann, ann_id) = invited("ann")
+    write_february(ann)
+    hand_in_month(ann)
+    question_month(signed_in("admin"), ann_id, :topic(:health))
+    tab = ann.open_tab("/returns/2027-02")
+    expect titles_in(tab, ".breakdown") == "Mr Ogawa, Mrs Abe"
+
+    tab.click("Edit Mrs Abe on Thu, Feb 18")
+    tab.type("Topic", "Housing")
+    tab.click("Save")
+    expect titles_in(tab, ".making-up") == "Mr Ogawa, Mrs Abe"
+    expect tab.texts(css(".remark")) == [
+      "Changed since to Visit with consultation (Housing) on Thu, Feb 18. It no longer counts here.",
+    ]
+    expect sheet_of(tab).has("Health and medical care 2 1") and sheet_of(tab).has("Housing 1 2")
+
+    tab.click("Hand in again")
+    tab.click("Send the totals")
+    tab.click("Housing")
+    expect titles_in(tab, ".making-up") == "Ms Mori, Mrs Abe" and tab.count(css(".remark")) == 0
+  })
+}
+
+test "what was counted is still listed after it's deleted or moved" with scenarios, test_tabs {
+  play(() => {
+    ann = joined("ann")
+    for name in ["Abe", "Ito", "Ota"] { write(ann, entry_on("2027-02-03", who: name)) }
+    write(ann, entry_on("2027-02-04", :meeting, who: "Ueda"))
+    hand_in_month(ann)
+    [ueda, ota, ito, abe] = entries_of(ann) else never
+    erase(ann, abe)
+    correct(ann, ito, entry_on("2027-01-03", who: "Ito"))
+    correct(ann, ota, entry_on("2027-02-05", who: "Ota"))
+    correct(ann, ueda, entry_on("2027-02-04", who: "Ueda"))
+    write(ann, entry_on("2027-02-01", who: "Wada"))
+
+    tab = ann.open_tab("/returns/2027-02")
+    expect tab.is_visible("Visits: 3") and titles_in(tab, ".making-up") == "Visit, Ito, Ota"
+    expect tab.texts(css(".making-up .day h3 b")) == ["3"]
+    expect tab.texts(css(".remark")) == [
+      "Deleted from your diary since.",
+      "Changed since to Visit on Sun, Jan 3. It no longer counts here.",
+      "Changed since to Visit on Fri, Feb 5. It still counts here.",
+    ]
+    expect titles_in(tab, ".added") == "Wada, Ueda"
+    expect not tab.received_text().contains("Abe")
   })
 }
