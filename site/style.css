@@ -33,6 +33,9 @@ main > header > hgroup { flex: 1 1 12rem }
 .stats.three { grid-template-columns: repeat(3, 1fr); gap: 1rem }
 .badge { font-size: .82rem }
 
+/* A table takes its rows' color from --background. */
+.card:has(table) { --background: var(--card); --gap: .6rem; padding-block: .5rem 1rem }
+
 /* Diary entries */
 .diary { padding: .25rem .75rem .25rem .25rem; border: 1px solid var(--border); border-radius: var(--radius); background: var(--card) }
 .diary > .empty { margin: .5rem 0 .5rem .5rem; border: 0 }
@@ -62,17 +65,17 @@ main > header > hgroup { flex: 1 1 12rem }
 /* A return */
 .return { display: grid; grid-template: auto 1fr / 27rem minmax(0, 1fr); gap: 1.5rem 2rem; align-items: start }
 .return > .breakdown { grid-area: 1 / 2 / 3; margin: 0; padding: 0; border: 0 }
-.breakdown > header { display: flex; gap: 1rem; align-items: start; justify-content: space-between }
+.breakdown > header { margin: 0; display: flex; gap: 1rem; align-items: start; justify-content: space-between }
 .breakdown > header > button { flex: none }
 .standing { display: grid; gap: .3rem }
 .standing p { margin: 0 }
 .standing q { font-size: 1.1rem; color: var(--foreground); overflow-wrap: anywhere }
-.sheet { background: var(--card) }
+.sheet .link { white-space: normal; text-align: start }
 .sheet .line { display: flex; gap: .4rem; align-items: center }
 .sheet tr:has(.line:not(.topic)) td { font-size: 1.1rem; font-weight: 600 }
 .sheet .topic { padding-inline-start: 1.1rem }
 .sheet .questioned svg { flex: none; color: var(--warning) }
-.sheet .differs { margin-inline-end: -.4rem; padding: .1rem .4rem; border-radius: .3rem; background: color-mix(in oklab, var(--warning) 20%, transparent) }
+.sheet .differs { font-weight: 700; color: var(--seal); text-decoration: underline 2px; text-underline-offset: .2em }
 .seal { display: grid; flex: none; place-content: center; width: 7.5rem; height: 7.5rem; margin: 0; border: 3px double var(--seal); border-radius: 50%; font: .8rem/1.5 var(--font-heading); text-align: center; color: var(--seal); rotate: -9deg }
 .seal b { border-bottom: 1px solid; font-size: 1.15rem }
 .seal span { max-width: 5.5rem; overflow: hidden; text-overflow: ellipsis; white-space: nowrap }
@@ -81,7 +84,7 @@ main > header > hgroup { flex: 1 1 12rem }
 .history li:last-child { border-color: transparent }
 .history li::before { content: ""; position: absolute; inset: .4rem auto auto -6px; width: 10px; height: 10px; border-radius: 50%; background: var(--muted-foreground) }
 .history p { margin: 0 }
-.history small { color: var(--muted-foreground) }
+.history small { font-size: .85rem; color: var(--muted-foreground) }
 
 /* A main column, and a narrow one that goes under it on a phone */
 .with-aside { display: grid; grid-template-columns: minmax(0, 1fr) 21rem; gap: 1.5rem; align-items: start }
@@ -102,5 +105,5 @@ main > header > hgroup { flex: 1 1 12rem }
 @media print {
   body { background: none }
   .return { display: block }
-  .breakdown, .standing, .stepper, .screen-only, main > header > button { display: none !important }
+  .breakdown, .standing, .stepper, main > header > button { display: none !important }
 }

@@ -27,6 +27,7 @@ pub view Breakdown(own: OwnReturn, line: Line) {
             "These entries made up the total that you handed in."
           }
           if line is :active_days { " Each date counts once." }
+          " Press another total to see its entries."
         </p>
       </hgroup>
       if @month.first_day() <= own.today {

@@ -36,7 +36,7 @@ view ReturnScreen(month: ReturnMonth, edit total: Text = "") at "/returns/{month
     </header>
     <Standing own={@own}/>
     <div class="return">
-      <div class="stack">
+      <div class="card stack">
         <Sheet figures={columns_for(@own)} questioned={@questioned}>
           view label(line) {
             <button
@@ -51,7 +51,6 @@ view ReturnScreen(month: ReturnMonth, edit total: Text = "") at "/returns/{month
             </button>
           }
         </Sheet>
-        <small class="muted screen-only">"Press a total to see the entries behind it."</small>
       </div>
       <Breakdown own={@own} line={@chosen}/>
       <div class="stack"><History versions={@own.versions}/></div>
