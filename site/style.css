@@ -35,6 +35,7 @@ main > header > hgroup { flex: 1 1 12rem }
 
 /* A table takes its rows' color from --background. */
 .card:has(table) { --background: var(--card); --gap: .6rem; padding-block: .5rem 1rem }
+.two-lines { display: grid; padding-block: .2rem; line-height: 1.35 }
 
 /* Diary entries */
 .diary { padding: .25rem .75rem .25rem .25rem; border: 1px solid var(--border); border-radius: var(--radius); background: var(--card) }

@@ -2,7 +2,8 @@
 // alone. The ward office's exports take `Staff`, which refuses anyone who isn't a clerk.
 import calls
 import time { YearMonth }
-import server/backend { Tx, User }
+import server/backend { Staff, Tx, User }
+import server/members { Member }
 import server/private_rows { Private, Reader }
 import ./roles { Role }
 import ./state {
@@ -110,4 +111,13 @@ pub fn version_to_decide(db: State, tx: Tx, key: SubmissionKey) -> Submission {
     :replaced => fail calls.invalid("A newer version has been handed in. Please look at that one.")
     :decided(_) => fail calls.invalid("A clerk has already decided on this version.")
   }
+}
+
+// server/members enforces this, and the page uses it to offer only what would work.
+pub fn may_change_account(staff: Staff, member: Member) -> Bool {
+  member.role < staff.role or (staff.role >= Role.admin.rank() and member.id != staff.id)
+}
+
+pub fn may_edit_details(staff: Staff, member: Member) -> Bool {
+  member.id == staff.id or may_change_account(staff, member)
 }

@@ -4,7 +4,7 @@ import server/two_worlds
 import ./account { joined, signed_in }
 import ./diary { entry_on, write }
 import ./main { play }
-import ./people { invited }
+import ./people { Details, invited }
 import ./returns { hand_in_month }
 
 // This fails if a user can see or change what's another's, or use what's only for staff. It finds
@@ -28,8 +28,12 @@ test "only staff can tell what a member's email address is" with scenarios {
     _ = worlds.secretly_either(
       owner: admin,
       outsiders: [bo, anonymous()],
-      () => admin.post_call(Server.people.invite("Ann", "ann@example.com", :commissioner)),
-      () => admin.post_call(Server.people.invite("Ann", "amy@example.com", :commissioner)),
+      () => admin.post_call(Server.people.invite(:commissioner, "ann@example.com", Details {
+        name: "Ann",
+      })),
+      () => admin.post_call(Server.people.invite(:commissioner, "amy@example.com", Details {
+        name: "Ann",
+      })),
     )
   })
 }
@@ -37,7 +41,7 @@ test "only staff can tell what a member's email address is" with scenarios {
 // List what a lower role may use after `except`, so that a route that's added later is refused too.
 const only_for_admins = """
   /_calls/people/* except /_calls/people/list /_calls/people/invite /_calls/people/withdraw
-  /_calls/people/set_disabled
+  /_calls/people/set_disabled /_calls/people/update
   """
 
 // This is called for each of two users, on one server. If the test can't make an export work, it

@@ -1,18 +1,21 @@
-// What staff and admins do to other people's accounts. Each can change those of a lower rank, and
+// What clerks and admins do to other people's accounts. Each can change those of a lower rank, and
 // admins can also demote or disable each other. Nobody can change their own, so an admin is always
 // left.
 //
 // Nothing here sets a password or an address, since whoever can do that can sign in as anyone, and
 // read what's private to them. People choose their own passwords, by a link that's mailed to them.
+import calls { Edit }
 import server/backend { After, Staff, Tx }
 import server/members
 import server/password_reset
+import ../share/versions { ReturnMonth }
+import ./access
 import ./account
 import ./account { UserName }
 import ./account_mail
 import ./roles
 import ./roles { Role }
-import ./state { database, State }
+import ./state { Appointment, District, database, State }
 
 // If the role went to whoever joined first, a stranger could take over a new server. If no admin
 // can sign in, a new ADMIN_EMAIL adds another, who can then disable the old ones.
@@ -26,45 +29,85 @@ pub fn add_first_admin() {
   )
 }
 
+pub data Details { name: UserName, district: District = "", first_month: ReturnMonth? = none }
+
+// `may_edit` is about their details, and `may_change` about their account.
 pub data Person {
   key id: Text,
-  name: Text,
+  details: Details,
   email: Text,
   role: Role,
   is_invited: Bool,
   is_disabled: Bool,
+  may_edit: Bool,
   may_change: Bool,
 }
 
 export query list(staff: Staff) -> List<Person> {
   database.members().list().items.map(member => Person {
     id: member.id,
-    name: account.name_of(database.state(), member.id),
+    details: details_of(database.state(), member.id),
     email: member.name,
     role: roles.with_rank(member.role),
     is_invited: member.invited,
     is_disabled: member.disabled,
-    may_change: member.role < staff.role
-      or (member.role == staff.role and staff.role >= Role.admin.rank() and member.id != staff.id),
+    may_edit: access.may_edit_details(staff, member),
+    may_change: access.may_change_account(staff, member),
   })
+}
+
+pub fn details_of(db: State, id: Str) -> Details {
+  name = db.names.get(id) else fail calls.not_found("There's no such person.")
+  appointment = db.appointments.get(id) else Appointment {}
+  Details { name, district: appointment.district, first_month: appointment.first_month }
+}
+
+fn save_details(edit db: State, id: Str, details: Details) {
+  db.names.put(id, details.name)
+  db.appointments.put(id, Appointment {
+    district: details.district,
+    first_month: details.first_month,
+  })
+}
+
+export mutation update(
+  staff: Staff,
+  edit db: State,
+  edit tx: Tx,
+  id: Text,
+  change: Edit<Details>,
+) -> Details {
+  member = tx.members.get(id) else fail calls.not_found("There's no such person.")
+  if not access.may_edit_details(staff, member) {
+    fail calls.forbidden("Only an admin can edit another clerk's details.")
+  }
+
+  details = change.over(details_of(db, id))
+  save_details(edit db, id, details)
+  details
 }
 
 // Adds a member, and mails them a link. Until they've used it, inviting them again sends a new one.
 // Checking the mail settings needs a port, which a transaction can't use. So this returns `After`,
 // and Invitation's `save` is the transaction.
-export mutation invite(_: Staff, name: UserName, email: Text, role: Role) -> After<Invitation, ()> {
+export mutation invite(
+  _: Staff,
+  role: Role,
+  email: Text,
+  details: Details,
+) -> After<Invitation, ()> {
   account_mail.check_can_send()
-  After(Invitation { name, email, role })
+  After(Invitation { role, email, details })
 }
 
-data Invitation { name: UserName, email: Text, role: Role }
+data Invitation { role: Role, email: Text, details: Details }
 
 Invitation is backend.Change {
   fn save(self, staff: Staff, edit db: State, edit tx: Tx) {
     if @role is not :commissioner { roles.check_at_least(staff.role, :admin) }
     member = password_reset.invite(edit tx, @email, members.as_staff(staff), database)
     members.set_role(edit tx, member.id, @role.rank(), members.as_staff(staff), database)
-    db.names.put(member.id, @name)
+    save_details(edit db, member.id, @details)
   }
 }
 
@@ -72,6 +115,7 @@ Invitation is backend.Change {
 export mutation withdraw(staff: Staff, edit db: State, edit tx: Tx, id: Text) {
   members.withdraw_invitation(edit tx, id, members.as_staff(staff), database)
   db.names.remove(id)
+  db.appointments.remove(id)
 }
 
 export mutation set_role(staff: Staff, edit _db: State, edit tx: Tx, id: Text, role: Role) {

@@ -1,15 +1,18 @@
-import test_tabs { open_tab }
+import test_tabs { css }
 import server/scenarios { TestClient, anonymous, checkpoint }
 import ./account { mailed_code, signed_in }
+import ./diary { february }
 import ./main { play }
 import ./people
 import ./reset
 import ./roles { Role }
 
-// Returns someone whom the admin has invited, and their account's id.
+// Returns someone whom the admin has invited, and their account's id. A commissioner reports from
+// February 2027.
 pub fn invited(name: Str, role: Role = :commissioner) -> (TestClient, Text) {
   (admin, since) = (signed_in("admin"), checkpoint())
-  admin.send(Server.people.invite(name, "{name}@example.com", role))
+  details = Details { name, first_month: if role is :commissioner { february } else { none } }
+  admin.send(Server.people.invite(role, "{name}@example.com", details))
   anonymous().send(Server.reset.set_password(mailed_code(name, since), "a-password"))
   (signed_in(name), id_of(admin, name))
 }
@@ -19,11 +22,12 @@ pub fn id_of(staff: TestClient, name: Str) -> Text {
   copy (everyone.first_where(it => it.email == "{name}@example.com") else panic("not listed")).id
 }
 
-test "an admin invites someone as staff, demotes them, and disables them"
+test "an admin invites someone as a clerk, demotes them, and disables them"
     with scenarios, test_tabs {
   play(() => {
     (office, since) = (signed_in("admin").open_tab("/"), checkpoint())
     office.click("People")
+    office.click("Invite someone")
     office.type("Their name", "ann")
     office.type("Their email", "ann@example.com")
     office.type("Their role", "clerk")
@@ -32,17 +36,20 @@ test "an admin invites someone as staff, demotes them, and disables them"
 
     ann = signed_in("ann")
     expect ann.send(Server.people.list()).size == 2
-    office.click("Make ann@example.com commissioner")
+    office.click("Manage ann@example.com")
+    office.click("Make commissioner")
+    office.click("Change role")
     expect ann.send(Server.people.list()) fails e and e.kind is :forbidden
-    office.click("Disable ann@example.com")
+    office.click("Manage ann@example.com")
+    office.click("Disable")
     expect ann.send(Server.people.list()) fails e and e.kind is :signed_out
   })
 }
 
-test "staff can't give a role, or change their equals or an admin" with scenarios {
+test "clerks can't give a role, or change their equals or an admin" with scenarios {
   play(() => {
     ((ann, _), _) = (invited("ann", :clerk), invited("bo", :clerk))
-    inviting = Server.people.invite("cy", "cy@example.com", :clerk)
+    inviting = Server.people.invite(:clerk, "cy@example.com", Details { name: "cy" })
     expect ann.send(inviting) fails e and e.kind is :forbidden
     for person in ann.send(Server.people.list()) {
       expect ann.send(Server.people.set_disabled(person.id, true)) fails e and e.kind is :forbidden
@@ -56,5 +63,53 @@ test "an admin can disable another, even the first, but not themselves" with sce
     ann.send(Server.people.set_disabled(id_of(ann, "admin"), true))
     expect first.send(Server.people.list()) fails e and e.kind is :signed_out
     expect ann.send(Server.people.set_disabled(ann_id, true)) fails e and e.kind is :forbidden
+  })
+}
+
+test "a clerk invites a commissioner, moves them to another district, and withdraws the invitation"
+    with scenarios, test_tabs {
+  play(() => {
+    office = invited("cy", :clerk).0.open_tab("/people")
+    office.click("Invite someone")
+    office.type("Their name", "Keiko Sato")
+    office.type("Their email", "keiko@example.com")
+    office.type("Their district", "Honcho 1")
+    office.click("Invite")
+    row = css("tbody tr", showing: "Keiko Sato")
+    expect office.has_text(row, "Honcho 1") and office.has_text(row, "March 2027")
+
+    office.click("Manage keiko@example.com")
+    office.click("Edit details")
+    office.type("Their district", "Sakuragaoka")
+    office.type("First month to report", "December 2026")
+    office.click("Save")
+    expect office.has_text(row, "Sakuragaoka") and office.has_text(row, "December 2026")
+
+    office.click("Manage keiko@example.com")
+    office.click("Withdraw invitation")
+    expect office.count(css("tbody tr")) == 2 and not office.is_visible("Manage admin@example.com")
+  })
+}
+
+test "a clerk can edit their own details, but not an admin's" with scenarios {
+  play(() => {
+    (cy, cy_id) = invited("cy", :clerk)
+    renamed = Details { name: "Chiyo" }
+    _ = cy.send(Server.people.update(cy_id, Edit.of(Details { name: "cy" }, renamed)))
+    expect cy.send(Server.account.me()).name == "Chiyo"
+    expect cy.send(
+      Server.people.update(id_of(cy, "admin"), Edit.of(Details { name: "Admin" }, renamed))
+    ) fails e and e.kind is :forbidden
+  })
+}
+
+test "a clerk can't take over a commissioner's account by inviting them again" with scenarios {
+  play(() => {
+    ((ann, _), (cy, _)) = (invited("ann"), invited("cy", :clerk))
+    expect cy.send(Server.people.invite(:commissioner, "ann@example.com", Details {
+      name: "cy",
+    })) fails e and e.kind is :invalid
+
+    expect ann.send(Server.account.me()).name == "ann"
   })
 }

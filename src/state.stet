@@ -7,13 +7,18 @@ import server/saved_state
 import server/store
 import ../share/activity { Activity }
 import ../share/totals { Totals }
-import ../share/versions { Question }
+import ../share/versions { Question, ReturnMonth }
 import ./roles { Role }
 import ./rules
 
 // A form shows the message that follows each `where`.
 pub type UserName = Text
   where not it.is_blank() and it.char_count() <= 100, "Enter a name of up to 100 characters."
+
+pub type District = Text where it.char_count() <= 60, "Keep the district to 60 characters."
+
+// Where a commissioner serves. A return is due for `first_month` and each one after it.
+pub data Appointment { district: District = "", first_month: ReturnMonth? = none }
 
 pub type Who = Text where it.char_count() <= 100, "Keep this to 100 characters."
 pub type Note = Text where it.char_count() <= 2_000, "Keep the note to 2,000 characters."
@@ -58,7 +63,8 @@ pub fn counted_totals(entries: [CountedEntry]) -> Totals {
 }
 
 pub type State {
-  pub names: store.Table<Text, UserName> = store.Table(),  // by account id
+  pub names: store.Table<Text, UserName> = store.Table(),            // by account id
+  pub appointments: store.Table<Text, Appointment> = store.Table(),  // by account id
   pub entries: store.Table<EntryKey, Private<SavedEntry>, store.InMemory, EntryIndexes> =
     store.Table(),
   pub submissions: store.Table<SubmissionKey, Submission> = store.Table(),
@@ -88,7 +94,7 @@ pub State is saved_state.Stored {
   // This runs after every change, whichever mutation or job made it. If a rule is broken, nothing
   // is saved. state.tests breaks each one on purpose.
   fn rules(before: State, after: State, edit tx: saved_state.Tx) {
-    State { names, entries: _, submissions: _, counted: _ } = after
+    State { names, appointments, entries: _, submissions: _, counted: _ } = after
     reader = private_rows.read_as(tx.user_id)
 
     only_own_name = names.all_changes(before.names, (id, _, _) => id == tx.user_id)
@@ -96,6 +102,9 @@ pub State is saved_state.Stored {
       "only a clerk can set someone else's name",
       only_own_name or rules.is_by_clerk(tx),
     )
+
+    same_appointments = appointments.all_changes(before.appointments, (_, _, _) => false)
+    tx.guard_rule("only a clerk can set an appointment", same_appointments or rules.is_by_clerk(tx))
 
     own_diary = tx.keeps_rule(
       "only its commissioner can change a diary",

@@ -54,6 +54,12 @@ test "only a clerk can set someone else's name" {
   expect broken_by("bo", db => db.names.put("ann", "Ann")).contains("someone else's name")
 }
 
+test "only a clerk can set an appointment" {
+  expect broken_by("cy", :clerk, db => db.appointments.put("ann", Appointment {})) == ""
+  expect broken_by("ann", db => db.appointments.put("ann", Appointment {}))
+    == "only a clerk can set an appointment"
+}
+
 test "only its commissioner can change a diary" {
   rule = "only its commissioner can change a diary"
   anns = entry_of("ann", "2027-02-11")

@@ -1,79 +1,135 @@
-// The staff's list of accounts. For anyone else the query is refused, and they get the error page.
+// The ward office's list of accounts. For a commissioner the query is refused, and they get the
+// error page.
+import fields
+import icons { Icon }
+import time { Date }
+import extra/data_table { DataTable }
+import widgets/dialog
+import widgets/menus
 import ../../src/account
 import ../../src/people { Person }
 import ../../src/roles { Role }
-import ./layout { Field, Shell }
+import ./dates { month_title }
+import ./layout { Shell }
+import ./people_forms { DetailsDialog, InviteDialog }
+
+pub data PersonRow {
+  id: Text,
+  name: Text,
+  email: Text,
+  role: Role,
+  district: Text,
+  first_day: Date?,
+}
+
+pub PersonRow is fields.Fields
+
+fn row_for(person: Person) -> PersonRow {
+  PersonRow {
+    id: person.id,
+    name: person.details.name,
+    email: person.email,
+    role: person.role,
+    district: person.details.district,
+    first_day: person.details.first_month?.first_day(),
+  }
+}
 
 view PeopleScreen() at "/people" in Shell {
   live everyone = await Server.people.list()
   live me = await Server.account.me()
-  live is_admin = @me.role is :admin
+  live columns = [
+    data_table.column("name", "Name", also_shows: ["email"]),
+    data_table.column("role", "Role", filter: true),
+    data_table.column("district", "District"),
+    data_table.column("first_day", "Reports from"),
+    data_table.actions_column("Actions"),
+  ]
+  live table =
+    data_table.table(@everyone.map(row_for), row => row.id, @columns, default_sort: "name")
+  var is_inviting = false
 
   <title>"People"</title>
   <main class="flow">
-    <h1>"People"</h1>
-    <ul class="list">
-      for person in @everyone { <PersonRow person={person} is_admin={@is_admin}/> }
-    </ul>
-    <h2>"Invite someone"</h2>
-    <form
-      class="card"
-      on.submit={
-        await Server.people.invite(form)
-        form.reset()
-      }
-    >
-      <Field label="Their name" name="name" required autocomplete="off"/>
-      <Field label="Their email" name="email" type="email" required autocomplete="off"/>
-      <label>
-        "Their role"
-        <select name="role">
-          for role in Role.all.filter(it => @is_admin or it is :commissioner) key role {
-            <option value={role}>{role.name}</option>
+    <header>
+      <hgroup>
+        <h1>"People"</h1>
+        <p>"Everyone chooses their own password, by a link that's mailed to them."</p>
+      </hgroup>
+      <button class="primary" on.click={@is_inviting = true}>
+        <Icon name={icons.user_plus}/>"Invite someone"
+      </button>
+    </header>
+    <div class="card stack">
+      <DataTable table={@table} label="People">
+        view cell(row, field) {
+          person = @everyone.first_where(it => it.id == row.id) else return
+          match field {
+            "name" => <NameCell person={person}/>
+            "first_day" => if person.details.first_month is some(month) { {month_title(month)} }
+            "actions" => <PersonMenu person={person} is_admin={@me.role is :admin}/>
+            else => "{@table.cell_text(row, field)}"
           }
-        </select>
-      </label>
-      if @is_admin {
-        <p class="muted">"An admin can demote or disable any other admin, including you."</p>
-      }
-      <button class="primary">"Invite"</button>
-    </form>
+        }
+      </DataTable>
+    </div>
   </main>
+  if @is_inviting {
+    <InviteDialog is_admin={@me.role is :admin} on.close={@is_inviting = false}/>
+  }
 }
 
-view PersonRow(person: Person, is_admin: Bool) {
-  <li tabindex="-1">
-    <div>
-      "{person.name} ({person.email})"
-      <small>
-        {person.role.name}
-        if person.is_invited { ", invited" }
-      </small>
-    </div>
-    if person.may_change {
-      for role in Role.all.filter(it => is_admin and it != person.role) key role {
-        <button
-          aria-label="Make {person.email} {role.name}"
-          on.click={await Server.people.set_role(person.id, role)}
-        >
-          "Make {role.name}"
-        </button>
-      }
-      verb = if person.is_disabled { "Enable" } else { "Disable" }
-      <button
-        aria-label="{verb} {person.email}"
-        on.click={await Server.people.set_disabled(person.id, not person.is_disabled)}
-      >
-        {verb}
-      </button>
-      if person.is_invited {
-        <button
-          aria-label="Delete {person.email}"
-          on.click={await Server.people.withdraw(person.id)}
-        >
-          "Delete"
-        </button>
-      }
+view NameCell(person: Person) {
+  <div class="two-lines">
+    <span>
+      <strong>{person.details.name}</strong>
+      if person.is_invited { " " <span class="badge">"Invited"</span> }
+      if person.is_disabled { " " <span class="badge danger">"Disabled"</span> }
+    </span>
+    <small class="muted">{person.email}</small>
+  </div>
+}
+
+view PersonMenu(person: Person, is_admin: Bool) {
+  var is_editing = false
+
+  action give_role(role: Role) {
+    skip if running
+
+    question = "Change {person.details.name}'s role to {role.name}?"
+    if await dialog.confirm(question, detail: meaning_of(role), accept: "Change role") {
+      await Server.people.set_role(person.id, role)
     }
-  </li>
+  }
+
+  if person.may_edit {
+    <menus.Menu class="ghost icon" aria-label="Manage {person.email}">
+      view label() { <Icon name={icons.ellipsis}/> }
+      <menus.MenuItem on.click={@is_editing = true}>"Edit details"</menus.MenuItem>
+      if person.may_change {
+        for role in Role.all if is_admin and role != person.role key role {
+          <menus.MenuItem on.click={give_role(role)}>"Make {role.name}"</menus.MenuItem>
+        }
+        <menus.MenuItem
+          on.click={await Server.people.set_disabled(person.id, not person.is_disabled)}
+        >
+          if person.is_disabled { "Enable" } else { "Disable" }
+        </menus.MenuItem>
+        if person.is_invited {
+          <menus.MenuItem on.click={await Server.people.withdraw(person.id)}>
+            "Withdraw invitation"
+          </menus.MenuItem>
+        }
+      }
+    </menus.Menu>
+  }
+  if @is_editing {
+    <DetailsDialog person={person} on.close={@is_editing = false}/>
+  }
+}
+
+table meaning_of(role: Role) -> Str {
+  :commissioner => "They'll keep a diary, and see only their own returns."
+  :clerk        => "They'll see everyone's totals. Any diary of theirs is kept, but they can't open it."
+  :admin        => "They'll see everyone's totals, and can demote or disable any admin, including you."
 }
