@@ -105,6 +105,6 @@ main > header > hgroup { flex: 1 1 12rem }
 /* A printed return may be passed on, so it leaves out the diary entries. */
 @media print {
   body { background: none }
-  .return { display: block }
-  .breakdown, .standing, .stepper, main > header > button { display: none !important }
+  .return, .review { display: block }
+  .breakdown, .standing, .stepper, .decision, main > header > button { display: none !important }
 }

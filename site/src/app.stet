@@ -10,6 +10,7 @@ import ./diary_screen
 import ./people_screen
 import ./reset_screens
 import ./return_screen
+import ./review_screen
 import ./search_screen
 import ./sign_in { SignInForm }
 

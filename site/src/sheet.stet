@@ -6,14 +6,15 @@ import ../../share/totals { Line, Totals, topic_lines }
 import ../../share/versions { Status, Version }
 import ./dates { day_of }
 
-// One column of totals.
-pub data Figures { heading: Text, totals: Totals }
+// One column of totals. Those that differ from the first column's are marked, unless it's only
+// there as background, as another month is.
+pub data Figures { heading: Text, totals: Totals, is_background: Bool = false }
 
 pub data SheetRow { slug: Text, label: Text }
 
 pub SheetRow is fields.Fields
 
-// `label` draws a line's name. A total is marked if it differs from the first column's.
+// `label` draws a line's name.
 pub view Sheet(figures: [Figures], questioned: Line?, label: view(Line)) {
   live topics =
     topic_lines.filter(line => line == questioned or figures.any(it => it.totals.on(line) > 0))
@@ -28,9 +29,8 @@ pub view Sheet(figures: [Figures], questioned: Line?, label: view(Line)) {
       line = totals.line_with_slug(row.slug) else return
       if figures.first_where(it => it.heading == field) is some(column) {
         count = column.totals.on(line)
-        <span class="figure" class.differs={figures.first()?.totals.on(line) != count}>
-          "{count}"
-        </span>
+        differs = not column.is_background and figures.first()?.totals.on(line) != count
+        <span class.differs={differs} class.muted={column.is_background}>"{count}"</span>
       } else {
         <span class="line" class.topic={line is :topic(_)} class.questioned={line == questioned}>
           label(line)

@@ -1,0 +1,146 @@
+// One commissioner's return, as the ward office sees it.
+import calls
+import icons { Icon }
+import widgets/dialog
+import widgets/toasts
+import ../../share/totals { all_lines }
+import ../../share/versions { Message, ReturnMonth, Version }
+import ../../src/review { Case, WardReturn }
+import ./dates { month_name, month_title }
+import ./layout { Shell }
+import ./sheet { Figures, History, Seal, Sheet, StatusBadge, summary }
+
+view ReviewScreen(month: ReturnMonth, id: Text) at "/ward/{month}/{id}" in Shell {
+  live shown = await Server.review.one(id, month)
+
+  <title>"{@shown.name}, {month_title(month)}"</title>
+  <main class="flow">
+    <header>
+      <hgroup>
+        <h1>{@shown.name}</h1>
+        <p>
+          "Return for {month_title(month)} "
+          <StatusBadge status={versions.status_of(@shown.versions)}/>
+        </p>
+      </hgroup>
+      <Seal version={@shown.versions.last()}/>
+      <button class="ghost wide-only" on.click={Window.print()}>
+        <Icon name={icons.printer}/>"Print"
+      </button>
+    </header>
+    if @shown.versions.last() is some(latest) {
+      if last_reviewed_before(latest, @shown.versions) is some(earlier)
+          and latest.status is :waiting {
+        <p class="alert standing" role="status">{what_changed(earlier, latest)}</p>
+      }
+      <div class="with-aside review">
+        <div class="card stack">
+          <Sheet
+            figures={columns_for(@shown, latest, month)}
+            questioned={latest.review?.question?.line}
+          >
+            view label(line) { {line.label()} }
+          </Sheet>
+        </div>
+        <aside class="stack">
+          if latest.status is :waiting {
+            <DecisionCard
+              case={Case { commissioner_id: id, month, number: latest.number }}
+              latest={latest}
+            />
+          }
+          <History versions={@shown.versions}/>
+        </aside>
+      </div>
+    } else {
+      <p class="empty">"{@shown.name} hasn't handed in this month's return."</p>
+    }
+  </main>
+}
+
+fn last_reviewed_before(latest: Version, all: [Version]) -> Version? {
+  all.last_where(it => it.number < latest.number and it.review is not none)
+}
+
+fn what_changed(earlier: Version, latest: Version) -> Text {
+  line = earlier.review?.question?.line
+    else return "This corrects version {earlier.number}, which was accepted."
+
+  (was, now) = (earlier.totals.on(line), latest.totals.on(line))
+  if was == now {
+    "{line.label()} was questioned, and has been handed in unchanged, as {now}."
+  } else {
+    "{line.label()} was questioned, and has been changed from {was} to {now}."
+  }
+}
+
+fn columns_for(shown: WardReturn, latest: Version, month: ReturnMonth) -> List<Figures> {
+  var columns: List<Figures> = [Figures { heading: "Handed in", totals: latest.totals }]
+  if last_reviewed_before(latest, shown.versions) is some(earlier) {
+    columns.push(Figures { heading: "Version {earlier.number}", totals: earlier.totals })
+  }
+
+  if shown.month_before is some(before) and month.plus_months(-1) is some(previous) {
+    columns.push(Figures { heading: month_name(previous), totals: before, is_background: true })
+  }
+
+  columns
+}
+
+view DecisionCard(case: Case, latest: Version) {
+  live decision = calls.deciding_on(case)
+  var is_asking = false
+
+  action accept() {
+    skip if running
+
+    detail = "The ward's figures will count {summary(latest.totals)}."
+    if await dialog.confirm("Accept this return?", detail: detail, accept: "Accept the totals") {
+      await Server.review.accept(@decision.seen)
+      toasts.show("The return has been accepted.", kind: :success)
+    }
+  }
+
+  action ask(total: Text, message: Message) {
+    skip if running
+
+    line = totals.line_with_slug(total) else fail calls.invalid("Choose a total.", field: "total")
+    await Server.review.question(@decision.seen, line, message)
+    toasts.show("Your question has been sent.", kind: :success)
+  }
+
+  <div class="card stack decision">
+    if @is_asking {
+      <h2>"Question one total"</h2>
+      <form key={case.commissioner_id} on.submit={ask(form)}>
+        <div>
+          <label>
+            "Which total?"
+            <select name="total" required autofocus>
+              <option value="">"Choose one"</option>
+              for line in all_lines key line {
+                <option value={line.slug()}>"{line.label()}: {latest.totals.on(line)}"</option>
+              }
+            </select>
+          </label>
+        </div>
+        <div>
+          <label>"Your question" <textarea name="message" rows="3" required></textarea></label>
+        </div>
+        <footer>
+          <button class="primary">"Send question"</button>
+          <button type="button" class="ghost" on.click={@is_asking = false}>"Cancel"</button>
+        </footer>
+      </form>
+    } else {
+      <h2>"Do these totals look right?"</h2>
+      <button class="primary" on.click={accept()}><Icon name={icons.stamp}/>"Accept"</button>
+      <button on.click={@is_asking = true}>
+        <Icon name={icons.circle_help}/>"Question a total"
+      </button>
+      <small class="muted">
+        "If you question one, the commissioner is shown the diary entries behind it. You never see those."
+      </small>
+    }
+  </div>
+}

@@ -1,0 +1,97 @@
+import test_tabs { css }
+import time { YearMonth }
+import server/scenarios { wait }
+import ../account { signed_in }
+import ../diary { entry_on, write, write_february }
+import ../main { play }
+import ../people { invited }
+import ../returns { hand_in_month, return_of }
+import ../review { accept_month, question_month }
+import ./return_screen { sheet_of }
+
+test "a clerk questions a total, sees the correction and accepts it" with scenarios, test_tabs {
+  play(() => {
+    ((ann, ann_id), (cy, _)) = (invited("ann"), invited("cy", :clerk))
+    write_february(ann)
+    hand_in_month(ann, YearMonth { year: 2027, month: 1 })
+    hand_in_month(ann)
+    tab = cy.open_tab("/ward/2027-02/{ann_id}")
+    tab.click("Question a total")
+    tab.type("Which total?", "Housing: 1")
+    tab.type("Your question", " ")
+    tab.click("Send question")
+    expect tab.is_visible("Write your question, in up to 500 characters.")
+    tab.type("Your question", "Only one?")
+    tab.click("Send question")
+    expect tab.texts(css("hgroup .badge")) == ["Questioned"] and not tab.is_visible("Accept")
+    expect return_of(ann).offer.latest?.review?.question?.line == :topic(:housing)
+
+    write(ann, entry_on("2027-02-20", :consultation, :housing, "Mr Ueda"))
+    hand_in_month(ann)
+    wait(2s)
+    expect tab.is_visible("Housing was questioned, and has been changed from 1 to 2.")
+    expect tab.texts(css(".sheet thead th")) == ["Total", "Handed in", "Version 1", "January"]
+    expect sheet_of(tab) == [
+      "Visits 5 5 1",
+      "Consultations 5 4 1",
+      "Health and medical care 2 2 1",
+      "Living costs 1 1 0",
+      "Housing 2 1 0",
+      "Active days 7 6 1",
+    ]
+    expect tab.texts(css(".differs")) == ["4", "1", "6"]
+
+    tab.click("Accept")
+    tab.click("Accept the totals")
+    expect tab.texts(css("hgroup .badge")) == ["Accepted"]
+    for private in ["Ueda", "Tanaka", "tablets", "2027-02-18"] {
+      expect not tab.received_text().contains(private)
+    }
+  })
+}
+
+test "a clerk is told when a questioned total comes back unchanged" with scenarios, test_tabs {
+  play(() => {
+    ((ann, ann_id), admin) = (invited("ann"), signed_in("admin"))
+    tab = admin.open_tab("/ward/2027-02/{ann_id}")
+    expect tab.is_visible("ann hasn't handed in this month's return.")
+    hand_in_month(ann)
+    question_month(admin, ann_id, :visits)
+    hand_in_month(ann)
+    wait(2s)
+    expect tab.is_visible("Visits was questioned, and has been handed in unchanged, as 0.")
+  })
+}
+
+test "a version that arrives as a clerk is accepting isn't accepted unseen"
+    with scenarios, test_tabs {
+  play(() => {
+    (ann, ann_id) = invited("ann")
+    hand_in_month(ann)
+    tab = signed_in("admin").open_tab("/ward/2027-02/{ann_id}")
+    tab.click("Accept")
+    write(ann, entry_on("2027-02-20"))
+    hand_in_month(ann)
+    wait(2s)
+    tab.click("Accept the totals")
+    expect tab.has_text(css("body"), "changed since") and sheet_of(tab).has("Visits 1")
+    expect return_of(ann).offer.latest?.status == :waiting
+  })
+}
+
+test "a clerk is told if a colleague has decided first" with scenarios, test_tabs {
+  play(() => {
+    ((ann, ann_id), (cy, _)) = (invited("ann"), invited("cy", :clerk))
+    hand_in_month(ann)
+    tab = cy.open_tab("/ward/2027-02/{ann_id}")
+    tab.click("Question a total")
+    tab.type("Which total?", "Visits: 0")
+    tab.type("Your question", "None at all?")
+    tab.set_network(:late_request(5s), only: "/_calls/review/question")
+    tab.click("Send question")
+    accept_month(signed_in("admin"), ann_id)
+    wait(10s)
+    expect tab.has_text(css("body"), "A clerk has already decided on this version.")
+    expect tab.texts(css("hgroup .badge")) == ["Accepted"]
+  })
+}
