@@ -90,6 +90,19 @@ pub fn active_dates(activities: [Activity]) -> Set<Date> {
   dates
 }
 
+// Several returns together. Two people who are active on one date make two active days.
+pub fn add_up(returns: [Totals]) -> Totals {
+  Totals {
+    visits: returns.sum(it => it.visits),
+    consultations: returns.sum(it => it.consultations),
+    active_days: returns.sum(it => it.active_days),
+    topics: Topic.all.map(topic => TopicCount {
+      topic,
+      count: returns.sum(it => it.on(:topic(topic))),
+    }),
+  }
+}
+
 // The entries that are shown for a total are as many as that total. Active days count their dates.
 pub proof fn each_total_is_its_entries(activities: [Activity], line: Line) {
   claim if line is not :active_days {

@@ -50,3 +50,12 @@ test "each line is found by its slug" {
   expect line_with_slug(line.slug()) == line
   expect line_with_slug("notes") is none
 }
+
+test "returns add up line by line" {
+  first = tally([on_day(1, :visit_with_consultation, :work), on_day(2, :visit)])
+  second = tally([on_day(1, :consultation, :work), on_day(1, :consultation, :family)])
+  sum = add_up([first, second])
+  expect main_lines.map(line => sum.on(line)) == [2, 3, 3]
+  expect sum.on(:topic(:work)) == 2 and sum.on(:topic(:family)) == 1
+  expect add_up([]) == tally([])
+}

@@ -34,6 +34,20 @@ pub data Version {
 // A return stands as its latest version does.
 pub fn status_of(versions: [Version]) -> Status { versions.last()?.status else :not_handed_in }
 
+// What counts in the ward's figures. A correction takes over only once it's accepted too.
+pub fn accepted_totals(versions: [Version]) -> Totals? {
+  claim (result is none) == versions.all(it => it.status is not :accepted)
+  claim if result is some(totals) {
+    any i in 0..versions.size {
+      versions[i].status is :accepted
+        and versions[i].totals == totals
+        and every later in i + 1..versions.size { versions[later].status is not :accepted }
+    }
+  }
+
+  versions.last_where(it => it.status is :accepted)?.totals
+}
+
 pub table Obstacle | message: Str {
   month_not_over   | "A return can be handed in once its month is over."
   nothing_new      | "You've already handed in these totals."

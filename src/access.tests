@@ -62,7 +62,7 @@ fn set_up_users(name: Str) -> Customer {
   Customer {
     people: [user],
     staff: [copy admin, copy clerk],
-    staff_only: ["/_calls/people/*", "/_calls/review/*"],
+    staff_only: ["/_calls/people/*", "/_calls/review/*", "/_calls/ward/*"],
     refused: [(signed_out, "/_calls/account/me"), (clerk, only_for_admins)],
     leavers: [(leaver, admin.new_call(Server.people.set_disabled(leaver_id, true)))],
   }

@@ -3,7 +3,8 @@ import ../share/activity { Activity, Kind, Topic }
 import ./account { joined, signed_in }
 import ./main { play }
 
-// Scenes begin on 1 March 2027, so this month has just ended.
+// Scenes begin on 1 March 2027, so February has just ended.
+pub const january = YearMonth { year: 2027, month: 1 }
 pub const february = YearMonth { year: 2027, month: 2 }
 pub const march = YearMonth { year: 2027, month: 3 }
 

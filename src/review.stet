@@ -2,6 +2,7 @@
 import calls { Seen }
 import time { YearMonth }
 import server/backend { Staff, Tx }
+import ../share/calendar
 import ../share/totals { Line, Totals }
 import ../share/versions { Message, Question, ReturnMonth, Version }
 import ./access
@@ -16,7 +17,7 @@ pub data WardReturn { name: Text, versions: List<Version>, month_before: Totals?
 
 export query one(_: Staff, db: State, commissioner_id: Text, month: ReturnMonth) -> WardReturn {
   name = db.names.get(commissioner_id) else fail calls.not_found("There's no such commissioner.")
-  previous = month.plus_months(-1) else panic("a return's month is after 1999")
+  previous = calendar.month_before(month)
   WardReturn {
     name,
     versions: submissions.versions_of(db, commissioner_id, month),

@@ -9,6 +9,7 @@ import ./reset
 import ./returns
 import ./review
 import ./state { database }
+import ./ward
 
 // To keep one user from filling the server, add `calls_per_tenant` (`stet doc OVERLOAD`).
 pub fn config() -> http.Config {
@@ -25,6 +26,7 @@ pub fn add(edit router: backend.Router) {
   reset.add_routes(edit router)
   returns.add_routes(edit router)
   review.add_routes(edit router)
+  ward.add_routes(edit router)
   backend.add_sign_out(edit router, database)
   router.background(() => account_mail.send_codes(database))
   router.background(() => account_mail.send_links(database))

@@ -53,6 +53,14 @@ pub data Submission { totals: Totals, handed_in_at: Moment, outcome: Outcome = :
 // The commissioner's id, the month, and the version's number, which starts at 1.
 pub type SubmissionKey = (Text, YearMonth, Int)
 
+pub data SubmissionIndexes { waiting: store.Index<YearMonth> }
+
+pub SubmissionIndexes is store.Indexes<SubmissionKey, Submission> {
+  fn add_keys(edit self, key: SubmissionKey, submission: Submission) {
+    if submission.outcome is :waiting { @waiting.add(key.1) }
+  }
+}
+
 // The entries that a return's latest version counted, as they were then. Their names and notes
 // aren't copied, so that deleting an entry deletes those.
 pub data Counted { number: Int, entries: List<CountedEntry> }
@@ -67,7 +75,8 @@ pub type State {
   pub appointments: store.Table<Text, Appointment> = store.Table(),  // by account id
   pub entries: store.Table<EntryKey, Private<SavedEntry>, store.InMemory, EntryIndexes> =
     store.Table(),
-  pub submissions: store.Table<SubmissionKey, Submission> = store.Table(),
+  pub submissions: store.Table<SubmissionKey, Submission, store.InMemory, SubmissionIndexes> =
+    store.Table(),
   pub counted: store.Table<(Text, YearMonth), Private<Counted>> = store.Table(),
 }
 

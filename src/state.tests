@@ -4,7 +4,7 @@ import time { Date }
 import ../share/activity { Kind }
 import ../share/totals
 import ./access
-import ./diary { february, march }
+import ./diary { february, january, march }
 
 const now = time.parse("2027-03-01T09:00:00Z") else never
 
@@ -12,8 +12,6 @@ fn entry_of(owner: Str, date: Str, kind: Kind = :visit) -> Private<SavedEntry> {
   entry = Entry { activity: Activity { date: Date.parse(date) else never, kind } }
   Private(owner, SavedEntry { entry, written_at: now })
 }
-
-const january = YearMonth { year: 2027, month: 1 }
 
 // Ann has made one visit in February, and her return for January is waiting.
 fn sample_state() -> State {

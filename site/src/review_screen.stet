@@ -3,6 +3,7 @@ import calls
 import icons { Icon }
 import widgets/dialog
 import widgets/toasts
+import ../../share/calendar
 import ../../share/totals { all_lines }
 import ../../share/versions { Message, ReturnMonth, Version }
 import ../../src/review { Case, WardReturn }
@@ -80,7 +81,8 @@ fn columns_for(shown: WardReturn, latest: Version, month: ReturnMonth) -> List<F
     columns.push(Figures { heading: "Version {earlier.number}", totals: earlier.totals })
   }
 
-  if shown.month_before is some(before) and month.plus_months(-1) is some(previous) {
+  if shown.month_before is some(before) {
+    previous = calendar.month_before(month)
     columns.push(Figures { heading: month_name(previous), totals: before, is_background: true })
   }
 

@@ -1,8 +1,7 @@
 import test_tabs { css }
-import time { YearMonth }
 import server/scenarios { wait }
 import ../account { signed_in }
-import ../diary { entry_on, write, write_february }
+import ../diary { entry_on, january, write, write_february }
 import ../main { play }
 import ../people { invited }
 import ../returns { hand_in_month, return_of }
@@ -13,7 +12,7 @@ test "a clerk questions a total, sees the correction and accepts it" with scenar
   play(() => {
     ((ann, ann_id), (cy, _)) = (invited("ann"), invited("cy", :clerk))
     write_february(ann)
-    hand_in_month(ann, YearMonth { year: 2027, month: 1 })
+    hand_in_month(ann, january)
     hand_in_month(ann)
     tab = cy.open_tab("/ward/2027-02/{ann_id}")
     tab.click("Question a total")

@@ -1,0 +1,74 @@
+// The whole ward's returns, for its clerks.
+import time { YearMonth }
+import server/backend { Now, Staff }
+import server/members { Member }
+import ../share/calendar
+import ../share/totals { Totals }
+import ../share/versions { ReturnMonth, Status }
+import ./people
+import ./roles { Role }
+import ./state { State, database }
+import ./submissions
+
+// One commissioner's month. `latest` and `accepted` differ while a correction is being looked at.
+pub data Standing {
+  key id: Text,
+  name: Text,
+  district: Text,
+  status: Status,
+  latest: Totals?,
+  accepted: Totals?,
+}
+
+pub data Waiting { commissioner_id: Text, month: YearMonth }
+
+// `totals` adds up what has been accepted.
+pub data WardMonth {
+  month: YearMonth,
+  this_month: YearMonth,
+  standings: List<Standing>,
+  totals: Totals,
+}
+
+// With no `month`, this gives the one that has just ended.
+export query month(_: Staff, now: Now, month: ReturnMonth?) -> WardMonth {
+  this_month = calendar.today(now).year_month()
+  shown = month else calendar.month_before(this_month)
+  standings = standings_in(database.state(), database.members().list().items, shown)
+  WardMonth { month: shown, this_month, standings, totals: accepted_in(standings) }
+}
+
+// Every return that needs a clerk, oldest month first, so that a late correction isn't missed.
+export query waiting(_: Staff, db: State) -> List<Waiting> {
+  keys = db.submissions.all_by(it => it.waiting).keys()
+  keys.map(((commissioner_id, month, _)) => Waiting { commissioner_id, month })
+}
+
+// Lists everyone who has handed in this month's return, or owes it.
+pub fn standings_in(db: State, everyone: [Member], month: YearMonth) -> List<Standing> {
+  var standings = List<Standing>()
+  for member in everyone {
+    details = people.details_of(db, member.id)
+    handed_in = submissions.versions_of(db, member.id, month)
+    is_due = is_serving(member) and details.first_month is some(first) and first <= month
+    if handed_in.is_empty() and not is_due { continue }
+    standings.push(Standing {
+      id: member.id,
+      name: details.name,
+      district: details.district,
+      status: versions.status_of(handed_in),
+      latest: handed_in.last()?.totals,
+      accepted: versions.accepted_totals(handed_in),
+    })
+  }
+
+  standings
+}
+
+fn is_serving(member: Member) -> Bool {
+  member.role == Role.commissioner.rank() and not member.disabled and not member.invited
+}
+
+fn accepted_in(standings: [Standing]) -> Totals {
+  totals.add_up(standings.filter_map(it => it.accepted))
+}

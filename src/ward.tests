@@ -1,0 +1,74 @@
+import server/scenarios { TestClient }
+import ./account { joined, signed_in }
+import ./diary { entry_on, february, january, write, write_february }
+import ./main { play }
+import ./people { Details, invited }
+import ./returns { hand_in_month, main_figures }
+import ./review { accept_month, question_month }
+
+// In February, Ann's 5, 4 and 6 are accepted, and so are Bo's 1, 1 and 1. Cy's 2, 0 and 2 are
+// waiting, Di's zeros are questioned, and Ed hasn't handed in. Ann's January is waiting too.
+pub fn fill_ward() -> (TestClient, Text) {
+  admin = signed_in("admin")
+  ((ann, ann_id), (bo, bo_id), (cy, _), (di, di_id)) =
+    (invited("ann"), invited("bo"), invited("cy"), invited("di"))
+  write_february(ann)
+  write(bo, entry_on("2027-02-01", :visit_with_consultation, :health))
+  for date in ["2027-02-05", "2027-02-06"] { write(cy, entry_on(date)) }
+  write(joined("ed"), entry_on("2027-02-07"))
+  for commissioner in [copy ann, bo, cy, di] { hand_in_month(commissioner) }
+  hand_in_month(ann, january)
+  accept_month(admin, ann_id)
+  accept_month(admin, bo_id)
+  question_month(admin, di_id, :visits)
+  (ann, ann_id)
+}
+
+fn listed(clerk: TestClient, shown: YearMonth) -> List<Text> {
+  clerk.send(Server.ward.month(shown)).standings.map(it => "{it.name} {it.status.name}").sorted()
+}
+
+test "the ward's figures count only what was accepted, and each commissioner once" with scenarios {
+  play(() => {
+    ((ann, ann_id), admin) = (fill_ward(), signed_in("admin"))
+    expect main_figures(admin.send(Server.ward.month(none)).totals) == [6, 5, 7]
+
+    write(ann, entry_on("2027-02-20"))
+    hand_in_month(ann)
+    question_month(admin, ann_id, :visits)
+    hand_in_month(ann)
+    expect main_figures(admin.send(Server.ward.month(none)).totals) == [6, 5, 7]
+    accept_month(admin, ann_id)
+    expect main_figures(admin.send(Server.ward.month(none)).totals) == [7, 5, 8]
+  })
+}
+
+test "a month lists those who owe a return, and anyone else who has handed one in" with scenarios {
+  play(() => {
+    ((ann, ann_id), (_, bo_id), _, admin) =
+      (invited("ann"), invited("bo"), invited("cy"), signed_in("admin"))
+    admin.send(Server.people.invite(:commissioner, "di@example.com", Details {
+      name: "di",
+      first_month: january,
+    }))
+
+    hand_in_month(ann, january)
+    expect listed(admin, january) == ["ann waiting"]
+    expect listed(admin, february) == ["ann not_handed_in", "bo not_handed_in", "cy not_handed_in"]
+
+    admin.send(Server.people.set_disabled(ann_id, true))
+    admin.send(Server.people.set_role(bo_id, :clerk))
+    expect listed(admin, january) == ["ann waiting"]
+      and listed(admin, february) == ["cy not_handed_in"]
+  })
+}
+
+test "each waiting return is in the queue once, whatever its month" with scenarios {
+  play(() => {
+    (ann, _) = fill_ward()
+    write(ann, entry_on("2027-01-20"))
+    hand_in_month(ann, january)
+    expect signed_in("admin").send(Server.ward.waiting()).map(it => it.month) == [january, february]
+    expect ann.send(Server.ward.waiting()) fails e and e.kind is :forbidden
+  })
+}
