@@ -29,7 +29,7 @@ fieldset[name=code] { display: contents }
 main > header > hgroup { flex: 1 1 12rem }
 .stepper { display: flex; gap: .25rem; margin-inline-end: .5rem }
 .stepper [aria-disabled=true] { opacity: .35; pointer-events: none }
-.private { display: flex; gap: .35rem; align-items: center }
+main > nav a, .private { display: flex; gap: .35rem; align-items: center }
 .stats.three { grid-template-columns: repeat(3, 1fr); gap: 1rem }
 .badge { font-size: .82rem }
 

@@ -13,6 +13,7 @@ import ./return_screen
 import ./review_screen
 import ./search_screen
 import ./sign_in { SignInForm }
+import ./ward_screen
 
 // A commissioner's family may share their device, so a sign-out leaves nothing on it.
 const config = site.Config { erase_unsent_at_sign_out: true }
@@ -22,7 +23,7 @@ view Home() at "/" in Shell {
   live me = await Server.account.me()
 
   task go_on {
-    router.replace(if @me.role is :commissioner { "/diary" } else { "/people" })
+    router.replace(if @me.role is :commissioner { "/diary" } else { "/ward" })
   }
 
   <main></main>

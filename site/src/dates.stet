@@ -18,12 +18,13 @@ pub fn day_title(date: Date) -> Text {
 // "Mar 1, 2027", as it was in Japan.
 pub fn day_of(moment: Moment) -> Text { locale.date(calendar.today(moment)) }
 
-pub type MonthScreen = diary | own_return
+pub type MonthScreen = diary | own_return | ward
 
 fn address_of(screen: MonthScreen, month: YearMonth) -> Href {
   match screen {
     :diary => "/diary?month={month}"
     :own_return => "/returns/{month}"
+    :ward => "/ward?month={month}"
   }
 }
 

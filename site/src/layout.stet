@@ -44,6 +44,7 @@ pub view Shell(children: view()) in Layout {
           <NavLink section="diary"><Icon name={icons.book_lock}/>"Diary"</NavLink>
           <NavLink section="search"><Icon name={icons.search}/>"Search"</NavLink>
         } else {
+          <NavLink section="ward"><Icon name={icons.inbox}/>"Returns"</NavLink>
           <NavLink section="people"><Icon name={icons.users}/>"People"</NavLink>
         }
         <NavLink section="account"><Icon name={icons.circle_user}/>"Account"</NavLink>

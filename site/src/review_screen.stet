@@ -7,15 +7,28 @@ import ../../share/calendar
 import ../../share/totals { all_lines }
 import ../../share/versions { Message, ReturnMonth, Version }
 import ../../src/review { Case, WardReturn }
+import ../../src/ward
 import ./dates { month_name, month_title }
 import ./layout { Shell }
 import ./sheet { Figures, History, Seal, Sheet, StatusBadge, summary }
 
 view ReviewScreen(month: ReturnMonth, id: Text) at "/ward/{month}/{id}" in Shell {
   live shown = await Server.review.one(id, month)
+  live queue = await Server.ward.waiting()
+  live others = @queue.filter(it => it.month != month or it.commissioner_id != id)
 
   <title>"{@shown.name}, {month_title(month)}"</title>
   <main class="flow">
+    <nav class="row" aria-label="Other returns">
+      <a href="/ward?month={month}">
+        <Icon name={icons.arrow_left}/>"All returns for {month_title(month)}"
+      </a>
+      if (@others.first_where(it => it.month == month) else @others.first()) is some(next) {
+        <a class="end" href="/ward/{next.month}/{next.commissioner_id}">
+          "Next waiting return"<Icon name={icons.arrow_right}/>
+        </a>
+      }
+    </nav>
     <header>
       <hgroup>
         <h1>{@shown.name}</h1>

@@ -1,0 +1,57 @@
+import test_tabs { BrowserTab, css }
+import server/scenarios
+import ../account { signed_in }
+import ../main { play }
+import ../ward { fill_ward }
+
+// Each row of the screen's table, with its cells joined by spaces.
+pub fn rows_of(tab: BrowserTab) -> List<Text> {
+  cells = tab.texts(css("tbody td"))
+  cells.chunks(tab.count(css("thead th"))).map(row => row.filter(it => not it.is_blank()).join(" "))
+}
+
+test "the desk shows each return, and adds up those that were accepted" with scenarios, test_tabs {
+  play(() => {
+    _ = fill_ward()
+    tab = signed_in("admin").open_tab("/")
+    expect tab.texts(css("h1")) == ["Returns for February 2027"]
+    expect rows_of(tab) == [
+      "ann Accepted 5 4 6",
+      "bo Accepted 1 1 1",
+      "cy Waiting 2 0 2",
+      "di Questioned 0 0 0",
+      "ed Not handed in",
+    ]
+    expect tab.texts(css(".progress li"))
+      == ["1 Waiting", "1 Questioned", "1 Not handed in", "2 Accepted"]
+    expect tab.is_visible("From 2 accepted returns, out of 5")
+    expect tab.texts(css(".stats dd")) == ["6", "5", "7"]
+    expect tab.texts(css(".bars .topic")) == ["Health and medical care", "Living costs", "Housing"]
+    expect tab.texts(css(".bars b")) == ["3", "1", "1"]
+    expect (tab.attribute(css(".bars li:last-child .bar"), "style") else "").contains("33%")
+  })
+}
+
+test "a clerk works through the queue, and into another month" with scenarios, test_tabs {
+  play(() => {
+    _ = fill_ward()
+    tab = signed_in("admin").open_tab("/ward")
+    expect tab.is_visible("January 2027 (1)")
+    tab.click("Start reviewing")
+    expect tab.texts(css("h1")) == ["cy"]
+    tab.click("Accept")
+    tab.click("Accept the totals")
+    tab.click("Next waiting return")
+    expect tab.texts(css("h1")) == ["ann"] and tab.has_text(css("hgroup"), "January 2027")
+    expect not tab.is_visible("Next waiting return")
+    tab.click("All returns for January 2027")
+    tab.click("Next month")
+    expect tab.texts(css(".stats dd")) == ["8", "5", "9"] and not tab.is_visible("Start reviewing")
+  })
+}
+
+test "a new ward is told how to begin" with scenarios, test_tabs {
+  play(() => {
+    expect signed_in("admin").open_tab("/").has_text(css(".empty"), "Invite commissioners")
+  })
+}
