@@ -10,3 +10,19 @@ pub fn today(now: Moment) -> Date { time.date(now + 9h) }
 pub fn month_before(month: YearMonth) -> YearMonth {
   month.plus_months(-1) else panic("it isn't the year 0")
 }
+
+// The ward's year runs from April to March, and is named for the year in which it begins.
+pub type FiscalYear = Int where first_year <= it <= 9998
+
+pub fn fiscal_year_of(month: YearMonth) -> Int {
+  if month.month >= 4 { month.year } else { month.year - 1 }
+}
+
+pub fn months_of(year: FiscalYear) -> List<YearMonth> {
+  YearMonth { year, month: 4 }.through(YearMonth { year: year + 1, month: 3 })
+}
+
+// The year that holds the month which has just ended. In April that's still the old one.
+pub fn reporting_year(this_month: YearMonth) -> FiscalYear {
+  FiscalYear.of(fiscal_year_of(month_before(this_month))) else panic("the clock is set")
+}

@@ -2,7 +2,7 @@
 import time { YearMonth }
 import server/backend { Now, Staff }
 import server/members { Member }
-import ../share/calendar
+import ../share/calendar { FiscalYear }
 import ../share/totals { Totals }
 import ../share/versions { ReturnMonth, Status }
 import ./people
@@ -36,6 +36,37 @@ export query month(_: Staff, now: Now, month: ReturnMonth?) -> WardMonth {
   shown = month else calendar.month_before(this_month)
   standings = standings_in(database.state(), database.members().list().items, shown)
   WardMonth { month: shown, this_month, standings, totals: accepted_in(standings) }
+}
+
+// `accepted` is how many of the `listed` commissioners' returns are in the totals.
+pub data MonthSummary { month: YearMonth, listed: Int, accepted: Int, totals: Totals }
+
+pub data WardYear { year: FiscalYear, this_year: Int, months: List<MonthSummary>, totals: Totals }
+
+// It has only the months that have ended.
+export query year(_: Staff, now: Now, year: FiscalYear?) -> WardYear {
+  this_month = calendar.today(now).year_month()
+  shown = year else calendar.reporting_year(this_month)
+  everyone = database.members().list().items
+  months = calendar.months_of(shown)
+    .filter(it => it < this_month)
+    .map(it => summary_of(database.state(), everyone, it))
+  WardYear {
+    year: shown,
+    this_year: calendar.fiscal_year_of(this_month),
+    months,
+    totals: totals.add_up(months.map(it => it.totals)),
+  }
+}
+
+fn summary_of(db: State, everyone: [Member], shown: YearMonth) -> MonthSummary {
+  standings = standings_in(db, everyone, shown)
+  MonthSummary {
+    month: shown,
+    listed: standings.size,
+    accepted: standings.count(it => it.accepted is not none),
+    totals: accepted_in(standings),
+  }
 }
 
 // Every return that needs a clerk, oldest month first, so that a late correction isn't missed.

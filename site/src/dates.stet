@@ -41,7 +41,19 @@ pub view MonthStepper(screen: MonthScreen, month: YearMonth, latest: YearMonth) 
   />
 }
 
-pub view Stepper(unit: Str, previous: Href?, next: Href?) {
+// "April 2026 to March 2027"
+pub fn year_span(year: Int) -> Text { "April {year} to March {year + 1}" }
+
+// Links to the years on either side, on the screen at /`section`.
+pub view YearStepper(section: Str, year: Int, latest: Int) {
+  <Stepper
+    unit="year"
+    previous={if year > first_year { "/{section}?year={year - 1}" } else { none }}
+    next={if year < latest { "/{section}?year={year + 1}" } else { none }}
+  />
+}
+
+view Stepper(unit: Str, previous: Href?, next: Href?) {
   <div class="stepper">
     <a
       class="button icon"

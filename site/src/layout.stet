@@ -45,6 +45,7 @@ pub view Shell(children: view()) in Layout {
           <NavLink section="search"><Icon name={icons.search}/>"Search"</NavLink>
         } else {
           <NavLink section="ward"><Icon name={icons.inbox}/>"Returns"</NavLink>
+          <NavLink section="figures"><Icon name={icons.chart_column}/>"Year"</NavLink>
           <NavLink section="people"><Icon name={icons.users}/>"People"</NavLink>
         }
         <NavLink section="account"><Icon name={icons.circle_user}/>"Account"</NavLink>

@@ -9,6 +9,7 @@ import ./dates { MonthStepper, month_title }
 import ./figures { MainTotals, TopicBars }
 import ./layout { Shell }
 import ./sheet { StatusBadge }
+import ./spreadsheet { DownloadButton, Record }
 
 // In the order that a clerk attends to them.
 const statuses: List<Status> = [:waiting, :questioned, :not_handed_in, :accepted]
@@ -37,6 +38,10 @@ fn row_for(standing: Standing) -> StandingRow {
     consultations: standing.latest?.on(:consultations),
     active_days: standing.latest?.on(:active_days),
   }
+}
+
+fn record_for(standing: Standing) -> Record {
+  Record { labels: [standing.name, standing.district], totals: standing.accepted }
 }
 
 view WardScreen(month: ReturnMonth? = none) at "/ward" in Shell {
@@ -73,12 +78,19 @@ view WardScreen(month: ReturnMonth? = none) at "/ward" in Shell {
       <Progress standings={@shown.standings}/>
       <Standings standings={@shown.standings} month={@shown.month}/>
       <section class="stack">
-        <hgroup>
-          <h2>"The ward's figures"</h2>
-          <p>
-            "From {@accepted.with_noun("accepted return", "accepted returns")}, out of {@shown.standings.size}"
-          </p>
-        </hgroup>
+        <header>
+          <hgroup>
+            <h2>"The ward's figures"</h2>
+            <p>
+              "From {@accepted.with_noun("accepted return", "accepted returns")}, out of {@shown.standings.size}"
+            </p>
+          </hgroup>
+          <DownloadButton
+            name="ward-{@shown.month}.csv"
+            headings={["Commissioner", "District"]}
+            records={@shown.standings.map(record_for)}
+          />
+        </header>
         <MainTotals figures={@shown.totals}/>
         <TopicBars figures={@shown.totals}/>
       </section>

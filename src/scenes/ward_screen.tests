@@ -1,7 +1,9 @@
 import test_tabs { BrowserTab, css }
 import server/scenarios
 import ../account { signed_in }
+import ../diary { january }
 import ../main { play }
+import ../review { accept_month }
 import ../ward { fill_ward }
 
 // Each row of the screen's table, with its cells joined by spaces.
@@ -53,5 +55,46 @@ test "a clerk works through the queue, and into another month" with scenarios, t
 test "a new ward is told how to begin" with scenarios, test_tabs {
   play(() => {
     expect signed_in("admin").open_tab("/").has_text(css(".empty"), "Invite commissioners")
+  })
+}
+
+// The downloaded spreadsheet's first few columns, with each row's cells joined by commas.
+fn downloaded(tab: BrowserTab, columns: Int) -> List<Text> {
+  tab.click("Spreadsheet")
+  text = (tab.downloads().last() else never).text()
+  text.trim()
+    .lines()
+    .map(
+      line => line.replace("\"", "").replace("\u{feff}", "").split(',').list()[..columns].join(",")
+    )
+}
+
+test "a month's spreadsheet has only accepted totals" with scenarios, test_tabs {
+  play(() => {
+    _ = fill_ward()
+    expect downloaded(signed_in("admin").open_tab("/ward"), 8) == [
+      "Commissioner,District,Visits,Consultations,Active days,Care at home,Long-term care insurance,Health and medical care",
+      "ann,,5,4,6,0,0,2",
+      "bo,,1,1,1,0,0,1",
+      "cy,,,,,,,",
+      "di,,,,,,,",
+      "ed,,,,,,,",
+    ]
+  })
+}
+
+test "the year adds up its months" with scenarios, test_tabs {
+  play(() => {
+    ((_, ann_id), admin) = (fill_ward(), signed_in("admin"))
+    accept_month(admin, ann_id, january)
+    tab = admin.open_tab("/figures")
+    rows = rows_of(tab)
+    expect rows.size == 11 and rows[0] == "April 2026 0 of 0 0 0 0"
+    expect rows[9..] == ["January 2027 1 of 1 1 1 1", "February 2027 2 of 5 6 5 7"]
+    expect tab.texts(css(".stats dd")) == ["7", "6", "8"]
+      and tab.texts(css(".bars b")) == ["4", "1", "1"]
+    expect downloaded(tab, 5)[10..] == ["January 2027,1,1,1,1", "February 2027,2,6,5,7"]
+    tab.click("Previous year")
+    expect tab.texts(css(".stats dd")) == ["0", "0", "0"] and rows_of(tab).size == 12
   })
 }
