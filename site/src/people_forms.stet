@@ -4,7 +4,7 @@ import time { YearMonth }
 import widgets/dialog
 import widgets/toasts
 import ../../share/calendar
-import ../../src/people { Person }
+import ../../src/people { Details, Person }
 import ../../src/roles { Role }
 import ./dates { month_title }
 import ./layout { Field }
@@ -12,32 +12,31 @@ import ./layout { Field }
 pub view InviteDialog(is_admin: Bool, on.close) {
   var role = Role.commissioner
   var this_month = calendar.today(Clock.now()).year_month()
+  var draft = Draft<Details>.blank().preset((edit new) => new.first_month.set(@this_month))
 
   <dialog.AlertDialog aria-label="Invite someone" on.close={on.close()}>
     <h2>"Invite someone"</h2>
     <form
+      edits={edit @draft}
+      key={1}
       on.submit={
         await Server.people.invite(@role, form)
         toasts.show("The invitation is on its way.", kind: :success)
         await on.close()
       }
     >
-      <Field label="Their name" name="name" required autocomplete="off"/>
+      <Field label="Their name" value={edit @draft.name} required autocomplete="off"/>
       <Field label="Their email" name="email" type="email" required autocomplete="off"/>
       if is_admin {
         <label>
           "Their role"
-          <select value={edit @role}>
+          <select value={edit @role} on.change={@draft.first_month.switch(@role is :commissioner)}>
             for choice in Role.all key choice { <option value={choice}>{choice.name}</option> }
           </select>
         </label>
       }
       if @role is :commissioner {
-        <Field label="Their district" name="district" autocomplete="off"/>
-        <label>
-          "First month to report"
-          <select name="first_month" value="{@this_month}"><MonthOptions saved={none}/></select>
-        </label>
+        <AppointmentFields details={edit @draft} saved_month={none}/>
       } else if @role is :admin {
         <p class="muted">"An admin can demote or disable any other admin, including you."</p>
       }
@@ -64,14 +63,7 @@ pub view DetailsDialog(person: Person, on.close) {
     >
       <Field label="Their name" value={edit @draft.name} required/>
       if person.role is :commissioner {
-        <Field label="Their district" value={edit @draft.district}/>
-        <label>
-          "First month to report"
-          <select value={edit @draft.first_month}>
-            <option value="">"No returns are due"</option>
-            <MonthOptions saved={person.details.first_month}/>
-          </select>
-        </label>
+        <AppointmentFields details={edit @draft} saved_month={person.details.first_month}/>
       }
       <footer>
         <button class="primary">"Save"</button>
@@ -81,15 +73,23 @@ pub view DetailsDialog(person: Person, on.close) {
   </dialog.AlertDialog>
 }
 
-// The months from two years ago to six months ahead, newest first, and any other that's `saved`.
-// Not every browser has a picker for a month.
-view MonthOptions(saved: YearMonth?) {
+// The month is a select, since not every browser has a picker for one.
+view AppointmentFields(edit details: Draft<Details>, saved_month: YearMonth?) {
   var this_month = calendar.today(Clock.now()).year_month()
-  live months = months_around(@this_month, saved)
 
-  for month in @months key month { <option value="{month}">{month_title(month)}</option> }
+  <Field label="Their district" value={edit @details.district} autocomplete="off"/>
+  <label>
+    "First month to report"
+    <select value={edit @details.first_month}>
+      <option value="">"No returns are due"</option>
+      for month in months_around(@this_month, saved_month) key month {
+        <option value="{month}">{month_title(month)}</option>
+      }
+    </select>
+  </label>
 }
 
+// From six months ahead back to two years ago, and any other that's `saved`.
 fn months_around(middle: YearMonth, saved: YearMonth?) -> List<YearMonth> {
   var months = List<YearMonth>()
   for offset in -24..=6 { months.push(middle.plus_months(offset) else continue) }

@@ -69,10 +69,8 @@ view WardScreen(month: ReturnMonth? = none) at "/ward" in Shell {
     }
     if @shown.standings.is_empty() {
       <p class="empty">
-        <span>
-          "No returns are due for this month. Invite commissioners under "
-          <a href="/people">"People"</a> "."
-        </span>
+        "No returns are due for this month."
+        <a class="button" href="/people">"Invite commissioners"</a>
       </p>
     } else {
       <Progress standings={@shown.standings}/>
