@@ -64,6 +64,12 @@ main > nav a, .private { display: flex; gap: .35rem; align-items: center }
 .kinds label:has(:focus-visible) { outline: 2px solid var(--ring); outline-offset: 2px }
 
 /* A return */
+.reminder { display: flex; gap: .7rem; align-items: center; font-weight: 600; text-decoration: none }
+.reminder:not(.warning) { background: color-mix(in oklab, var(--primary) 12%, var(--card)); color: var(--primary-text) }
+.reminder span { flex: 1 }
+.reminder:hover span { text-decoration: underline }
+.reminder + .reminder { margin-top: .5rem }
+.return-card { --gap: .7rem }
 .return { display: grid; grid-template: auto 1fr / 27rem minmax(0, 1fr); gap: 1.5rem 2rem; align-items: start }
 .return > .breakdown { grid-area: 1 / 2 / 3; margin: 0; padding: 0; border: 0 }
 .breakdown > header { margin: 0; display: flex; gap: 1rem; align-items: start; justify-content: space-between }

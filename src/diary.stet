@@ -5,17 +5,29 @@ import time { Date, YearMonth }
 import server/backend { Now, Tx, User }
 import server/private_rows { Private, Reader }
 import ../share/calendar
+import ../share/versions { ReturnMonth, Version }
 import ./access
 import ./state { DiaryEntry, Entry, EntryKey, Note, SavedEntry, State }
+import ./submissions
 
-pub data DiaryMonth { month: YearMonth, today: Date, entries: List<DiaryEntry> }
+pub data DiaryMonth {
+  month: YearMonth,
+  today: Date,
+  entries: List<DiaryEntry>,
+  handed_in: Version?,
+}
 
 // With no `month`, this gives the current one.
-export query month(user: User, db: State, now: Now, month: YearMonth?) -> DiaryMonth {
+export query month(user: User, db: State, now: Now, month: ReturnMonth?) -> DiaryMonth {
   reader = access.own_diary(user)
   today = calendar.today(now)
   shown = month else today.year_month()
-  DiaryMonth { month: shown, today, entries: newest_first(access.entries_in(db, reader, shown)) }
+  DiaryMonth {
+    month: shown,
+    today,
+    entries: newest_first(access.entries_in(db, reader, shown)),
+    handed_in: submissions.versions_of(db, reader.owner, shown).last(),
+  }
 }
 
 // Ids are in the order that the entries were written.

@@ -5,6 +5,7 @@ import ./account
 import ./account_mail
 import ./diary
 import ./people
+import ./progress
 import ./reset
 import ./returns
 import ./review
@@ -23,6 +24,7 @@ pub fn add(edit router: backend.Router) {
   account.add_routes(edit router)
   diary.add_routes(edit router)
   people.add_routes(edit router)
+  progress.add_routes(edit router)
   reset.add_routes(edit router)
   returns.add_routes(edit router)
   review.add_routes(edit router)

@@ -11,6 +11,11 @@ pub fn versions_of(db: State, commissioner_id: Str, month: YearMonth) -> List<Ve
   rows.map(row => shown(db, row.key().2, row.value()))
 }
 
+// The months that someone has handed in, oldest first.
+pub fn months_of(db: State, commissioner_id: Str) -> List<YearMonth> {
+  db.submissions.all().under(commissioner_id).keys().filter(key => key.2 == 1).map(key => key.1)
+}
+
 fn shown(db: State, number: Int, saved: Submission) -> Version {
   Version {
     number,

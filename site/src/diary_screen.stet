@@ -1,19 +1,25 @@
 // A commissioner's diary, a month at a time.
 import icons { Icon }
 import router
-import time { Date, YearMonth }
-import ../../share/totals
-import ../../src/diary
+import time { Date }
+import ../../share/totals { Totals }
+import ../../share/versions { ReturnMonth }
+import ../../src/diary { DiaryMonth }
+import ../../src/progress
 import ./dates { MonthStepper, month_name, month_title }
 import ./entry_form { NewEntryDialog }
 import ./entry_list { EntryDays }
 import ./figures { MainTotals }
 import ./layout { Shell }
 import ./month_calendar { MonthCalendar }
+import ./reminders { Reminders }
+import ./sheet { StatusBadge }
 
-view DiaryScreen(month: YearMonth? = none) at "/diary" in Shell {
+view DiaryScreen(month: ReturnMonth? = none) at "/diary" in Shell {
   live page = await Server.diary.month(month)
+  live to_do = await Server.progress.to_do()
   live activities = @page.entries.map(row => row.entry.activity)
+  live figures = totals.tally(@activities)
   var writing_for: Date? = none
 
   <title>"Diary, {month_title(@page.month)}"</title>
@@ -28,9 +34,10 @@ view DiaryScreen(month: YearMonth? = none) at "/diary" in Shell {
         <Icon name={icons.plus}/>"New entry"
       </button>
     </header>
+    <Reminders to_do={@to_do}/>
     <div class="with-aside">
       <div class="stack">
-        <MainTotals figures={totals.tally(@activities)}/>
+        <MainTotals figures={@figures}/>
         <div class="diary">
           if @page.entries.is_empty() {
             <p class="empty">"Nothing is written for {month_name(@page.month)} yet."</p>
@@ -48,6 +55,7 @@ view DiaryScreen(month: YearMonth? = none) at "/diary" in Shell {
           />
           <small class="muted">"Active days are circled. Press a day to write about it."</small>
         </div>
+        <ReturnCard page={@page} figures={@figures}/>
       </aside>
     </div>
   </main>
@@ -61,4 +69,28 @@ view DiaryScreen(month: YearMonth? = none) at "/diary" in Shell {
       }
     />
   }
+}
+
+view ReturnCard(page: DiaryMonth, figures: Totals) {
+  live is_over = page.month < page.today.year_month()
+
+  <div class="card stack return-card">
+    <div class="row">
+      <h2>"{month_name(page.month)}'s return"</h2>
+      if @is_over {
+        <span class="end"><StatusBadge status={page.handed_in?.status else :not_handed_in}/></span>
+      }
+    </div>
+    <small class="muted">
+      match page.handed_in {
+        some(version)
+          if version.totals
+            != figures => "Your diary has changed, and the ward office still has the totals that you handed in."
+        some(_) => "What you handed in matches your diary."
+        none if @is_over => "It's worked out for you. Check it, and hand it in."
+        none => "It adds itself up as you write. You can hand it in once the month is over."
+      }
+    </small>
+    <a class="button" href="/returns/{page.month}">"Open the return"</a>
+  </div>
 }

@@ -42,6 +42,7 @@ pub view Shell(children: view()) in Layout {
       <nav aria-label="Main">
         if @me.role is :commissioner {
           <NavLink section="diary"><Icon name={icons.book_lock}/>"Diary"</NavLink>
+          <NavLink section="returns"><Icon name={icons.clipboard_list}/>"Returns"</NavLink>
           <NavLink section="search"><Icon name={icons.search}/>"Search"</NavLink>
         } else {
           <NavLink section="ward"><Icon name={icons.inbox}/>"Returns"</NavLink>

@@ -1,0 +1,71 @@
+import calls { Edit }
+import test_tabs { css }
+import time { YearMonth }
+import server/scenarios { move_clock }
+import ../account { joined, signed_in }
+import ../diary { entry_on, february, january, write, write_february }
+import ../main { play }
+import ../people { Details, invited }
+import ../returns { hand_in_month }
+import ../review { question_month }
+import ./ward_screen { rows_of }
+
+test "a commissioner's year has what they handed in, or else their diary"
+    with scenarios, test_tabs {
+  play(() => {
+    ann = joined("ann")
+    write_february(ann)
+    hand_in_month(ann)
+    write(ann, entry_on("2027-02-20"))
+    tab = ann.open_tab("/returns")
+    expect rows_of(tab).size == 12
+      and rows_of(tab)[..3] == [
+        "March 2027 In progress 1 0 1",
+        "February 2027 Waiting diary changed since 5 4 6",
+        "January 2027 Not handed in 1 1 1",
+      ]
+    expect tab.texts(css(".stats dd")) == ["7", "5", "8"]
+      and tab.texts(css(".bars b")) == ["3", "1", "1"]
+
+    tab.visit("/diary?month=2027-02")
+    expect tab.has_text(css(".return-card"), "Waiting")
+      and tab.has_text(css(".return-card"), "still has")
+    tab.click("Open the return")
+    expect tab.address() == "/returns/2027-02"
+  })
+}
+
+test "the diary reminds a commissioner of questions first, and then of what's due"
+    with scenarios, test_tabs {
+  play(() => {
+    ((ann, ann_id), admin) = (invited("ann"), signed_in("admin"))
+    tab = ann.open_tab("/diary")
+    expect tab.texts(css(".reminder")) == ["February 2027 is ready to hand in"]
+    hand_in_month(ann)
+    tab.reload()
+    expect tab.count(css(".reminder")) == 0
+
+    question_month(admin, ann_id, :visits)
+    was = Details { name: "ann", first_month: february }
+    november = YearMonth { year: 2026, month: 11 }
+    _ = admin.send(Server.people.update(ann_id, Edit.of(was, Details {
+      ..was,
+      first_month: november,
+    })))
+
+    hand_in_month(ann, january)
+    tab.reload()
+    expect tab.texts(css(".reminder"))
+      == ["The ward office has a question about February 2027", "November 2026 is ready to hand in"]
+    expect tab.is_visible("After these, you have 1 more return to do.")
+  })
+}
+
+test "nothing is due from a commissioner until their first month has ended"
+    with scenarios, test_tabs {
+  play(() => {
+    ann = joined("ann")
+    move_clock(-48h)
+    expect ann.open_tab("/diary").count(css(".reminder")) == 0
+  })
+}
