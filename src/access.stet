@@ -54,11 +54,32 @@ fn rows_in(db: State, reader: Reader, month: YearMonth) -> List<Row> {
 
 fn without_words(rows: [Row], reader: Reader) -> List<CountedEntry> {
   claim result.size == rows.size
+  claim every i in 0..rows.size {
+    result[i].id == rows[i].0.2 and rows[i].1.read(reader)?.entry.activity == result[i].activity
+  }
 
   rows.map(((key, stored)) => CountedEntry {
     id: key.2,
     activity: open(stored, reader).entry.activity,
   })
+}
+
+// A proof, which nothing calls: a month counts each entry that's filed under it, and no other.
+pub fn counts_just_the_month(db: State, reader: Reader, month: YearMonth, id: Text) -> Bool {
+  claim result
+
+  rows = rows_in(db, reader, month)
+  counted = countable(db, reader, month)
+  prove every row in rows {
+    row.0.0 == reader.owner and row.0.1 == month and db.entries.row(row.0) is not none
+  }
+
+  prove if db.entries.row((reader.owner, month, id)) is not none {
+    any i in 0..rows.size { rows[i].0.2 == id }
+  }
+
+  prove counted.size == rows.size and every i in 0..rows.size { counted[i].id == rows[i].0.2 }
+  counted.any(it => it.id == id) == db.entries.has((reader.owner, month, id))
 }
 
 // What the month's latest version counted, which is nothing if it hasn't been handed in.

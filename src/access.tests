@@ -1,15 +1,17 @@
+import calls { Edit, Seen }
 import server/access_test { Customer }
-import server/scenarios { anonymous }
+import server/scenarios { TestClient, anonymous, checkpoint, stored_rows }
 import server/two_worlds
+import ../share/totals
 import ./account { joined, signed_in }
-import ./diary { entry_on, write }
+import ./diary { correct, entries_of, entry_on, erase, february, write }
 import ./main { play }
-import ./people { Details, invited }
-import ./returns { hand_in_month }
+import ./people { Details, id_of, invited }
+import ./returns { Offer, hand_in_month }
+import ./review { accept_month, question_month }
 
-// This fails if a user can see or change what's another's, or use what's only for staff. It finds
-// each export by itself, so keep it when you replace the example. If the app is meant to share
-// something, list that here.
+// This fails if a commissioner can see or change what's another's, or use what's only for the ward
+// office. It finds each export by itself.
 test "each route keeps users apart" with scenarios {
   set_time_limit(5m)
   access_test.run(play, set_up_users, [
@@ -18,10 +20,77 @@ test "each route keeps users apart" with scenarios {
   ])
 }
 
-// The test above lets a `:shared` route send anything. This one plays a scene twice, changing only
-// a secret, and fails if any route then sends an outsider something different. Copy it for each
-// thing that your app hides, such as a private title or a bid.
-test "only staff can tell what a member's email address is" with scenarios {
+// These play a scene twice, changing only a secret, and fail if any route then sends an outsider
+// something different.
+test "nobody can tell what a commissioner has done to their diary since handing in" with scenarios {
+  set_time_limit(5m)
+  two_worlds.run(play, worlds => {
+    ((ann, ann_id), (bo, _), admin) = (invited("ann"), invited("bo"), signed_in("admin"))
+    for who in ["Mr Ito", "Ms Mori"] { write(ann, entry_on("2027-02-03", who: who)) }
+    hand_in_month(ann)
+    [kept, deleted] = entries_of(ann) else never
+    _ = worlds.secretly(owner: ann, outsiders: [admin, bo, anonymous()], () => {
+      erase(ann, deleted)
+      correct(ann, kept, entry_on("2027-01-09", :consultation, :health, "Ms Mori"))
+      ann.post_call(Server.diary.add(entry_on("2027-03-01", who: "Mrs Abe")))
+    })
+
+    try_own_writes([admin, bo, anonymous()], kept)
+    use_the_office(admin, ann_id)
+  })
+}
+
+test "two diaries with the same totals look the same to everyone else" with scenarios {
+  set_time_limit(5m)
+  two_worlds.run(play, worlds => {
+    ((ann, ann_id), admin) = (invited("ann"), signed_in("admin"))
+    write(ann, entry_on("2027-02-01", :meeting))
+    row = copy entries_of(ann)[0]
+    _ = worlds.secretly_either(
+      owner: ann,
+      outsiders: [admin],
+      () => ann.post_call(Server.diary.add(entry_on("2027-02-03", who: "Mr Ito"))),
+      () => ann.post_call(Server.diary.add(entry_on("2027-02-27", who: "Ms Mori"))),
+    )
+
+    hand_in_month(ann)
+    try_own_writes([admin], row)
+    use_the_office(admin, ann_id)
+    hand_in_month(ann)
+    accept_month(admin, ann_id)
+  })
+}
+
+// The outsiders send the writes that two_worlds can't make up by itself.
+fn try_own_writes(outsiders: [TestClient], row: DiaryEntry) {
+  offer = Offer { month: february, totals: totals.tally([]), latest: none }
+  for outsider in outsiders {
+    _ = outsider.post_call(Server.diary.update(row.id, Edit.of(row.entry, entry_on("2027-02-10"))))
+    _ = outsider.post_call(Server.returns.hand_in(Seen.of(offer)))
+  }
+}
+
+// A new account's id would give the secret away if it counted the changes before it.
+fn use_the_office(admin: TestClient, commissioner_id: Str) {
+  question_month(admin, commissioner_id, :visits)
+  admin.send(Server.people.invite(:commissioner, "di@example.com", Details { name: "di" }))
+  admin.send(Server.people.withdraw(id_of(admin, "di")))
+}
+
+test "a deleted entry's words aren't kept with its return, or written to the log" with scenarios {
+  play(() => {
+    (ann, since) = (joined("ann"), checkpoint())
+    write(ann, entry_on("2027-02-03", who: "Mrs Hashimoto"))
+    hand_in_month(ann)
+    expect stored_rows().any(row => row.value.contains("Hashimoto"))
+    _ = ann.send(Server.diary.search("Hashimoto"))
+    erase(ann, entries_of(ann)[0])
+    expect not stored_rows().any(row => row.value.contains("Hashimoto"))
+    expect since.places_reached("Hashimoto").is_empty()
+  })
+}
+
+test "only the ward office can tell what someone's email address is" with scenarios {
   set_time_limit(5m)
   two_worlds.run(play, worlds => {
     (admin, (bo, _)) = (signed_in("admin"), invited("bo"))
@@ -35,6 +104,9 @@ test "only staff can tell what a member's email address is" with scenarios {
         name: "Ann",
       })),
     )
+
+    write(bo, entry_on("2027-02-03"))
+    try_own_writes([bo, anonymous()], entries_of(bo)[0])
   })
 }
 

@@ -57,6 +57,8 @@ test "the diary reminds a commissioner of questions first, and then of what's du
     tab.reload()
     expect tab.texts(css(".reminder"))
       == ["The ward office has a question about February 2027", "November 2026 is ready to hand in"]
+    expect joined("bo").open_tab("/diary").texts(css(".reminder"))
+      == ["February 2027 is ready to hand in"]
     expect tab.is_visible("After these, you have 1 more return to do.")
   })
 }

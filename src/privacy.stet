@@ -1,0 +1,61 @@
+// Proofs that what a clerk is sent doesn't depend on any diary. Nothing calls these. Each makes a
+// reply, swaps every diary for any other, and makes the reply again.
+import time { YearMonth }
+import server/backend { Staff }
+import server/members { Member }
+import ../share/versions { ReturnMonth }
+import ./review
+import ./state { State }
+import ./ward
+
+type Reply<T, E> = sent(T) | refused(E)
+
+fn reply<T, E>(query: fn() -> T fails E) -> Reply<T, E> {
+  :sent(query() catch error { return :refused(error) })
+}
+
+fn with_diaries_of(db: State, other: State) -> State {
+  var swapped = copy db
+  swapped.entries = copy other.entries
+  swapped.counted = copy other.counted
+  swapped
+}
+
+pub fn a_return_hides_the_diary(
+  staff: Staff,
+  db: State,
+  other: State,
+  id: Text,
+  month: ReturnMonth,
+) -> ProofOnly<Bool> fails nothing {
+  claim result
+
+  swapped = with_diaries_of(db, other)
+  first = reply(() => review.one(staff, db, id, month))
+  second = reply(() => review.one(staff, swapped, id, month))
+  proof_only(identical(first, second))
+}
+
+pub fn the_queue_hides_the_diary(staff: Staff, db: State, other: State) -> ProofOnly<Bool>
+    fails nothing {
+  claim result
+
+  first = reply(() => ward.waiting(staff, db))
+  second = reply(() => ward.waiting(staff, with_diaries_of(db, other)))
+  proof_only(identical(first, second))
+}
+
+// The ward's month and year are made from these standings alone.
+pub fn the_desk_hides_the_diary(
+  db: State,
+  other: State,
+  everyone: [Member],
+  month: YearMonth,
+) -> ProofOnly<Bool> fails nothing {
+  claim result
+
+  swapped = with_diaries_of(db, other)
+  first = reply(() => ward.standings_in(db, everyone, month))
+  second = reply(() => ward.standings_in(swapped, everyone, month))
+  proof_only(identical(first, second))
+}
