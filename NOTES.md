@@ -55,3 +55,4 @@ The return:
 - A commissioner who is made a clerk can't open their diary until they're a commissioner again.
   Their returns stay with the ward.
 - A date before the year 2000 is taken for a slip, and refused.
+- A commissioner is mailed a link when a total is questioned. The mail names only the month.

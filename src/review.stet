@@ -6,6 +6,7 @@ import ../share/calendar
 import ../share/totals { Line, Totals }
 import ../share/versions { Message, Question, ReturnMonth, Version }
 import ./access
+import ./question_mail
 import ./state { Decision, State, Submission, Verdict }
 import ./submissions
 
@@ -38,6 +39,7 @@ export mutation question(
   message: Message,
 ) {
   decide(edit db, tx, seen.value, :questioned(Question { line, message }))
+  question_mail.queue(edit tx, seen.value.commissioner_id, seen.value.month)
 }
 
 fn decide(edit db: State, tx: Tx, case: Case, verdict: Verdict) {

@@ -1,0 +1,39 @@
+import server/scenarios { becomes_true, checkpoint, kill, last_as_reply, set_peer, start, wait }
+import ./account { signed_in }
+import ./main { play }
+import ./people { invited }
+import ./returns { hand_in_month }
+import ./review { question_month }
+
+test "a question is mailed to its commissioner, even after an outage and a restart" with scenarios {
+  play(() => {
+    (ann, ann_id) = invited("ann")
+    hand_in_month(ann)
+    set_peer("smtp", :down)
+    question_month(signed_in("admin"), ann_id, :visits)
+    wait(10s)
+    kill()
+    set_peer("smtp", :ok)
+    since = checkpoint()
+    start([])
+    expect becomes_true(15m, () => not since.outgoing_calls("MAIL ann@example.com").is_empty())
+    sent = last_as_reply(since.outgoing_calls("MAIL ann@example.com"))
+    expect sent.body.lines()[0] == "https://app.example/returns/2027-02"
+    expect sent.contains("February 2027") and not sent.contains("Could you check")
+  })
+}
+
+test "a question that has been answered meanwhile isn't mailed" with scenarios {
+  play(() => {
+    (ann, ann_id) = invited("ann")
+    hand_in_month(ann)
+    set_peer("smtp", :down)
+    question_month(signed_in("admin"), ann_id, :visits)
+    wait(10s)
+    hand_in_month(ann)
+    since = checkpoint()
+    set_peer("smtp", :ok)
+    wait(5m)
+    expect since.outgoing_calls("MAIL").is_empty()
+  })
+}
