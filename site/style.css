@@ -12,11 +12,12 @@
   --paper: light-dark(#faf7f1, #171614);
 }
 
-body { background: var(--paper) }
+html, body { background: var(--paper) }
 
 /* Signing in */
 .porch { max-width: 28rem; padding-top: 10vh }
 .porch > .brand { display: flex; gap: .6rem; align-items: center; justify-content: center; font: 600 1.5rem var(--font-heading); color: var(--primary-text) }
+.refusal { font-size: 1.4rem }
 .sign-in { width: 100%; max-width: 26rem; margin-inline: auto }
 .signed-out { visibility: hidden }
 .sign-in-again { width: 26rem; border: 0; background: none; box-shadow: none }
@@ -35,6 +36,9 @@ main > nav a, .private { display: flex; gap: .35rem; align-items: center }
 
 /* A table takes its rows' color from --background. */
 .card:has(table) { --background: var(--card); --gap: .6rem; padding-block: .5rem 1rem }
+.card:has(table):has(input) { padding-top: 1.1rem }
+.alert { max-width: none }
+.alert:not(.warning) { background: color-mix(in oklab, var(--primary) 10%, var(--card)) }
 .two-lines { display: grid; padding-block: .2rem; line-height: 1.35 }
 
 /* Diary entries */
@@ -64,8 +68,7 @@ main > nav a, .private { display: flex; gap: .35rem; align-items: center }
 .kinds label:has(:focus-visible) { outline: 2px solid var(--ring); outline-offset: 2px }
 
 /* A return */
-.reminder { display: flex; gap: .7rem; align-items: center; font-weight: 600; text-decoration: none }
-.reminder:not(.warning) { background: color-mix(in oklab, var(--primary) 12%, var(--card)); color: var(--primary-text) }
+.reminder { color: var(--foreground); display: flex; gap: .7rem; align-items: center; font-weight: 600; text-decoration: none }
 .reminder span { flex: 1 }
 .reminder:hover span { text-decoration: underline }
 .reminder + .reminder { margin-top: .5rem }
@@ -73,7 +76,7 @@ main > nav a, .private { display: flex; gap: .35rem; align-items: center }
 .return { display: grid; grid-template: auto 1fr / 27rem minmax(0, 1fr); gap: 1.5rem 2rem; align-items: start }
 .return > .breakdown { grid-area: 1 / 2 / 3; margin: 0; padding: 0; border: 0 }
 .breakdown > header { margin: 0; display: flex; gap: 1rem; align-items: start; justify-content: space-between }
-.breakdown > header > button { flex: none }
+.breakdown > header > hgroup { flex: 1 1 14rem }
 .standing { display: grid; gap: .3rem }
 .standing p { margin: 0 }
 .standing q { font-size: 1.1rem; color: var(--foreground); overflow-wrap: anywhere }
@@ -104,13 +107,13 @@ main > nav a, .private { display: flex; gap: .35rem; align-items: center }
 
 @media (max-width: 30rem) {
   .date-and-who { grid-template-columns: minmax(0, 1fr) }
-  .kind-icon { display: none }
+  .kind-icon, .seal { display: none }
   .kinds label { padding: .4rem .8rem }
 }
 
 /* A printed return may be passed on, so it leaves out the diary entries. */
 @media print {
-  body { background: none }
-  .return, .review { display: block }
-  .breakdown, .standing, .stepper, .decision, main > header > button { display: none !important }
+  html, body { background: none }
+  .return, .review { display: flex; flex-direction: column; align-items: stretch }
+  .breakdown, .standing, .stepper, .decision, main > header > button, .shell > header > .row { display: none !important }
 }

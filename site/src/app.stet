@@ -4,7 +4,7 @@ import calls { CallError }
 import router
 import site
 import ../../src/account
-import ./layout { Porch, Shell }
+import ./layout { Layout, Porch, Shell }
 import ./account_screen
 import ./diary_screen
 import ./people_screen
@@ -33,12 +33,16 @@ view Home() at "/" in Shell {
 
 // This takes a screen's place if there's no such address, or if a query that the screen awaits is
 // refused.
-view ErrorPage(error: CallError) at else in Porch {
-  // If a session has just ended, the layout is already offering a sign-in.
-  if error.kind is :signed_out and not Server.session_ended {
-    <SignInForm/>
-  } else {
-    <h1>{error.message}</h1>
-    <a href="/">"Go to the first screen"</a>
-  }
+view ErrorPage(error: CallError) at else in Layout {
+  <Porch>
+    // If a session has just ended, the layout is already offering a sign-in.
+    if error.kind is :signed_out and not Server.session_ended {
+      <SignInForm/>
+    } else {
+      <div class="card stack">
+        <h1 class="refusal">{error.message}</h1>
+        <a href="/">"Go to the first screen"</a>
+      </div>
+    }
+  </Porch>
 }

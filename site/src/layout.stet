@@ -23,7 +23,9 @@ pub view Layout(children: view()) {
 }
 
 // Goes around the screens that need no account.
-pub view Porch(children: view()) in Layout {
+pub view PublicLayout(children: view()) in Layout { <Porch>children()</Porch> }
+
+pub view Porch(children: view()) {
   <main class="flow narrow porch">
     <p class="brand"><Icon name={icons.notebook_pen}/>"Diary and Return"</p>
     children()

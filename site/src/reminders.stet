@@ -15,7 +15,7 @@ pub view Reminders(to_do: [ToDo]) {
         <span>"The ward office has a question about {month_title(item.month)}"</span>
       } else {
         <Icon name={icons.send}/>
-        <span>"{month_title(item.month)} is ready to hand in"</span>
+        <span>"Your return for {month_title(item.month)} is due"</span>
       }
       <Icon name={icons.chevron_right}/>
     </a>

@@ -149,10 +149,10 @@ view DecisionCard(case: Case, latest: Version) {
       </form>
     } else {
       <h2>"Do these totals look right?"</h2>
-      <button class="primary" on.click={accept()}><Icon name={icons.stamp}/>"Accept"</button>
-      <button on.click={@is_asking = true}>
-        <Icon name={icons.circle_help}/>"Question a total"
-      </button>
+      <div class="row">
+        <button class="primary" on.click={accept()}><Icon name={icons.stamp}/>"Accept"</button>
+        <button on.click={@is_asking = true}>"Question a total"</button>
+      </div>
       <small class="muted">
         "If you question one, the commissioner is shown the diary entries behind it. You never see those."
       </small>

@@ -40,7 +40,7 @@ test "the diary reminds a commissioner of questions first, and then of what's du
   play(() => {
     ((ann, ann_id), admin) = (invited("ann"), signed_in("admin"))
     tab = ann.open_tab("/diary")
-    expect tab.texts(css(".reminder")) == ["February 2027 is ready to hand in"]
+    expect tab.texts(css(".reminder")) == ["Your return for February 2027 is due"]
     hand_in_month(ann)
     tab.reload()
     expect tab.count(css(".reminder")) == 0
@@ -55,10 +55,12 @@ test "the diary reminds a commissioner of questions first, and then of what's du
 
     hand_in_month(ann, january)
     tab.reload()
-    expect tab.texts(css(".reminder"))
-      == ["The ward office has a question about February 2027", "November 2026 is ready to hand in"]
+    expect tab.texts(css(".reminder")) == [
+      "The ward office has a question about February 2027",
+      "Your return for November 2026 is due",
+    ]
     expect joined("bo").open_tab("/diary").texts(css(".reminder"))
-      == ["February 2027 is ready to hand in"]
+      == ["Your return for February 2027 is due"]
     expect tab.is_visible("After these, you have 1 more return to do.")
   })
 }
