@@ -31,13 +31,15 @@ pub data OwnMonth { month: YearMonth, status: Status, totals: Totals, has_change
 
 pub data OwnYear { year: FiscalYear, this_month: YearMonth, months: List<OwnMonth>, totals: Totals }
 
-// It has the months that have begun.
+// It has the months that have begun, apart from empty ones before the commissioner's first.
 export query year(user: User, db: State, now: Now, year: FiscalYear?) -> OwnYear {
   reader = access.own_diary(user)
   this_month = calendar.today(now).year_month()
   shown = year else calendar.reporting_year(this_month)
-  months =
-    calendar.months_of(shown).filter(it => it <= this_month).map(it => own_month(db, reader, it))
+  first_month = db.appointments.get(reader.owner)?.first_month else this_month
+  begun = calendar.months_of(shown).filter(month => month <= this_month)
+  var months = begun.map(month => own_month(db, reader, month))
+  months.retain(it => it.month >= first_month or it.status is not :not_handed_in or it.totals.active_days > 0)
   OwnYear { year: shown, this_month, months, totals: totals.add_up(months.map(it => it.totals)) }
 }
 

@@ -43,14 +43,13 @@ pub data MonthSummary { month: YearMonth, listed: Int, accepted: Int, totals: To
 
 pub data WardYear { year: FiscalYear, this_year: Int, months: List<MonthSummary>, totals: Totals }
 
-// It has only the months that have ended.
+// It has the months that have ended, and for which anyone was listed.
 export query year(_: Staff, now: Now, year: FiscalYear?) -> WardYear {
   this_month = calendar.today(now).year_month()
   shown = year else calendar.reporting_year(this_month)
   everyone = database.members().list().items
-  months = calendar.months_of(shown)
-    .filter(it => it < this_month)
-    .map(it => summary_of(database.state(), everyone, it))
+  ended = calendar.months_of(shown).filter(it => it < this_month)
+  months = ended.map(it => summary_of(database.state(), everyone, it)).filter(it => it.listed > 0)
   WardYear {
     year: shown,
     this_year: calendar.fiscal_year_of(this_month),

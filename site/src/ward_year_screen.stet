@@ -61,7 +61,7 @@ view WardYearScreen(year: FiscalYear? = none) at "/figures" in Shell {
     <MainTotals figures={@shown.totals}/>
     <TopicBars figures={@shown.totals}/>
     <div class="card">
-      <data_table.Table table={@table} label="Months" empty="No month of this year has ended yet.">
+      <data_table.Table table={@table} label="Months" empty="There are no returns for this year.">
         view cell(row, field) {
           month = row.first_day.year_month()
           match field {

@@ -59,7 +59,7 @@ view YearScreen(year: FiscalYear? = none) at "/returns" in Shell {
     </header>
     <Reminders to_do={@to_do}/>
     <div class="card">
-      <data_table.Table table={@table} label="Months" empty="This year hasn't begun.">
+      <data_table.Table table={@table} label="Months" empty="You have no returns for this year.">
         view cell(row, field) {
           month = row.first_day.year_month()
           match field {

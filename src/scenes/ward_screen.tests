@@ -88,13 +88,12 @@ test "the year adds up its months" with scenarios, test_tabs {
     ((_, ann_id), admin) = (fill_ward(), signed_in("admin"))
     accept_month(admin, ann_id, january)
     tab = admin.open_tab("/figures")
-    rows = rows_of(tab)
-    expect rows.size == 11 and rows[0] == "April 2026 0 of 0 0 0 0"
-    expect rows[9..] == ["January 2027 1 of 1 1 1 1", "February 2027 2 of 5 6 5 7"]
+    expect rows_of(tab) == ["January 2027 1 of 1 1 1 1", "February 2027 2 of 5 6 5 7"]
     expect tab.texts(css(".stats dd")) == ["7", "6", "8"]
       and tab.texts(css(".bars b")) == ["4", "1", "1"]
-    expect downloaded(tab, 5)[10..] == ["January 2027,1,1,1,1", "February 2027,2,6,5,7"]
+    expect downloaded(tab, 5)[1..] == ["January 2027,1,1,1,1", "February 2027,2,6,5,7"]
     tab.click("Previous year")
-    expect tab.texts(css(".stats dd")) == ["0", "0", "0"] and rows_of(tab).size == 12
+    expect tab.texts(css(".stats dd")) == ["0", "0", "0"]
+      and tab.is_visible("There are no returns for this year.")
   })
 }

@@ -18,12 +18,11 @@ test "a commissioner's year has what they handed in, or else their diary"
     hand_in_month(ann)
     write(ann, entry_on("2027-02-20"))
     tab = ann.open_tab("/returns")
-    expect rows_of(tab).size == 12
-      and rows_of(tab)[..3] == [
-        "March 2027 In progress 1 0 1",
-        "February 2027 Waiting diary changed since 5 4 6",
-        "January 2027 Not handed in 1 1 1",
-      ]
+    expect rows_of(tab) == [
+      "March 2027 In progress 1 0 1",
+      "February 2027 Waiting diary changed since 5 4 6",
+      "January 2027 Not handed in 1 1 1",
+    ]
     expect tab.texts(css(".stats dd")) == ["7", "5", "8"]
       and tab.texts(css(".bars b")) == ["3", "1", "1"]
 
@@ -62,6 +61,8 @@ test "the diary reminds a commissioner of questions first, and then of what's du
     expect joined("bo").open_tab("/diary").texts(css(".reminder"))
       == ["Your return for February 2027 is due"]
     expect tab.is_visible("After these, you have 1 more return to do.")
+    tab.visit("/returns")
+    expect rows_of(tab).size == 5 and rows_of(tab)[4] == "November 2026 Not handed in 0 0 0"
   })
 }
 
