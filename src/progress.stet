@@ -39,7 +39,9 @@ export query year(user: User, db: State, now: Now, year: FiscalYear?) -> OwnYear
   first_month = db.appointments.get(reader.owner)?.first_month else this_month
   begun = calendar.months_of(shown).filter(month => month <= this_month)
   var months = begun.map(month => own_month(db, reader, month))
-  months.retain(it => it.month >= first_month or it.status is not :not_handed_in or it.totals.active_days > 0)
+  months.retain(
+    it => it.month >= first_month or it.status is not :not_handed_in or it.totals.active_days > 0
+  )
   OwnYear { year: shown, this_month, months, totals: totals.add_up(months.map(it => it.totals)) }
 }
 

@@ -7,7 +7,7 @@ import ../../share/calendar
 import ../../share/totals { all_lines }
 import ../../share/versions { Message, ReturnMonth, Version }
 import ../../src/review { Case, WardReturn }
-import ../../src/ward
+import ../../src/ward { Waiting }
 import ./dates { month_name, month_title }
 import ./layout { Shell }
 import ./sheet { Figures, History, Seal, Sheet, StatusBadge, summary }
@@ -15,7 +15,6 @@ import ./sheet { Figures, History, Seal, Sheet, StatusBadge, summary }
 view ReviewScreen(month: ReturnMonth, id: Text) at "/ward/{month}/{id}" in Shell {
   live shown = await Server.review.one(id, month)
   live queue = await Server.ward.waiting()
-  live others = @queue.filter(it => it.month != month or it.commissioner_id != id)
 
   <title>"{@shown.name}, {month_title(month)}"</title>
   <main class="flow">
@@ -23,7 +22,7 @@ view ReviewScreen(month: ReturnMonth, id: Text) at "/ward/{month}/{id}" in Shell
       <a href="/ward?month={month}">
         <Icon name={icons.arrow_left}/>"All returns for {month_title(month)}"
       </a>
-      if (@others.first_where(it => it.month == month) else @others.first()) is some(next) {
+      if next_after(@queue, month, id) is some(next) {
         <a class="end" href="/ward/{next.month}/{next.commissioner_id}">
           "Next waiting return"<Icon name={icons.arrow_right}/>
         </a>
@@ -70,6 +69,14 @@ view ReviewScreen(month: ReturnMonth, id: Text) at "/ward/{month}/{id}" in Shell
       <p class="empty">"{@shown.name} hasn't handed in this month's return."</p>
     }
   </main>
+}
+
+// Goes round the queue, so that a clerk who skips a return still reaches all the others.
+fn next_after(queue: [Waiting], month: ReturnMonth, id: Str) -> Waiting? {
+  others = queue.filter(it => it.month != month or it.commissioner_id != id)
+  later =
+    others.first_where(it => it.month > month or (it.month == month and it.commissioner_id > id))
+  if later is none { others.first() } else { later }
 }
 
 fn last_reviewed_before(latest: Version, all: [Version]) -> Version? {

@@ -16,6 +16,8 @@ view SearchScreen() at "/search" in Shell {
     <h1>"Search your diary"</h1>
     <input
       type="search"
+      style.width="100%"
+      style.max-width="none"
       aria-label="Words to find"
       placeholder="A name, a topic or a word from a note"
       value={edit @words}

@@ -1,6 +1,6 @@
-import test_tabs { css }
+import test_tabs { css, open_tab }
 import server/scenarios { wait }
-import ../account { joined, signed_in }
+import ../account { joined, sign_in_by_form, signed_in }
 import ../diary { entries_of, entry_on, march, write, write_february }
 import ../main { play }
 
@@ -125,5 +125,33 @@ test "a search lists a resident's entries under their months" with scenarios, te
     expect tab.texts(css(".entry-title")) == ["Mrs Tanaka Visit", "Mrs Tanaka Visit"]
     tab.type("Words to find", "tanaka clinic")
     expect tab.is_visible("0 entries found")
+  })
+}
+
+test "an entry is moved to another date while a second device writes" with scenarios, test_tabs {
+  play(() => {
+    ann = joined("ann")
+    write(ann, entry_on("2027-02-10", who: "Mr Ito"))
+    tab = ann.open_tab("/diary?month=2027-02")
+    tab.click("Edit Mr Ito on Wed, Feb 10")
+    tab.type("Date", "2027-02-12")
+    write(ann, entry_on("2027-02-12", who: "Ms Mori"))
+    wait(2s)
+    expect tab.texts(css(".stats dd")) == ["2", "0", "2"]
+    tab.click("Save")
+    expect tab.texts(css(".stats dd")) == ["2", "0", "1"] and tab.texts(css(".day h3 b")) == ["12"]
+    expect tab.count(css("dialog")) == 0 and tab.is_visible("Your diary has been changed.")
+    expect tab.texts(css("#notices")).all(it => it.is_blank())
+  })
+}
+
+test "a sign-out clears the diary from every tab" with scenarios, test_tabs {
+  play(() => {
+    write(joined("ann"), entry_on("2027-03-01", who: "Mr Ito"))
+    tab = open_tab("/")
+    sign_in_by_form(tab, "ann", "a-password")
+    expect tab.is_visible("Mr Ito")
+    open_tab("/").click("Sign out")
+    expect tab.is_visible("Sign in") and not tab.is_visible("Mr Ito")
   })
 }

@@ -1,8 +1,9 @@
 import test_tabs { BrowserTab, css }
 import server/scenarios
-import ../account { signed_in }
+import ../account { joined, signed_in }
 import ../diary { january }
 import ../main { play }
+import ../returns { hand_in_month }
 import ../review { accept_month }
 import ../ward { fill_ward }
 
@@ -95,5 +96,17 @@ test "the year adds up its months" with scenarios, test_tabs {
     tab.click("Previous year")
     expect tab.texts(css(".stats dd")) == ["0", "0", "0"]
       and tab.is_visible("There are no returns for this year.")
+  })
+}
+
+test "a clerk who skips every return is shown each in turn" with scenarios, test_tabs {
+  play(() => {
+    for name in ["ann", "bo", "cy"] { hand_in_month(joined(name)) }
+    tab = signed_in("admin").open_tab("/ward")
+    tab.click("Start reviewing")
+    for name in ["ann", "bo", "cy", "ann"] {
+      expect tab.texts(css("h1")) == [name]
+      tab.click("Next waiting return")
+    }
   })
 }
