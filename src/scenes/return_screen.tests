@@ -58,6 +58,7 @@ test "an accepted return is shown beside a diary that has changed since" with sc
     tab = ann.open_tab("/returns/2027-02")
     expect tab.texts(css(".sheet thead th")) == ["Total", "Handed in", "Diary now"]
     expect sheet_of(tab) == ["Visits 1 1", "Consultations 0 1", "Work 0 1", "Active days 1 1"]
+    expect tab.texts(css(".seal > *")) == ["Accepted", "Mar 1, 2027", "Admin"]
     expect tab.count(css(".differs")) == 2 and tab.is_visible("Hand in a correction")
     expect tab.has_text(css(".standing"), "still has the totals that you handed in")
   })
@@ -126,6 +127,8 @@ test "a questioned total is corrected in place, and handed in again" with scenar
       "Changed since to Visit with consultation (Housing) on Thu, Feb 18. It no longer counts here.",
     ]
     expect sheet_of(tab).has("Health and medical care 2 1") and sheet_of(tab).has("Housing 1 2")
+
+    expect tab.is_visible("Health and medical care: 2") and tab.count(css(".seal")) == 0
 
     tab.click("Hand in again")
     tab.click("Send the totals")

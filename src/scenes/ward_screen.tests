@@ -1,7 +1,7 @@
 import test_tabs { BrowserTab, css }
 import server/scenarios
 import ../account { joined, signed_in }
-import ../diary { january }
+import ../diary { entry_on, january, write }
 import ../main { play }
 import ../returns { hand_in_month }
 import ../review { accept_month }
@@ -27,6 +27,10 @@ test "the desk shows each return, and adds up those that were accepted" with sce
     ]
     expect tab.texts(css(".progress li"))
       == ["1 Waiting", "1 Questioned", "1 Not handed in", "2 Accepted"]
+    for (status, share) in [("waiting", "1"), ("accepted", "2")] {
+      expect (tab.attribute(css(".segments .is-{status}"), "style") else "").contains(share)
+    }
+
     expect tab.is_visible("From 2 accepted returns, out of 5")
     expect tab.texts(css(".stats dd")) == ["6", "5", "7"]
     expect tab.texts(css(".bars .topic")) == ["Health and medical care", "Living costs", "Housing"]
@@ -108,5 +112,19 @@ test "a clerk who skips every return is shown each in turn" with scenarios, test
       expect tab.texts(css("h1")) == [name]
       tab.click("Next waiting return")
     }
+  })
+}
+
+test "a correction is listed as one, and isn't counted until it's accepted"
+    with scenarios, test_tabs {
+  play(() => {
+    (ann, _) = fill_ward()
+    write(ann, entry_on("2027-02-20"))
+    hand_in_month(ann)
+    tab = signed_in("admin").open_tab("/ward")
+    expect rows_of(tab)[0] == "ann Waiting correction 6 4 7"
+    expect tab.texts(css(".stats dd")) == ["6", "5", "7"] and downloaded(tab, 5)[1] == "ann,,5,4,6"
+    tab.click("ann")
+    expect tab.is_visible("This corrects version 1, which was accepted.")
   })
 }
