@@ -67,7 +67,7 @@ pub fn tally(activities: [Activity]) -> Totals {
   // No consultation is lost, or counted under two topics.
   claim result.topics.sum(it => it.count) == result.consultations
 
-  Totals {
+  totals = Totals {
     visits: activities.count(it => it.kind.is_visit),
     consultations: activities.count(it => it.kind.is_consultation),
     active_days: active_dates(activities).size,
@@ -76,6 +76,14 @@ pub fn tally(activities: [Activity]) -> Totals {
       count: activities.count(it => it.topic == topic),
     }),
   }
+
+  prove every topic: Topic {
+    totals.on(:topic(topic)) == activities.count(it => it.topic == topic)
+  } by {
+    cases topic
+  }
+
+  totals
 }
 
 pub fn active_dates(activities: [Activity]) -> Set<Date> {
