@@ -35,6 +35,17 @@ fn newest_first(entries: [DiaryEntry]) -> List<DiaryEntry> {
   entries.sorted_by(row => (row.entry.activity.date, row.id[..])).reversed()
 }
 
+// The names in the diary, with the latest first. Most visits are to someone who has been seen
+// before.
+export query names(user: User, db: State) -> List<Text> {
+  named = access.entries_where(db, access.own_diary(user), entry => not entry.who.is_blank())
+  var distinct = Set<Text>()
+  for row in newest_first(named) { distinct.add(row.entry.who) }
+  var listed = List<Text>()
+  for name in distinct { listed.push(name) }
+  listed
+}
+
 pub data Found { entries: List<DiaryEntry>, has_more: Bool }
 
 const max_found = 100

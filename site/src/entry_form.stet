@@ -1,14 +1,18 @@
 // The dialogs in which an entry is written and corrected. What's typed is about residents, so the
 // forms never store it on the device.
 import editing { Draft }
+import text_search
 import time { Date, YearMonth }
+import widgets/combobox
 import widgets/dialog
 import widgets/toasts
 import ../../share/activity { Kind, Topic }
 import ../../src/diary
-import ../../src/state { DiaryEntry, Entry }
+import ../../src/state { DiaryEntry, Entry, Who }
 import ./dates { day_title }
 import ./entry_list { KindIcon }
+
+const max_suggestions = 6
 
 // `on.written` gives the entry's month, when the dialog is about to close.
 pub view NewEntryDialog(date: Date, on.written: YearMonth, on.close) {
@@ -76,12 +80,7 @@ view EntryFields(edit entry: Draft<Entry>) {
 
   <div class="date-and-who">
     <div><label>"Date" <input type="date" value={edit @entry.activity.date} required/></label></div>
-    <div>
-      <label>
-        "Who or where"
-        <input id="entry-who" value={edit @entry.who} autocomplete="off" autofocus/>
-      </label>
-    </div>
+    <WhoField who={edit @entry.who}/>
   </div>
   <fieldset class="kinds">
     <legend>"What did you do?"</legend>
@@ -111,4 +110,31 @@ view EntryFields(edit entry: Draft<Entry>) {
     </div>
   }
   <div><label>"Private note" <textarea rows="2" value={edit @entry.note}></textarea></label></div>
+}
+
+// Suggests names from the diary once something has been typed.
+view WhoField(edit who: Draft<Who>) {
+  live known = Server.diary.names()
+  live typed = Text(@who.text())
+  live matches = (@known else []).filter(
+    name => not @typed.is_blank() and name != @typed and text_search.contains(name, @typed)
+  )
+
+  <div>
+    <label>
+      "Who or where"
+      <combobox.Combobox
+        id="entry-who"
+        text={@typed}
+        options={@matches[..min(@matches.size, max_suggestions)]}
+        no_options=""
+        form-part={edit @who}
+        autofocus
+        on.input={editing.enter(edit @who, value)}
+        on.pick={editing.enter(edit @who, value)}
+      >
+        view row(name) { {name} }
+      </combobox.Combobox>
+    </label>
+  </div>
 }

@@ -67,10 +67,15 @@ pub view EntryRow(row: DiaryEntry, counted_as: Activity? = none, children: view(
       children()
     </div>
     <div class="entry-buttons">
-      <button class="ghost icon" aria-label="Edit {@title}" on.click={@is_editing = true}>
+      <button
+        class="ghost icon"
+        aria-label="Edit {@title}"
+        data-tip="Edit"
+        on.click={@is_editing = true}
+      >
         <Icon name={icons.pencil}/>
       </button>
-      <button class="ghost icon" aria-label="Delete {@title}" on.click={delete()}>
+      <button class="ghost icon" aria-label="Delete {@title}" data-tip="Delete" on.click={delete()}>
         <Icon name={icons.trash_2}/>
       </button>
     </div>

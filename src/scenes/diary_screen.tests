@@ -155,3 +155,23 @@ test "a sign-out clears the diary from every tab" with scenarios, test_tabs {
     expect tab.is_visible("Sign in") and not tab.is_visible("Mr Ito")
   })
 }
+
+test "the form suggests names from one's own diary, and refuses one that's too long"
+    with scenarios, test_tabs {
+  play(() => {
+    ann = joined("ann")
+    write_february(ann)
+    write(joined("bo"), entry_on("2027-02-01", who: "Mrs Takagi"))
+    tab = ann.open_tab("/diary")
+    tab.click("New entry")
+    tab.type("Who or where", "x".repeat(101))
+    tab.click("Save")
+    expect tab.is_visible("Keep this to 100 characters.")
+
+    tab.type("Who or where", "mrs")
+    expect tab.texts(css("[role=option]")) == ["Mrs Tanaka", "Mrs Abe"]
+    tab.click(css("[role=option]", text: "Mrs Abe"))
+    tab.click("Save")
+    expect entries_of(ann, march)[0].entry.who == "Mrs Abe"
+  })
+}
