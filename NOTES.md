@@ -49,10 +49,13 @@ The return:
 - Handing in again with the same totals is refused, unless it answers a question.
 - Handing in again while a version is waiting replaces that version.
 - A return keeps the date, kind and topic of each entry that it counted, for its commissioner alone.
-  It keeps no names or notes, so deleting an entry removes those from the app.
+  It keeps no names or notes, so once an entry is deleted, no screen can show those.
 - A return is due for each month from a commissioner's first month, which the clerk sets. Someone
   who is disabled, or hasn't accepted their invitation, isn't listed as owing one.
 - A commissioner who is made a clerk can't open their diary until they're a commissioner again.
   Their returns stay with the ward.
 - A date before the year 2000 is taken for a slip, and refused.
 - A commissioner is mailed a link when a total is questioned. The mail names only the month.
+- A commissioner can hand in a month before their first, though it isn't due.
+- A printed return has its totals and history, and no diary entries.
+- What's typed in an entry or a search isn't stored on the device, so a reload loses it.
