@@ -37,20 +37,15 @@ view ReturnScreen(month: ReturnMonth, edit total: Text = "") at "/returns/{month
     <Standing own={@own}/>
     <div class="return">
       <div class="card stack">
-        <Sheet figures={columns_for(@own)} questioned={@questioned}>
-          view label(line) {
-            <button
-              class="link row-link"
-              aria-current={if line == @chosen { "true" }}
-              on.click={
-                @total = line.slug()
-                Window.scroll_into_view("breakdown")
-              }
-            >
-              {line.label()}
-            </button>
+        <Sheet
+          figures={columns_for(@own)}
+          questioned={@questioned}
+          chosen={@chosen}
+          on.choose={
+            @total = value.slug()
+            Window.scroll_into_view("breakdown")
           }
-        </Sheet>
+        />
       </div>
       <Breakdown own={@own} line={@chosen}/>
       <div class="stack"><History versions={@own.versions}/></div>

@@ -51,9 +51,7 @@ view ReviewScreen(month: ReturnMonth, id: Text) at "/ward/{month}/{id}" in Shell
           <Sheet
             figures={columns_for(@shown, latest, month)}
             questioned={latest.review?.question?.line}
-          >
-            view label(line) { {line.label()} }
-          </Sheet>
+          />
         </div>
         <aside class="stack">
           if latest.status is :waiting {

@@ -14,8 +14,8 @@ pub data SheetRow { slug: Text, label: Text }
 
 pub SheetRow is fields.Fields
 
-// `label` draws a line's name.
-pub view Sheet(figures: [Figures], questioned: Line?, label: view(Line)) {
+// If a line is `chosen`, any other can be pressed to choose that one.
+pub view Sheet(figures: [Figures], questioned: Line?, chosen: Line? = none, on.choose: Line) {
   live topics =
     topic_lines.filter(line => line == questioned or figures.any(it => it.totals.on(line) > 0))
   live lines = [Line.visits, Line.consultations] + @topics + [Line.active_days]
@@ -33,7 +33,17 @@ pub view Sheet(figures: [Figures], questioned: Line?, label: view(Line)) {
         <span class.differs={differs} class.muted={column.is_background}>"{count}"</span>
       } else {
         <span class="line" class.topic={line is :topic(_)} class.questioned={line == questioned}>
-          label(line)
+          if chosen is none {
+            {line.label()}
+          } else {
+            <button
+              class="link row-link"
+              aria-current={if line == chosen { "true" }}
+              on.click={on.choose(line)}
+            >
+              {line.label()}
+            </button>
+          }
           if line == questioned { <Icon name={icons.circle_help} aria-label="Questioned"/> }
         </span>
       }
