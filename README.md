@@ -6,7 +6,7 @@ A web app for a Japanese ward's volunteer welfare commissioners. Each keeps a pr
 
     ADMIN_EMAIL=you@example.com ADMIN_PASSWORD=a-long-password stet run --watch
 
-Open http://127.0.0.1:8081, sign in, and invite a commissioner under People. With no mail settings, the invitation's link is printed instead of sent. A month can be handed in once it's over, so to try a return, date a few entries last month. The server also starts with no settings, but nobody can sign in until it has an admin. Any admin can demote or disable another.
+Open http://127.0.0.1:8081, sign in, and invite a commissioner under People. With no mail settings, `stet run` prints the invitation's link instead of sending it. A month can be handed in once it's over, so to try a return, date a few entries last month. The server also starts with no settings, but nobody can sign in until it has an admin. Any admin can demote or disable another.
 
 `stet prove` checks the proofs, and `stet test --scripts` runs the tests. These need Node 22.15 or later, and some need Chromium.
 
@@ -22,10 +22,10 @@ For the counting (share/totals.stet, src/access.stet):
 - A month counts each entry that's filed under it and no other, and an entry is filed under the month of its date.
 - Visits, consultations and each topic are counted exactly, and the topics add up to the consultations.
 - A date's first activity adds an active day, and no later one does.
-- The totals that count for a commissioner's month are those of its latest accepted version. Adding them up for the ward is only tested.
+- Out of a return's versions, the totals that count are those of the latest accepted one. Fetching the versions, and adding up the ward's, is only tested.
 
 For privacy (src/main.stet, src/privacy.stet):
-- Apart from the rules, code can only look inside a diary for the commissioner who is calling, and never for a clerk or an admin.
+- Apart from the rules, code can only look inside a diary for the commissioner that a query or a change is made for, and never for a clerk or an admin.
 - What a clerk is sent for one return and for the queue, and the rows from which the ward's month and year are made, would be the same whatever the diaries held.
 
 The proofs take Stet's store and sign-in on trust.
@@ -53,4 +53,4 @@ For a hosting service, run `stet release --verify --target x86_64-linux-gnu` and
 - STET_BEHIND_PROXY=https says that a proxy in front of it handles TLS. With no proxy, as on a local network, set it to `none`. Passwords and cookies then travel unencrypted.
 - DATA is the folder that it saves in, which has to be on a disk that lasts. After the first start, set DATA_THERE=1, so that it won't start empty if that disk is missing. Back it up with `out/backup --from FOLDER --to NEW_FOLDER`, and never with cp.
 - ADMIN_EMAIL and ADMIN_PASSWORD add an admin. Use an address that's yours, since its mail can reset the password. If no admin can sign in, a new address adds another.
-- SMTP is the mail relay's HOST:PORT, and SMTP_LOGIN is user:password@HOST if it needs a login. MAIL_FROM is the sender's address, and SITE_URL is where a mail's links lead. Without them, links to choose a password are printed in the server's log.
+- SMTP is the mail relay's HOST:PORT, and SMTP_LOGIN is user:password@HOST if it needs a login. MAIL_FROM is the sender's address, and SITE_URL is where a mail's links lead. Without them, nobody can be invited. To try the built server, SMTP=log prints each mail instead.
