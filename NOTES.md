@@ -30,7 +30,8 @@ The totals:
 - Several activities on one date make one active day.
 - Each consultation counts under exactly one topic, so the topics add up to the consultations.
 - The totals that I hand in are worked out from my diary for that month. Nobody types them.
-- For any total, I can see exactly the entries that made it up when I handed it in.
+- For any total of a return's latest version, I can see exactly the entries that made it up when I
+  handed it in. An earlier version keeps only its totals.
 
 The return:
 - Editing my diary never changes a return that I've handed in. Only handing in again does, and the
@@ -48,8 +49,9 @@ The return:
 - A month with no entries can be handed in, as a return of zeros.
 - Handing in again with the same totals is refused, unless it answers a question.
 - Handing in again while a version is waiting replaces that version.
-- A return keeps the date, kind and topic of each entry that it counted, for its commissioner alone.
-  It keeps no names or notes, so once an entry is deleted, no screen can show those.
+- A return's latest version keeps the date, kind and topic of each entry that it counted, for its
+  commissioner alone. It keeps no names or notes, so once an entry is deleted, no screen can show
+  those.
 - A return is due for each month from a commissioner's first month, which the clerk sets. Someone
   who is disabled, or hasn't accepted their invitation, isn't listed as owing one.
 - A commissioner who is made a clerk can't open their diary until they're a commissioner again.
