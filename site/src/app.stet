@@ -20,6 +20,10 @@ import ./year_screen
 // A commissioner's family may share their device, so a sign-out leaves nothing on it.
 const config = site.Config { erase_unsent_at_sign_out: true }
 
+// Nor does any screen put anything there. This doesn't cover the typing that a page keeps by
+// itself, so a field that may hold a resident's name needs `data-never-store`.
+claim never uses Storage
+
 // Sends each person to the screen where their work is.
 view Home() at "/" in Shell {
   live me = await Server.account.me()

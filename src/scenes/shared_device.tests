@@ -1,0 +1,110 @@
+// A commissioner's family may share their device, so no resident's name may be left on it.
+import test_tabs { BrowserTab, TabStorageArea, css, open_tab }
+import server/scenarios { move_clock, wait }
+import ../account { joined, sign_in_by_form }
+import ../diary { entry_on, write }
+import ../main { play }
+import ../people { invited }
+import ../returns { hand_in_month }
+
+// Whether the browser's storage has this text. A page stores its typing when it's hidden.
+fn is_on_device(tab: BrowserTab, text: Str) -> Bool {
+  wait(5s)
+  tab.hide()
+  is_found = TabStorageArea.all.any(area => {
+    tab.stored_keys(area).any(key => "{key} {tab.stored(area, key) else ""}".contains(text))
+  })
+
+  tab.show()
+  is_found
+}
+
+fn signed_in_tab(name: Str, address: Str) -> BrowserTab {
+  tab = open_tab(address)
+  sign_in_by_form(tab, name, "a-password")
+  tab
+}
+
+test "what's typed in an entry is never stored, and a reload loses it" with scenarios, test_tabs {
+  play(() => {
+    write(joined("ann"), entry_on("2027-03-01", who: "Mr Ito"))
+    tab = signed_in_tab("ann", each("/diary", "/returns/2027-03"))
+    opener = each("New entry", "Edit Mr Ito on Mon, Mar 1")
+    tab.click(opener)
+    tab.type("Private note", "Mrs Hashimoto has fallen again.")
+    tab.type("Who or where", "Mrs Hashimoto")
+    expect not is_on_device(tab, "Hashimoto") and not is_on_device(tab, "Mr Ito")
+
+    tab.reload()
+    tab.click(opener)
+    expect not tab.screen().contains("Hashimoto")
+  })
+}
+
+test "a search is never stored, or put in the address or the title" with scenarios, test_tabs {
+  play(() => {
+    write(joined("ann"), entry_on("2027-03-01", who: "Mrs Hashimoto"))
+    tab = signed_in_tab("ann", "/search")
+    tab.type("Words to find", "Hashimoto")
+    expect tab.is_visible("1 entry found") and not is_on_device(tab, "Hashimoto")
+    expect tab.address() == "/search" and tab.title() == "Search"
+
+    tab.reload()
+    expect tab.value("Words to find") == ""
+  })
+}
+
+test "the browser isn't asked to remember a name" with scenarios, test_tabs {
+  play(() => {
+    tab = joined("ann").open_tab("/search")
+    expect tab.attribute("Words to find", "autocomplete") == "off"
+    tab.visit("/diary")
+    tab.click("New entry")
+    expect tab.attribute("Who or where", "autocomplete") == "off"
+  })
+}
+
+test "Back doesn't bring up a diary after a sign-out" with scenarios, test_tabs {
+  play(() => {
+    write(joined("ann"), entry_on("2027-03-01", who: "Mrs Hashimoto"))
+    tab = signed_in_tab("ann", "/diary")
+    expect tab.is_visible("Mrs Hashimoto")
+    tab.click("Search")
+    tab.type("Words to find", "Hashimoto")
+    tab.click("Account")
+    tab.click("Sign out")
+    for _ in 0..2 {
+      tab.back()
+      expect tab.is_visible("Sign in") and not tab.screen().contains("Hashimoto")
+    }
+  })
+}
+
+// A clerk's question is kept while it's typed, which also shows that `is_on_device` can find one.
+test "typing that was stored is erased once its session is over" with scenarios, test_tabs {
+  play(() => {
+    (ann, ann_id) = invited("ann")
+    hand_in_month(ann)
+    tab = signed_in_tab("admin", "/ward/2027-02/{ann_id}")
+    tab.click("Question a total")
+    tab.type("Your question", "Didn't you visit Mrs Hashimoto?")
+    expect is_on_device(tab, "Hashimoto")
+
+    move_clock(24h * 31)
+    tab.reload()
+    expect tab.is_visible("Sign in") and not is_on_device(tab, "Hashimoto")
+  })
+}
+
+// Nothing is saved as a draft today. This is for the day that something is.
+test "a sign-out erases unsent work" with scenarios, test_tabs {
+  play(() => {
+    _ = joined("ann")
+    tab = signed_in_tab("ann", "/diary")
+    tab.store(:unsent, "draft", "Mrs Hashimoto")
+    expect is_on_device(tab, "Hashimoto")
+    tab.click("Sign out")
+    sign_in_by_form(tab, "ann", "a-password")
+    expect tab.count(css(".diary")) == 1 and not is_on_device(tab, "Hashimoto")
+  })
+}
