@@ -116,4 +116,7 @@ main > nav a, .private { display: flex; gap: .35rem; align-items: center }
   html, body { background: none }
   .return, .review { display: flex; flex-direction: column; align-items: stretch }
   .breakdown, .standing, .stepper, .decision, main > header > button, .shell > header > .row { display: none !important }
+
+  /* The look would print an open dialog in place of the page, and those on a return are about entries. */
+  body:has(.return) dialog { display: none !important }
 }
