@@ -5,7 +5,14 @@ import time { Date, YearMonth }
 pub const first_year = 2000
 
 // Japan is nine hours ahead of UTC all year.
-pub fn today(now: Moment) -> Date { time.date(now + 9h) }
+pub fn today(now: Moment) -> Date {
+  // So a day there begins at 15:00 UTC on the day before. A Date has no year past 9999.
+  claim if 0 <= now.ms() < 250_000_000_000_000 {
+    result.start_of_day() - 9h <= now < result.start_of_day() + 15h
+  }
+
+  time.date(now + 9h)
+}
 
 pub fn month_before(month: YearMonth) -> YearMonth {
   month.plus_months(-1) else panic("it isn't the year 0")
