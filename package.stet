@@ -9,6 +9,7 @@ limits src/main.stet
   may edit ($DATA or data) including $MORE_DATA
   // This gives the date in UTC, so everything else asks `calendar.today`.
   only share/calendar may use time.date
+  only src/privacy may use src/state.State.with_diaries_of
 
 // The sites that the page may load from or send to. It checks each address against this as it runs (stet doc NEEDS, Pages).
 limits site

@@ -9,6 +9,7 @@ import ./main { play }
 import ./people { Details, id_of, invited }
 import ./returns { Offer, hand_in_month }
 import ./review { accept_month, question_month }
+import ./state { DiaryEntry }
 
 // This fails if a commissioner can see or change what's another's, or use what's only for the ward
 // office. It finds each export by itself.

@@ -3,11 +3,10 @@ import calls { Edit, Seen }
 import text_search
 import time { Date, YearMonth }
 import server/backend { Now, Tx, User }
-import server/private_rows { Private, Reader }
 import ../share/calendar
 import ../share/versions { ReturnMonth, Version }
 import ./access
-import ./state { DiaryEntry, Entry, EntryKey, Note, SavedEntry, State }
+import ./state { DiaryEntry, Entry, Note, SavedEntry, State }
 import ./submissions
 
 pub data DiaryMonth {
@@ -25,7 +24,7 @@ export query month(user: User, db: State, now: Now, month: ReturnMonth?) -> Diar
   DiaryMonth {
     month: shown,
     today,
-    entries: newest_first(access.entries_in(db, reader, shown)),
+    entries: newest_first(db.entries_in(reader, shown)),
     handed_in: submissions.versions_of(db, reader.owner, shown).last(),
   }
 }
@@ -38,7 +37,7 @@ fn newest_first(entries: [DiaryEntry]) -> List<DiaryEntry> {
 // The names in the diary, with the latest first. Most visits are to someone who has been seen
 // before.
 export query names(user: User, db: State) -> List<Text> {
-  named = access.entries_where(db, access.own_diary(user), entry => not entry.who.is_blank())
+  named = db.entries_where(access.own_diary(user), entry => not entry.who.is_blank())
   var distinct = Set<Text>()
   for row in newest_first(named) { distinct.add(row.entry.who) }
   var listed = List<Text>()
@@ -56,7 +55,7 @@ export query search(user: User, db: State, words: Note) -> Found {
   wanted = search_words(words)
   if wanted.is_empty() { return Found { entries: [], has_more: false } }
 
-  var entries = newest_first(access.entries_where(db, reader, entry => has_words(entry, wanted)))
+  var entries = newest_first(db.entries_where(reader, entry => has_words(entry, wanted)))
   has_more = entries.size > max_found
   entries.truncate(max_found)
   Found { entries, has_more }
@@ -77,31 +76,26 @@ fn has_words(entry: Entry, words: [Text]) -> Bool {
 export mutation add(edit db: State, edit tx: Tx, entry: Entry) -> Date {
   reader = access.diary_to_change(tx)
   check_has_happened(entry, tx.now)
-  saved = SavedEntry { entry, written_at: tx.now }
-  db.entries.insert(key_of(reader, entry, tx.new_id()), Private(reader.owner, saved))
+  db.insert_entry(reader, tx.new_id(), SavedEntry { entry, written_at: tx.now })
   entry.activity.date
 }
 
 export mutation update(edit db: State, edit tx: Tx, id: Text, change: Edit<Entry>) -> Entry {
   reader = access.diary_to_change(tx)
-  saved = access.entry(db, reader, id) else fail calls.not_found("That entry has been deleted.")
+  saved = db.entry(reader, id) else fail calls.not_found("That entry has been deleted.")
   entry = change.over(saved.entry)
   check_has_happened(entry, tx.now)
-  db.entries.remove(key_of(reader, saved.entry, id))
-  db.entries.insert(key_of(reader, entry, id), Private(reader.owner, SavedEntry { ..saved, entry }))
+  db.remove_entry(reader, id, saved.entry)
+  db.insert_entry(reader, id, SavedEntry { ..saved, entry })
   entry
 }
 
 export mutation delete(edit db: State, edit tx: Tx, seen: Seen<DiaryEntry>) {
   reader = access.diary_to_change(tx)
   id = seen.value.id
-  saved = access.entry(db, reader, id) else fail calls.not_found("That entry has been deleted.")
+  saved = db.entry(reader, id) else fail calls.not_found("That entry has been deleted.")
   seen.check_unchanged(DiaryEntry { id, entry: saved.entry })
-  db.entries.remove(key_of(reader, saved.entry, id))
-}
-
-fn key_of(reader: Reader, entry: Entry, id: Str) -> EntryKey {
-  (reader.owner, entry.activity.date.year_month(), id)
+  db.remove_entry(reader, id, saved.entry)
 }
 
 fn check_has_happened(entry: Entry, now: Moment) {

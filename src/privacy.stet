@@ -14,13 +14,6 @@ fn reply<T, E>(query: fn() -> T fails E) -> Reply<T, E> {
   :sent(query() catch error { return :refused(error) })
 }
 
-fn with_diaries_of(db: State, other: State) -> State {
-  var swapped = copy db
-  swapped.entries = copy other.entries
-  swapped.counted = copy other.counted
-  swapped
-}
-
 pub fn a_return_hides_the_diary(
   staff: Staff,
   db: State,
@@ -30,7 +23,7 @@ pub fn a_return_hides_the_diary(
 ) -> ProofOnly<Bool> fails nothing {
   claim result
 
-  swapped = with_diaries_of(db, other)
+  swapped = db.with_diaries_of(other)
   first = reply(() => review.one(staff, db, id, month))
   second = reply(() => review.one(staff, swapped, id, month))
   proof_only(identical(first, second))
@@ -41,7 +34,7 @@ pub fn the_queue_hides_the_diary(staff: Staff, db: State, other: State) -> Proof
   claim result
 
   first = reply(() => ward.waiting(staff, db))
-  second = reply(() => ward.waiting(staff, with_diaries_of(db, other)))
+  second = reply(() => ward.waiting(staff, db.with_diaries_of(other)))
   proof_only(identical(first, second))
 }
 
@@ -54,7 +47,7 @@ pub fn the_desk_hides_the_diary(
 ) -> ProofOnly<Bool> fails nothing {
   claim result
 
-  swapped = with_diaries_of(db, other)
+  swapped = db.with_diaries_of(other)
   first = reply(() => ward.standings_in(db, everyone, month))
   second = reply(() => ward.standings_in(swapped, everyone, month))
   proof_only(identical(first, second))

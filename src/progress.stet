@@ -47,7 +47,7 @@ export query year(user: User, db: State, now: Now, year: FiscalYear?) -> OwnYear
 
 fn own_month(db: State, reader: Reader, month: YearMonth) -> OwnMonth {
   handed_in = submissions.versions_of(db, reader.owner, month)
-  in_diary = counted_totals(access.countable(db, reader, month))
+  in_diary = counted_totals(db.countable(reader, month))
   figures = handed_in.last()?.totals else in_diary
   OwnMonth {
     month,

@@ -2,7 +2,7 @@
 import calls { Seen }
 import time { Date, YearMonth }
 import server/backend { Now, Tx, User }
-import server/private_rows { Private, Reader }
+import server/private_rows { Reader }
 import ../share/activity { Activity }
 import ../share/calendar
 import ../share/totals { Totals }
@@ -40,12 +40,12 @@ export query month(user: User, db: State, now: Now, month: ReturnMonth) -> OwnRe
 
 fn traces_for(db: State, reader: Reader, month: YearMonth) -> List<Trace> {
   var traces = Map<Text, Trace>()
-  for CountedEntry { id, activity } in access.counted_entries(db, reader, month) {
+  for CountedEntry { id, activity } in db.counted_entries(reader, month) {
     // It's looked up by id, since it may have moved to another month.
-    traces[id] = Trace { id, counted: activity, current: access.entry(db, reader, id)?.entry }
+    traces[id] = Trace { id, counted: activity, current: db.entry(reader, id)?.entry }
   }
 
-  for DiaryEntry { id, entry } in access.entries_in(db, reader, month) {
+  for DiaryEntry { id, entry } in db.entries_in(reader, month) {
     if not traces.has(id) { traces[id] = Trace { id, counted: none, current: entry } }
   }
 
@@ -57,7 +57,7 @@ fn offer_for(db: State, reader: Reader, month: ReturnMonth) -> Offer {
 
   Offer {
     month,
-    totals: counted_totals(access.countable(db, reader, month)),
+    totals: counted_totals(db.countable(reader, month)),
     latest: submissions.versions_of(db, reader.owner, month).last(),
   }
 }
@@ -76,12 +76,12 @@ export mutation hand_in(edit db: State, edit tx: Tx, seen: Seen<Offer>) {
     fail calls.invalid(obstacle.message)
   }
 
-  entries = access.countable(db, reader, month)
+  entries = db.countable(reader, month)
   if offer.latest is some(latest) { replace_if_waiting(edit db, owner, month, latest.number) }
   counted = Counted { number: (offer.latest?.number else 0) + 1, entries }
   submission = Submission { totals: counted_totals(entries), handed_in_at: tx.now }
   db.submissions.insert((owner, month, counted.number), submission)
-  db.counted.put((owner, month), Private(owner, counted))
+  db.put_counted(reader, month, counted)
 }
 
 fn replace_if_waiting(edit db: State, owner: Str, month: YearMonth, number: Int) {

@@ -1,23 +1,17 @@
 // The tests that `State.rules` makes of every change. Each compares the State before and after it.
-import server/private_rows { Reader }
-import server/saved_state { Tx }
-import ../share/calendar
-import ../share/totals
-import ./access
-import ./roles { Role }
-import ./state { Counted, State, counted_totals }
+part of state
 
-pub fn is_by_clerk(tx: Tx) -> Bool { tx.role >= Role.clerk.rank() }
+fn is_by_clerk(tx: Tx) -> Bool { tx.role >= Role.clerk.rank() }
 
 // ## The diary
 
-pub fn changes_only_own_diary(before: State, after: State, tx: Tx) -> Bool {
+fn changes_only_own_diary(before: State, after: State, tx: Tx) -> Bool {
   after.entries.all_changes(before.entries, ((owner, _, _), _, entry) => {
     owner == tx.user_id and not is_by_clerk(tx) and (entry?.owner else owner) == owner
   })
 }
 
-pub fn dates_entries_truly(before: State, after: State, tx: Tx, reader: Reader) -> Bool {
+fn dates_entries_truly(before: State, after: State, tx: Tx, reader: Reader) -> Bool {
   after.entries.all_changes(before.entries, ((_, month, _), _, stored) => {
     date = stored?.read(reader)?.entry.activity.date else return true
     date.year_month() == month and date <= calendar.today(tx.now)
@@ -26,14 +20,14 @@ pub fn dates_entries_truly(before: State, after: State, tx: Tx, reader: Reader) 
 
 // ## Handing in
 
-pub fn keeps_what_was_handed_in(before: State, after: State) -> Bool {
+fn keeps_what_was_handed_in(before: State, after: State) -> Bool {
   after.submissions.all_changes(before.submissions, (_, old_row, new_row) => {
     was = old_row else return true
     new_row is some(now) and now.totals == was.totals and now.handed_in_at == was.handed_in_at
   })
 }
 
-pub fn hands_in_own_finished_month(before: State, after: State, tx: Tx) -> Bool {
+fn hands_in_own_finished_month(before: State, after: State, tx: Tx) -> Bool {
   after.submissions.all_changes(before.submissions, ((owner, month, _), old_row, _) => {
     is_over = month < calendar.today(tx.now).year_month()
     old_row is not none or (owner == tx.user_id and not is_by_clerk(tx) and is_over)
@@ -41,16 +35,16 @@ pub fn hands_in_own_finished_month(before: State, after: State, tx: Tx) -> Bool 
 }
 
 // A new version has the diary's totals, and comes with a record of the entries that it counted.
-pub fn hands_in_the_diary(before: State, after: State, reader: Reader) -> Bool {
+fn hands_in_the_diary(before: State, after: State, reader: Reader) -> Bool {
   after.submissions.all_changes(before.submissions, ((owner, month, number), old_row, new_row) => {
     if old_row is not none { return true }
-    entries = access.countable(before, reader, month)
+    entries = before.countable(reader, month)
     new_row?.totals == counted_totals(entries)
       and after.counted.get((owner, month))?.read(reader) == Counted { number, entries }
   })
 }
 
-pub fn recounts_only_at_hand_in(before: State, after: State, reader: Reader) -> Bool {
+fn recounts_only_at_hand_in(before: State, after: State, reader: Reader) -> Bool {
   after.counted.all_changes(before.counted, ((owner, month), _, stored) => {
     counted = stored?.read(reader) else return false
     key = (owner, month, counted.number)
@@ -59,7 +53,7 @@ pub fn recounts_only_at_hand_in(before: State, after: State, reader: Reader) -> 
 }
 
 // So only the latest version can be waiting for a clerk.
-pub fn follows_the_last_version(before: State, after: State) -> Bool {
+fn follows_the_last_version(before: State, after: State) -> Bool {
   after.submissions.all_changes(before.submissions, ((owner, month, number), old_row, new_row) => {
     if old_row is not none { return true }
     previous = after.submissions.get((owner, month, number - 1))
@@ -70,7 +64,7 @@ pub fn follows_the_last_version(before: State, after: State) -> Bool {
 
 // ## Deciding
 
-pub fn decides_once(before: State, after: State, tx: Tx) -> Bool {
+fn decides_once(before: State, after: State, tx: Tx) -> Bool {
   after.submissions.all_changes(before.submissions, ((owner, month, number), old_row, new_row) => {
     (some(was), some(now)) = (old_row, new_row) else return true
     match (was.outcome, now.outcome) {

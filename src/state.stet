@@ -1,15 +1,18 @@
 // What the server saves, and the rules that it follows. Rows are held in memory, and each change is
 // synced to a log on disk before the reply is sent.
+part diary_rows
+part rules
+
 import time { YearMonth }
 import server/members
-import server/private_rows { Private }
-import server/saved_state
+import server/private_rows { Private, Reader }
+import server/saved_state { Tx }
 import server/store
 import ../share/activity { Activity }
+import ../share/calendar
 import ../share/totals { Totals }
 import ../share/versions { Question, ReturnMonth }
 import ./roles { Role }
-import ./rules
 
 // A form shows the message that follows each `where`.
 pub type UserName = Text
@@ -73,11 +76,12 @@ pub fn counted_totals(entries: [CountedEntry]) -> Totals {
 pub type State {
   pub names: store.Table<Text, UserName> = store.Table(),            // by account id
   pub appointments: store.Table<Text, Appointment> = store.Table(),  // by account id
-  pub entries: store.Table<EntryKey, Private<SavedEntry>, store.InMemory, EntryIndexes> =
-    store.Table(),
   pub submissions: store.Table<SubmissionKey, Submission, store.InMemory, SubmissionIndexes> =
     store.Table(),
-  pub counted: store.Table<(Text, YearMonth), Private<Counted>> = store.Table(),
+
+  // The diaries. Other modules reach these only through diary_rows.stet.
+  entries: store.Table<EntryKey, Private<SavedEntry>, store.InMemory, EntryIndexes> = store.Table(),
+  counted: store.Table<(Text, YearMonth), Private<Counted>> = store.Table(),
 }
 
 pub State is store.Tables
@@ -102,64 +106,59 @@ pub State is saved_state.Stored {
 
   // This runs after every change, whichever mutation or job made it. If a rule is broken, nothing
   // is saved. state.tests breaks each one on purpose.
-  fn rules(before: State, after: State, edit tx: saved_state.Tx) {
+  fn rules(before: State, after: State, edit tx: Tx) {
     State { names, appointments, entries: _, submissions: _, counted: _ } = after
     reader = private_rows.read_as(tx.user_id)
 
     only_own_name = names.all_changes(before.names, (id, _, _) => id == tx.user_id)
-    tx.guard_rule(
-      "only a clerk can set someone else's name",
-      only_own_name or rules.is_by_clerk(tx),
-    )
+    tx.guard_rule("only a clerk can set someone else's name", only_own_name or is_by_clerk(tx))
 
     same_appointments = appointments.all_changes(before.appointments, (_, _, _) => false)
-    tx.guard_rule("only a clerk can set an appointment", same_appointments or rules.is_by_clerk(tx))
+    tx.guard_rule("only a clerk can set an appointment", same_appointments or is_by_clerk(tx))
 
     own_diary = tx.keeps_rule(
       "only its commissioner can change a diary",
-      rules.changes_only_own_diary(before, after, tx),
+      changes_only_own_diary(before, after, tx),
     )
     proved require own_diary
 
     dated = tx.keeps_rule(
       "an entry is filed under its own month, and is never ahead of its day",
-      rules.dates_entries_truly(before, after, tx, reader),
+      dates_entries_truly(before, after, tx, reader),
     )
     proved require dated
 
-    unchanged = tx.keeps_rule(
-      "what was handed in never changes",
-      rules.keeps_what_was_handed_in(before, after),
-    )
+    unchanged =
+      tx.keeps_rule("what was handed in never changes", keeps_what_was_handed_in(before, after))
     proved require unchanged
 
     own_return = tx.keeps_rule(
       "only its commissioner hands in a month, once it's over",
-      rules.hands_in_own_finished_month(before, after, tx),
+      hands_in_own_finished_month(before, after, tx),
     )
     proved require own_return
 
     from_diary = tx.keeps_rule(
       "a return has the diary's totals and entries",
-      rules.hands_in_the_diary(before, after, reader),
+      hands_in_the_diary(before, after, reader),
     )
     proved require from_diary
 
     same_entries = tx.keeps_rule(
       "only handing in changes what was counted",
-      rules.recounts_only_at_hand_in(before, after, reader),
+      recounts_only_at_hand_in(before, after, reader),
     )
     proved require same_entries
 
     in_order = tx.keeps_rule(
       "a new version waits, in place of the last",
-      rules.follows_the_last_version(before, after),
+      follows_the_last_version(before, after),
     )
     proved require in_order
 
     decided_once = tx.keeps_rule(
       "a version is decided once, by a clerk who didn't hand it in",
-      rules.decides_once(before, after, tx),
+      decides_once(before, after, tx),
     )
     proved require decided_once
   }

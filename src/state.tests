@@ -3,7 +3,6 @@
 import time { Date }
 import ../share/activity { Kind }
 import ../share/totals
-import ./access
 import ./diary { february, january, march }
 
 const now = time.parse("2027-03-01T09:00:00Z") else never
@@ -23,7 +22,7 @@ fn sample_state() -> State {
 
 // Saves a version of Ann's return, with none of the mutation's checks.
 fn force_hand_in(edit db: State, month: YearMonth, number: Int = 1) {
-  entries = access.countable(db, private_rows.read_as("ann"), month)
+  entries = db.countable(private_rows.read_as("ann"), month)
   figures = totals.tally(entries.map(it => it.activity))
   db.submissions.put(("ann", month, number), Submission { totals: figures, handed_in_at: now })
   db.counted.put(("ann", month), Private("ann", Counted { number, entries }))
@@ -117,7 +116,7 @@ test "only handing in changes what was counted" {
   rule = "only handing in changes what was counted"
   invented = Counted {
     number: each(1, 2),
-    entries: access.countable(sample_state(), private_rows.read_as("ann"), february),
+    entries: sample_state().countable(private_rows.read_as("ann"), february),
   }
 
   expect broken_by("ann", db => db.counted.put(("ann", january), Private("ann", invented))) == rule

@@ -1,0 +1,108 @@
+// The only way to the diaries' tables, which are private because even a count of their keys would
+// tell on a diary. Each function takes a Reader, and keeps to its owner's rows. A clerk can't get
+// one.
+part of state
+
+type Row = (EntryKey, Private<SavedEntry>)
+
+// ## Reading
+
+// A month's entries, in the order of their ids.
+pub fn State.entries_in(self, reader: Reader, month: YearMonth) -> List<DiaryEntry> {
+  rows = @rows_in(reader, month)
+  rows.map(((key, stored)) => DiaryEntry { id: key.2, entry: open(stored, reader).entry })
+}
+
+// The same entries, with only what a return counts.
+pub fn State.countable(self, reader: Reader, month: YearMonth) -> List<CountedEntry> {
+  without_words(@rows_in(reader, month), reader)
+}
+
+fn State.rows_in(self, reader: Reader, month: YearMonth) -> List<Row> {
+  @entries.all().under((reader.owner, month)).to_list()
+}
+
+fn without_words(rows: [Row], reader: Reader) -> List<CountedEntry> {
+  claim result.size == rows.size
+  claim every i in 0..rows.size {
+    result[i].id == rows[i].0.2 and rows[i].1.read(reader)?.entry.activity == result[i].activity
+  }
+
+  rows.map(((key, stored)) => CountedEntry {
+    id: key.2,
+    activity: open(stored, reader).entry.activity,
+  })
+}
+
+// A proof, which nothing calls: a month counts each entry that's filed under it, and no other.
+pub fn counts_just_the_month(db: State, reader: Reader, month: YearMonth, id: Text) -> Bool {
+  claim result
+
+  rows = db.rows_in(reader, month)
+  counted = db.countable(reader, month)
+  prove every row in rows {
+    row.0.0 == reader.owner and row.0.1 == month and db.entries.row(row.0) is not none
+  }
+
+  prove if db.entries.row((reader.owner, month, id)) is not none {
+    any i in 0..rows.size { rows[i].0.2 == id }
+  }
+
+  prove counted.size == rows.size and every i in 0..rows.size { counted[i].id == rows[i].0.2 }
+  counted.any(it => it.id == id) == db.entries.has((reader.owner, month, id))
+}
+
+// What the month's latest version counted, which is nothing if it hasn't been handed in.
+pub fn State.counted_entries(self, reader: Reader, month: YearMonth) -> List<CountedEntry> {
+  stored = @counted.get((reader.owner, month)) else return []
+  open(stored, reader).entries
+}
+
+// Someone else's id finds nothing, just as a deleted entry's does.
+pub fn State.entry(self, reader: Reader, id: Str) -> SavedEntry? {
+  (_, stored) = try @entries.find(it => it.id, (reader.owner, id))
+  open(stored, reader)
+}
+
+pub fn State.entries_where(self, reader: Reader, is_wanted: fn(Entry) -> Bool) -> List<DiaryEntry> {
+  var found = List<DiaryEntry>()
+  for row in @entries.all().under(reader.owner) {
+    saved = open(row.value(), reader)
+    if is_wanted(saved.entry) {
+      found.push(DiaryEntry { id: row.key().2, entry: saved.entry })
+    }
+  }
+
+  found
+}
+
+fn open<T: Copy + Owned>(stored: Private<T>, reader: Reader) -> T {
+  stored.read(reader) else panic("a private row is filed under its owner")
+}
+
+// ## Writing
+
+pub fn State.insert_entry(edit self, reader: Reader, id: Str, saved: SavedEntry) {
+  @entries.insert(key_of(reader, id, saved.entry), Private(reader.owner, saved))
+}
+
+pub fn State.remove_entry(edit self, reader: Reader, id: Str, entry: Entry) {
+  @entries.remove(key_of(reader, id, entry))
+}
+
+fn key_of(reader: Reader, id: Str, entry: Entry) -> EntryKey {
+  (reader.owner, entry.activity.date.year_month(), id)
+}
+
+pub fn State.put_counted(edit self, reader: Reader, month: YearMonth, counted: Counted) {
+  @counted.put((reader.owner, month), Private(reader.owner, counted))
+}
+
+// ## For the proofs in privacy.stet
+
+pub fn State.with_diaries_of(self, other: State) -> State {
+  var swapped = copy self
+  swapped.entries = copy other.entries
+  swapped.counted = copy other.counted
+  swapped
+}
