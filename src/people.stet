@@ -6,7 +6,7 @@
 // read what's private to them. People choose their own passwords, by a link that's mailed to them.
 import calls { Edit }
 import server/backend { After, Staff, Tx }
-import server/members
+import server/members { Member }
 import server/password_reset
 import ../share/versions { ReturnMonth }
 import ./access
@@ -44,9 +44,18 @@ pub data Person {
 }
 
 export query list(staff: Staff) -> List<Person> {
-  database.members().list().items.map(member => Person {
+  claim if succeeds {
+    any listed(_, _, _) returned made { identical(result, made) }
+  }
+
+  listed(staff, database.state(), database.members().list().items)
+}
+
+// A query that reads the members can't be given a State, so privacy.stet's proof is about this.
+pub fn listed(staff: Staff, db: State, everyone: [Member]) -> List<Person> {
+  everyone.map(member => Person {
     id: member.id,
-    details: details_of(database.state(), member.id),
+    details: details_of(db, member.id),
     email: member.name,
     role: roles.with_rank(member.role),
     is_invited: member.invited,

@@ -1,54 +1,124 @@
 // Proofs that what a clerk is sent doesn't depend on any diary. Nothing calls these. Each makes a
-// reply, swaps every diary for any other, and makes the reply again.
-import time { YearMonth }
-import server/backend { Staff }
+// call, swaps every diary for any other, and makes the call again.
+import calls { Edit, Seen }
+import server/backend { Staff, Tx, User }
 import server/members { Member }
-import ../share/versions { ReturnMonth }
-import ./review
+import ../share/calendar { FiscalYear }
+import ../share/totals { Line }
+import ../share/versions { Message, ReturnMonth }
+import ./account
+import ./people { Details }
+import ./review { Case }
+import ./roles { Role }
 import ./state { State }
 import ./ward
 
-type Reply<T, E> = sent(T) | refused(E)
+// ## Queries
 
-fn reply<T, E>(query: fn() -> T fails E) -> Reply<T, E> {
-  :sent(query() catch error { return :refused(error) })
-}
+// Every query of the ward office's, with its arguments. Add a case for each new one.
+pub type Query =
+  | own_account(User)
+  | one_return(id: Text, month: ReturnMonth)
+  | queue
+  | ward_month(ReturnMonth?)
+  | ward_year(FiscalYear?)
+  | people_list
 
-pub fn a_return_hides_the_diary(
+pub fn no_query_depends_on_a_diary(
   staff: Staff,
   db: State,
   other: State,
-  id: Text,
-  month: ReturnMonth,
-) -> ProofOnly<Bool> fails nothing {
-  claim result
-
-  swapped = db.with_diaries_of(other)
-  first = reply(() => review.one(staff, db, id, month))
-  second = reply(() => review.one(staff, swapped, id, month))
-  proof_only(identical(first, second))
-}
-
-pub fn the_queue_hides_the_diary(staff: Staff, db: State, other: State) -> ProofOnly<Bool>
-    fails nothing {
-  claim result
-
-  first = reply(() => ward.waiting(staff, db))
-  second = reply(() => ward.waiting(staff, db.with_diaries_of(other)))
-  proof_only(identical(first, second))
-}
-
-// The ward's month and year are made from these standings alone.
-pub fn the_desk_hides_the_diary(
-  db: State,
-  other: State,
   everyone: [Member],
-  month: YearMonth,
+  now: Moment,
+  query: Query,
 ) -> ProofOnly<Bool> fails nothing {
   claim result
 
+  match query {
+    :own_account(user) => replies_alike(db, other, it => account.me(user, it))
+    :one_return(id, month) => replies_alike(db, other, it => review.one(staff, it, id, month))
+    :queue => replies_alike(db, other, it => ward.waiting(staff, it))
+    :ward_month(month) => replies_alike(db, other, it => ward.month_in(it, everyone, now, month))
+    :ward_year(year) => replies_alike(db, other, it => ward.year_in(it, everyone, now, year))
+    :people_list => replies_alike(db, other, it => people.listed(staff, it, everyone))
+  }
+}
+
+fn replies_alike<T, E>(db: State, other: State, query: fn(State) -> T fails E) -> ProofOnly<Bool> {
   swapped = db.with_diaries_of(other)
-  first = reply(() => ward.standings_in(db, everyone, month))
-  second = reply(() => ward.standings_in(swapped, everyone, month))
+  (first, second) = (reply(() => query(db)), reply(() => query(swapped)))
   proof_only(identical(first, second))
+}
+
+type Reply<T, E> = sent(T) | refused(E)
+
+fn reply<T, E>(call: fn() -> T fails E) -> Reply<T, E> {
+  :sent(call() catch error { return :refused(error) })
+}
+
+// ## Mutations
+
+// Every mutation of the ward office's, with its arguments. Add a case for each new one. Only
+// `people.invite` is missing, since two runs of it aren't proved to agree even on one State.
+pub type Mutation =
+  | accept(Seen<Case>)
+  | question(Seen<Case>, Line, Message)
+  | update(id: Text, change: Edit<Details>)
+  | withdraw(id: Text)
+  | set_role(id: Text, role: Role)
+  | set_disabled(id: Text, is_disabled: Bool)
+
+pub data Worlds { db: State, other: State, tx: Tx }
+
+pub fn no_mutation_depends_on_a_diary(
+  staff: Staff,
+  worlds: Worlds,
+  mutation: Mutation,
+) -> ProofOnly<Bool> fails nothing {
+  claim result
+
+  match mutation {
+    :accept(seen) => changes_alike(worlds, (db, tx) => review.accept(staff, edit db, edit tx, seen))
+    :question(seen, line, message) => changes_alike(
+      worlds,
+      (db, tx) => review.question(staff, edit db, edit tx, seen, line, message),
+    )
+    :update(id, change) =>
+      changes_alike(worlds, (db, tx) => people.update(staff, edit db, edit tx, id, change))
+    :withdraw(id) => changes_alike(worlds, (db, tx) => people.withdraw(staff, edit db, edit tx, id))
+    :set_role(id, role) =>
+      changes_alike(worlds, (db, tx) => people.set_role(staff, edit db, edit tx, id, role))
+    :set_disabled(id, is_disabled) => changes_alike(
+      worlds,
+      (db, tx) => people.set_disabled(staff, edit db, edit tx, id, is_disabled),
+    )
+  }
+}
+
+// What's saved is compared too, since a clerk could read that later.
+fn changes_alike<T, E>(
+  worlds: Worlds,
+  mutation: fn(edit State, edit Tx) -> T fails E,
+) -> ProofOnly<Bool> {
+  Worlds { db, other, tx } = worlds
+  first = outcome(copy db, copy tx, mutation)
+  second = outcome(db.with_diaries_of(other), copy tx, mutation)
+  saved = first.db.with_diaries_of(second.db)
+  proof_only(
+    identical(first.reply, second.reply)
+      and identical(saved, second.db)
+      and identical(first.tx.members, second.tx.members)
+  )
+}
+
+data Outcome<T, E> { reply: Reply<T, E>, db: State, tx: Tx }
+
+fn outcome<T, E>(
+  take before: State,
+  take begun: Tx,
+  mutation: fn(edit State, edit Tx) -> T fails E,
+) -> Outcome<T, E> {
+  var db = before, tx = begun
+  answer = reply(() => mutation(edit db, edit tx))
+  Outcome { reply: answer, db, tx }
 }

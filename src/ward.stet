@@ -32,9 +32,20 @@ pub data WardMonth {
 
 // With no `month`, this gives the one that has just ended.
 export query month(_: Staff, now: Now, month: ReturnMonth?) -> WardMonth {
+  claim if succeeds {
+    any month_in(_, _, at, asked) returned made {
+      at == now and asked == month and identical(result, made)
+    }
+  }
+
+  month_in(database.state(), database.members().list().items, now, month)
+}
+
+// A query that reads the members can't be given a State, so the proofs are about this.
+pub fn month_in(db: State, everyone: [Member], now: Moment, month: ReturnMonth?) -> WardMonth {
   this_month = calendar.today(now).year_month()
   shown = month else calendar.month_before(this_month)
-  standings = standings_in(database.state(), database.members().list().items, shown)
+  standings = standings_in(db, everyone, shown)
   WardMonth { month: shown, this_month, standings, totals: accepted_in(standings) }
 }
 
@@ -45,11 +56,20 @@ pub data WardYear { year: FiscalYear, this_year: Int, months: List<MonthSummary>
 
 // It has the months that have ended, and for which anyone was listed.
 export query year(_: Staff, now: Now, year: FiscalYear?) -> WardYear {
+  claim if succeeds {
+    any year_in(_, _, at, asked) returned made {
+      at == now and asked == year and identical(result, made)
+    }
+  }
+
+  year_in(database.state(), database.members().list().items, now, year)
+}
+
+pub fn year_in(db: State, everyone: [Member], now: Moment, year: FiscalYear?) -> WardYear {
   this_month = calendar.today(now).year_month()
   shown = year else calendar.reporting_year(this_month)
-  everyone = database.members().list().items
   ended = calendar.months_of(shown).filter(it => it < this_month)
-  months = ended.map(it => summary_of(database.state(), everyone, it)).filter(it => it.listed > 0)
+  months = ended.map(it => summary_of(db, everyone, it)).filter(it => it.listed > 0)
   WardYear {
     year: shown,
     this_year: calendar.fiscal_year_of(this_month),
@@ -75,7 +95,7 @@ export query waiting(_: Staff, db: State) -> List<Waiting> {
 }
 
 // Lists everyone who has handed in this month's return, or owes it.
-pub fn standings_in(db: State, everyone: [Member], month: YearMonth) -> List<Standing> {
+fn standings_in(db: State, everyone: [Member], month: YearMonth) -> List<Standing> {
   var standings = List<Standing>()
   for member in everyone {
     details = people.details_of(db, member.id)
