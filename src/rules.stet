@@ -18,6 +18,16 @@ fn dates_entries_truly(before: State, after: State, tx: Tx, reader: Reader) -> B
   })
 }
 
+// So an edit can't hand in a return by itself, or leave a mark where a clerk would see it.
+fn changes_a_diary_alone(before: State, after: State) -> Bool {
+  State { names, appointments, submissions, entries, counted } = after
+  if entries.all_changes(before.entries, (_, _, _) => false) { return true }
+  names.all_changes(before.names, (_, _, _) => false)
+    and appointments.all_changes(before.appointments, (_, _, _) => false)
+    and submissions.all_changes(before.submissions, (_, _, _) => false)
+    and counted.all_changes(before.counted, (_, _, _) => false)
+}
+
 // ## Handing in
 
 fn keeps_what_was_handed_in(before: State, after: State) -> Bool {
@@ -75,4 +85,17 @@ fn decides_once(before: State, after: State, tx: Tx) -> Bool {
       (earlier, later) => earlier == later
     }
   })
+}
+
+// ## The history
+
+fn times_versions_truly(before: State, after: State, tx: Tx) -> Bool {
+  after.submissions.all_new_values(before.submissions, it => it.handed_in_at, at => at == tx.now)
+    and after.submissions.all_new_values(
+      before.submissions,
+      it => it.outcome,
+      outcome => {
+        if outcome is :decided(decision) { decision.at == tx.now } else { true }
+      },
+    )
 }

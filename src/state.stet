@@ -111,10 +111,14 @@ pub State is saved_state.Stored {
     reader = private_rows.read_as(tx.user_id)
 
     only_own_name = names.all_changes(before.names, (id, _, _) => id == tx.user_id)
-    tx.guard_rule("only a clerk can set someone else's name", only_own_name or is_by_clerk(tx))
+    named =
+      tx.keeps_rule("only a clerk can set someone else's name", only_own_name or is_by_clerk(tx))
+    proved require named
 
     same_appointments = appointments.all_changes(before.appointments, (_, _, _) => false)
-    tx.guard_rule("only a clerk can set an appointment", same_appointments or is_by_clerk(tx))
+    appointed =
+      tx.keeps_rule("only a clerk can set an appointment", same_appointments or is_by_clerk(tx))
+    proved require appointed
 
     own_diary = tx.keeps_rule(
       "only its commissioner can change a diary",
@@ -127,6 +131,12 @@ pub State is saved_state.Stored {
       dates_entries_truly(before, after, tx, reader),
     )
     proved require dated
+
+    unseen = tx.keeps_rule(
+      "a change to a diary changes nothing else",
+      changes_a_diary_alone(before, after),
+    )
+    proved require unseen
 
     unchanged =
       tx.keeps_rule("what was handed in never changes", keeps_what_was_handed_in(before, after))
@@ -161,5 +171,11 @@ pub State is saved_state.Stored {
       decides_once(before, after, tx),
     )
     proved require decided_once
+
+    timed = tx.keeps_rule(
+      "a version and its decision have the time when they were made",
+      times_versions_truly(before, after, tx),
+    )
+    proved require timed
   }
 }

@@ -76,6 +76,15 @@ test "an entry is filed under its own month, and is never ahead of its day" {
   ) == "an entry is filed under its own month, and is never ahead of its day"
 }
 
+test "a change to a diary changes nothing else" {
+  rule = "a change to a diary changes nothing else"
+  is_handed_in = each(true, false)
+  expect broken_by("ann", db => {
+    if is_handed_in { force_hand_in(edit db, february) } else { db.names.put("ann", "Ann (1)") }
+    db.entries.remove(("ann", february, "1"))
+  }) == rule
+}
+
 test "what was handed in never changes" {
   rule = "what was handed in never changes"
   role = each(Role.all)
@@ -132,8 +141,8 @@ test "a new version waits, in place of the last" {
   }) == rule
 }
 
-fn accept_as(edit db: State, clerk_id: Str) {
-  decision = Decision { verdict: :accepted, clerk_id, at: now }
+fn accept_as(edit db: State, clerk_id: Str, at: Moment = now) {
+  decision = Decision { verdict: :accepted, clerk_id, at }
   edit_version(edit db, january, it => { it.outcome = :decided(decision) })
 }
 
@@ -150,4 +159,13 @@ test "a version is decided once, by a clerk who didn't hand it in" {
   var accepted = sample_state()
   accept_as(edit accepted, "cy")
   expect broken_by("di", :clerk, before: accepted, db => accept_as(edit db, "di")) == rule
+}
+
+test "a version and its decision have the time when they were made" {
+  rule = "a version and its decision have the time when they were made"
+  expect broken_by("cy", :clerk, db => accept_as(edit db, "cy", now - 24h)) == rule
+  expect broken_by("ann", db => {
+    force_hand_in(edit db, february)
+    edit_version(edit db, february, it => { it.handed_in_at -= 24h })
+  }) == rule
 }
