@@ -26,6 +26,14 @@ pub fn fiscal_year_of(month: YearMonth) -> Int {
 }
 
 pub fn months_of(year: FiscalYear) -> List<YearMonth> {
+  claim every month: YearMonth {
+    result.has(month)
+      == ((month.year == year and month.month >= 4)
+        or (month.year == year + 1 and month.month <= 3))
+  }
+
+  claim result.size == 12 and every i in 1..12 { result[i - 1] < result[i] }
+
   YearMonth { year, month: 4 }.through(YearMonth { year: year + 1, month: 3 })
 }
 

@@ -46,6 +46,8 @@ pub data TopicCount { topic: Topic, count: Size }
 pub data Totals { visits: Size, consultations: Size, active_days: Size, topics: List<TopicCount> }
 
 pub fn Totals.on(self, line: Line) -> Int {
+  claim result == count_of(self, line)
+
   match line {
     :visits => @visits
     :consultations => @consultations
@@ -80,7 +82,7 @@ pub fn tally(activities: [Activity]) -> Totals {
   prove every topic: Topic {
     totals.on(:topic(topic)) == activities.count(it => it.topic == topic)
   } by {
-    cases topic
+    finds_topic(totals, topic)
   }
 
   totals
@@ -100,7 +102,11 @@ pub fn active_dates(activities: [Activity]) -> Set<Date> {
 
 // Several returns together. Two people who are active on one date make two active days.
 pub fn add_up(returns: [Totals]) -> Totals {
-  Totals {
+  claim every line: Line {
+    count_of(result, line) == returns.sum(it => count_of(it, line))
+  }
+
+  sum = Totals {
     visits: returns.sum(it => it.visits),
     consultations: returns.sum(it => it.consultations),
     active_days: returns.sum(it => it.active_days),
@@ -109,6 +115,18 @@ pub fn add_up(returns: [Totals]) -> Totals {
       count: returns.sum(it => it.on(:topic(topic))),
     }),
   }
+
+  prove every topic: Topic {
+    count_of(sum, :topic(topic)) == returns.sum(it => count_of(it, :topic(topic)))
+  } by {
+    finds_topic(sum, topic)
+  }
+
+  prove every line: Line { count_of(sum, line) == returns.sum(it => count_of(it, line)) } by {
+    cases line
+  }
+
+  sum
 }
 
 // The entries that are shown for a total are as many as that total. Active days count their dates.
@@ -121,4 +139,20 @@ pub proof fn each_total_is_its_entries(activities: [Activity], line: Line) {
 spec fn is_first_on_its_date(activities: [Activity], index: Int) -> Bool {
   date = activities.get(index)?.date
   every earlier in 0..index { activities.get(earlier)?.date != date }
+}
+
+// `Totals.on`, for a claim that adds up many, where nothing may overflow.
+pub spec fn count_of(totals: Totals, line: Line) -> Int {
+  match line {
+    :visits => totals.visits
+    :consultations => totals.consultations
+    :active_days => totals.active_days
+    :topic(topic) => totals.topics.sum(it => if it.topic == topic { it.count } else { 0 })
+  }
+}
+
+proof fn finds_topic(totals: Totals, topic: Topic) {
+  require totals.topics.size == Topic.all.size
+  require every i in 0..Topic.all.size { totals.topics[i].topic == Topic.all[i] }
+  claim count_of(totals, :topic(topic)) == totals.topics[Int(topic)].count by { cases topic }
 }

@@ -72,3 +72,25 @@ test "each waiting return is in the queue once, whatever its month" with scenari
     expect ann.send(Server.ward.waiting()) fails e and e.kind is :forbidden
   })
 }
+
+test "the ward's year has each of its twelve months once, even from someone who has left"
+    with scenarios {
+  play(() => {
+    ((ann, ann_id), admin) = (invited("ann"), signed_in("admin"))
+    for shown in YearMonth { year: 2025, month: 3 }.through(YearMonth { year: 2026, month: 4 }) {
+      write(ann, entry_on("{shown.last_day()}"))
+      hand_in_month(ann, shown)
+      accept_month(admin, ann_id, shown)
+    }
+
+    admin.send(
+      each(Server.people.set_disabled(ann_id, true), Server.people.set_role(ann_id, :clerk))
+    )
+    figures = admin.send(Server.ward.year(2025))
+    expect figures.months.map(it => Int(it.month.month)) == [4, 5, 6, 7, 8, 9, 10, 11, 12, 1, 2, 3]
+    expect figures.months.all(it => it.listed == 1 and it.accepted == 1)
+    expect main_figures(figures.totals) == [12, 0, 12]
+    expect main_figures(admin.send(Server.ward.month(YearMonth { year: 2026, month: 3 })).totals)
+      == [1, 0, 1]
+  })
+}
