@@ -68,6 +68,7 @@ pub fn tally(activities: [Activity]) -> Totals {
 
   // No consultation is lost, or counted under two topics.
   claim result.topics.sum(it => it.count) == result.consultations
+  claim is_made_of(result, activities)
 
   totals = Totals {
     visits: activities.count(it => it.kind.is_visit),
@@ -80,11 +81,12 @@ pub fn tally(activities: [Activity]) -> Totals {
   }
 
   prove every topic: Topic {
-    totals.on(:topic(topic)) == activities.count(it => it.topic == topic)
+    count_of(totals, :topic(topic)) == activities.count(it => it.topic == topic)
   } by {
     finds_topic(totals, topic)
   }
 
+  proof each_total_is_its_entries(totals, activities)
   totals
 }
 
@@ -129,11 +131,21 @@ pub fn add_up(returns: [Totals]) -> Totals {
   sum
 }
 
-// The entries that are shown for a total are as many as that total. Active days count their dates.
-pub proof fn each_total_is_its_entries(activities: [Activity], line: Line) {
-  claim if line is not :active_days {
-    tally(activities).on(line) == activities.count(it => line.includes(it))
+// ## For proofs
+
+// Each total is what someone would get by counting the entries that are shown for it.
+pub spec fn is_made_of(totals: Totals, activities: [Activity]) -> Bool {
+  opaque
+
+  every line: Line {
+    count_of(totals, line) == hand_count(activities.filter(it => line.includes(it)), line)
   }
+}
+
+// They count the entries, or for active days the different dates.
+pub spec fn hand_count(shown: [Activity], line: Line) -> Int {
+  if line is not :active_days { return shown.size }
+  range_list(0, shown.size).count(i => is_first_on_its_date(shown, i))
 }
 
 spec fn is_first_on_its_date(activities: [Activity], index: Int) -> Bool {
@@ -155,4 +167,22 @@ proof fn finds_topic(totals: Totals, topic: Topic) {
   require totals.topics.size == Topic.all.size
   require every i in 0..Topic.all.size { totals.topics[i].topic == Topic.all[i] }
   claim count_of(totals, :topic(topic)) == totals.topics[Int(topic)].count by { cases topic }
+}
+
+proof fn each_total_is_its_entries(totals: Totals, activities: [Activity]) {
+  require totals.visits == activities.count(it => it.kind.is_visit)
+  require totals.consultations == activities.count(it => it.kind.is_consultation)
+  require totals.active_days == hand_count(activities, :active_days)
+  require every topic: Topic {
+    count_of(totals, :topic(topic)) == activities.count(it => it.topic == topic)
+  }
+
+  claim is_made_of(totals, activities)
+
+  prove activities.filter(it => Line.active_days.includes(it)) == activities
+  prove every line: Line {
+    count_of(totals, line) == hand_count(activities.filter(it => line.includes(it)), line)
+  } by {
+    cases line
+  }
 }

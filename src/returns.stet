@@ -54,6 +54,11 @@ fn traces_for(db: State, reader: Reader, month: YearMonth) -> List<Trace> {
 
 fn offer_for(db: State, reader: Reader, month: ReturnMonth) -> Offer {
   claim result.month == month
+  claim every number: Int {
+    if db.submissions.row((reader.owner, month, number)) is not none {
+      result.latest is some(latest) and number <= latest.number
+    }
+  }
 
   Offer {
     month,
@@ -64,6 +69,8 @@ fn offer_for(db: State, reader: Reader, month: ReturnMonth) -> Offer {
 
 // The totals in `seen` are only compared. Those that are saved come from the diary.
 export mutation hand_in(edit db: State, edit tx: Tx, seen: Seen<Offer>) {
+  claim if succeeds and (old db).is_valid() { db.is_valid() }
+
   reader = access.diary_to_change(tx)
   (owner, month) = (reader.owner, seen.value.month)
   offer = offer_for(db, reader, month)
@@ -82,6 +89,9 @@ export mutation hand_in(edit db: State, edit tx: Tx, seen: Seen<Offer>) {
   submission = Submission { totals: counted_totals(entries), handed_in_at: tx.now }
   db.submissions.insert((owner, month, counted.number), submission)
   db.put_counted(reader, month, counted)
+  prove if (old db).is_valid() { db.is_valid() } by {
+    state.valid_after_hand_in(old db, db, owner, month, counted)
+  }
 }
 
 fn replace_if_waiting(edit db: State, owner: Str, month: YearMonth, number: Int) {

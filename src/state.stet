@@ -2,6 +2,7 @@
 // synced to a log on disk before the reply is sent.
 part diary_rows
 part rules
+part valid
 
 import time { YearMonth }
 import server/members
@@ -70,6 +71,8 @@ pub data Counted { number: Int, entries: List<CountedEntry> }
 pub data CountedEntry { id: Text, activity: Activity }
 
 pub fn counted_totals(entries: [CountedEntry]) -> Totals {
+  claim totals.is_made_of(result, entries.map(it => it.activity))
+
   totals.tally(entries.map(it => it.activity))
 }
 
@@ -177,5 +180,10 @@ pub State is saved_state.Stored {
       times_versions_truly(before, after, tx),
     )
     proved require timed
+
+    // The tests that break a rule on purpose skip this.
+    if not tx.skips_proof {
+      proved require if before.is_valid() { after.is_valid() }
+    }
   }
 }
