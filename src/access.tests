@@ -2,6 +2,7 @@ import calls { Edit, Seen }
 import server/access_test { Customer }
 import server/scenarios { TestClient, anonymous, checkpoint, stored_rows }
 import server/two_worlds
+import ../share/entries { DiaryEntry }
 import ../share/totals
 import ./account { joined, signed_in }
 import ./diary { correct, entries_of, entry_on, erase, february, write }
@@ -9,7 +10,6 @@ import ./main { play }
 import ./people { Details, id_of, invited }
 import ./returns { Offer, hand_in_month }
 import ./review { accept_month, question_month }
-import ./state { DiaryEntry }
 
 // This fails if a commissioner can see or change what's another's, or use what's only for the ward
 // office. It finds each export by itself.

@@ -4,9 +4,10 @@ import text_search
 import time { Date, YearMonth }
 import server/backend { Now, Tx, User }
 import ../share/calendar
+import ../share/entries { DiaryEntry, Entry, Note }
 import ../share/versions { ReturnMonth, Version }
 import ./access
-import ./state { DiaryEntry, Entry, Note, SavedEntry, State }
+import ./state { SavedEntry, State }
 import ./submissions
 
 pub data DiaryMonth {

@@ -3,20 +3,16 @@ import calls { Seen }
 import time { Date, YearMonth }
 import server/backend { Now, Tx, User }
 import server/private_rows { Reader }
-import ../share/activity { Activity }
 import ../share/calendar
 import ../share/totals { Totals }
+import ../share/traces { Trace }
 import ../share/versions { Obstacle, ReturnMonth, Version }
 import ./access
-import ./state { Counted, CountedEntry, DiaryEntry, Entry, State, Submission, counted_totals }
+import ./state { Counted, CountedEntry, State, Submission, counted_totals }
 import ./submissions
 
 // What a commissioner is looking at when they hand in: the diary's totals, and what they follow.
 pub data Offer { month: ReturnMonth, totals: Totals, latest: Version? }
-
-// An entry as the latest version counted it, and as it is now. It wasn't `counted` if it has come
-// into the month since, and it has no `current` if it has been deleted.
-pub data Trace { key id: Text, counted: Activity?, current: Entry? }
 
 pub data OwnReturn {
   offer: Offer,
@@ -39,17 +35,16 @@ export query month(user: User, db: State, now: Now, month: ReturnMonth) -> OwnRe
 }
 
 fn traces_for(db: State, reader: Reader, month: YearMonth) -> List<Trace> {
-  var traces = Map<Text, Trace>()
-  for CountedEntry { id, activity } in db.counted_entries(reader, month) {
-    // It's looked up by id, since it may have moved to another month.
-    traces[id] = Trace { id, counted: activity, current: db.entry(reader, id)?.entry }
-  }
+  counted = db.counted_entries(reader, month)
+  ids = Set.of(counted.map(it => it.id))
+  added = db.entries_in(reader, month).filter(it => not ids.has(it.id))
 
-  for DiaryEntry { id, entry } in db.entries_in(reader, month) {
-    if not traces.has(id) { traces[id] = Trace { id, counted: none, current: entry } }
-  }
-
-  traces.values()
+  // A counted entry is looked up by its id, since it may have moved to another month.
+  counted.map(it => Trace {
+    id: it.id,
+    counted: it.activity,
+    current: db.entry(reader, it.id)?.entry,
+  }) + added.map(it => Trace { id: it.id, counted: none, current: it.entry })
 }
 
 fn offer_for(db: State, reader: Reader, month: ReturnMonth) -> Offer {

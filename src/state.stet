@@ -11,6 +11,7 @@ import server/saved_state { Tx }
 import server/store
 import ../share/activity { Activity }
 import ../share/calendar
+import ../share/entries { DiaryEntry, Entry }
 import ../share/totals { Totals }
 import ../share/versions { Question, ReturnMonth }
 import ./roles { Role }
@@ -24,14 +25,7 @@ pub type District = Text where it.char_count() <= 60, "Keep the district to 60 c
 // Where a commissioner serves. A return is due for `first_month` and each one after it.
 pub data Appointment { district: District = "", first_month: ReturnMonth? = none }
 
-pub type Who = Text where it.char_count() <= 100, "Keep this to 100 characters."
-pub type Note = Text where it.char_count() <= 2_000, "Keep the note to 2,000 characters."
-
-// One activity in a diary. It has no owner or id, so the page can edit all of it.
-pub data Entry { activity: Activity, who: Who = "", note: Note = "" }
-
 pub data SavedEntry { entry: Entry, written_at: Moment }
-pub data DiaryEntry { key id: Text, entry: Entry }
 
 // The commissioner's id, the month of the entry's date, and the entry's id.
 pub type EntryKey = (Text, YearMonth, Text)

@@ -2,17 +2,18 @@
 import icons { Icon }
 import time { YearMonth }
 import ../../share/activity { Activity }
+import ../../share/entries { DiaryEntry }
 import ../../share/totals { Line }
-import ../../src/returns { OwnReturn, Trace }
-import ../../src/state { DiaryEntry }
+import ../../share/traces { Trace, counted_under, counts_in, uncounted_under }
+import ../../src/returns { OwnReturn }
 import ./dates { day_title }
 import ./entry_form { NewEntryDialog }
 import ./entry_list { Day, EntryDays, EntryHeading, EntryRow, KindIcon }
 
 pub view Breakdown(own: OwnReturn, line: Line) {
   live month = own.offer.month
-  live counted = own.traces.filter(trace => was_counted(trace, line))
-  live added = uncounted_entries(own.traces, line, @month)
+  live counted = counted_under(own.traces, line)
+  live added = uncounted_under(own.traces, line, @month)
   live total = (own.offer.latest?.totals else own.offer.totals).on(line)
   var is_writing = false
 
@@ -54,27 +55,6 @@ pub view Breakdown(own: OwnReturn, line: Line) {
       on.written={@is_writing = false}
     />
   }
-}
-
-fn was_counted(trace: Trace, line: Line) -> Bool {
-  trace.counted is some(activity) and line.includes(activity)
-}
-
-fn counts_in(activity: Activity, line: Line, month: YearMonth) -> Bool {
-  activity.date.year_month() == month and line.includes(activity)
-}
-
-// The entries that would count towards this line now, and didn't when it was handed in.
-fn uncounted_entries(traces: [Trace], line: Line, month: YearMonth) -> List<DiaryEntry> {
-  var entries = List<DiaryEntry>()
-  for trace in traces {
-    entry = trace.current else continue
-    if counts_in(entry.activity, line, month) and not was_counted(trace, line) {
-      entries.push(DiaryEntry { id: trace.id, entry })
-    }
-  }
-
-  entries.sorted_by(row => row.entry.activity.date)
 }
 
 // Each entry stays under the date that it had when it was counted.

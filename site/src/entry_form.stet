@@ -7,8 +7,8 @@ import widgets/combobox
 import widgets/dialog
 import widgets/toasts
 import ../../share/activity { Kind, Topic }
+import ../../share/entries { DiaryEntry, Entry, Who }
 import ../../src/diary
-import ../../src/state { DiaryEntry, Entry, Who }
 import ./dates { day_title }
 import ./entry_list { KindIcon }
 

@@ -4,11 +4,11 @@ import icons { Icon }
 import locale
 import time { Date }
 import widgets/dialog
+import ../../share/entries { DiaryEntry, Entry }
 import ../../src/diary
 import ./dates { day_title }
 import ./entry_form { EditEntryDialog }
 import ../../share/activity { Activity, Kind }
-import ../../src/state { DiaryEntry, Entry }
 
 // One date's entries. Its children are list items.
 pub view Day(date: Date, children: view()) {

@@ -1,7 +1,7 @@
 // Looks through every month of the diary, as before a visit.
 import time { YearMonth }
+import ../../share/entries { DiaryEntry, Note }
 import ../../src/diary
-import ../../src/state { DiaryEntry, Note }
 import ./dates { month_title }
 import ./entry_list { EntryDays, dates_of }
 import ./layout { Shell }

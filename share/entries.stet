@@ -1,0 +1,10 @@
+// What's written in a diary.
+import ./activity { Activity }
+
+pub type Who = Text where it.char_count() <= 100, "Keep this to 100 characters."
+pub type Note = Text where it.char_count() <= 2_000, "Keep the note to 2,000 characters."
+
+// One activity in a diary. It has no owner or id, so the page can edit all of it.
+pub data Entry { activity: Activity, who: Who = "", note: Note = "" }
+
+pub data DiaryEntry { key id: Text, entry: Entry }
