@@ -25,13 +25,13 @@ pub fn uncounted_under(traces: [Trace], line: Line, month: YearMonth) -> List<Di
     .sorted_by(row => row.entry.activity.date)
 }
 
-fn if_uncounted(trace: Trace, line: Line, month: YearMonth) -> DiaryEntry? {
+pub fn if_uncounted(trace: Trace, line: Line, month: YearMonth) -> DiaryEntry? {
   entry = try trace.current
   if was_counted(trace, line) or not counts_in(entry.activity, line, month) { return none }
   DiaryEntry { id: trace.id, entry }
 }
 
-fn was_counted(trace: Trace, line: Line) -> Bool {
+pub fn was_counted(trace: Trace, line: Line) -> Bool {
   trace.counted is some(activity) and line.includes(activity)
 }
 

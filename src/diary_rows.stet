@@ -9,7 +9,23 @@ type Row = (EntryKey, Private<SavedEntry>)
 
 // A month's entries, in the order of their ids.
 pub fn State.entries_in(self, reader: Reader, month: YearMonth) -> List<DiaryEntry> {
+  claim if @is_valid() {
+    every row in result { row.entry.activity.date.year_month() == month }
+  }
+
+  claim every row in result {
+    @entries.row((reader.owner, month, row.id))?.read(reader)?.entry == row.entry
+  }
+
+  claim if @countable(reader, month) returns counted {
+    result.map(it => CountedEntry { id: it.id, activity: it.entry.activity }) == counted
+  }
+
   rows = @rows_in(reader, month)
+  prove every row in rows {
+    row.0.0 == reader.owner and row.0.1 == month and identical(@entries.row(row.0), some(row.1))
+  }
+
   rows.map(((key, stored)) => DiaryEntry { id: key.2, entry: open(stored, reader).entry })
 }
 

@@ -1,10 +1,13 @@
 // A commissioner's own returns.
+part returns_proofs
+
 import calls { Seen }
 import time { Date, YearMonth }
 import server/backend { Now, Tx, User }
 import server/private_rows { Reader }
 import ../share/calendar
-import ../share/totals { Totals }
+import ../share/entries { DiaryEntry }
+import ../share/totals { Line, Totals, count_of, hand_count }
 import ../share/traces { Trace }
 import ../share/versions { Obstacle, ReturnMonth, Version }
 import ./access
@@ -35,6 +38,12 @@ export query month(user: User, db: State, now: Now, month: ReturnMonth) -> OwnRe
 }
 
 fn traces_for(db: State, reader: Reader, month: YearMonth) -> List<Trace> {
+  claim are_traces_of(result, db.record_of(reader.owner, month)?.entries else [])
+  claim if db.record_of(reader.owner, month) is none {
+    result == db.entries_in(reader, month)
+      .map(it => Trace { id: it.id, counted: none, current: it.entry })
+  }
+
   counted = db.counted_entries(reader, month)
   ids = Set.of(counted.map(it => it.id))
   added = db.entries_in(reader, month).filter(it => not ids.has(it.id))
@@ -49,6 +58,10 @@ fn traces_for(db: State, reader: Reader, month: YearMonth) -> List<Trace> {
 
 fn offer_for(db: State, reader: Reader, month: ReturnMonth) -> Offer {
   claim result.month == month
+  claim if result.latest is some(latest) {
+    db.submissions.row((reader.owner, month, latest.number))?.totals == latest.totals
+  }
+
   claim every number: Int {
     if db.submissions.row((reader.owner, month, number)) is not none {
       result.latest is some(latest) and number <= latest.number

@@ -67,3 +67,22 @@ pub proof fn valid_after_hand_in(
     prove before.has_its_record(key)
   }
 }
+
+// What a valid State says of one month's latest version.
+pub proof fn latest_has_its_record(db: State, id: Text, month: YearMonth, number: Int) {
+  require db.is_valid(), db.submissions.row((id, month, number)) is not none
+  require every later: Int {
+    later <= number or db.submissions.row((id, month, later)) is none
+  }
+
+  claim db.record_of(id, month)?.number == number and db.has_its_version(id, month)
+
+  prove db.has_its_record((id, month, number)) and db.has_its_version(id, month)
+}
+
+pub proof fn no_record_without_a_version(db: State, id: Text, month: YearMonth) {
+  require db.is_valid(), every number: Int { db.submissions.row((id, month, number)) is none }
+  claim db.record_of(id, month) is none
+
+  prove db.has_its_version(id, month)
+}
