@@ -79,6 +79,14 @@ fn offer_for(db: State, reader: Reader, month: ReturnMonth) -> Offer {
 export mutation hand_in(edit db: State, edit tx: Tx, seen: Seen<Offer>) {
   claim if succeeds and (old db).is_valid() { db.is_valid() }
 
+  // What's saved is what the commissioner saw, and it follows the version that they saw.
+  spec next = (seen.value.latest?.number else 0) + 1
+  claim if succeeds {
+    db.submissions.row((tx.user_id, seen.value.month, next)) is some(saved)
+      and saved.totals == seen.value.totals
+      and saved.outcome is :waiting
+  }
+
   reader = access.diary_to_change(tx)
   (owner, month) = (reader.owner, seen.value.month)
   offer = offer_for(db, reader, month)

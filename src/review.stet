@@ -27,6 +27,8 @@ export query one(_: Staff, db: State, commissioner_id: Text, month: ReturnMonth)
 }
 
 export mutation accept(_: Staff, edit db: State, edit tx: Tx, seen: Seen<Case>) {
+  claim if succeeds { decides_only(seen.value, :accepted, old db, db) }
+
   decide(edit db, tx, seen.value, :accepted)
 }
 
@@ -38,6 +40,10 @@ export mutation question(
   line: Line,
   message: Message,
 ) {
+  claim if succeeds {
+    decides_only(seen.value, :questioned(Question { line, message }), old db, db)
+  }
+
   decide(edit db, tx, seen.value, :questioned(Question { line, message }))
   question_mail.queue(edit tx, seen.value.commissioner_id, seen.value.month)
 }
@@ -47,4 +53,12 @@ fn decide(edit db: State, tx: Tx, case: Case, verdict: Verdict) {
   saved = access.version_to_decide(db, tx, key)
   decision = Decision { verdict, clerk_id: tx.user_id, at: tx.now }
   db.submissions.put(key, Submission { ..saved, outcome: :decided(decision) })
+}
+
+// The version that the clerk saw has this verdict, and no other version has changed.
+spec fn decides_only(case: Case, verdict: Verdict, before: State, after: State) -> Bool {
+  key = (case.commissioner_id, case.month, case.number)
+  after.submissions.differs_only_at(before.submissions, key)
+    and after.submissions.row(key)?.outcome is some(:decided(decision))
+    and decision.verdict == verdict
 }
