@@ -1,0 +1,206 @@
+// Plays generated steps on the server and on plain lists, and compares all that each person is then
+// sent. The proofs would pass a server that refused everything, and this wouldn't.
+import time { YearMonth }
+import server/scenarios { TestClient, kill, start }
+import ../../share/activity { Activity, Kind, Topic }
+import ../../share/entries { DiaryEntry, Entry }
+import ../../share/totals { Line, Totals }
+import ../../share/traces
+import ../../share/versions { Status }
+import ../account { signed_in }
+import ../diary { correct, entries_of, entry_on, erase, february, january, write }
+import ../main { play }
+import ../people { invited }
+import ../returns { hand_in_month, return_of }
+import ../review { accept_month, question_month }
+import ../ward
+
+// There are few of each, so that steps often meet.
+type Person = ann | bo
+type Month = jan | feb
+
+table Day | date: Str {
+  jan_31  | "2027-01-31"
+  feb_1   | "2027-02-01"
+  feb_28  | "2027-02-28"
+}
+
+table Deed     | kind: Kind               | topic: Topic? | marks: Str {
+  visit        | :visit                   | none          | "visits"
+  health_visit | :visit_with_consultation | :health       | "visits consultations health"
+  work_call    | :consultation            | :work         | "consultations work"
+  meeting      | :meeting                 | none          | ""
+}
+
+const lines: List<Line> = [:visits, :consultations, :topic(:health), :topic(:work), :active_days]
+
+type Step =
+  | write(Day, Deed)
+  | change_oldest(Day, Deed)
+  | delete_oldest
+  | hand_in(Month)
+  | decide(Month, is_accepted: Bool)
+  | crash
+
+type Steps = List<(Person, Step)> where it.size <= 10
+
+// ## The model, which uses none of the app's counting
+
+// Each line of a diary has a name of its own.
+data Jotting { name: Text, day: Day, deed: Deed }
+data Sheet { month: Month, jottings: List<Jotting>, status: Status }
+data Desk { diary: List<Jotting> = [], sheets: List<Sheet> = [] }
+
+fn Desk.written_in(self, month: Month) -> List<Jotting> {
+  @diary.filter(it => it.day.name.starts_with(month.name))
+}
+
+fn Desk.sheets_for(self, month: Month) -> List<Sheet> { @sheets.filter(it => it.month == month) }
+
+fn behind(jottings: [Jotting], line: Line) -> List<Jotting> {
+  jottings.filter(it => line is :active_days or it.deed.marks.contains(line.slug()))
+}
+
+fn figures_of(jottings: [Jotting]) -> List<Int> {
+  lines.map(line => if line is :active_days {
+    Day.all.count(day => jottings.any(it => it.day == day))
+  } else {
+    behind(jottings, line).size
+  })
+}
+
+// Takes a step, and returns whether it's allowed.
+fn Desk.take_step(edit self, step: Step, name: Str) -> Bool {
+  match step {
+    :write(day, deed) => @diary.push(Jotting { name, day, deed })
+    :change_oldest(day, deed) => if not @diary.is_empty() {
+      @diary[0] = Jotting { name: @diary[0].name, day, deed }
+    }
+    :delete_oldest => if not @diary.is_empty() { _ = @diary.remove(0) }
+    :hand_in(month) => {
+      jottings = @written_in(month)
+      if @sheets.find_last_where(it => it.month == month) is some(at) {
+        is_same = figures_of(@sheets[at].jottings) == figures_of(jottings)
+        if is_same and @sheets[at].status is not :questioned { return false }
+        if @sheets[at].status is :waiting { @sheets[at].status = :replaced }
+      }
+
+      @sheets.push(Sheet { month, jottings, status: :waiting })
+    }
+    :decide(month, is_accepted) => {
+      at = @sheets.find_where(it => it.month == month and it.status is :waiting) else return false
+      @sheets[at].status = if is_accepted { :accepted } else { :questioned }
+    }
+    :crash => {}
+  }
+
+  true
+}
+
+// ## The server
+
+fn Month.real(self) -> YearMonth {
+  if self is :jan { january } else { february }
+}
+
+fn Jotting.entry(self) -> Entry { entry_on(@day.date, @deed.kind, @deed.topic, @name) }
+
+fn read_off(figures: Totals) -> List<Int> { lines.map(line => figures.on(line)) }
+
+fn oldest_entry(commissioner: TestClient) -> DiaryEntry? {
+  (entries_of(commissioner, january) + entries_of(commissioner)).min_by(it => it.id[..])
+}
+
+fn send_step(commissioner: TestClient, id: Str, clerk: TestClient, step: Step, name: Str) -> Bool {
+  {
+    match step {
+      :write(day, deed) => write(commissioner, Jotting { name, day, deed }.entry())
+      :change_oldest(day, deed) => if oldest_entry(commissioner) is some(row) {
+        correct(commissioner, row, Jotting { name: row.entry.who, day, deed }.entry())
+      }
+      :delete_oldest => if oldest_entry(commissioner) is some(row) { erase(commissioner, row) }
+      :hand_in(month) => hand_in_month(commissioner, month.real())
+      :decide(month, true) => accept_month(clerk, id, month.real())
+      :decide(month, false) => question_month(clerk, id, :visits, month.real())
+      :crash => {
+        kill()
+        start([])
+      }
+    }
+  } catch refusal {
+    expect refusal.kind is :invalid | :not_found
+    return false
+  }
+
+  true
+}
+
+fn check_return(commissioner: TestClient, desk: Desk, month: Month) {
+  (own, sheets) = (return_of(commissioner, month.real()), desk.sheets_for(month))
+  expect read_off(own.offer.totals) == figures_of(desk.written_in(month))
+  expect own.versions.map(it => (it.status, read_off(it.totals)))
+    == sheets.map(it => (it.status, figures_of(it.jottings)))
+
+  for line in lines {
+    counted = behind(sheets.last()?.jottings else [], line)
+    expect traces.counted_under(own.traces, line).map(it => (it.counted, it.current))
+      == counted.map(
+        was => (
+          some(was.entry().activity),
+          desk.diary.first_where(it => it.name == was.name)?.entry(),
+        )
+      )
+
+    added =
+      behind(desk.written_in(month), line).filter(now => counted.all(it => it.name != now.name))
+    expect traces.uncounted_under(own.traces, line, month.real()).map(it => it.entry.who).sorted()
+      == added.map(it => it.name).sorted()
+  }
+}
+
+fn accepted_figures(desks: [Desk], months: [Month]) -> List<Int> {
+  var jotted = List<List<Int>>()
+  for desk in desks {
+    for month in months {
+      sheet = desk.sheets_for(month).last_where(it => it.status is :accepted) else continue
+      jotted.push(figures_of(sheet.jottings))
+    }
+  }
+
+  List.filled_by(lines.size, i => jotted.sum(it => it[i]))
+}
+
+// Both have a return for February, and Ann's is accepted, so that a few more steps can reach a
+// correction.
+const opening: List<(Person, Step)> = [
+  (:ann, :write(:feb_1, :health_visit)),
+  (:ann, :write(:feb_1, :visit)),
+  (:ann, :hand_in(:feb)),
+  (:ann, :decide(:feb, true)),
+  (:bo, :write(:feb_28, :work_call)),
+  (:bo, :hand_in(:feb)),
+]
+
+test "the server agrees with diaries and returns that are kept on paper" (steps: Steps)
+    with scenarios {
+  set_time_limit(5m)
+  play(() => {
+    (people, clerk) = ([invited("ann"), invited("bo")], signed_in("admin"))
+    var desks = [Desk {}, Desk {}]
+    for number, (person, step) in opening + steps {
+      ((commissioner, id), name) = (people[Int(person)], "Resident {number}")
+      is_allowed = desks[Int(person)].take_step(step, name)
+      expect send_step(commissioner, id, clerk, step, name) == is_allowed
+    }
+
+    for month in Month.all {
+      for i in 0..2 { check_return(people[i].0, desks[i], month) }
+      expect read_off(clerk.send(Server.ward.month(month.real())).totals)
+        == accepted_figures(desks, [month])
+    }
+
+    expect read_off(clerk.send(Server.ward.year(2026)).totals) == accepted_figures(desks, Month.all)
+    expect clerk.send(Server.ward.waiting()).size
+      == desks.sum(desk => desk.sheets.count(it => it.status is :waiting))
+  })
+}
