@@ -12,8 +12,9 @@ limits src/main.stet
   // Only a commissioner's calls may use the functions that reach a diary, even one that's added
   // later. The exceptions are what the store calls by itself.
   only src/diary, src/progress, src/returns, src/privacy may use src/state.stet except src/state.State.rules, src/state.EntryIndexes.add_keys, src/state.SubmissionIndexes.add_keys
-  nobody may use saved_state.Tx.skip_proof
   only src/privacy may use src/state.State.with_diaries_of
+  // So that the rules in src/state.stet are proved of every change.
+  nobody may use saved_state.Tx.skip_proof
 
 // The sites that the page may load from or send to. It checks each address against this as it runs (stet doc NEEDS, Pages).
 limits site

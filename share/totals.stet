@@ -166,7 +166,7 @@ pub spec fn count_of(totals: Totals, line: Line) -> Int {
 proof fn finds_topic(totals: Totals, topic: Topic) {
   require totals.topics.size == Topic.all.size
   require every i in 0..Topic.all.size { totals.topics[i].topic == Topic.all[i] }
-  claim count_of(totals, :topic(topic)) == totals.topics[Int(topic)].count by { cases topic }
+  claim count_of(totals, :topic(topic)) == totals.topics[Int(topic)].count
 }
 
 proof fn each_total_is_its_entries(totals: Totals, activities: [Activity]) {

@@ -111,6 +111,8 @@ fn key_of(reader: Reader, id: Str, entry: Entry) -> EntryKey {
 }
 
 pub fn State.put_counted(edit self, reader: Reader, month: YearMonth, counted: Counted) {
+  claim identical(@record_of(reader.owner, month), some(counted))
+
   @counted.put((reader.owner, month), Private(reader.owner, counted))
 }
 

@@ -105,6 +105,10 @@ export mutation hand_in(edit db: State, edit tx: Tx, seen: Seen<Offer>) {
   submission = Submission { totals: counted_totals(entries), handed_in_at: tx.now }
   db.submissions.insert((owner, month, counted.number), submission)
   db.put_counted(reader, month, counted)
+
+  // Only this month's rows have changed, and the new record matches the new version.
+  prove identical(db.record_of(owner, month), some(counted))
+  prove db.has_its_version(owner, month)
   prove if (old db).is_valid() { db.is_valid() } by {
     state.valid_after_hand_in(old db, db, owner, month, counted)
   }

@@ -50,8 +50,6 @@ pub fn lists_what_is_in_the_diary(
   proof state.no_record_without_a_version(db, user.id, shown)
   counted = db.countable(reader, shown)
   prove counted.map(it => it.activity) == rows.map(it => it.entry.activity)
-  prove totals.is_made_of(own.offer.totals, rows.map(it => it.entry.activity))
-  prove own.traces == rows.map(it => Trace { id: it.id, counted: none, current: it.entry })
   proof keeps_the_uncounted(own.traces, rows, line, shown)
   prove is_permutation(listed, wanted)
   proof_only(

@@ -23,7 +23,7 @@ spec fn State.remembers_what_was_counted(self) -> Bool {
     and every key: SubmissionKey { @has_its_record(key) }
 }
 
-spec fn State.has_its_version(self, id: Str, month: YearMonth) -> Bool {
+pub spec fn State.has_its_version(self, id: Str, month: YearMonth) -> Bool {
   counted = @record_of(id, month) else return true
   @submissions.row((id, month, counted.number)) is some(latest)
     and totals.is_made_of(latest.totals, counted.entries.map(it => it.activity))
@@ -58,14 +58,6 @@ pub proof fn valid_after_hand_in(
   }
 
   claim after.is_valid()
-
-  prove every other: Text, shown: YearMonth { after.has_its_version(other, shown) } by {
-    prove before.has_its_version(other, shown)
-  }
-
-  prove every key: SubmissionKey { after.has_its_record(key) } by {
-    prove before.has_its_record(key)
-  }
 }
 
 // What a valid State says of one month's latest version.
@@ -76,13 +68,9 @@ pub proof fn latest_has_its_record(db: State, id: Text, month: YearMonth, number
   }
 
   claim db.record_of(id, month)?.number == number and db.has_its_version(id, month)
-
-  prove db.has_its_record((id, month, number)) and db.has_its_version(id, month)
 }
 
 pub proof fn no_record_without_a_version(db: State, id: Text, month: YearMonth) {
   require db.is_valid(), every number: Int { db.submissions.row((id, month, number)) is none }
   claim db.record_of(id, month) is none
-
-  prove db.has_its_version(id, month)
 }
