@@ -1,5 +1,6 @@
 import test_tabs { BrowserTab, css }
 import server/scenarios { wait }
+import ../../share/activity { Kind, Topic }
 import ../account { joined, signed_in }
 import ../diary { correct, entries_of, entry_on, erase, write, write_february }
 import ../main { play }
@@ -107,6 +108,38 @@ test "each total lists just the entries that make it up" with scenarios, test_ta
     tab.click("Active days")
     expect tab.texts(css(".day h3 b")) == ["1", "2", "9", "13", "18", "28"]
     expect tab.is_visible("Active days: 6") and tab.count(css(".entry")) == 9
+  })
+}
+
+test "an entry of each kind and topic is listed under its totals, and no others"
+    with scenarios, test_tabs {
+  play(() => {
+    ann = joined("ann")
+    for i, kind in Kind.all {
+      if kind.is_consultation { continue }
+      write(ann, entry_on("2027-02-0{i + 1}", kind, who: kind.name))
+    }
+
+    for i, topic in Topic.all {
+      kind = if topic is :work { Kind.visit_with_consultation } else { :consultation }
+      write(ann, entry_on("2027-02-{10 + i / 2}", kind, topic, topic.name))
+    }
+
+    if each(true, false) { hand_in_month(ann) }
+    tab = ann.open_tab("/returns/2027-02")
+    expect titles_in(tab, ".making-up") == "visit, work" and tab.is_visible("Visits: 2")
+    for topic in Topic.all {
+      tab.click(css(".sheet button", text: topic.label))
+      expect titles_in(tab, ".making-up") == topic.name and tab.is_visible("{topic.label}: 1")
+    }
+
+    topics = Topic.all.map(it => Text(it.name)).join(", ")
+    tab.click("Consultations")
+    expect titles_in(tab, ".making-up") == topics and tab.is_visible("Consultations: 14")
+    tab.click("Active days")
+    expect titles_in(tab, ".making-up")
+      == "visit, service_contact, meeting, training, community_work, {topics}"
+    expect tab.is_visible("Active days: 12") and tab.count(css(".making-up .day")) == 12
   })
 }
 
