@@ -59,5 +59,6 @@ The return:
 - A date before the year 2000 is taken for a slip, and refused.
 - A commissioner is mailed a link when a total is questioned. The mail names only the month.
 - A commissioner can hand in a month before their first, though it isn't due.
-- A printed return has its totals and history, and no diary entries.
+- A printed return has its totals and history, and no diary entries, even if a dialog is open.
 - What's typed in an entry or a search isn't stored on the device, so a reload loses it.
+- A clerk's unsent question is kept on the device through a reload, until their session ends.

@@ -11,36 +11,63 @@ Open http://127.0.0.1:8081, sign in, and invite a commissioner under People. Wit
 `stet prove` checks the proofs, and `stet test --scripts` runs the tests. These need Node 22.15 or later, and some need Chromium.
 
 ## What's proved
-For every change that the server can make (src/rules.stet):
-- Only its commissioner changes a diary, and no entry is dated after today.
+For every change that the server can make (src/rules.stet). These are also checked as each change is saved.
+- Only its commissioner changes a diary, and no entry is dated after today in Japan.
+- A change to a diary changes nothing else, so it never touches a return.
 - A version's totals are never changed or removed once it's handed in.
-- Only its commissioner hands in a return, and only once its month is over. That "today" is Japan's date is only tested.
+- Only its commissioner hands in a return, and only once its month is over in Japan.
 - A new version has the totals of that month's entries, and is saved with a private record of those entries. Nothing but handing in changes that record.
 - A version is decided at most once, by a clerk who didn't hand it in. Handing in again never leaves the version before it waiting.
+- A version and its decision are saved with the time when they were made.
+- Only a clerk sets an appointment, or someone else's name.
 
-For the counting (share/totals.stet, src/access.stet):
+For handing in and deciding (src/returns.stet, src/review.stet):
+- The totals that are saved are those that the commissioner's page sent as seen. A verdict goes on the version that the clerk's page named, and on no other. That a page sends what it showed is only tested.
+
+For the counting (share/totals.stet, src/diary_rows.stet):
 - A month counts each entry that's filed under it and no other, and an entry is filed under the month of its date.
 - Visits, consultations and each topic are counted exactly, and the topics add up to the consultations.
 - A date's first activity adds an active day, and no later one does.
-- Out of a return's versions, the totals that count are those of the latest accepted one. Fetching the versions, and adding up the ward's, is only tested.
 
-For privacy (src/main.stet, src/privacy.stet):
-- Apart from the rules, code can only look inside a diary for the commissioner that a query or a change is made for, and never for a clerk or an admin.
-- What a clerk is sent for one return and for the queue, and the rows from which the ward's month and year are made, would be the same whatever the diaries held.
+For the entries behind a total (src/returns_proofs.stet):
+- The list for any total has exactly the entries that the latest version counted under it, with the date, kind and topic that they had then. Before a month is handed in, it has exactly the diary's entries for that total.
+- Counting that list gives the total. For active days, counting its dates does.
+- This stops at the list that the page is to draw. Drawing it, showing what has become of a counted entry, and listing those that were added since are only tested.
+- It rests on a fact about the saved rows (src/valid.stet), which is true of a new server and kept by every change. Rows that came from another release or an upgrade are taken to have it, and aren't checked.
 
-The proofs take Stet's store and sign-in on trust.
+For the ward's figures (src/ward.stet):
+- Each figure for a month adds up every account's latest accepted version, once, and nothing else.
+- A year's figures add up those of each month from April to March that has ended, once. Its rows have their months' figures, and add up to the year's.
+- That Stet lists each account once is taken on trust. Who is listed as owing a return, and the counts of returns, are only tested.
+
+For privacy (src/privacy.stet, src/access.stet):
+- A clerk or an admin can't get a Reader, and a commissioner gets only their own. Apart from the rules, no code can look inside a diary without one.
+- What a clerk is sent for a return, the queue, the ward's month and year, the list of people and their own account would be the same whatever the diaries held. That includes refusals.
+- So would the answer and what's saved when they accept, question, edit someone's details, withdraw an invitation, set a role or disable someone.
+- Inviting has no such proof, and nor do signing in, passwords and mail. The compiler keeps their code from reaching a diary at all (below). Nothing covers how long a reply takes.
+
+The proofs take Stet's store and sign-in on trust. They cover calls that return, and not one that panics.
+
+## What the compiler checks
+These hold for code that's added later too (package.stet, src/main.stet, site/src/app.stet):
+- Only the state module can name the diaries' tables, even to count their keys. Only the files with a commissioner's calls, and the privacy proofs, can call its functions.
+- Only share/calendar.stet asks for the date in UTC, and the page doesn't use the usual calls for the device's date. That `calendar.today` gives Japan's date is proved.
+- No handler on the page uses `Storage`. That doesn't cover the typing that a page keeps by itself.
 
 ## What's only tested
-- All that the page shows, including which entries it lists for a total. The scenes in src/scenes/ compare its figures with ones worked out by hand.
-- That no other reply gives a diary away. src/access.tests calls the routes in two worlds whose diaries differ, and compares the replies.
-- That allowed changes do get saved, and what happens with an out-of-date screen, people acting at once, a lost reply or a crash.
-- Accounts, reminders, search, mail and spreadsheets.
+- All that the page shows. The scenes in src/scenes/ compare its figures with ones worked out by hand, and its dates with Japan's at midnight there, on devices in other zones.
+- That a printed return shows no entry, even with a dialog open.
+- That what's typed in an entry or a search isn't stored on the device, and that a sign-out leaves no name there. A field that's added later needs a test of its own.
+- That no reply gives one commissioner's diary or returns away to another, or to a visitor. src/access.tests calls the routes in two worlds whose diaries differ, and compares the replies.
+- That allowed changes do get saved. src/scenes/whole_ward.tests compares the server with a plain model, on generated steps.
+- What happens with an out-of-date screen, people acting at once, a lost reply or a crash.
+- Accounts, reminders, a commissioner's own year, search, mail and spreadsheets.
 
 A diary is private from the app's other users, and not from whoever runs it. They can read the server's files and backups, which aren't encrypted and may still hold a deleted entry, and anyone who can read a commissioner's mail can reset their password.
 
 ## Finding your way
-- share/ has the kinds, topics and counting, which the server and the page both use.
-- src/ is the server. Start with state.stet, rules.stet and access.stet. diary, returns and progress are a commissioner's calls, and review, ward and people are a clerk's.
+- share/ has the kinds, topics and counting, and the choice of a total's entries, which the server and the page both use.
+- src/ is the server. Start with state.stet, its parts rules.stet and diary_rows.stet, and access.stet. diary, returns and progress are a commissioner's calls, and review, ward and people are a clerk's.
 - site/src/ is the page, with a file for each screen.
 
 The page uses Stet's look, data tables, dialogs, menus, toasts, tooltips and combobox. The calendar and the bars are drawn by hand, since there's no part for them. Topics and totals are chosen from plain selects and not a combobox, since the lists are short and fixed. extra/panes and extra/diff_view were left too: a return's two columns have to stack on a phone, and its versions differ in numbers and not in text.

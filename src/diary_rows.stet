@@ -1,6 +1,6 @@
 // The only way to the diaries' tables, which are private because even a count of their keys would
-// tell on a diary. Each function takes a Reader, and keeps to its owner's rows. A clerk can't get
-// one.
+// tell on a diary. Each function that reads or writes takes a Reader, which a clerk can't get, and
+// keeps to its owner's rows.
 part of state
 
 type Row = (EntryKey, Private<SavedEntry>)
