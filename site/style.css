@@ -117,6 +117,6 @@ main > nav a, .private { display: flex; gap: .35rem; align-items: center }
   .return, .review { display: flex; flex-direction: column; align-items: stretch }
   .breakdown, .standing, .stepper, .decision, main > header > button, .shell > header > .row { display: none !important }
 
-  /* The look would print an open dialog in place of the page, and those on a return are about entries. */
-  body:has(.return) dialog { display: none !important }
+  /* The look would print an open dialog in place of the page, and a dialog may name a resident. */
+  dialog { display: none !important }
 }
