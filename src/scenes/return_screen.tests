@@ -195,3 +195,23 @@ test "what was counted is still listed after it's deleted or moved" with scenari
     expect not tab.received_text().contains("Abe")
   })
 }
+
+test "a question about Visits doesn't send the commissioner to the entries for Housing"
+    with scenarios, test_tabs {
+  play(() => {
+    (ann, ann_id) = invited("ann")
+    write_february(ann)
+    tab = ann.open_tab("/returns/2027-02")
+    tab.click("Housing")
+    tab.click("Hand in")
+    tab.click("Send the totals")
+    question_month(signed_in("admin"), ann_id, :visits)
+    tab.reload()
+    expect titles_in(tab, ".making-up") == "Ms Mori"
+    expect not tab.has_text(css(".standing"), "the entries below")
+
+    tab.click("Show the entries behind Visits")
+    expect titles_in(tab, ".making-up") == "Mrs Tanaka, Mr Ito, Mr Ogawa, Mrs Abe, Mr Noda"
+    expect tab.has_text(css(".standing"), "the entries below")
+  })
+}
