@@ -1,6 +1,7 @@
 import test_tabs { BrowserTab, css }
 import server/scenarios { wait }
 import ../../share/activity { Kind, Topic }
+import ../../share/totals { Line }
 import ../account { joined, signed_in }
 import ../diary { correct, entries_of, entry_on, erase, write, write_february }
 import ../main { play }
@@ -213,5 +214,30 @@ test "a question about Visits doesn't send the commissioner to the entries for H
     tab.click("Show the entries behind Visits")
     expect titles_in(tab, ".making-up") == "Mrs Tanaka, Mr Ito, Mr Ogawa, Mrs Abe, Mr Noda"
     expect tab.has_text(css(".standing"), "the entries below")
+  })
+}
+
+test "following a question leads to its total's entries, whichever were being shown"
+    with scenarios, test_tabs {
+  play(() => {
+    (ann, ann_id) = invited("ann")
+    write(ann, entry_on("2027-02-03", who: "Abe"))
+    write(ann, entry_on("2027-02-04", :consultation, :work, "Ito"))
+    hand_in_month(ann)
+    tab = ann.open_tab("/returns/2027-02?total={each("", "visits", "work", "active_days")}")
+    (line, names) = each(
+      (Line.visits, "Abe"),
+      (Line.active_days, "Abe, Ito"),
+      (Line.topic(:work), "Ito"),
+      (Line.topic(:health), ""),
+    )
+
+    question_month(signed_in("admin"), ann_id, line)
+    wait(2s)
+    if not tab.has_text(css(".standing"), "the entries below") {
+      tab.click(css(".standing button"))
+    }
+
+    expect titles_in(tab, ".making-up") == names
   })
 }
