@@ -20,6 +20,11 @@ view ReturnScreen(month: ReturnMonth, edit total: Text = "") at "/returns/{month
   live questioned = @latest?.review?.question?.line
   live chosen = totals.line_with_slug(@total) else @questioned else Line.visits
 
+  fn choose(line: Line) {
+    @total = line.slug()
+    Window.scroll_into_view("breakdown")
+  }
+
   <title>"Return for {month_title(month)}"</title>
   <main class="flow">
     <header>
@@ -34,17 +39,14 @@ view ReturnScreen(month: ReturnMonth, edit total: Text = "") at "/returns/{month
       </button>
       <HandInButton own={@own}/>
     </header>
-    <Standing own={@own}/>
+    <Standing own={@own} chosen={@chosen} on.choose={choose(value)}/>
     <div class="return">
       <div class="card stack">
         <Sheet
           figures={columns_for(@own)}
           questioned={@questioned}
           chosen={@chosen}
-          on.choose={
-            @total = value.slug()
-            Window.scroll_into_view("breakdown")
-          }
+          on.choose={choose(value)}
         />
       </div>
       <Breakdown own={@own} line={@chosen}/>
@@ -86,15 +88,21 @@ view HandInButton(own: OwnReturn) {
 }
 
 // Says where the return stands, and what to do next.
-view Standing(own: OwnReturn) {
+view Standing(own: OwnReturn, chosen: Line, on.choose: Line) {
   if own.offer.latest is some(latest) {
     has_changed = latest.totals != own.offer.totals
     if latest.review is some(review) and review.question is some(question) {
-      <div class="alert warning standing" role="status">
+      <div class="alert warning standing" role="status" tabindex="-1">
         <strong>"{review.clerk} has a question about {question.line.label()}"</strong>
         <q>{question.message}</q>
         if has_changed {
           <p>"Your diary now has different totals. Hand them in when you're ready."</p>
+        } else if chosen != question.line {
+          <p>
+            <button on.click={on.choose(question.line)}>
+              "Show the entries behind {question.line.label()}"
+            </button>
+          </p>
         } else {
           <p>
             "Correct the entries below if they're wrong. If they're right, hand the return in unchanged."
