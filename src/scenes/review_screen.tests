@@ -94,3 +94,26 @@ test "a clerk is told if a colleague has decided first" with scenarios, test_tab
     expect tab.texts(css("hgroup .badge")) == ["Accepted"]
   })
 }
+
+test "a correction that was questioned is still shown as replacing the accepted return"
+    with scenarios, test_tabs {
+  play(() => {
+    ((ann, ann_id), admin) = (invited("ann"), signed_in("admin"))
+    write(ann, entry_on("2027-02-03"))
+    hand_in_month(ann)
+    accept_month(admin, ann_id)
+    write(ann, entry_on("2027-02-04", :consultation, :work))
+    hand_in_month(ann)
+    question_month(admin, ann_id, :visits)
+    hand_in_month(ann)
+
+    tab = admin.open_tab("/ward/2027-02/{ann_id}")
+    expect tab.texts(css(".sheet thead th")) == ["Total", "Handed in", "Version 2", "Version 1"]
+    expect sheet_of(tab)
+      == ["Visits 1 1 1", "Consultations 1 1 0", "Work 1 1 0", "Active days 2 2 1"]
+    expect tab.texts(css(".standing p")) == [
+      "Visits was questioned, and has been handed in unchanged, as 1.",
+      "This corrects version 1, which was accepted.",
+    ]
+  })
+}
