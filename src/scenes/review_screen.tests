@@ -6,6 +6,7 @@ import ../main { play }
 import ../people { invited }
 import ../returns { hand_in_month, return_of }
 import ../review { accept_month, question_month }
+import ../ward
 import ./return_screen { sheet_of }
 
 test "a clerk questions a total, sees the correction and accepts it" with scenarios, test_tabs {
@@ -115,5 +116,28 @@ test "a correction that was questioned is still shown as replacing the accepted 
       "Visits was questioned, and has been handed in unchanged, as 1.",
       "This corrects version 1, which was accepted.",
     ]
+  })
+}
+
+test "whatever a return's history, its clerk is shown the totals that accepting would replace"
+    with scenarios, test_tabs {
+  play(() => {
+    ((ann, ann_id), admin) = (invited("ann"), signed_in("admin"))
+
+    // Each version has as many visits as its number.
+    for number in 1..=4 {
+      write(ann, entry_on("2027-02-03"))
+      hand_in_month(ann)
+      if number == 4 { break }
+      fate = each("accepted", "questioned", "replaced")
+      if fate == "accepted" { accept_month(admin, ann_id) }
+      if fate == "questioned" { question_month(admin, ann_id, :active_days) }
+    }
+
+    counted = admin.send(Server.ward.month(none)).totals.visits
+    tab = admin.open_tab("/ward/2027-02/{ann_id}")
+    expect tab.texts(css(".differs")).has("{counted}") == (counted > 0)
+    expect tab.is_visible("This corrects version {counted}, which was accepted.") == (counted > 0)
+    expect tab.has_text(css("main"), "This corrects") == (counted > 0)
   })
 }
