@@ -42,9 +42,11 @@ view ReviewScreen(month: ReturnMonth, id: Text) at "/ward/{month}/{id}" in Shell
       </button>
     </header>
     if @shown.versions.last() is some(latest) {
-      if last_reviewed_before(latest, @shown.versions) is some(earlier)
-          and latest.status is :waiting {
-        <p class="alert standing" role="status">{what_changed(earlier, latest)}</p>
+      compared = to_compare_with(latest, @shown.versions)
+      if latest.status is :waiting and not compared.is_empty() {
+        <div class="alert standing" role="status">
+          for earlier in compared { <p>{what_changed(earlier, latest)}</p> }
+        </div>
       }
       <div class="with-aside review">
         <div class="card stack">
@@ -77,8 +79,11 @@ fn next_after(queue: [Waiting], month: ReturnMonth, id: Str) -> Waiting? {
   if later is none { others.first() } else { later }
 }
 
-fn last_reviewed_before(latest: Version, all: [Version]) -> Version? {
-  all.last_where(it => it.number < latest.number and it.review is not none)
+// The last version that a clerk decided, and then the last that was accepted, if that's another.
+fn to_compare_with(latest: Version, all: [Version]) -> List<Version> {
+  decided = all.filter(it => it.number < latest.number and it.review is not none)
+  wanted = [decided.last()?.number, decided.last_where(it => it.status is :accepted)?.number]
+  decided.filter(it => wanted.has(it.number)).reversed()
 }
 
 fn what_changed(earlier: Version, latest: Version) -> Text {
@@ -95,7 +100,7 @@ fn what_changed(earlier: Version, latest: Version) -> Text {
 
 fn columns_for(shown: WardReturn, latest: Version, month: ReturnMonth) -> List<Figures> {
   var columns: List<Figures> = [Figures { heading: "Handed in", totals: latest.totals }]
-  if last_reviewed_before(latest, shown.versions) is some(earlier) {
+  for earlier in to_compare_with(latest, shown.versions) {
     columns.push(Figures { heading: "Version {earlier.number}", totals: earlier.totals })
   }
 
