@@ -1,7 +1,8 @@
 // What's typed in a dialog mustn't be lost to a slip of the hand.
-import test_tabs { css }
+import test_tabs { BrowserTab, css }
 import server/scenarios
-import ../account { joined }
+import ../account { joined, signed_in }
+import ../diary { entry_on, write }
 import ../main { play }
 
 test "Escape doesn't throw away a note that's half written" with scenarios, test_tabs {
@@ -14,5 +15,62 @@ test "Escape doesn't throw away a note that's half written" with scenarios, test
     tab.click("Keep writing")
     tab.click("Save")
     expect tab.texts(css(".note")) == ["She has fallen again."]
+  })
+}
+
+table Form     | opener: Str                 | field: Str     | saver: Str {
+  new_entry    | "New entry"                 | "Private note" | "Save"
+  edit_entry   | "Edit Mr Ito on Mon, Mar 1" | "Who or where" | "Save"
+  invitation   | "Invite someone"            | "Their name"   | "Invite"
+  edit_details | "Edit details"              | "Their name"   | "Save"
+}
+
+fn open_form(form: Form) -> BrowserTab {
+  ann = joined("ann")
+  write(ann, entry_on("2027-03-01", who: "Mr Ito"))
+  is_in_diary = form is :new_entry | :edit_entry
+  tab = (if is_in_diary { ann } else { signed_in("admin") }).open_tab("/account")
+  tab.click(if is_in_diary { "Diary" } else { "People" })
+  if form is :edit_details { tab.click("Manage ann@example.com") }
+  tab.click(form.opener)
+  tab
+}
+
+test "each form asks before Escape, Back or a reload loses what was typed"
+    with scenarios, test_tabs {
+  play(() => {
+    form = each(Form.all)
+    tab = open_form(form)
+    tab.type(form.field, "Hashimoto")
+    for _ in 0..4 { tab.press("escape") }
+    expect tab.is_visible(form.saver) and tab.value(form.field) == "Hashimoto"
+    tab.back()
+    expect tab.value(form.field) == "Hashimoto"
+    tab.reload()
+    expect tab.browser_messages() == ["Discard what you've typed?", "Leave site?"]
+  })
+}
+
+test "each form lets go once it's untouched, saved, canceled or discarded"
+    with scenarios, test_tabs {
+  play(() => {
+    (form, ending) = (each(Form.all), each("untouched", "saved", "canceled", "discarded"))
+    tab = open_form(form)
+    if ending != "untouched" {
+      tab.type(form.field, "Hashimoto")
+      if form is :invitation { tab.type("Their email", "bo@example.com") }
+    }
+
+    match ending {
+      "saved" => tab.click(form.saver)
+      "canceled" => tab.click("Cancel")
+      else => tab.press("escape")
+    }
+
+    if ending == "discarded" { tab.click("Discard") }
+    expect tab.count(css("dialog")) == 0
+    tab.reload()
+    expect tab.browser_messages().is_empty()
+    expect tab.screen().contains("Hashimoto") == (ending == "saved")
   })
 }
