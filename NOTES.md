@@ -61,4 +61,5 @@ The return:
 - A commissioner can hand in a month before their first, though it isn't due.
 - A printed return has its totals and history, and no diary entries, even if a dialog is open.
 - What's typed in an entry or a search isn't stored on the device, so a reload loses it.
+- A dialog asks before Escape, Back or a reload loses what was typed in it. Cancel doesn't ask.
 - A clerk's unsent question is kept on the device, and erased once their session is over.

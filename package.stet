@@ -22,6 +22,8 @@ limits site
   // These give the date in UTC or on the device, and not in Japan.
   only share/calendar may use time.date
   nobody may use locale.local_date, locale.moment_date, locale.date_time
+  // These close at Escape, whatever has been typed in them.
+  only site/src/form_dialog may use widgets/dialog.AlertDialog, widgets/dialog.Dialog
 
 ui site/
 shared share/  // Both the server and the page may import these files, so anyone can read them.

@@ -4,13 +4,13 @@ import editing { Draft }
 import text_search
 import time { Date, YearMonth }
 import widgets/combobox
-import widgets/dialog
 import widgets/toasts
 import ../../share/activity { Kind, Topic }
 import ../../share/entries { DiaryEntry, Entry, Who }
 import ../../src/diary
 import ./dates { day_title }
 import ./entry_list { KindIcon }
+import ./form_dialog { FormDialog }
 
 const max_suggestions = 6
 
@@ -24,9 +24,10 @@ pub view NewEntryDialog(date: Date, on.written: YearMonth, on.close) {
     new.activity.kind.set(:visit)
   })
 
-  <dialog.AlertDialog aria-label="New entry" class="entry-dialog" on.close={on.close()}>
+  <FormDialog form_id="new-entry" aria-label="New entry" class="entry-dialog" on.close={on.close()}>
     <h2>"New entry"</h2>
     <form
+      id="new-entry"
       edits={edit @draft}
       key={1}
       data-never-store=""
@@ -48,15 +49,21 @@ pub view NewEntryDialog(date: Date, on.written: YearMonth, on.close) {
         <button type="button" class="ghost" on.click={on.close()}>"Cancel"</button>
       </footer>
     </form>
-  </dialog.AlertDialog>
+  </FormDialog>
 }
 
 pub view EditEntryDialog(row: DiaryEntry, on.close) {
   var draft = Draft.of(row.entry)
 
-  <dialog.AlertDialog aria-label="Edit entry" class="entry-dialog" on.close={on.close()}>
+  <FormDialog
+    form_id="edit-entry"
+    aria-label="Edit entry"
+    class="entry-dialog"
+    on.close={on.close()}
+  >
     <h2>"Edit entry"</h2>
     <form
+      id="edit-entry"
       edits={edit @draft}
       key={row.id}
       data-never-store=""
@@ -72,7 +79,7 @@ pub view EditEntryDialog(row: DiaryEntry, on.close) {
         <button type="button" class="ghost" on.click={on.close()}>"Cancel"</button>
       </footer>
     </form>
-  </dialog.AlertDialog>
+  </FormDialog>
 }
 
 view EntryFields(edit entry: Draft<Entry>) {

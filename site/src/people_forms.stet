@@ -1,12 +1,12 @@
 // The dialogs in which the ward office invites someone, and edits their details.
 import editing { Draft }
 import time { YearMonth }
-import widgets/dialog
 import widgets/toasts
 import ../../share/calendar
 import ../../src/people { Details, Person }
 import ../../src/roles { Role }
 import ./dates { month_title }
+import ./form_dialog { FormDialog }
 import ./layout { Field }
 
 pub view InviteDialog(is_admin: Bool, on.close) {
@@ -14,9 +14,10 @@ pub view InviteDialog(is_admin: Bool, on.close) {
   var this_month = calendar.today(Clock.now()).year_month()
   var draft = Draft<Details>.blank().preset((edit new) => new.first_month.set(@this_month))
 
-  <dialog.AlertDialog aria-label="Invite someone" on.close={on.close()}>
+  <FormDialog form_id="invitation" aria-label="Invite someone" on.close={on.close()}>
     <h2>"Invite someone"</h2>
     <form
+      id="invitation"
       edits={edit @draft}
       key={1}
       on.submit={
@@ -45,15 +46,16 @@ pub view InviteDialog(is_admin: Bool, on.close) {
         <button type="button" class="ghost" on.click={on.close()}>"Cancel"</button>
       </footer>
     </form>
-  </dialog.AlertDialog>
+  </FormDialog>
 }
 
 pub view DetailsDialog(person: Person, on.close) {
   var draft = Draft.of(person.details)
 
-  <dialog.AlertDialog aria-label="Edit details" on.close={on.close()}>
+  <FormDialog form_id="details" aria-label="Edit details" on.close={on.close()}>
     <h2>"Edit details"</h2>
     <form
+      id="details"
       edits={edit @draft}
       key={person.id}
       on.submit={
@@ -70,7 +72,7 @@ pub view DetailsDialog(person: Person, on.close) {
         <button type="button" class="ghost" on.click={on.close()}>"Cancel"</button>
       </footer>
     </form>
-  </dialog.AlertDialog>
+  </FormDialog>
 }
 
 // The month is a select, since not every browser has a picker for one.

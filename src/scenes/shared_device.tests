@@ -1,7 +1,7 @@
 // A commissioner's family may share their device, so no resident's name may be left on it.
 import test_tabs { BrowserTab, TabStorageArea, css, open_tab }
 import server/scenarios { move_clock, wait }
-import ../account { joined, sign_in_by_form }
+import ../account { joined, sign_in_by_form, signed_in }
 import ../diary { entry_on, write }
 import ../main { play }
 import ../people { invited }
@@ -106,5 +106,19 @@ test "a sign-out erases unsent work" with scenarios, test_tabs {
     tab.click("Sign out")
     sign_in_by_form(tab, "ann", "a-password")
     expect tab.count(css(".diary")) == 1 and not is_on_device(tab, "Hashimoto")
+  })
+}
+
+test "the next person to sign in isn't offered a half-written entry" with scenarios, test_tabs {
+  play(() => {
+    ((_, ann_id), _) = (invited("ann"), joined("bo"))
+    tab = signed_in_tab("ann", "/diary")
+    tab.click("New entry")
+    tab.type("Private note", "Mrs Hashimoto has fallen again.")
+    signed_in("admin").send(Server.people.set_disabled(ann_id, true))
+    wait(40s)
+    sign_in_by_form(tab, "bo", "a-password")
+    expect tab.is_visible("bo") and tab.browser_messages().is_empty()
+    expect not tab.screen().contains("Hashimoto") and not is_on_device(tab, "Hashimoto")
   })
 }

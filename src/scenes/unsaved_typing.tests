@@ -74,3 +74,14 @@ test "each form lets go once it's untouched, saved, canceled or discarded"
     expect tab.screen().contains("Hashimoto") == (ending == "saved")
   })
 }
+
+test "an entry that was saved with another to follow isn't asked about" with scenarios, test_tabs {
+  play(() => {
+    tab = open_form(:new_entry)
+    tab.type("Date", "2027-02-20")
+    tab.type("Private note", "Well.")
+    tab.click("Save and add another")
+    tab.press("escape")
+    expect tab.count(css("dialog")) == 0
+  })
+}

@@ -1,0 +1,35 @@
+// A dialog around a form. It asks before Escape, Back or a reload loses what has been typed.
+import form_state
+import router
+import widgets/dialog
+
+const question = "Discard what you've typed?"
+
+// `form_id` is the id of the form among its children.
+pub view FormDialog(form_id: Str, on.close, children: view(), ...dialog) {
+  live has_typing = form_state.is_dirty(form_id)
+
+  task ask_before_leaving {
+    run while @has_typing
+
+    await router.ask_before_leaving(question)
+  }
+
+  action close() {
+    skip if running
+
+    if @has_typing {
+      is_sure = await dialog.confirm(
+        question,
+        accept: "Discard",
+        decline: "Keep writing",
+        is_destructive: true,
+      )
+      if not is_sure { return }
+    }
+
+    await on.close()
+  }
+
+  <dialog.AlertDialog on.close={close()} ...>children()</dialog.AlertDialog>
+}
