@@ -172,6 +172,15 @@ test "a search finds one's own entries that have every word, newest first" with 
   })
 }
 
+test "a search finds a Japanese name that was typed another way" with scenarios {
+  play(() => {
+    ann = joined("ann")
+    for name in ["ﾔﾏﾀﾞ", "佐藤\u{3000}花子"] { write(ann, entry_on("2027-02-03", who: name)) }
+    expect ["ヤマダ", "佐藤花子"].map(words => ann.send(Server.diary.search(words)).entries.size)
+      == [1, 1]
+  })
+}
+
 test "a search says when there are more entries than it shows" with scenarios {
   play(() => {
     ann = joined("ann")
