@@ -175,3 +175,33 @@ test "the form suggests names from one's own diary, and refuses one that's too l
     expect entries_of(ann, march)[0].entry.who == "Mrs Abe"
   })
 }
+
+// One name in wide, half-width and decomposed kana, with a narrow space, a wide one or none.
+const spellings: [Str] = [
+  "ヤマダハナコ",
+  "ヤマダ\u{3000}ハナコ",
+  "ﾔﾏﾀﾞ ﾊﾅｺ",
+  "ヤマタ\u{3099} ハナコ",
+]
+
+test "each way of typing a name finds the others, in a search and in the form"
+    with scenarios, test_tabs {
+  play(() => {
+    (ann, typed) = (joined("ann"), each(spellings))
+    others = spellings.filter(it => it != typed)
+    for name in others { write(ann, entry_on("2027-02-03", who: name)) }
+    for stranger in ["ヤマタハナコ", "ﾔﾏﾀﾞ ﾀﾛｳ"] {
+      write(ann, entry_on("2027-02-04", who: stranger))
+    }
+
+    tab = ann.open_tab("/search")
+    tab.type("Words to find", typed)
+    expect tab.is_visible("3 entries found") and tab.texts(css(".day h3 b")) == ["3"]
+
+    tab.visit("/diary")
+    tab.click("New entry")
+    tab.type("Who or where", typed)
+    expect tab.count(css("[role=option]")) == 3
+    expect others.all(name => tab.is_visible(css("[role=option]", text: name)))
+  })
+}
