@@ -63,3 +63,5 @@ The return:
 - What's typed in an entry or a search isn't stored on the device, so a reload loses it.
 - A dialog asks before Escape, Back or a reload loses what was typed in it. Cancel doesn't ask.
 - A clerk's unsent question is kept on the device, and erased once their session is over.
+- A search, and the names that the form suggests, ignore case, accents, wide and narrow letters, and
+  the spaces in a name. Hiragana and katakana don't find each other.

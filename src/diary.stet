@@ -1,10 +1,10 @@
 // A commissioner's own diary.
 import calls { Edit, Seen }
-import text_search
 import time { Date, YearMonth }
 import server/backend { Now, Tx, User }
 import ../share/calendar
 import ../share/entries { DiaryEntry, Entry, Note }
+import ../share/spelling
 import ../share/versions { ReturnMonth, Version }
 import ./access
 import ./state { SavedEntry, State }
@@ -62,15 +62,14 @@ export query search(user: User, db: State, words: Note) -> Found {
   Found { entries, has_more }
 }
 
-// A Japanese keyboard types a wide space between words.
 fn search_words(typed: Str) -> List<Text> {
-  text_search.fold(typed.replace("\u{3000}", " ")).words().list().map(word => Text(word))
+  spelling.plain(typed).words().list().map(word => Text(word))
 }
 
 fn has_words(entry: Entry, words: [Text]) -> Bool {
   (kind, topic) = (entry.activity.kind.label, entry.activity.topic?.label else "")
-  text = text_search.fold("{entry.who} {entry.note} {kind} {topic}")
-  words.all(word => text.contains(word))
+  (name, rest) = (spelling.plain_name(entry.who), spelling.plain("{entry.note} {kind} {topic}"))
+  words.all(word => name.contains(word) or rest.contains(word))
 }
 
 // Returns the entry's date, so that the page can turn to it.

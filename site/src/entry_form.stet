@@ -1,12 +1,12 @@
 // The dialogs in which an entry is written and corrected. What's typed is about residents, so the
 // forms never store it on the device.
 import editing { Draft }
-import text_search
 import time { Date, YearMonth }
 import widgets/combobox
 import widgets/toasts
 import ../../share/activity { Kind, Topic }
 import ../../share/entries { DiaryEntry, Entry, Who }
+import ../../share/spelling { plain_name }
 import ../../src/diary
 import ./dates { day_title }
 import ./entry_list { KindIcon }
@@ -123,8 +123,9 @@ view EntryFields(edit entry: Draft<Entry>) {
 view WhoField(edit who: Draft<Who>) {
   live known = Server.diary.names()
   live typed = Text(@who.text())
+  live wanted = plain_name(@typed)
   live matches = (@known else []).filter(
-    name => not @typed.is_blank() and name != @typed and text_search.contains(name, @typed)
+    name => not @typed.is_blank() and name != @typed and plain_name(name).contains(@wanted)
   )
 
   <div>
