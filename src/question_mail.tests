@@ -37,3 +37,15 @@ test "a question that has been answered meanwhile isn't mailed" with scenarios {
     expect since.outgoing_calls("MAIL").is_empty()
   })
 }
+
+test "a question isn't mailed to someone who has been made a clerk" with scenarios {
+  play(() => {
+    ((ann, ann_id), admin) = (invited("ann"), signed_in("admin"))
+    hand_in_month(ann)
+    admin.send(Server.people.set_role(ann_id, :clerk))
+    since = checkpoint()
+    question_month(admin, ann_id, :visits)
+    wait(1m)
+    expect since.outgoing_calls("MAIL").is_empty()
+  })
+}
