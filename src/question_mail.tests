@@ -1,9 +1,11 @@
 import server/scenarios { becomes_true, checkpoint, kill, last_as_reply, set_peer, start, wait }
 import ./account { signed_in }
+import ./diary { february }
 import ./main { play }
 import ./people { invited }
 import ./returns { hand_in_month }
 import ./review { question_month }
+import ./roles { Role }
 
 test "a question is mailed to its commissioner, even after an outage and a restart" with scenarios {
   play(() => {
@@ -47,5 +49,19 @@ test "a question isn't mailed to someone who has been made a clerk" with scenari
     question_month(admin, ann_id, :visits)
     wait(1m)
     expect since.outgoing_calls("MAIL").is_empty()
+  })
+}
+
+test "a question is mailed just when its link would open" with scenarios {
+  play(() => {
+    ((ann, ann_id), admin) = (invited("ann"), signed_in("admin"))
+    hand_in_month(ann)
+    admin.send(Server.people.set_role(ann_id, each(Role.all)))
+    if each(true, false) { admin.send(Server.people.set_disabled(ann_id, true)) }
+    since = checkpoint()
+    question_month(admin, ann_id, :visits)
+    wait(1m)
+    opens = ann.post_call(Server.returns.month(february)).status() == 200
+    expect since.outgoing_calls("MAIL").size == if opens { 1 } else { 0 }
   })
 }
