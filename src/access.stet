@@ -32,6 +32,11 @@ fn check_keeps_diary(rank: Int) {
   }
 }
 
+// Whether they can sign in and work on their returns.
+pub fn is_serving(member: Member) -> Bool {
+  member.role == Role.commissioner.rank() and not member.disabled and not member.invited
+}
+
 // ## The ward office
 
 // Returns the version, if the caller may accept or question it now.

@@ -7,6 +7,7 @@ import server/backend { Tx }
 import server/jobs
 import server/mail
 import ../share/versions
+import ./access
 import ./mail_settings { Mailer }
 import ./state { database }
 import ./submissions
@@ -56,6 +57,6 @@ fn send(mailer: Mailer, site_url: Href, notice: Notice) {
 fn address_to_tell(commissioner_id: Str, month: YearMonth) -> smtp.Address? {
   member = try database.members().get(commissioner_id)
   status = versions.status_of(submissions.versions_of(database.state(), commissioner_id, month))
-  if member.disabled or status is not :questioned { return none }
+  if not access.is_serving(member) or status is not :questioned { return none }
   smtp.Address.parse_international(member.name)
 }

@@ -7,8 +7,8 @@ import server/members { Member, Members }
 import ../share/calendar { FiscalYear }
 import ../share/totals { Line, Totals, count_of }
 import ../share/versions { ReturnMonth, Status }
+import ./access
 import ./people
-import ./roles { Role }
 import ./state { State, database }
 import ./submissions
 
@@ -176,7 +176,7 @@ fn standings_in(db: State, everyone: [Member], month: YearMonth) -> List<Standin
     details = people.details_of(db, member.id)
     handed_in = submissions.versions_of(db, member.id, month)
     proof submissions.finds_last_accepted(handed_in, db, member.id, month)
-    is_due = is_serving(member) and details.first_month is some(first) and first <= month
+    is_due = access.is_serving(member) and details.first_month is some(first) and first <= month
     if handed_in.is_empty() and not is_due { continue }
     standings.push(Standing {
       id: member.id,
@@ -189,10 +189,6 @@ fn standings_in(db: State, everyone: [Member], month: YearMonth) -> List<Standin
   }
 
   standings
-}
-
-fn is_serving(member: Member) -> Bool {
-  member.role == Role.commissioner.rank() and not member.disabled and not member.invited
 }
 
 fn accepted_in(standings: [Standing]) -> Totals {
