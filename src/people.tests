@@ -113,3 +113,25 @@ test "a clerk can't take over a commissioner's account by inviting them again" w
     expect ann.send(Server.account.me()).name == "ann"
   })
 }
+
+test "an invitation saves a district and a first month only if the form shows them"
+    with scenarios, test_tabs {
+  play(() => {
+    admin = signed_in("admin")
+    office = admin.open_tab("/people")
+    office.click("Invite someone")
+    office.type("Their name", "ann")
+    office.type("Their email", "ann@example.com")
+    office.type("Their district", "Honcho 1")
+    for _ in 0..2 { office.type("Their role", each(Role.all).name) }
+    shown = ["Their district", "First month to report"].map(field => if office.is_visible(field) {
+      office.value(field)
+    } else {
+      ""
+    })
+
+    office.click("Invite")
+    saved = copy admin.send(Server.people.list())[1].details
+    expect shown == [Text(saved.district), saved.first_month.map(month => "{month}") else ""]
+  })
+}
