@@ -31,7 +31,13 @@ pub view InviteDialog(is_admin: Bool, on.close) {
       if is_admin {
         <label>
           "Their role"
-          <select value={edit @role} on.change={@draft.first_month.switch(@role is :commissioner)}>
+          <select
+            value={edit @role}
+            on.change={
+              @draft.first_month.switch(@role is :commissioner)
+              if @role is not :commissioner { @draft.district.set("") }
+            }
+          >
             for choice in Role.all key choice { <option value={choice}>{choice.name}</option> }
           </select>
         </label>
