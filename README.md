@@ -21,6 +21,10 @@ For every change that the server can make (src/rules.stet). These are also check
 - A version and its decision are saved with the time when they were made.
 - Only a clerk sets an appointment, or someone else's name.
 
+For writing in a diary (src/diary.stet):
+- Adding or editing saves the entry word for word as the page sent it, and deleting removes the one that the page sent as seen. None of them touches another entry.
+- Adding makes one more entry, deleting makes one fewer, and editing never makes a second copy. What's said here of deleting and of copies rests on the fact in src/valid.stet (below).
+
 For handing in and deciding (src/returns.stet, src/review.stet):
 - The totals that are saved are those that the commissioner's page sent as seen. A verdict goes on the version that the clerk's page named, and on no other. That a page sends what it showed is only tested.
 

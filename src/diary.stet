@@ -74,6 +74,12 @@ fn has_words(entry: Entry, words: [Text]) -> Bool {
 
 // Returns the entry's date, so that the page can turn to it.
 export mutation add(edit db: State, edit tx: Tx, entry: Entry) -> Date {
+  claim if succeeds {
+    db.entry_count() == (old db).entry_count() + 1 and any id: Text {
+      db.has_entry(tx.user_id, id, entry) and db.keeps_other_entries(old db, tx.user_id, id)
+    }
+  }
+
   reader = access.diary_to_change(tx)
   check_has_happened(entry, tx.now)
   db.insert_entry(reader, tx.new_id(), SavedEntry { entry, written_at: tx.now })
@@ -81,6 +87,19 @@ export mutation add(edit db: State, edit tx: Tx, entry: Entry) -> Date {
 }
 
 export mutation update(edit db: State, edit tx: Tx, id: Text, change: Edit<Entry>) -> Entry {
+  claim if succeeds {
+    every was: Entry {
+      if change.over(was) returns typed { identical(result, typed) }
+    }
+  }
+
+  claim if succeeds {
+    db.has_entry(tx.user_id, id, result) and db.keeps_other_entries(old db, tx.user_id, id)
+  }
+
+  // So an entry that moves to another month isn't left in the old one too.
+  claim if succeeds and (old db).is_valid() { db.entry_count() == (old db).entry_count() }
+
   reader = access.diary_to_change(tx)
   saved = db.entry(reader, id) else fail calls.not_found("That entry has been deleted.")
   entry = change.over(saved.entry)
@@ -91,6 +110,12 @@ export mutation update(edit db: State, edit tx: Tx, id: Text, change: Edit<Entry
 }
 
 export mutation delete(edit db: State, edit tx: Tx, seen: Seen<DiaryEntry>) {
+  claim if succeeds and (old db).is_valid() {
+    (old db).has_entry(tx.user_id, seen.value.id, seen.value.entry)
+      and db.keeps_other_entries(old db, tx.user_id, seen.value.id)
+      and db.entry_count() == (old db).entry_count() - 1
+  }
+
   reader = access.diary_to_change(tx)
   id = seen.value.id
   saved = db.entry(reader, id) else fail calls.not_found("That entry has been deleted.")

@@ -116,6 +116,22 @@ pub fn State.put_counted(edit self, reader: Reader, month: YearMonth, counted: C
   @counted.put((reader.owner, month), Private(reader.owner, counted))
 }
 
+// ## For the claims in diary.stet
+
+// The owner's diary has this entry, word for word, under this id.
+pub spec fn State.has_entry(self, owner: Str, id: Str, entry: Entry) -> Bool {
+  stored = @entries.row((owner, entry.activity.date.year_month(), id))
+  stored?.read(private_rows.read_as(owner))?.entry == entry
+}
+
+pub spec fn State.keeps_other_entries(self, before: State, owner: Str, id: Str) -> Bool {
+  every key: EntryKey {
+    (key.0 == owner and key.2 == id) or identical(@entries.row(key), before.entries.row(key))
+  }
+}
+
+pub spec fn State.entry_count(self) -> Int { @entries.count_in(:all) }
+
 // ## For the proofs in privacy.stet
 
 pub fn State.with_diaries_of(self, other: State) -> State {
