@@ -8,6 +8,7 @@ import ./account { joined, signed_in }
 import ./diary { correct, entries_of, entry_on, erase, february, write }
 import ./main { play }
 import ./people { Details, id_of, invited }
+import ./progress
 import ./returns { Offer, hand_in_month }
 import ./review { accept_month, question_month }
 
@@ -59,6 +60,23 @@ test "two diaries with the same totals look the same to everyone else" with scen
     use_the_office(admin, ann_id)
     hand_in_month(ann)
     accept_month(admin, ann_id)
+  })
+}
+
+test "no other commissioner can tell that a return was handed in and questioned" with scenarios {
+  set_time_limit(5m)
+  two_worlds.run(play, worlds => {
+    ((ann, ann_id), (bo, bo_id), admin) = (invited("ann"), invited("bo"), signed_in("admin"))
+    write(bo, entry_on("2027-02-03"))
+    hand_in_month(bo)
+    question_month(admin, bo_id, :visits)
+    _ = worlds.secretly(owner: ann, outsiders: [bo, anonymous()], () => {
+      hand_in_month(ann)
+      question_month(admin, ann_id, :visits)
+      ann.post_call(Server.progress.to_do())
+    })
+
+    try_own_writes([bo, anonymous()], entries_of(bo)[0])
   })
 }
 
