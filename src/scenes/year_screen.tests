@@ -7,7 +7,7 @@ import ../diary { entry_on, february, january, write, write_february }
 import ../main { play }
 import ../people { Details, invited }
 import ../returns { hand_in_month }
-import ../review { question_month }
+import ../review { accept_month, question_month }
 import ./ward_screen { rows_of }
 
 test "a commissioner's year has what they handed in, or else their diary"
@@ -72,5 +72,25 @@ test "nothing is due from a commissioner until their first month has ended"
     ann = joined("ann")
     move_clock(-48h)
     expect ann.open_tab("/diary").count(css(".reminder")) == 0
+  })
+}
+
+test "each screen goes by a return's latest version" with scenarios, test_tabs {
+  play(() => {
+    ((ann, ann_id), admin) = (invited("ann"), signed_in("admin"))
+    for date in ["2027-01-05", "2027-01-06", "2027-01-07"] {
+      write(ann, entry_on(date))
+      hand_in_month(ann, january)
+      if date == "2027-01-06" { accept_month(admin, ann_id, january) }
+    }
+
+    tab = ann.open_tab("/returns")
+    expect rows_of(tab)[2] == "January 2027 Waiting 3 0 3"
+    tab.visit("/diary?month=2027-01")
+    expect tab.texts(css(".return-card .badge")) == ["Waiting"]
+    expect tab.is_visible("What you handed in matches your diary.")
+
+    hand_in_month(ann)
+    expect rows_of(admin.open_tab("/ward/2027-02/{ann_id}"))[0] == "Visits 0 3"
   })
 }
