@@ -67,7 +67,7 @@ These hold for code that's added later too (package.stet, src/main.stet, site/sr
 - What happens with an out-of-date screen, people acting at once, a lost reply or a crash.
 - Accounts, reminders, a commissioner's own year, search, mail and spreadsheets.
 
-A diary is private from the app's other users, and not from whoever runs it. They can read the server's files and backups, which aren't encrypted and may still hold a deleted entry, and anyone who can read a commissioner's mail can reset their password.
+A diary is private from the app's other users, and not from whoever runs it. They can read the server's files and backups, which aren't encrypted and may still hold a deleted entry, and anyone who can read a commissioner's mail can reset their password. The store itself keeps a copy of an edited entry for about a day, even if the entry is then deleted.
 
 ## Finding your way
 - share/ has the kinds, topics and counting, and the choice of a total's entries, which the server and the page both use.

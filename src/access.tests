@@ -1,6 +1,6 @@
 import calls { Edit, Seen }
 import server/access_test { Customer }
-import server/scenarios { TestClient, anonymous, checkpoint, stored_rows }
+import server/scenarios { TestClient, anonymous, checkpoint, move_clock, stored_rows, wait }
 import server/two_worlds
 import ../share/entries { DiaryEntry }
 import ../share/totals
@@ -106,6 +106,19 @@ test "a deleted entry's words aren't kept with its return, or written to the log
     erase(ann, entries_of(ann)[0])
     expect not stored_rows().any(row => row.value.contains("Hashimoto"))
     expect since.places_reached("Hashimoto").is_empty()
+  })
+}
+
+// Stet keeps an edit's reply for a day, in case the page has to ask for it again.
+test "an entry that was edited and then deleted is gone from the store after a day" with scenarios {
+  play(() => {
+    ann = joined("ann")
+    write(ann, entry_on("2027-02-03"))
+    correct(ann, entries_of(ann)[0], entry_on("2027-02-03", who: "Mrs Hashimoto"))
+    erase(ann, entries_of(ann)[0])
+    move_clock(24h)
+    wait(1h)
+    expect not stored_rows().any(row => row.value.contains("Hashimoto"))
   })
 }
 
