@@ -61,7 +61,7 @@ These hold for code that's added later too (package.stet, src/main.stet, site/sr
 ## What's only tested
 - All that the page shows. The scenes in src/scenes/ compare its figures with ones worked out by hand, and its dates with Japan's at midnight there, on devices in other zones.
 - That a printed return shows no entry, even with a dialog open.
-- That what's typed in an entry or a search isn't stored on the device, and that a sign-out leaves no name there. A field that's added later needs a test of its own.
+- That what's typed in an entry or a search isn't stored on the device, and that a sign-out leaves no name there. The layout does that for every field on a commissioner's screens.
 - That no reply gives one commissioner's diary or returns away to another, or to a visitor. src/access.tests calls the routes in two worlds whose diaries differ, and compares the replies.
 - That allowed changes do get saved. src/scenes/whole_ward.tests compares the server with a plain model, on generated steps.
 - What happens with an out-of-date screen, people acting at once, a lost reply or a crash.

@@ -21,7 +21,7 @@ import ./year_screen
 const config = site.Config { erase_unsent_at_sign_out: true }
 
 // Nor does any screen put anything there. This doesn't cover the typing that a page keeps by
-// itself, so a field that may hold a resident's name needs `data-never-store`.
+// itself, which `Shell` turns off for a commissioner.
 claim never uses Storage
 
 // Sends each person to the screen where their work is.

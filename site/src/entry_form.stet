@@ -1,5 +1,4 @@
-// The dialogs in which an entry is written and corrected. What's typed is about residents, so the
-// forms never store it on the device.
+// The dialogs in which an entry is written and corrected.
 import editing { Draft }
 import time { Date, YearMonth }
 import widgets/combobox
@@ -30,7 +29,6 @@ pub view NewEntryDialog(date: Date, on.written: YearMonth, on.close) {
       id="new-entry"
       edits={edit @draft}
       key={1}
-      data-never-store=""
       on.submit={
         @first_date = await Server.diary.add(form)
         toasts.show("Written for {day_title(@first_date)}.", kind: :success)
@@ -66,7 +64,6 @@ pub view EditEntryDialog(row: DiaryEntry, on.close) {
       id="edit-entry"
       edits={edit @draft}
       key={row.id}
-      data-never-store=""
       on.submit={
         await Server.diary.update(row.id, form)
         toasts.show("Your diary has been changed.", kind: :success)

@@ -40,7 +40,8 @@ pub view Shell(children: view()) in Layout {
 
   task live { await Server.follow_changes() }
 
-  <div class="shell">
+  // Whatever a commissioner types may name a resident.
+  <div class="shell" data-never-store={if @me.role is :commissioner { "" }}>
     <header>
       <a class="brand" href="/"><Icon name={icons.notebook_pen}/>"Diary and Return"</a>
       <nav aria-label="Main">

@@ -22,7 +22,6 @@ view SearchScreen() at "/search" in Shell {
       placeholder="A name, a topic or a word from a note"
       value={edit @words}
       autocomplete="off"
-      data-never-store=""
       autofocus
     />
     if @words.is_blank() {
