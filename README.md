@@ -54,7 +54,7 @@ The proofs take Stet's store and sign-in on trust. They cover calls that return,
 
 ## What the compiler checks
 These hold for code that's added later too (package.stet, src/main.stet, site/src/app.stet):
-- Only the state module can name the diaries' tables, even to count their keys. Only the files with a commissioner's calls, and the privacy proofs, can call its functions.
+- Only the state module can name the diaries' tables, even to count their keys. Only the files with a commissioner's calls, and the privacy proofs, can call its functions. On the server, only the router can call into the files with a commissioner's calls.
 - Only share/calendar.stet asks for the date in UTC, and the page doesn't use the usual calls for the device's date. That `calendar.today` gives Japan's date is proved.
 - No handler on the page uses `Storage`. That doesn't cover the typing that a page keeps by itself.
 
