@@ -19,7 +19,7 @@ For every change that the server can make (src/rules.stet). These are also check
 - A new version has the totals of that month's entries, and is saved with a private record of those entries. Nothing but handing in changes that record.
 - A version is decided at most once, by a clerk who didn't hand it in. Handing in again never leaves the version before it waiting.
 - A version and its decision are saved with the time when they were made.
-- Only a clerk sets an appointment, or someone else's name.
+- Only a clerk sets an appointment or someone else's name, or changes a name once it's set.
 
 For writing in a diary (src/diary.stet):
 - Adding or editing saves the entry word for word as the page sent it, and deleting removes the one that the page sent as seen. None of them touches another entry.

@@ -107,9 +107,12 @@ pub State is saved_state.Stored {
     State { names, appointments, entries: _, submissions: _, counted: _ } = after
     reader = private_rows.read_as(tx.user_id)
 
-    only_own_name = names.all_changes(before.names, (id, _, _) => id == tx.user_id)
-    named =
-      tx.keeps_rule("only a clerk can set someone else's name", only_own_name or is_by_clerk(tx))
+    // Clerks read the names, so a call that can open a diary mustn't be able to write one.
+    is_joining = names.all_changes(before.names, (id, was, _) => id == tx.user_id and was is none)
+    named = tx.keeps_rule(
+      "only a clerk can change a name, or set someone else's name",
+      is_joining or is_by_clerk(tx),
+    )
     proved require named
 
     same_appointments = appointments.all_changes(before.appointments, (_, _, _) => false)

@@ -51,6 +51,13 @@ test "only a clerk can set someone else's name" {
   expect broken_by("bo", db => db.names.put("ann", "Ann")).contains("someone else's name")
 }
 
+test "a commissioner's change can't rewrite their own name" {
+  var named = sample_state()
+  named.names.put("ann", "Ann")
+  expect broken_by("ann", before: named, db => db.names.put("ann", "Ann saw Mr Ito"))
+    .contains("only a clerk can change a name")
+}
+
 test "only a clerk can set an appointment" {
   expect broken_by("cy", :clerk, db => db.appointments.put("ann", Appointment {})) == ""
   expect broken_by("ann", db => db.appointments.put("ann", Appointment {}))
