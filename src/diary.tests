@@ -191,3 +191,12 @@ test "a search says when there are more entries than it shows" with scenarios {
     expect found.has_more and found.entries.size == 100
   })
 }
+
+test "a diary takes a thousand new entries in a day, and no more" with scenarios {
+  set_time_limit(3m)
+  play(() => {
+    ann = joined("ann")
+    for _ in 0..1_000 { write(ann, entry_on("2027-02-03")) }
+    expect write(ann, entry_on("2027-02-03")) fails e and e.message.contains("tomorrow")
+  })
+}
