@@ -1,3 +1,4 @@
+import tasks
 import server/scenarios { TestClient, anonymous, kill, move_clock, start }
 import ../share/activity { Activity, Kind, Topic }
 import ./account { joined, signed_in }
@@ -198,5 +199,29 @@ test "a diary takes a thousand new entries in a day, and no more" with scenarios
     ann = joined("ann")
     for _ in 0..1_000 { write(ann, entry_on("2027-02-03")) }
     expect write(ann, entry_on("2027-02-03")) fails e and e.message.contains("tomorrow")
+  })
+}
+
+test "the day's limit covers every month and device, and stops nothing else" with scenarios {
+  set_time_limit(3m)
+  play(() => {
+    (ann, bo) = (joined("ann"), joined("bo"))
+    for i in 0..999 {
+      write(ann, entry_on("{february.last_day().plus_days(-i) else never}"))
+    }
+
+    kill()
+    start([])
+    devices = [copy ann, signed_in("ann"), signed_in("ann")]
+    adding = Server.diary.add(entry_on("2027-03-01"))
+    expect tasks.map_index(3, i => devices[i].post_call(adding).status()).count(it => it == 200)
+      == 1
+
+    write(bo, entry_on("2027-03-01"))
+    correct(ann, entries_of(ann)[0], entry_on("2027-02-01", :meeting))
+    move_clock(5h + 50m)
+    expect ann.send(adding) fails e and e.kind is :invalid
+    move_clock(10m)  // midnight in Japan
+    _ = ann.send(adding)
   })
 }
