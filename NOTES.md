@@ -56,6 +56,7 @@ The return:
   who is disabled, or hasn't accepted their invitation, isn't listed as owing one.
 - A commissioner who is made a clerk can't open their diary until they're a commissioner again.
   Their returns stay with the ward.
+- A diary takes up to 1,000 new entries in a day, whatever dates they're about.
 - A date before the year 2000 is taken for a slip, and refused.
 - A commissioner is mailed a link when a total is questioned. The mail names only the month.
 - A commissioner can hand in a month before their first, though it isn't due.

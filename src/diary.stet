@@ -72,6 +72,9 @@ fn has_words(entry: Entry, words: [Text]) -> Bool {
   words.all(word => name.contains(word) or rest.contains(word))
 }
 
+// Everyone shares the server's memory, which one account could otherwise fill in a minute.
+const max_new_entries_a_day = 1_000
+
 // Returns the entry's date, so that the page can turn to it.
 export mutation add(edit db: State, edit tx: Tx, entry: Entry) -> Date {
   claim if succeeds {
@@ -82,6 +85,10 @@ export mutation add(edit db: State, edit tx: Tx, entry: Entry) -> Date {
 
   reader = access.diary_to_change(tx)
   check_has_happened(entry, tx.now)
+  if db.count_written_today(reader, tx.now) >= max_new_entries_a_day {
+    fail calls.invalid("Your diary can't take any more new entries today. Please go on tomorrow.")
+  }
+
   db.insert_entry(reader, tx.new_id(), SavedEntry { entry, written_at: tx.now })
   entry.activity.date
 }

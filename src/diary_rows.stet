@@ -92,6 +92,17 @@ pub fn State.entries_where(self, reader: Reader, is_wanted: fn(Entry) -> Bool) -
   found
 }
 
+// Counts by when they were written, whatever dates they're about. Ids are in that order.
+pub fn State.count_written_today(self, reader: Reader, now: Moment) -> Int {
+  var count = 0
+  for row in @entries.all_by(it => it.id).under(reader.owner).reversed() {
+    if calendar.today(open(row.value(), reader).written_at) != calendar.today(now) { break }
+    count += 1
+  }
+
+  count
+}
+
 fn open<T: Copy + Owned>(stored: Private<T>, reader: Reader) -> T {
   stored.read(reader) else panic("a private row is filed under its owner")
 }
