@@ -1,8 +1,19 @@
 # Notes
 
 ## Open questions
+- **Should an entry that moves to another month make the old month's return due again?** If February
+  is accepted, and one of its entries is then moved to January and accepted there, the ward's year
+  counts it twice until February is corrected. The commissioner's screens mark February as changed,
+  but there's no reminder, and the clerk can't tell. Handing in could instead require both months.
+- **What becomes of a question that nobody can answer?** A clerk can question someone who is
+  disabled or is now a clerk, with no warning, and can't take a question back. That version never
+  counts unless they serve again and hand it in. A clerk could instead be allowed to accept it.
+- **Should someone who leaves still be listed for the months that they missed?** They aren't, so a
+  past month's "2 of 3" returns becomes "2 of 2". Keeping them would need a last month of service.
 - **Which topics and kinds of activity does the ward's own form have?** The brief names none. The
-  app has the fourteen topics of the national activity record, and seven kinds of activity.
+  app has the fourteen topics of the national activity record, and seven kinds of activity. Settle
+  this before real use: if what a kind counts as changes later, an older return keeps its totals,
+  but the entries listed for them no longer add up, and the server doesn't check that as it starts.
 - **May a commissioner explain a total in words?** The brief says that the clerk sees only totals,
   so there's no reply box, where a resident's name could slip in. To say that a questioned total is
   right, a commissioner hands it in again unchanged, and the clerk is told so.
@@ -10,6 +21,10 @@
   correction. The accepted totals go on counting until the clerk accepts that too.
 - **Should the screens be in Japanese?** They're in English, as the brief is. A diary can be written
   and searched in any language.
+- **Will the ward office run the server or the mail?** Whoever does can read any diary (README.md).
+  The app takes them to be someone else. Otherwise diaries would need encrypting on the device.
+- **How large may one account grow?** Only a day's new entries are limited, which allows about 8 MB
+  a day. A diary's size and a return's versions aren't, and a full server refuses everyone's entries.
 
 ## Rules that must always hold
 Who may see and do what:
@@ -58,7 +73,10 @@ The return:
   Their returns stay with the ward.
 - A diary takes up to 1,000 new entries in a day, whatever dates they're about.
 - A date before the year 2000 is taken for a slip, and refused.
-- A commissioner is mailed a link when a total is questioned. The mail names only the month.
+- A commissioner is mailed a link when a total is questioned, unless they're disabled or now a
+  clerk. The mail names only the month.
+- Inviting someone again sends a new link, and replaces their role, district and first month with
+  those in the form.
 - A commissioner can hand in a month before their first, though it isn't due.
 - A printed return has its totals and history, and no diary entries, even if a dialog is open.
 - What's typed in an entry or a search isn't stored on the device, so a reload loses it.

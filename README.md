@@ -42,12 +42,14 @@ For the entries behind a total (src/returns_proofs.stet):
 For the ward's figures (src/ward.stet):
 - Each figure for a month adds up every account's latest accepted version, once, and nothing else.
 - A year's figures add up those of each month from April to March that has ended, once. Its rows have their months' figures, and add up to the year's.
+- These count each return once, and not each entry. An entry that's moved between months can be in two accepted returns (NOTES.md).
 - That Stet lists each account once is taken on trust. Who is listed as owing a return, and the counts of returns, are only tested.
 
 For privacy (src/privacy.stet, src/access.stet):
 - A clerk or an admin can't get a Reader, and a commissioner gets only their own. Apart from the rules, no code can look inside a diary without one.
 - What a clerk is sent for a return, the queue, the ward's month and year, the list of people and their own account would be the same whatever the diaries held. That includes refusals.
 - So would the answer and what's saved when they accept, question, edit someone's details, withdraw an invitation, set a role or disable someone.
+- These take the saved returns and names as given. The rules above limit what a commissioner's calls put there, but what else those calls might send or log is only tested.
 - Inviting has no such proof, and nor do signing in, passwords and mail. The compiler keeps their code from reaching a diary at all (below). Nothing covers how long a reply takes.
 
 The proofs take Stet's store and sign-in on trust. They cover calls that return, and not one that panics.
@@ -56,16 +58,17 @@ The proofs take Stet's store and sign-in on trust. They cover calls that return,
 These hold for code that's added later too (package.stet, src/main.stet, site/src/app.stet):
 - Only the state module can name the diaries' tables, even to count their keys. Only the files with a commissioner's calls, and the privacy proofs, can call its functions. On the server, only the router can call into the files with a commissioner's calls.
 - Only share/calendar.stet asks for the date in UTC, and the page doesn't use the usual calls for the device's date. That `calendar.today` gives Japan's date is proved.
+- Only site/src/form_dialog.stet draws Stet's dialog for a form. That it asks before losing what was typed is only tested.
 - No handler on the page uses `Storage`. That doesn't cover the typing that a page keeps by itself.
 
 ## What's only tested
 - All that the page shows. The scenes in src/scenes/ compare its figures with ones worked out by hand, and its dates with Japan's at midnight there, on devices in other zones.
 - That a printed return shows no entry, even with a dialog open.
 - That what's typed in an entry or a search isn't stored on the device, and that a sign-out leaves no name there. The layout does that for every field on a commissioner's screens.
-- That no reply gives one commissioner's diary or returns away to another, or to a visitor. src/access.tests calls the routes in two worlds whose diaries differ, and compares the replies.
+- That no reply gives one commissioner's diary or returns away to another, or to a visitor. src/access.tests calls the routes in two worlds whose diaries or returns differ, and compares the replies.
 - That allowed changes do get saved. src/scenes/whole_ward.tests compares the server with a plain model, on generated steps.
 - What happens with an out-of-date screen, people acting at once, a lost reply or a crash.
-- Accounts, reminders, a commissioner's own year, search, mail and spreadsheets.
+- Accounts, reminders, a commissioner's own year, the limit on a day's entries, search, mail and spreadsheets.
 
 A diary is private from the app's other users, and not from whoever runs it. They can read the server's files and backups, which aren't encrypted and may still hold a deleted entry, and anyone who can read a commissioner's mail can reset their password. The store itself keeps a copy of an edited entry for about a day, even if the entry is then deleted.
 

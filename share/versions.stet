@@ -58,7 +58,7 @@ pub fn obstacle(month: YearMonth, today: Date, totals: Totals, latest: Version?)
   spec is_over = month.year < today.year or (month.year == today.year and month.month < today.month)
   claim if not is_over { result is not none }
 
-  // Nobody is stuck with a missing return, an open question or totals that they know are wrong.
+  // This never blocks a missing return, an answer to a question or a correction.
   claim if is_over and latest is none { result is none }
   claim if is_over and latest is some(version) {
     (result is none) == (version.status is :questioned or version.totals != totals)
