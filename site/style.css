@@ -79,7 +79,7 @@ main > nav a, .private { display: flex; gap: .35rem; align-items: center }
 .breakdown > header > hgroup { flex: 1 1 14rem }
 .standing { display: grid; gap: .3rem }
 .standing p { margin: 0 }
-.standing button { height: auto; white-space: normal }
+.standing button { height: auto; padding-block: .4rem; white-space: normal }
 .standing q { font-size: 1.1rem; color: var(--foreground); overflow-wrap: anywhere }
 .sheet .link { white-space: normal; text-align: start }
 .sheet .line { display: flex; gap: .4rem; align-items: center }

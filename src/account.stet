@@ -8,7 +8,9 @@ import ./state { database, State }
 
 pub type UserName = state.UserName
 
-pub fn name_of(db: State, user_id: Str) -> Text { db.names.get(user_id) else panic("whoever has signed in has a name") }
+pub fn name_of(db: State, user_id: Str) -> Text {
+  db.names.get(user_id) else panic("whoever has signed in has a name")
+}
 
 pub data Me { name: Text, role: Role }
 
