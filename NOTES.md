@@ -10,21 +10,6 @@
   counts unless they serve again and hand it in. A clerk could instead be allowed to accept it.
 - **Should someone who leaves still be listed for the months that they missed?** They aren't, so a
   past month's "2 of 3" returns becomes "2 of 2". Keeping them would need a last month of service.
-- **Which topics and kinds of activity does the ward's own form have?** The brief names none. The
-  app has the fourteen topics of the national activity record, and seven kinds of activity. Settle
-  this before real use: if what a kind counts as changes later, an older return keeps its totals,
-  but the entries listed for them no longer add up, and the server doesn't check that as it starts.
-- **May a commissioner explain a total in words?** The brief says that the clerk sees only totals,
-  so there's no reply box, where a resident's name could slip in. To say that a questioned total is
-  right, a commissioner hands it in again unchanged, and the clerk is told so.
-- **Is an accepted return final?** Here it's never changed, but a commissioner may hand in a
-  correction. The accepted totals go on counting until the clerk accepts that too.
-- **Should the screens be in Japanese?** They're in English, as the brief is. A diary can be written
-  and searched in any language.
-- **Will the ward office run the server or the mail?** Whoever does can read any diary (README.md).
-  The app takes them to be someone else. Otherwise diaries would need encrypting on the device.
-- **How large may one account grow?** Only a day's new entries are limited, which allows about 8 MB
-  a day. A diary's size and a return's versions aren't, and a full server refuses everyone's entries.
 
 ## Rules that must always hold
 Who may see and do what:
@@ -39,9 +24,12 @@ The diary:
 - Nobody but me can read or change my diary. That includes clerks and admins.
 - The ward office can't tell what's in my diary, or that I've changed it, except from the totals
   that I hand in.
+- The ward office runs neither the server nor the mail, since whoever does can read any diary.
+- The compiler keeps inviting from reaching a diary. While it does, inviting needs no privacy proof.
 - Nothing is recorded for a day that hasn't come yet.
 
 The totals:
+- The seven kinds of activity, what each counts as, and the fourteen topics are final.
 - Several activities on one date make one active day.
 - Each consultation counts under exactly one topic, so the topics add up to the consultations.
 - The totals that I hand in are worked out from my diary for that month. Nobody types them.
@@ -58,12 +46,16 @@ The return:
 - The ward's figures count each commissioner's month once, and only totals that were accepted.
 
 ## Other rules that a user would notice
+- The screens are in English. A diary can be written and searched in any language.
 - Days and months are Japan's, wherever the device is. A year runs from April to March.
 - One entry is one activity. A visit with a consultation counts as one of each. Meetings, training,
   community work and contact with a service count only towards active days.
 - A month with no entries can be handed in, as a return of zeros.
 - Handing in again with the same totals is refused, unless it answers a question.
+- There's no reply in words. To say that a questioned total is right, a commissioner hands it in
+  again unchanged, and the clerk is told so.
 - Handing in again while a version is waiting replaces that version.
+- A correction may follow acceptance. The accepted totals go on counting until it's accepted too.
 - A return's latest version keeps the date, kind and topic of each entry that it counted, for its
   commissioner alone. It keeps no names or notes, so once an entry is deleted, no screen can show
   those.
@@ -71,7 +63,8 @@ The return:
   who is disabled, or hasn't accepted their invitation, isn't listed as owing one.
 - A commissioner who is made a clerk can't open their diary until they're a commissioner again.
   Their returns stay with the ward.
-- A diary takes up to 1,000 new entries in a day, whatever dates they're about.
+- A diary takes up to 1,000 new entries in a day, whatever dates they're about. There's no other
+  limit on a diary's size, and none on a return's versions.
 - A date before the year 2000 is taken for a slip, and refused.
 - A commissioner is mailed a link when a total is questioned, unless they're disabled or now a
   clerk. The mail names only the month.
