@@ -67,6 +67,7 @@ These hold for code that's added later too (package.stet, src/main.stet, site/sr
 - That what's typed in an entry or a search isn't stored on the device, and that a sign-out leaves no name there. The layout does that for every field on a commissioner's screens.
 - That no reply gives one commissioner's diary or returns away to another, or to a visitor. src/access.tests calls the routes in two worlds whose diaries or returns differ, and compares the replies.
 - That allowed changes do get saved. src/scenes/whole_ward.tests compares the server with a plain model, on generated steps.
+- That an earlier release's data opens with its counted entries and its question. src/scenes/earlier_data.tests starts the server on test/earlier_data/, which that release wrote.
 - What happens with an out-of-date screen, people acting at once, a lost reply or a crash.
 - Accounts, reminders, a commissioner's own year, the limit on a day's entries, search, mail and spreadsheets.
 

@@ -1,0 +1,2 @@
+
+1116706320 26671 46 2 5350
