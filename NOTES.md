@@ -34,7 +34,8 @@ The totals:
 - Each consultation counts under exactly one topic, so the topics add up to the consultations.
 - The totals that I hand in are worked out from my diary for that month. Nobody types them.
 - For any total of a return's latest version, I can see exactly the entries that made it up when I
-  handed it in. An earlier version keeps only its totals.
+  handed it in. An earlier version keeps only its totals. A release doesn't start on data where a
+  latest version's totals aren't made of those entries.
 
 The return:
 - Editing my diary never changes a return that I've handed in. Only handing in again does, and the

@@ -37,7 +37,7 @@ For the entries behind a total (src/returns_proofs.stet):
 - The list for any total has exactly the entries that the latest version counted under it, with the date, kind and topic that they had then. Before a month is handed in, it has exactly the diary's entries for that total.
 - Counting that list gives the total. For active days, counting its dates does.
 - This stops at the list that the page is to draw. Drawing it, showing what has become of a counted entry, and listing those that were added since are only tested.
-- It rests on a fact about the saved rows (src/valid.stet), which is true of a new server and kept by every change. Rows that came from another release or an upgrade are taken to have it, and aren't checked.
+- It rests on a fact about the saved rows (src/valid.stet), which is true of a new server and kept by every change. For rows that came from another release or an upgrade, it isn't proved. A release checks as it starts that each latest version's totals are made of its counted entries, and doesn't start otherwise. The rest of the fact is taken on trust there.
 
 For the ward's figures (src/ward.stet):
 - Each figure for a month adds up every account's latest accepted version, once, and nothing else.
@@ -46,7 +46,7 @@ For the ward's figures (src/ward.stet):
 - That Stet lists each account once is taken on trust. Who is listed as owing a return, and the counts of returns, are only tested.
 
 For privacy (src/privacy.stet, src/access.stet):
-- A clerk or an admin can't get a Reader, and a commissioner gets only their own. Apart from the rules, no code can look inside a diary without one.
+- A clerk or an admin can't get a Reader, and a commissioner gets only their own. Apart from the store's rules and its check at a start, no code can look inside a diary without one.
 - What a clerk is sent for a return, the queue, the ward's month and year, the list of people and their own account would be the same whatever the diaries held. That includes refusals.
 - So would the answer and what's saved when they accept, question, edit someone's details, withdraw an invitation, set a role or disable someone.
 - These take the saved returns and names as given. The rules above limit what a commissioner's calls put there, but what else those calls might send or log is only tested.

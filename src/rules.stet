@@ -1,4 +1,5 @@
-// The tests that `State.rules` makes of every change. Each compares the State before and after it.
+// The tests that `State.rules` and `State.invariants` make of every change. Each compares the State
+// before and after it.
 part of state
 
 fn is_by_clerk(tx: Tx) -> Bool { tx.role >= Role.clerk.rank() }
@@ -59,6 +60,16 @@ fn recounts_only_at_hand_in(before: State, after: State, reader: Reader) -> Bool
     counted = stored?.read(reader) else return false
     key = (owner, month, counted.number)
     after.submissions.has(key) and not before.submissions.has(key)
+  })
+}
+
+// At a start, every version counts as new. A clerk's decision adds none, so it opens no record.
+fn lists_the_latest_entries(before: State, after: State) -> Bool {
+  after.submissions.all_changes(before.submissions, ((owner, month, number), old_row, new_row) => {
+    if old_row is not none or after.submissions.has((owner, month, number + 1)) { return true }
+    stored = after.counted.get((owner, month)) else return false
+    counted = stored.read(private_rows.read_as(owner)) else return false
+    counted.number == number and new_row?.totals == counted_totals(counted.entries)
   })
 }
 

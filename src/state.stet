@@ -183,4 +183,13 @@ pub State is saved_state.Stored {
       proved require if before.is_valid() { after.is_valid() }
     }
   }
+
+  // The rules never see what an upgrade makes of old rows. A release runs this on all of them, and
+  // doesn't start if it's broken.
+  fn invariants(before: State, after: State, edit checks: saved_state.Checks) {
+    checks.guard_rule(
+      "a latest version's totals are made of the entries listed for them",
+      lists_the_latest_entries(before, after),
+    )
+  }
 }

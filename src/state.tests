@@ -176,3 +176,22 @@ test "a version and its decision have the time when they were made" {
     edit_version(edit db, february, it => { it.handed_in_at -= 24h })
   }) == rule
 }
+
+// As a start does, this compares the rows with an empty State.
+fn would_start_on(rows: State) -> Bool { lists_the_latest_entries(State {}, rows) }
+
+test "a release doesn't start on a latest version that isn't made of its entries" {
+  var rows = State {}
+  for number in 1..=2 {
+    rows.entries.insert(("ann", february, "{number}"), entry_of("ann", "2027-02-10"))
+    force_hand_in(edit rows, february, number)
+  }
+
+  expect would_start_on(rows)
+  entries = rows.countable(private_rows.read_as("ann"), february)
+  (number, kept) = each((2, 1), (1, 2), (1, 1))
+  rows.counted.put(("ann", february), Private("ann", Counted { number, entries: entries[..kept] }))
+  expect not would_start_on(rows)
+  rows.counted.remove(("ann", february))
+  expect not would_start_on(rows)
+}
