@@ -1,21 +1,24 @@
 import test_tabs { css }
 import server/scenarios { TestClient, anonymous, checkpoint }
 import ./account { mailed_code, signed_in }
-import ./diary { february }
+import ./diary { february, january }
 import ./main { play }
 import ./people
 import ./reset
 import ./roles { Role }
 
 // Returns someone whom the admin has invited, and their account's id. A commissioner reports from
-// February 2027.
-pub fn invited(name: Str, role: Role = :commissioner) -> (TestClient, Text) {
+// `first_month`.
+pub fn invited(name: Str, role: Role = :commissioner, first_month: ReturnMonth = february) -> (TestClient, Text) {
   (admin, since) = (signed_in("admin"), checkpoint())
-  details = Details { name, first_month: if role is :commissioner { february } else { none } }
+  details = Details { name, first_month: if role is :commissioner { first_month } else { none } }
   admin.send(Server.people.invite(role, "{name}@example.com", details))
   anonymous().send(Server.reset.set_password(mailed_code(name, since), "a-password"))
   (signed_in(name), id_of(admin, name))
 }
+
+// A commissioner who reports from January 2027.
+pub fn appointed(name: Str) -> (TestClient, Text) { invited(name, first_month: january) }
 
 pub fn id_of(staff: TestClient, name: Str) -> Text {
   everyone = staff.send(Server.people.list())

@@ -17,6 +17,7 @@ import ../main { play }
 import ../people { id_of }
 import ../returns { return_of }
 import ../review
+import ./reminders { correct_february, reminders_on }
 import ./ward_screen { rows_of }
 
 const data_folder: [(Str, [u8])] = [
@@ -60,6 +61,8 @@ test "a return that an earlier release accepted still lists an entry that was de
     expect tab.texts(css(".making-up .day h3 b")) == ["3", "10"]
     expect tab.texts(css(".making-up .entry strong")) == ["Mr Ito", "Visit"]
     expect tab.texts(css(".remark")) == ["Deleted from your diary since."]
+    tab.click("Diary")
+    expect reminders_on(tab) == [correct_february, "Your return for January 2027 is due"]
   })
 }
 

@@ -1,0 +1,69 @@
+import test_tabs { BrowserTab, css }
+import server/scenarios { TestClient, checkpoint, wait }
+import ../../share/entries { Entry }
+import ../account { signed_in }
+import ../diary { correct, entries_of, entry_on, erase, january, write }
+import ../main { play }
+import ../people { appointed }
+import ../returns { hand_in_month }
+import ../review { accept_month }
+import ../ward
+
+// What an open screen shows, once it has caught up.
+pub fn reminders_on(tab: BrowserTab) -> List<Text> {
+  wait(2s)
+  tab.texts(css(".reminder"))
+}
+
+pub const correct_february = "Your diary has changed. Correct your return for February 2027"
+const january_is_due = "Your return for January 2027 is due"
+
+fn consultations_this_year(clerk: TestClient) -> Int {
+  clerk.send(Server.ward.year(none)).totals.consultations
+}
+
+test "moving an entry out of an accepted month brings a reminder to correct that month"
+    with scenarios, test_tabs {
+  play(() => {
+    ((ann, ann_id), admin) = (appointed("ann"), signed_in("admin"))
+    write(ann, entry_on("2027-02-03", :consultation, :housing))
+    hand_in_month(ann)
+    accept_month(admin, ann_id)
+    since = checkpoint()
+    correct(ann, entries_of(ann)[0], entry_on("2027-01-31", :consultation, :housing))
+    hand_in_month(ann, january)
+    accept_month(admin, ann_id, january)
+    screen = each("/diary", "/returns")
+    tab = ann.open_tab(screen)
+    expect reminders_on(tab) == [correct_february] and consultations_this_year(admin) == 2
+
+    tab.click(correct_february)
+    expect tab.address() == "/returns/2027-02"
+    tab.click("Hand in a correction")
+    tab.click("Send the totals")
+    tab.visit(screen)
+    expect reminders_on(tab) == [] and consultations_this_year(admin) == 2
+    accept_month(admin, ann_id)
+    expect consultations_this_year(admin) == 1 and since.outgoing_calls("MAIL").is_empty()
+  })
+}
+
+test "a correction is asked for just while the totals differ, and the clerk can't tell"
+    with scenarios, test_tabs {
+  play(() => {
+    ((ann, ann_id), admin) = (appointed("ann"), signed_in("admin"))
+    write(ann, entry_on("2027-02-03"))
+    hand_in_month(ann)
+    office =
+      ["/ward", "/ward/2027-02/{ann_id}", "/figures", "/people"].map(it => admin.open_tab(it))
+    (tab, shown) = (ann.open_tab("/diary"), office.map(it => it.screen()))
+
+    correct(ann, entries_of(ann)[0], Entry { ..entry_on("2027-02-03"), note: "She was out." })
+    expect reminders_on(tab) == [january_is_due] and office.map(it => it.screen()) == shown
+    write(ann, entry_on("2027-02-20"))
+    expect reminders_on(tab) == [correct_february, january_is_due]
+    expect office.map(it => it.screen()) == shown
+    erase(ann, entries_of(ann)[0])
+    expect reminders_on(tab) == [january_is_due] and office.map(it => it.screen()) == shown
+  })
+}
