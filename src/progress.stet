@@ -13,6 +13,13 @@ pub data ToDo { key month: YearMonth, status: Status }
 
 // The returns that have been questioned, and then those that are due, each with the oldest first.
 export query to_do(user: User, db: State, now: Now) -> List<ToDo> {
+  // No month is left with totals that its diary no longer has, unless there's a reminder.
+  claim if succeeds {
+    every month: YearMonth {
+      if is_out_of_date(db, user.id, month) { result.any(it => it.month == month) }
+    }
+  }
+
   id = access.own_diary(user).owner
   last_month = calendar.month_before(calendar.today(now).year_month())
   questioned =
@@ -24,6 +31,13 @@ export query to_do(user: User, db: State, now: Now) -> List<ToDo> {
 
 fn status_in(db: State, id: Str, month: YearMonth) -> Status {
   versions.status_of(submissions.versions_of(db, id, month))
+}
+
+// The month has been handed in, and its latest version's totals aren't the diary's.
+spec fn is_out_of_date(db: State, id: Str, month: YearMonth) -> Bool {
+  db.submissions.row((id, month, 1)) is not none
+    and submissions.versions_of(db, id, month).last()?.totals
+      != counted_totals(db.countable(private_rows.read_as(id), month))
 }
 
 // `totals` is what was last handed in, or else what the diary has.

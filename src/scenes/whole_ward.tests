@@ -10,7 +10,8 @@ import ../../share/versions { Status }
 import ../account { signed_in }
 import ../diary { correct, entries_of, entry_on, erase, february, january, write }
 import ../main { play }
-import ../people { invited }
+import ../people { appointed }
+import ../progress
 import ../returns { hand_in_month, return_of }
 import ../review { accept_month, question_month }
 import ../ward
@@ -67,6 +68,23 @@ fn figures_of(jottings: [Jotting]) -> List<Int> {
   } else {
     behind(jottings, line).size
   })
+}
+
+// The months with a question, then those whose diary no longer agrees, and then the missing ones.
+fn Desk.reminders(self) -> List<(Month, Status)> {
+  var asked = List<(Month, Status)>(), changed = List<(Month, Status)>()
+  var missing = List<(Month, Status)>()
+  for month in Month.all {
+    match @sheets_for(month).last() {
+      none => missing.push((month, :not_handed_in))
+      some(sheet) if sheet.status is :questioned => asked.push((month, sheet.status))
+      some(sheet) => if figures_of(sheet.jottings) != figures_of(@written_in(month)) {
+        changed.push((month, sheet.status))
+      }
+    }
+  }
+
+  asked + changed + missing
 }
 
 // Takes a step, and returns whether it's allowed.
@@ -185,7 +203,7 @@ test "the server agrees with diaries and returns that are kept on paper" (steps:
     with scenarios {
   set_time_limit(5m)
   play(() => {
-    (people, clerk) = ([invited("ann"), invited("bo")], signed_in("admin"))
+    (people, clerk) = ([appointed("ann"), appointed("bo")], signed_in("admin"))
     var desks = [Desk {}, Desk {}]
     for number, (person, step) in opening + steps {
       ((commissioner, id), name) = (people[Int(person)], "Resident {number}")
@@ -197,6 +215,11 @@ test "the server agrees with diaries and returns that are kept on paper" (steps:
       for i in 0..2 { check_return(people[i].0, desks[i], month) }
       expect read_off(clerk.send(Server.ward.month(month.real())).totals)
         == accepted_figures(desks, [month])
+    }
+
+    for i in 0..2 {
+      expect people[i].0.send(Server.progress.to_do()).map(it => (it.month, it.status))
+        == desks[i].reminders().map(((month, status)) => (month.real(), status))
     }
 
     expect read_off(clerk.send(Server.ward.year(2026)).totals) == accepted_figures(desks, Month.all)
