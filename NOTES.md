@@ -1,10 +1,6 @@
 # Notes
 
 ## Open questions
-- **Should an entry that moves to another month make the old month's return due again?** If February
-  is accepted, and one of its entries is then moved to January and accepted there, the ward's year
-  counts it twice until February is corrected. The commissioner's screens mark February as changed,
-  but there's no reminder, and the clerk can't tell. Handing in could instead require both months.
 - **What becomes of a question that nobody can answer?** A clerk can question someone who is
   disabled or is now a clerk, with no warning, and can't take a question back. That version never
   counts unless they serve again and hand it in. A clerk could instead be allowed to accept it.
@@ -22,8 +18,8 @@ Who may see and do what:
 
 The diary:
 - Nobody but me can read or change my diary. That includes clerks and admins.
-- The ward office can't tell what's in my diary, or that I've changed it, except from the totals
-  that I hand in.
+- The ward office can't tell what's in my diary, except from the totals that I hand in. It can't
+  tell that I've changed my diary until I hand in again.
 - The ward office runs neither the server nor the mail, since whoever does can read any diary.
 - The compiler keeps inviting from reaching a diary. While it does, inviting needs no privacy proof.
 - Nothing is recorded for a day that hasn't come yet.
@@ -62,6 +58,10 @@ The return:
   those.
 - A return is due for each month from a commissioner's first month, which the clerk sets. Someone
   who is disabled, or hasn't accepted their invitation, isn't listed as owing one.
+- A commissioner is reminded of questions, then of handed-in months whose diary totals differ from
+  the latest version's, and then of missing returns, each oldest first. Each links to its return. A
+  questioned month has just its question's reminder. One to correct a month lasts until the totals
+  agree, sends no mail and blocks no hand-in.
 - A commissioner who is made a clerk can't open their diary until they're a commissioner again.
   Their returns stay with the ward.
 - A diary takes up to 1,000 new entries in a day, whatever dates they're about. There's no other

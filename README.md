@@ -39,10 +39,13 @@ For the entries behind a total (src/returns_proofs.stet):
 - This stops at the list that the page is to draw. Drawing it, showing what has become of a counted entry, and listing those that were added since are only tested.
 - It rests on a fact about the saved rows (src/valid.stet), which is true of a new server and kept by every change. For rows that came from another release or an upgrade, it isn't proved. A release checks as it starts that each latest version's totals are made of its counted entries, and doesn't start otherwise. The rest of the fact is taken on trust there.
 
+For reminders (src/progress.stet):
+- A commissioner is sent a reminder for each handed-in month whose diary totals differ from its latest version's. Its wording and place in the list, and that it goes once they agree, are only tested.
+
 For the ward's figures (src/ward.stet):
 - Each figure for a month adds up every account's latest accepted version, once, and nothing else.
 - A year's figures add up those of each month from April to March that has ended, once. Its rows have their months' figures, and add up to the year's.
-- These count each return once, and not each entry. An entry that's moved between months can be in two accepted returns (NOTES.md).
+- These count each return once, and not each entry. An entry that's moved from an accepted month to another can count twice, until the first month's correction is accepted.
 - That Stet lists each account once is taken on trust. Who is listed as owing a return, and the counts of returns, are only tested.
 
 For privacy (src/privacy.stet, src/access.stet):
@@ -69,7 +72,7 @@ These hold for code that's added later too (package.stet, src/main.stet, site/sr
 - That allowed changes do get saved. src/scenes/whole_ward.tests compares the server with a plain model, on generated steps.
 - That an earlier release's data opens with its counted entries and its question. src/scenes/earlier_data.tests starts the server on test/earlier_data/, which that release wrote.
 - What happens with an out-of-date screen, people acting at once, a lost reply or a crash.
-- Accounts, reminders, a commissioner's own year, the limit on a day's entries, search, mail and spreadsheets.
+- Accounts, the other reminders, a commissioner's own year, the limit on a day's entries, search, mail and spreadsheets.
 
 A diary is private from the app's other users, and not from whoever runs it. They can read the server's files and backups, which aren't encrypted and may still hold a deleted entry, and anyone who can read a commissioner's mail can reset their password. The store itself keeps a copy of an edited entry for about a day, even if the entry is then deleted.
 

@@ -9,9 +9,11 @@ import ./access
 import ./state { State, counted_totals }
 import ./submissions
 
+// A month that's waiting or accepted is one to correct.
 pub data ToDo { key month: YearMonth, status: Status }
 
-// The returns that have been questioned, and then those that are due, each with the oldest first.
+// The returns that have been questioned, then those whose diary has other totals now, and then those
+// that are due, each with the oldest first.
 export query to_do(user: User, db: State, now: Now) -> List<ToDo> {
   // No month is left with totals that its diary no longer has, unless there's a reminder.
   claim if succeeds {
@@ -20,13 +22,23 @@ export query to_do(user: User, db: State, now: Now) -> List<ToDo> {
     }
   }
 
-  id = access.own_diary(user).owner
+  reader = access.own_diary(user)
+  id = reader.owner
   last_month = calendar.month_before(calendar.today(now).year_month())
-  questioned =
-    submissions.months_of(db, id).filter(month => status_in(db, id, month) is :questioned)
+  handed_in = submissions.months_of(db, id).map(month => own_month(db, reader, month))
+  questioned = handed_in.filter(it => it.status is :questioned)
+  changed = handed_in.filter(it => it.has_changed and it.status is not :questioned)
+  prove every month: YearMonth {
+    if is_out_of_date(db, id, month) { handed_in.any(it => it.month == month and it.has_changed) }
+  }
+  prove every month: YearMonth {
+    if is_out_of_date(db, id, month) { (questioned + changed).any(it => it.month == month) }
+  }
+
   due = db.appointments.get(id)?.first_month?.through(last_month) else []
   missing = due.filter(month => status_in(db, id, month) is :not_handed_in)
-  (questioned + missing).map(month => ToDo { month, status: status_in(db, id, month) })
+  (questioned + changed).map(it => ToDo { month: it.month, status: it.status })
+    + missing.map(month => ToDo { month, status: :not_handed_in })
 }
 
 fn status_in(db: State, id: Str, month: YearMonth) -> Status {
@@ -60,6 +72,9 @@ export query year(user: User, db: State, now: Now, year: FiscalYear?) -> OwnYear
 }
 
 fn own_month(db: State, reader: Reader, month: YearMonth) -> OwnMonth {
+  claim result.month == month
+  claim if is_out_of_date(db, reader.owner, month) { result.has_changed }
+
   handed_in = submissions.versions_of(db, reader.owner, month)
   in_diary = counted_totals(db.countable(reader, month))
   figures = handed_in.last()?.totals else in_diary

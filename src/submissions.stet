@@ -29,6 +29,10 @@ pub fn versions_of(db: State, commissioner_id: Str, month: YearMonth) -> List<Ve
 
 // The months that someone has handed in, oldest first.
 pub fn months_of(db: State, commissioner_id: Str) -> List<YearMonth> {
+  claim every month: YearMonth {
+    if db.submissions.row((commissioner_id, month, 1)) is not none { result.has(month) }
+  }
+
   db.submissions.all().under(commissioner_id).keys().filter(key => key.2 == 1).map(key => key.1)
 }
 

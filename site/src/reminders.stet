@@ -8,14 +8,21 @@ const max_shown = 2
 
 pub view Reminders(to_do: [ToDo]) {
   for item in to_do[..min(to_do.size, max_shown)] {
-    is_questioned = item.status is :questioned
-    <a class="alert reminder" class.warning={is_questioned} href="/returns/{item.month}">
-      if is_questioned {
-        <Icon name={icons.circle_help}/>
-        <span>"The ward office has a question about {month_title(item.month)}"</span>
-      } else {
-        <Icon name={icons.send}/>
-        <span>"Your return for {month_title(item.month)} is due"</span>
+    title = month_title(item.month)
+    <a class="alert reminder" class.warning={item.status is :questioned} href="/returns/{item.month}">
+      match item.status {
+        :questioned => {
+          <Icon name={icons.circle_help}/>
+          <span>"The ward office has a question about {title}"</span>
+        }
+        :not_handed_in => {
+          <Icon name={icons.send}/>
+          <span>"Your return for {title} is due"</span>
+        }
+        else => {
+          <Icon name={icons.pencil}/>
+          <span>"Your diary has changed. Correct your return for {title}"</span>
+        }
       }
       <Icon name={icons.chevron_right}/>
     </a>

@@ -1,12 +1,14 @@
 import test_tabs { BrowserTab, css }
+import time { YearMonth }
 import server/scenarios { TestClient, checkpoint, wait }
 import ../../share/entries { Entry }
 import ../account { signed_in }
-import ../diary { correct, entries_of, entry_on, erase, january, write }
+import ../diary { correct, entries_of, entry_on, erase, february, january, write }
 import ../main { play }
-import ../people { appointed }
+import ../people { appointed, invited }
+import ../progress
 import ../returns { hand_in_month }
-import ../review { accept_month }
+import ../review { accept_month, question_month }
 import ../ward
 
 // What an open screen shows, once it has caught up.
@@ -65,5 +67,28 @@ test "a correction is asked for just while the totals differ, and the clerk can'
     expect office.map(it => it.screen()) == shown
     erase(ann, entries_of(ann)[0])
     expect reminders_on(tab) == [january_is_due] and office.map(it => it.screen()) == shown
+  })
+}
+
+test "questions come first, then corrections and then missing returns, each oldest first"
+    with scenarios, test_tabs {
+  play(() => {
+    months = YearMonth { year: 2026, month: 9 }.through(february)
+    ((ann, ann_id), admin) = (invited("ann", first_month: months[0]), signed_in("admin"))
+    for month in months[2..].reversed() {
+      hand_in_month(ann, month)
+      write(ann, entry_on("{month.first_day()}"))
+    }
+
+    accept_month(admin, ann_id, months[2])
+    for month in [february, months[3]] { question_month(admin, ann_id, :visits, month) }
+    expect ann.send(Server.progress.to_do()).map(it => "{it.month} {it.status.name}") == [
+      "2026-12 questioned",
+      "2027-02 questioned",
+      "2026-11 accepted",
+      "2027-01 waiting",
+      "2026-09 not_handed_in",
+      "2026-10 not_handed_in",
+    ]
   })
 }
