@@ -16,7 +16,8 @@ import ../diary { february, january }
 import ../main { play }
 import ../people { id_of }
 import ../returns { return_of }
-import ../review
+import ../review { accept_month }
+import ../ward
 import ./reminders { correct_february, reminders_on }
 import ./ward_screen { rows_of }
 
@@ -72,6 +73,19 @@ test "a question that an earlier release saved keeps its words, clerk and time" 
     shown = admin.send(Server.review.one(id_of(admin, "ben"), february)).versions
     expect shown.size == 1 and shown[0].status is :questioned and shown[0].review == bens_question
     expect return_of(signed_in("ben")).versions == shown
+  })
+}
+
+test "a return that an earlier release questioned can be accepted after all"
+    with scenarios, test_tabs {
+  play(files: data_folder, () => {
+    admin = signed_in("admin")
+
+    // Every scene makes up the same keys, and the folder remembers those of the one that wrote it.
+    accept_month(admin.with_header("idempotency-key", "after-the-upgrade"), id_of(admin, "ben"))
+    expect admin.send(Server.ward.month(february)).totals.visits == 5
+    expect signed_in("ben").open_tab("/returns/2027-02").texts(css(".history p"))[..2]
+      == ["Admin accepted version 1", "dai questioned Visits: Were these all in February?"]
   })
 }
 

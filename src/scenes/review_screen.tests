@@ -1,9 +1,9 @@
 import test_tabs { css }
-import server/scenarios { wait }
+import server/scenarios { move_clock, wait }
 import ../account { signed_in }
 import ../diary { entry_on, january, write, write_february }
 import ../main { play }
-import ../people { invited }
+import ../people { appointed, invited }
 import ../returns { hand_in_month, return_of }
 import ../review { accept_month, question_month }
 import ../ward
@@ -139,5 +139,87 @@ test "whatever a return's history, its clerk is shown the totals that accepting 
     expect tab.texts(css(".differs")).has("{counted}") == (counted > 0)
     expect tab.is_visible("This corrects version {counted}, which was accepted.") == (counted > 0)
     expect tab.has_text(css("main"), "This corrects") == (counted > 0)
+  })
+}
+
+test "a questioned return is accepted after all, once its commissioner has been disabled"
+    with scenarios, test_tabs {
+  play(() => {
+    ((ben, ben_id), (dai, _)) = (appointed("ben"), invited("dai", :clerk))
+    for day in 1..=3 { write(ben, entry_on("2027-02-0{day}")) }
+    hand_in_month(ben)
+    hand_in_month(ben, january)
+    question_month(dai, ben_id, :visits)
+    dai.send(Server.people.set_disabled(ben_id, true))
+    move_clock(24h)
+
+    admin = signed_in("admin")
+    tab = admin.open_tab("/ward/2027-02/{ben_id}")
+    expect not tab.is_visible("Question a total")
+    tab.click("Accept after all")
+    tab.click("Accept the totals")
+    expect tab.texts(css("hgroup .badge")) == ["Accepted"] and tab.count(css(".decision")) == 0
+    expect tab.texts(css(".seal > *")) == ["Accepted", "Mar 2, 2027", "Admin"]
+    history: List<Text> = [
+      "Admin accepted version 1",
+      "Mar 2, 2027",
+      "dai questioned Visits: Could you check this one?",
+      "Mar 1, 2027",
+      "Version 1 was handed in: 3 visits, 0 consultations and 3 active days",
+      "Mar 1, 2027",
+    ]
+    expect tab.texts(css(".history li > *")) == history
+    expect admin.send(Server.ward.month(none)).totals.visits == 3
+    expect accept_month(dai, ben_id) fails e and e.kind is :invalid
+    expect question_month(dai, ben_id, :visits) fails e and e.kind is :invalid
+
+    dai.send(Server.people.set_disabled(ben_id, false))
+    back = signed_in("ben")
+    expect back.open_tab("/diary").count(css(".reminder")) == 0
+    expect hand_in_month(back) fails e and e.message == "You've already handed in these totals."
+    own = back.open_tab("/returns/2027-02")
+    expect own.texts(css(".history li > *")) == history
+    expect own.count(css(".standing, .questioned")) == 0
+  })
+}
+
+test "a clerk can't accept past a question that they haven't seen, or past a newer version"
+    with scenarios, test_tabs {
+  play(() => {
+    ((ann, ann_id), (dai, _)) = (appointed("ann"), invited("dai", :clerk))
+    write(ann, entry_on("2027-02-03"))
+    hand_in_month(ann)
+    tab = signed_in("admin").open_tab("/ward/2027-02/{ann_id}")
+    tab.set_network(:late_request(5s), only: "/_calls/review/accept")
+    tab.click("Accept")
+    tab.click("Accept the totals")
+    question_month(dai, ann_id, :visits)
+    wait(10s)
+    expect tab.has_text(css("body"), "This version has just been questioned.")
+    expect tab.has_text(css(".history"), "dai questioned Visits")
+
+    tab.click("Accept after all")
+    tab.click("Accept the totals")
+    hand_in_month(ann)
+    wait(10s)
+    expect tab.has_text(css("body"), "A newer version has been handed in.")
+    expect return_of(ann).versions.map(it => it.status.name) == ["questioned", "waiting"]
+    expect dai.send(Server.ward.month(none)).totals.visits == 0
+  })
+}
+
+test "a question that arrives as a clerk is confirming isn't accepted unseen"
+    with scenarios, test_tabs {
+  play(() => {
+    ((ann, ann_id), (dai, _)) = (invited("ann"), invited("dai", :clerk))
+    hand_in_month(ann)
+    tab = signed_in("admin").open_tab("/ward/2027-02/{ann_id}")
+    tab.click("Accept")
+    question_month(dai, ann_id, :visits)
+    wait(2s)
+    expect not tab.is_visible("Accept the totals")
+    tab.click("Accept after all")
+    tab.click("Accept the totals")
+    expect return_of(ann).offer.latest?.status == :accepted
   })
 }
