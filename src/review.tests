@@ -4,6 +4,8 @@ import ./account { joined, signed_in }
 import ./diary { entry_on, february, write, write_february }
 import ./main { play }
 import ./people { invited }
+import ./ward
+import ./roles { Role }
 import ./returns { hand_in_month, main_figures, return_of }
 
 // The latest version of someone's return, as a clerk's screen would show it now.
@@ -115,5 +117,22 @@ test "a commissioner can't review a return, even their own once they're a clerk"
     admin.send(Server.people.set_role(ann_id, :clerk))
     expect ann.send(accepting) fails e
       and e.message == "Another clerk has to decide on your own return."
+  })
+}
+
+test "a clerk can get any return counted, whatever its history and whatever became of its author"
+    with scenarios {
+  play(() => {
+    ((ann, ann_id), admin) = (invited("ann"), signed_in("admin"))
+    for _ in 0..2 {
+      write(ann, entry_on("2027-02-03"))
+      hand_in_month(ann)
+      if each(true, false) { question_month(admin, ann_id, :visits) }
+    }
+
+    admin.send(Server.people.set_role(ann_id, each(Role.all)))
+    if each(true, false) { admin.send(Server.people.set_disabled(ann_id, true)) }
+    accept_month(admin, ann_id)
+    expect admin.send(Server.ward.month(february)).totals.visits == 2
   })
 }

@@ -106,7 +106,9 @@ fn Desk.take_step(edit self, step: Step, name: Str) -> Bool {
       @sheets.push(Sheet { month, jottings, status: :waiting })
     }
     :decide(month, is_accepted) => {
-      at = @sheets.find_where(it => it.month == month and it.status is :waiting) else return false
+      at = @sheets.find_last_where(it => it.month == month) else return false
+      status = @sheets[at].status
+      if status is :accepted or (status is :questioned and not is_accepted) { return false }
       @sheets[at].status = if is_accepted { :accepted } else { :questioned }
     }
     :crash => {}
@@ -189,7 +191,7 @@ fn accepted_figures(desks: [Desk], months: [Month]) -> List<Int> {
 }
 
 // Both have a return for February, and Ann's is accepted, so that a few more steps can reach a
-// correction.
+// correction. Bo's January is questioned.
 const opening: List<(Person, Step)> = [
   (:ann, :write(:feb_1, :health_visit)),
   (:ann, :write(:feb_1, :visit)),
@@ -197,6 +199,8 @@ const opening: List<(Person, Step)> = [
   (:ann, :decide(:feb, true)),
   (:bo, :write(:feb_28, :work_call)),
   (:bo, :hand_in(:feb)),
+  (:bo, :hand_in(:jan)),
+  (:bo, :decide(:jan, false)),
 ]
 
 test "the server agrees with diaries and returns that are kept on paper" (steps: Steps)
