@@ -18,8 +18,8 @@ import ./privacy  // so that its claims are proved
 import ./routes
 import ./state { database }
 
-// Looking inside a diary takes a Reader. Only the store's rules and invariants can make one, and two
-// functions that are proved to make it for the caller's own diary.
+// Looking inside a diary takes a Reader. Only the store's rules and invariants can make one, and
+// two functions that are proved to make it for the caller's own diary.
 claim never uses private_rows.read_as except [
   access.own_diary,
   access.diary_to_change,

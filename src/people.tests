@@ -9,7 +9,11 @@ import ./roles { Role }
 
 // Returns someone whom the admin has invited, and their account's id. A commissioner reports from
 // `first_month`.
-pub fn invited(name: Str, role: Role = :commissioner, first_month: ReturnMonth = february) -> (TestClient, Text) {
+pub fn invited(
+  name: Str,
+  role: Role = :commissioner,
+  first_month: ReturnMonth = february,
+) -> (TestClient, Text) {
   (admin, since) = (signed_in("admin"), checkpoint())
   details = Details { name, first_month: if role is :commissioner { first_month } else { none } }
   admin.send(Server.people.invite(role, "{name}@example.com", details))

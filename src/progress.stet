@@ -12,8 +12,8 @@ import ./submissions
 // A month that's waiting or accepted is one to correct.
 pub data ToDo { key month: YearMonth, status: Status }
 
-// The returns that have been questioned, then those whose diary has other totals now, and then those
-// that are due, each with the oldest first.
+// The returns that have been questioned, then those whose diary has other totals now, and then
+// those that are due, each with the oldest first.
 export query to_do(user: User, db: State, now: Now) -> List<ToDo> {
   // No month is left with totals that its diary no longer has, unless there's a reminder.
   claim if succeeds {
@@ -31,6 +31,7 @@ export query to_do(user: User, db: State, now: Now) -> List<ToDo> {
   prove every month: YearMonth {
     if is_out_of_date(db, id, month) { handed_in.any(it => it.month == month and it.has_changed) }
   }
+
   prove every month: YearMonth {
     if is_out_of_date(db, id, month) { (questioned + changed).any(it => it.month == month) }
   }

@@ -9,7 +9,11 @@ const max_shown = 2
 pub view Reminders(to_do: [ToDo]) {
   for item in to_do[..min(to_do.size, max_shown)] {
     title = month_title(item.month)
-    <a class="alert reminder" class.warning={item.status is :questioned} href="/returns/{item.month}">
+    <a
+      class="alert reminder"
+      class.warning={item.status is :questioned}
+      href="/returns/{item.month}"
+    >
       match item.status {
         :questioned => {
           <Icon name={icons.circle_help}/>
