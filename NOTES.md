@@ -1,9 +1,6 @@
 # Notes
 
 ## Open questions
-- **What becomes of a question that nobody can answer?** A clerk can question someone who is
-  disabled or is now a clerk, with no warning, and can't take a question back. That version never
-  counts unless they serve again and hand it in. A clerk could instead be allowed to accept it.
 - **Should someone who leaves still be listed for the months that they missed?** They aren't, so a
   past month's "2 of 3" returns becomes "2 of 2". Keeping them would need a last month of service.
 
@@ -39,8 +36,10 @@ The return:
 - Only I can hand in my return, and only once its month is over.
 - Only a clerk can accept or question a return, and never their own.
 - A clerk decides on the version that they saw, and I hand in the totals that I saw.
-- Each version is decided once, and a question is about one total.
-- The ward's figures count each commissioner's month once, and only totals that were accepted.
+- A version is questioned at most once, and about one total. Accepting it is final.
+- No question or acceptance is ever lost from a return's history. Each keeps its clerk and time.
+- The ward's figures count each commissioner's month once, and only totals that a clerk saw and
+  accepted.
 
 ## Other rules that a user would notice
 - The screens are in English. A diary can be written and searched in any language.
@@ -52,6 +51,9 @@ The return:
 - There's no reply in words. To say that a questioned total is right, a commissioner hands it in
   again unchanged, and the clerk is told so.
 - Handing in again while a version is waiting replaces that version.
+- Any clerk can accept a questioned version after all, while it's the latest and isn't their own,
+  whether or not its commissioner still serves. It's then like any accepted version. A clerk whose
+  screen didn't yet show the question is refused.
 - A correction may follow acceptance. The accepted totals go on counting until it's accepted too.
 - A return's latest version keeps the date, kind and topic of each entry that it counted, for its
   commissioner alone. It keeps no names or notes, so once an entry is deleted, no screen can show

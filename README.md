@@ -1,6 +1,6 @@
 # Diary and Return
 
-A web app for a Japanese ward's volunteer welfare commissioners. Each keeps a private diary of visits and consultations, and the app works out their monthly return. A ward clerk sees only the totals that are handed in, and accepts them or questions one. The commissioner then sees the entries behind that total, corrects them, and hands in again. Clerks also get the ward's figures by month and year, as a screen or a spreadsheet. NOTES.md has the rules, and the open questions.
+A web app for a Japanese ward's volunteer welfare commissioners. Each keeps a private diary of visits and consultations, and the app works out their monthly return. A ward clerk sees only the totals that are handed in, and accepts them or questions one. The commissioner then sees the entries behind that total, corrects them, and hands in again. Until they do, a clerk can accept the return after all. Clerks also get the ward's figures by month and year, as a screen or a spreadsheet. NOTES.md has the rules, and the open questions.
 
 ## Starting it
 
@@ -17,8 +17,10 @@ For every change that the server can make (src/rules.stet). These are also check
 - A version's totals are never changed or removed once it's handed in.
 - Only its commissioner hands in a return, and only once its month is over in Japan.
 - A new version has the totals of that month's entries, and is saved with a private record of those entries. Nothing but handing in changes that record.
-- A version is decided at most once, by a clerk who didn't hand it in. Handing in again never leaves the version before it waiting.
-- A version and its decision are saved with the time when they were made.
+- Only a clerk who didn't hand it in decides on a version. It's questioned at most once, can then be accepted only while it's the latest, and never changes once it's accepted.
+- A question or an acceptance is never removed or changed once it's saved.
+- Handing in again never leaves the version before it waiting.
+- A version and its decisions are saved with the time when they were made.
 - Only a clerk sets an appointment or someone else's name, or changes a name once it's set.
 
 For writing in a diary (src/diary.stet):
@@ -26,7 +28,7 @@ For writing in a diary (src/diary.stet):
 - Adding makes one more entry, deleting makes one fewer, and editing never makes a second copy. What's said here of deleting and of copies rests on the fact in src/valid.stet (below).
 
 For handing in and deciding (src/returns.stet, src/review.stet):
-- The totals that are saved are those that the commissioner's page sent as seen. A verdict goes on the version that the clerk's page named, and on no other. That a page sends what it showed is only tested.
+- The totals that are saved are those that the commissioner's page sent as seen. A verdict goes on the version that the clerk's page named, and on no other. A questioned version is accepted only if the page said that it showed the question. That a page sends what it showed is only tested.
 
 For the counting (share/totals.stet, src/diary_rows.stet):
 - A month counts each entry that's filed under it and no other, and an entry is filed under the month of its date.

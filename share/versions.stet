@@ -23,12 +23,14 @@ pub data Question { line: Line, message: Message }
 // A clerk's decision. It has no question if they accepted.
 pub data Review { clerk: Text, at: Moment, question: Question? }
 
+// `review` is the last decision. A version that was accepted after all has an `earlier_question`.
 pub data Version {
   key number: Int,
   totals: Totals,
   handed_in_at: Moment,
   status: Status,
   review: Review?,
+  earlier_question: Review?,
 }
 
 // A return stands as its latest version does.

@@ -5,7 +5,7 @@ import server/backend { Staff, Tx, User }
 import server/members { Member }
 import server/private_rows { Reader }
 import ./roles { Role }
-import ./state { State, Submission, SubmissionKey }
+import ./state { State, Submission, SubmissionKey, Verdict }
 
 // ## The diary
 
@@ -39,13 +39,27 @@ pub fn is_serving(member: Member) -> Bool {
 
 // ## The ward office
 
-// Returns the version, if the caller may accept or question it now.
-pub fn version_to_decide(db: State, tx: Tx, key: SubmissionKey) -> Submission {
+// Returns the version, if the caller may give it this verdict now. `saw_question` is whether their
+// screen showed it as questioned.
+pub fn version_to_decide(
+  db: State,
+  tx: Tx,
+  key: SubmissionKey,
+  verdict: Verdict,
+  saw_question: Bool,
+) -> Submission {
+  spec outcome = db.submissions.row(key)?.outcome
+  spec is_after_all = verdict is :accepted
+    and saw_question
+    and outcome is some(:decided(first))
+    and first.verdict is :questioned(_)
+    and db.submissions.row((key.0, key.1, key.2 + 1)) is none
+
   // The rules would hold if every decision were refused, so this says exactly when one is allowed.
   claim succeeds
     == (tx.role >= Role.clerk.rank()
       and key.0 != tx.user_id
-      and db.submissions.row(key)?.outcome == :waiting)
+      and (outcome == :waiting or is_after_all))
   claim if succeeds { identical(db.submissions.row(key), some(result)) }
 
   roles.check_at_least(tx.role, :clerk)
@@ -54,11 +68,21 @@ pub fn version_to_decide(db: State, tx: Tx, key: SubmissionKey) -> Submission {
   }
 
   saved = db.submissions.get(key) else fail calls.not_found("That return hasn't been handed in.")
-  match saved.outcome {
-    :waiting => saved
-    :replaced => fail calls.invalid("A newer version has been handed in. Please look at that one.")
-    :decided(_) => fail calls.invalid("A clerk has already decided on this version.")
+  if saved.outcome is :waiting { return saved }
+  if saved.outcome is :replaced or db.submissions.has((key.0, key.1, key.2 + 1)) {
+    fail calls.invalid("A newer version has been handed in. Please look at that one.")
   }
+
+  is_questioned = saved.outcome is :decided(decision) and decision.verdict is :questioned(_)
+  if not is_questioned or verdict is not :accepted {
+    fail calls.invalid("A clerk has already decided on this version.")
+  }
+
+  if not saw_question {
+    fail calls.invalid("This version has just been questioned. Please read the question first.")
+  }
+
+  saved
 }
 
 // server/members enforces this, and the page uses it to offer only what would work.

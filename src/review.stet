@@ -1,4 +1,5 @@
-// A clerk reads one return, and accepts it or questions one of its totals.
+// A clerk reads one return, and accepts it or questions one of its totals. A version that has been
+// questioned can be accepted after all, until a newer one is handed in.
 import calls { Seen }
 import time { YearMonth }
 import server/backend { Staff, Tx }
@@ -10,8 +11,9 @@ import ./question_mail
 import ./state { Decision, State, Submission, Verdict }
 import ./submissions
 
-// The version that a clerk is looking at. Its totals never change, so its number is enough.
-pub data Case { commissioner_id: Text, month: ReturnMonth, number: Int }
+// The version that a clerk is looking at. Its totals never change and it has at most one question,
+// so this is all that they can have seen.
+pub data Case { commissioner_id: Text, month: ReturnMonth, number: Int, is_questioned: Bool }
 
 // `month_before` is what was last handed in for the previous month, to compare with.
 pub data WardReturn { name: Text, versions: List<Version>, month_before: Totals? }
@@ -28,6 +30,12 @@ export query one(_: Staff, db: State, commissioner_id: Text, month: ReturnMonth)
 
 export mutation accept(_: Staff, edit db: State, edit tx: Tx, seen: Seen<Case>) {
   claim if succeeds { decides_only(seen.value, :accepted, old db, db) }
+
+  // Nobody accepts past a question that their screen didn't show.
+  spec key = (seen.value.commissioner_id, seen.value.month, seen.value.number)
+  claim if succeeds and not seen.value.is_questioned {
+    (old db).submissions.row(key)?.outcome == :waiting
+  }
 
   decide(edit db, tx, seen.value, :accepted)
 }
@@ -50,9 +58,10 @@ export mutation question(
 
 fn decide(edit db: State, tx: Tx, case: Case, verdict: Verdict) {
   key = (case.commissioner_id, case.month, case.number)
-  saved = access.version_to_decide(db, tx, key)
+  saved = access.version_to_decide(db, tx, key, verdict, case.is_questioned)
   decision = Decision { verdict, clerk_id: tx.user_id, at: tx.now }
-  db.submissions.put(key, Submission { ..saved, outcome: :decided(decision) })
+  earlier_question = if saved.outcome is :decided(asked) { some(asked) } else { none }
+  db.submissions.put(key, Submission { ..saved, outcome: :decided(decision), earlier_question })
 }
 
 // The version that the clerk saw has this verdict, and no other version has changed.

@@ -10,8 +10,9 @@ import ./returns { hand_in_month, main_figures, return_of }
 
 // The latest version of someone's return, as a clerk's screen would show it now.
 pub fn case_of(clerk: TestClient, id: Str, month: YearMonth = february) -> Seen<Case> {
-  number = clerk.send(Server.review.one(id, month)).versions.size
-  Seen.of(Case { commissioner_id: id, month, number })
+  shown = clerk.send(Server.review.one(id, month)).versions
+  is_questioned = versions.status_of(shown) is :questioned
+  Seen.of(Case { commissioner_id: id, month, number: shown.size, is_questioned })
 }
 
 pub fn accept_month(clerk: TestClient, id: Str, month: YearMonth = february) {
@@ -134,5 +135,37 @@ test "a clerk can get any return counted, whatever its history and whatever beca
     if each(true, false) { admin.send(Server.people.set_disabled(ann_id, true)) }
     accept_month(admin, ann_id)
     expect admin.send(Server.ward.month(february)).totals.visits == 2
+  })
+}
+
+test "of two clerks who accept after all and a commissioner who answers, just one succeeds"
+    with scenarios {
+  play(() => {
+    ((ann, ann_id), (cy, _), admin) = (invited("ann"), invited("cy", :clerk), signed_in("admin"))
+    hand_in_month(ann)
+    question_month(cy, ann_id, :visits)
+    accepting = Server.review.accept(case_of(cy, ann_id))
+    requests = [
+      cy.new_call(accepting),
+      admin.new_call(accepting),
+      ann.new_call(Server.returns.hand_in(Seen.of(return_of(ann).offer))),
+    ]
+
+    simulate(only: [], () => {
+      worked = tasks.map_index(3, i => requests[i].send().status() < 300)
+      expect worked.count(it => it) == 1
+      expect statuses(ann) == if worked[2] { "questioned waiting" } else { "accepted" }
+    })
+  })
+}
+
+test "a version isn't questioned twice, or accepted after all by its own author" with scenarios {
+  play(() => {
+    ((ann, ann_id), admin) = (invited("ann"), signed_in("admin"))
+    hand_in_month(ann)
+    question_month(admin, ann_id, :visits)
+    expect question_month(admin, ann_id, :active_days) fails e and e.kind is :invalid
+    admin.send(Server.people.set_role(ann_id, :clerk))
+    expect accept_month(ann, ann_id) fails e and e.kind is :forbidden
   })
 }

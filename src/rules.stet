@@ -85,20 +85,40 @@ fn follows_the_last_version(before: State, after: State) -> Bool {
 
 // ## Deciding
 
-fn decides_once(before: State, after: State, tx: Tx) -> Bool {
+fn decides_in_turn(before: State, after: State, tx: Tx) -> Bool {
   after.submissions.all_changes(before.submissions, ((owner, month, number), old_row, new_row) => {
     (some(was), some(now)) = (old_row, new_row) else return true
+    is_latest = not after.submissions.has((owner, month, number + 1))
     match (was.outcome, now.outcome) {
       (:waiting, :decided(decision)) =>
-        is_by_clerk(tx) and decision.clerk_id == tx.user_id and owner != tx.user_id
-      (:waiting, :replaced) =>
-        owner == tx.user_id and after.submissions.has((owner, month, number + 1))
-      (earlier, later) => earlier == later
+        is_by_another_clerk(decision, owner, tx) and now.earlier_question is none
+      (:waiting, :replaced) => owner == tx.user_id and not is_latest
+      (:decided(first), :decided(second))
+        if first.verdict is :questioned(_) and second.verdict is :accepted =>
+          is_by_another_clerk(second, owner, tx) and is_latest
+      (earlier, later) => earlier == later and now.earlier_question == was.earlier_question
     }
   })
 }
 
+fn is_by_another_clerk(decision: Decision, owner: Str, tx: Tx) -> Bool {
+  is_by_clerk(tx) and decision.clerk_id == tx.user_id and owner != tx.user_id
+}
+
 // ## The history
+
+fn keeps_every_decision(before: State, after: State) -> Bool {
+  after.submissions.all_changes(before.submissions, (_, old_row, new_row) => {
+    was = old_row else return true
+    now = new_row else return false
+    if was.earlier_question is some(question) and not has_decision(now, question) { return false }
+    if was.outcome is :decided(decision) { has_decision(now, decision) } else { true }
+  })
+}
+
+fn has_decision(version: Submission, decision: Decision) -> Bool {
+  version.outcome == :decided(decision) or version.earlier_question == decision
+}
 
 fn times_versions_truly(before: State, after: State, tx: Tx) -> Bool {
   after.submissions.all_new_values(before.submissions, it => it.handed_in_at, at => at == tx.now)

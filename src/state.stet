@@ -45,8 +45,13 @@ pub data Decision { verdict: Verdict, clerk_id: Text, at: Moment }
 // A version is replaced if its commissioner hands in another before a clerk has decided.
 pub type Outcome = waiting | replaced | decided(Decision)
 
-// One version of a return.
-pub data Submission { totals: Totals, handed_in_at: Moment, outcome: Outcome = :waiting }
+// One version of a return. If it's accepted after all, its question becomes `earlier_question`.
+pub data Submission {
+  totals: Totals,
+  handed_in_at: Moment,
+  outcome: Outcome = :waiting,
+  earlier_question: Decision? = none,
+} where @earlier_question is none or (@outcome is :decided(last) and last.verdict is :accepted)
 
 // The commissioner's id, the month, and the version's number, which starts at 1.
 pub type SubmissionKey = (Text, YearMonth, Int)
@@ -166,11 +171,15 @@ pub State is saved_state.Stored {
     )
     proved require in_order
 
-    decided_once = tx.keeps_rule(
-      "a version is decided once, by a clerk who didn't hand it in",
-      decides_once(before, after, tx),
+    in_turn = tx.keeps_rule(
+      "another clerk questions a version at most once, and accepting it is final",
+      decides_in_turn(before, after, tx),
     )
-    proved require decided_once
+    proved require in_turn
+
+    remembered =
+      tx.keeps_rule("no question or acceptance is ever lost", keeps_every_decision(before, after))
+    proved require remembered
 
     timed = tx.keeps_rule(
       "a version and its decision have the time when they were made",

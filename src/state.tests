@@ -153,8 +153,10 @@ fn accept_as(edit db: State, clerk_id: Str, at: Moment = now) {
   edit_version(edit db, january, it => { it.outcome = :decided(decision) })
 }
 
-test "a version is decided once, by a clerk who didn't hand it in" {
-  rule = "a version is decided once, by a clerk who didn't hand it in"
+const in_turn = "another clerk questions a version at most once, and accepting it is final"
+
+test "a version is decided by a clerk who didn't hand it in, and accepting it is final" {
+  rule = in_turn
   expect broken_by("cy", :clerk, db => accept_as(edit db, "cy")) == ""
   expect broken_by("bo", db => accept_as(edit db, "bo")) == rule
   expect broken_by("ann", :clerk, db => accept_as(edit db, "ann")) == rule
@@ -166,6 +168,46 @@ test "a version is decided once, by a clerk who didn't hand it in" {
   var accepted = sample_state()
   accept_as(edit accepted, "cy")
   expect broken_by("di", :clerk, before: accepted, db => accept_as(edit db, "di")) == rule
+}
+
+fn question_by(clerk_id: Str) -> Decision {
+  Decision { verdict: :questioned(Question { line: :visits, message: "None?" }), clerk_id, at: now }
+}
+
+fn question_as(edit db: State, clerk_id: Str) {
+  edit_version(edit db, january, it => { it.outcome = :decided(question_by(clerk_id)) })
+}
+
+fn accept_after_all(edit db: State, clerk_id: Str, kept: Decision? = question_by("cy")) {
+  accept_as(edit db, clerk_id)
+  edit_version(edit db, january, it => { it.earlier_question = kept })
+}
+
+test "a questioned version can only be accepted, while it's the latest" {
+  var asked = sample_state()
+  question_as(edit asked, "cy")
+  expect broken_by("di", :clerk, before: asked, db => accept_after_all(edit db, "di")) == ""
+  expect broken_by("di", :clerk, before: asked, db => question_as(edit db, "di")) == in_turn
+  expect broken_by("bo", before: asked, db => accept_after_all(edit db, "bo")) == in_turn
+  expect broken_by("ann", :clerk, before: asked, db => accept_after_all(edit db, "ann")) == in_turn
+  expect broken_by("di", :clerk, before: asked, db => accept_after_all(edit db, "cy")) == in_turn
+
+  force_hand_in(edit asked, january, 2)
+  expect broken_by("di", :clerk, before: asked, db => accept_after_all(edit db, "di")) == in_turn
+}
+
+test "no question is lost, changed or made up" {
+  expect broken_by("di", :clerk, db => accept_after_all(edit db, "di")) == in_turn
+
+  var saved = sample_state()
+  question_as(edit saved, "cy")
+  kept = each(none, some(question_by("di")))
+  expect broken_by("di", :clerk, before: saved, db => accept_after_all(edit db, "di", kept))
+    == "no question or acceptance is ever lost"
+
+  accept_after_all(edit saved, "di")
+  expect broken_by("di", :clerk, before: saved, db => accept_after_all(edit db, "di", kept))
+    == in_turn
 }
 
 test "a version and its decision have the time when they were made" {

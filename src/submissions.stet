@@ -43,6 +43,7 @@ fn shown(db: State, number: Int, saved: Submission) -> Version {
     handed_in_at: saved.handed_in_at,
     status: status_of(saved.outcome),
     review: if saved.outcome is :decided(decision) { review_of(db, decision) } else { none },
+    earlier_question: saved.earlier_question.map(decision => review_of(db, decision)),
   }
 }
 

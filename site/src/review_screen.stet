@@ -1,5 +1,5 @@
 // One commissioner's return, as the ward office sees it.
-import calls
+import calls { Seen }
 import icons { Icon }
 import widgets/dialog
 import widgets/toasts
@@ -43,7 +43,7 @@ view ReviewScreen(month: ReturnMonth, id: Text) at "/ward/{month}/{id}" in Shell
     </header>
     if @shown.versions.last() is some(latest) {
       compared = to_compare_with(latest, @shown.versions)
-      if latest.status is :waiting and not compared.is_empty() {
+      if latest.status is not :accepted and not compared.is_empty() {
         <div class="alert standing" role="status">
           for earlier in compared { <p>{what_changed(earlier, latest)}</p> }
         </div>
@@ -56,11 +56,12 @@ view ReviewScreen(month: ReturnMonth, id: Text) at "/ward/{month}/{id}" in Shell
           />
         </div>
         <aside class="stack">
+          is_questioned = latest.status is :questioned
+          case = Case { commissioner_id: id, month, number: latest.number, is_questioned }
           if latest.status is :waiting {
-            <DecisionCard
-              case={Case { commissioner_id: id, month, number: latest.number }}
-              latest={latest}
-            />
+            <DecisionCard case={case} latest={latest}/>
+          } else if is_questioned {
+            <AfterAllCard case={case} latest={latest}/>
           }
           <History versions={@shown.versions}/>
         </aside>
@@ -112,19 +113,19 @@ fn columns_for(shown: WardReturn, latest: Version, month: ReturnMonth) -> List<F
   columns
 }
 
+fn accept(seen: Seen<Case>) {
+  await Server.review.accept(seen)
+  toasts.show("The return has been accepted.", kind: :success)
+}
+
+fn confirm_accepting(version: Version) -> Bool {
+  detail = "The ward's figures will count {summary(version.totals)}."
+  await dialog.confirm("Accept this return?", detail: detail, accept: "Accept the totals")
+}
+
 view DecisionCard(case: Case, latest: Version) {
   live decision = calls.deciding_on(case)
   var is_asking = false
-
-  action accept() {
-    skip if running
-
-    detail = "The ward's figures will count {summary(latest.totals)}."
-    if await dialog.confirm("Accept this return?", detail: detail, accept: "Accept the totals") {
-      await Server.review.accept(@decision.seen)
-      toasts.show("The return has been accepted.", kind: :success)
-    }
-  }
 
   action ask(total: Text, message: Message) {
     skip if running
@@ -160,12 +161,31 @@ view DecisionCard(case: Case, latest: Version) {
     } else {
       <h2>"Do these totals look right?"</h2>
       <div class="row">
-        <button class="primary" on.click={accept()}><Icon name={icons.stamp}/>"Accept"</button>
+        <button
+          class="primary"
+          on.click={if await confirm_accepting(latest) { await accept(@decision.seen) }}
+        >
+          <Icon name={icons.stamp}/>"Accept"
+        </button>
         <button on.click={@is_asking = true}>"Question a total"</button>
       </div>
       <small class="muted">
         "If you question one, the commissioner is shown the diary entries behind it. You never see those."
       </small>
     }
+  </div>
+}
+
+view AfterAllCard(case: Case, latest: Version) {
+  live decision = calls.deciding_on(case)
+
+  <div class="card stack decision">
+    <h2>"The question hasn't been answered"</h2>
+    <div class="row">
+      <button on.click={if await confirm_accepting(latest) { await accept(@decision.seen) }}>
+        <Icon name={icons.stamp}/>"Accept after all"
+      </button>
+    </div>
+    <small class="muted">"Accepting is final. The question stays in the history."</small>
   </div>
 }

@@ -3,7 +3,7 @@ import fields
 import icons { Icon }
 import extra/data_table
 import ../../share/totals { Line, Totals, topic_lines }
-import ../../share/versions { Status, Version }
+import ../../share/versions { Review, Status, Version }
 import ./dates { day_of }
 
 // One column of totals. Those that differ from the first column's are marked, unless it's only
@@ -84,19 +84,24 @@ pub view History(versions: [Version]) {
 }
 
 view VersionEvents(version: Version) {
-  if version.review is some(review) {
-    <li>
-      if review.question is some(question) {
-        <p>"{review.clerk} questioned {question.line.label()}: " <q>{question.message}</q></p>
-      } else {
-        <p>"{review.clerk} accepted version {version.number}"</p>
-      }
-      <small>{day_of(review.at)}</small>
-    </li>
+  if version.review is some(review) { <ReviewEvent review={review} number={version.number}/> }
+  if version.earlier_question is some(review) {
+    <ReviewEvent review={review} number={version.number}/>
   }
   <li>
     <p>"Version {version.number} was handed in: {summary(version.totals)}"</p>
     <small>{day_of(version.handed_in_at)}</small>
+  </li>
+}
+
+view ReviewEvent(review: Review, number: Int) {
+  <li>
+    if review.question is some(question) {
+      <p>"{review.clerk} questioned {question.line.label()}: " <q>{question.message}</q></p>
+    } else {
+      <p>"{review.clerk} accepted version {number}"</p>
+    }
+    <small>{day_of(review.at)}</small>
   </li>
 }
 

@@ -23,7 +23,8 @@ test "a clerk questions a total, sees the correction and accepts it" with scenar
     expect tab.is_visible("Write your question, in up to 500 characters.")
     tab.type("Your question", "Only one?")
     tab.click("Send question")
-    expect tab.texts(css("hgroup .badge")) == ["Questioned"] and not tab.is_visible("Accept")
+    expect tab.texts(css("hgroup .badge")) == ["Questioned"]
+    expect tab.texts(css(".decision button")) == ["Accept after all"]
     expect return_of(ann).offer.latest?.review?.question?.line == :topic(:housing)
 
     write(ann, entry_on("2027-02-20", :consultation, :housing, "Mr Ueda"))
@@ -139,6 +140,13 @@ test "whatever a return's history, its clerk is shown the totals that accepting 
     expect tab.texts(css(".differs")).has("{counted}") == (counted > 0)
     expect tab.is_visible("This corrects version {counted}, which was accepted.") == (counted > 0)
     expect tab.has_text(css("main"), "This corrects") == (counted > 0)
+
+    // The same goes for accepting it after all.
+    question_month(admin, ann_id, :active_days)
+    wait(2s)
+    expect tab.is_visible("Accept after all")
+    expect tab.texts(css(".differs")).has("{counted}") == (counted > 0)
+    expect tab.is_visible("This corrects version {counted}, which was accepted.") == (counted > 0)
   })
 }
 
@@ -198,6 +206,7 @@ test "a clerk can't accept past a question that they haven't seen, or past a new
     expect tab.has_text(css("body"), "This version has just been questioned.")
     expect tab.has_text(css(".history"), "dai questioned Visits")
 
+    tab.set_network(:late_request(5s), only: "/_calls/review/accept")
     tab.click("Accept after all")
     tab.click("Accept the totals")
     hand_in_month(ann)

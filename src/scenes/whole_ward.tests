@@ -49,7 +49,7 @@ type Steps = List<(Person, Step)> where it.size <= 10
 
 // Each line of a diary has a name of its own.
 data Jotting { name: Text, day: Day, deed: Deed }
-data Sheet { month: Month, jottings: List<Jotting>, status: Status }
+data Sheet { month: Month, jottings: List<Jotting>, status: Status, was_questioned: Bool = false }
 data Desk { diary: List<Jotting> = [], sheets: List<Sheet> = [] }
 
 fn Desk.written_in(self, month: Month) -> List<Jotting> {
@@ -110,6 +110,7 @@ fn Desk.take_step(edit self, step: Step, name: Str) -> Bool {
       status = @sheets[at].status
       if status is :accepted or (status is :questioned and not is_accepted) { return false }
       @sheets[at].status = if is_accepted { :accepted } else { :questioned }
+      if not is_accepted { @sheets[at].was_questioned = true }
     }
     :crash => {}
   }
@@ -160,6 +161,8 @@ fn check_return(commissioner: TestClient, desk: Desk, month: Month) {
   expect read_off(own.offer.totals) == figures_of(desk.written_in(month))
   expect own.versions.map(it => (it.status, read_off(it.totals)))
     == sheets.map(it => (it.status, figures_of(it.jottings)))
+  expect own.versions.map(it => (it.earlier_question else it.review)?.question is not none)
+    == sheets.map(it => it.was_questioned)
 
   for line in lines {
     counted = behind(sheets.last()?.jottings else [], line)
