@@ -1,11 +1,12 @@
 import test_tabs { css }
 import server/scenarios { move_clock, wait }
 import ../account { signed_in }
-import ../diary { entry_on, january, write, write_february }
+import ../diary { entry_on, february, january, write, write_february }
 import ../main { play }
 import ../people { appointed, invited }
 import ../returns { hand_in_month, return_of }
 import ../review { accept_month, question_month }
+import ../roles { Role }
 import ../ward
 import ./return_screen { sheet_of }
 
@@ -230,5 +231,25 @@ test "a question that arrives as a clerk is confirming isn't accepted unseen"
     tab.click("Accept after all")
     tab.click("Accept the totals")
     expect return_of(ann).offer.latest?.status == :accepted
+  })
+}
+
+test "a clerk is warned before a question just when its commissioner can't open it"
+    with scenarios, test_tabs {
+  play(() => {
+    ((ann, ann_id), admin) = (invited("ann"), signed_in("admin"))
+    hand_in_month(ann)
+    tab = admin.open_tab("/ward/2027-02/{ann_id}")
+    tab.click("Question a total")
+    admin.send(Server.people.set_role(ann_id, each(Role.all)))
+    if each(true, false) { admin.send(Server.people.set_disabled(ann_id, true)) }
+    wait(3s)
+    opens = ann.post_call(Server.returns.month(february)).status() == 200
+    expect tab.has_text(css(".decision"), "can't answer") != opens
+
+    tab.type("Which total?", "Visits: 0")
+    tab.type("Your question", "None at all?")
+    tab.click("Send question")
+    expect tab.texts(css("hgroup .badge")) == ["Questioned"]
   })
 }
