@@ -163,6 +163,10 @@ fn set_up_users(name: Str) -> Customer {
     hand_in_month(commissioner)
   }
 
+  // No read has a whole Case, so the test needs these to copy.
+  question_month(clerk, leaver_id, :visits)
+  accept_month(clerk, leaver_id)
+
   Customer {
     people: [user],
     staff: [copy admin, copy clerk],
