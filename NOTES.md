@@ -69,6 +69,8 @@ The return:
 - A diary takes up to 1,000 new entries in a day, whatever dates they're about. There's no other
   limit on a diary's size, and none on a return's versions.
 - A date before the year 2000 is taken for a slip, and refused.
+- Before a clerk questions someone who is disabled or now a clerk, they're warned that no answer can
+  come. They may still send the question.
 - A commissioner is mailed a link when a total is questioned, unless they're disabled or now a
   clerk. The mail names only the month.
 - Inviting someone again sends a new link, and replaces their role, district and first month with

@@ -52,7 +52,7 @@ For the ward's figures (src/ward.stet):
 
 For privacy (src/privacy.stet, src/access.stet):
 - A clerk or an admin can't get a Reader, and a commissioner gets only their own. Apart from the store's rules and its check at a start, no code can look inside a diary without one.
-- What a clerk is sent for a return, the queue, the ward's month and year, the list of people and their own account would be the same whatever the diaries held. That includes refusals.
+- What a clerk is sent for a return, the queue, the ward's month and year, the list of people and their own account would be the same whatever the diaries held. That includes refusals. Whether someone can answer a question is read from their account alone.
 - So would the answer and what's saved when they accept, question, edit someone's details, withdraw an invitation, set a role or disable someone.
 - These take the saved returns and names as given. The rules above limit what a commissioner's calls put there, but what else those calls might send or log is only tested.
 - Inviting has no such proof, and nor do signing in, passwords and mail. The compiler keeps their code from reaching a diary at all (below). Nothing covers how long a reply takes.

@@ -16,6 +16,7 @@ import ./ward
 // ## Queries
 
 // Every query of the ward office's, with its arguments. Add a case for each new one.
+// `review.can_answer` needs none, since it claims never to read the State.
 pub type Query =
   | own_account(User)
   | one_return(id: Text, month: ReturnMonth)

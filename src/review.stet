@@ -3,12 +3,13 @@
 import calls { Seen }
 import time { YearMonth }
 import server/backend { Staff, Tx }
+import server/saved_state
 import ../share/calendar
 import ../share/totals { Line, Totals }
 import ../share/versions { Message, Question, ReturnMonth, Version }
 import ./access
 import ./question_mail
-import ./state { Decision, State, Submission, Verdict }
+import ./state { Decision, State, Submission, Verdict, database }
 import ./submissions
 
 // The version that a clerk is looking at. Its totals never change and it has at most one question,
@@ -26,6 +27,15 @@ export query one(_: Staff, db: State, commissioner_id: Text, month: ReturnMonth)
     versions: submissions.versions_of(db, commissioner_id, month),
     month_before: submissions.versions_of(db, commissioner_id, previous).last()?.totals,
   }
+}
+
+// This isn't part of `one`, since a query that reads the members is polled, and doesn't follow each
+// save.
+export query can_answer(_: Staff, commissioner_id: Text) -> Bool {
+  claim never uses saved_state.Database.state
+
+  member = database.members().get(commissioner_id) else fail calls.not_found("There's no such commissioner.")
+  access.is_serving(member)
 }
 
 export mutation accept(_: Staff, edit db: State, edit tx: Tx, seen: Seen<Case>) {

@@ -15,6 +15,7 @@ import ./sheet { Figures, History, Seal, Sheet, StatusBadge, summary }
 view ReviewScreen(month: ReturnMonth, id: Text) at "/ward/{month}/{id}" in Shell {
   live shown = await Server.review.one(id, month)
   live queue = await Server.ward.waiting()
+  live can_answer = await Server.review.can_answer(id)
 
   <title>"{@shown.name}, {month_title(month)}"</title>
   <main class="flow">
@@ -59,7 +60,7 @@ view ReviewScreen(month: ReturnMonth, id: Text) at "/ward/{month}/{id}" in Shell
           is_questioned = latest.status is :questioned
           case = Case { commissioner_id: id, month, number: latest.number, is_questioned }
           if latest.status is :waiting {
-            <DecisionCard case={case} latest={latest}/>
+            <DecisionCard case={case} latest={latest} can_answer={@can_answer}/>
           } else if is_questioned {
             <AfterAllCard case={case} latest={latest}/>
           }
@@ -123,7 +124,7 @@ fn confirm_accepting(version: Version) -> Bool {
   await dialog.confirm("Accept this return?", detail: detail, accept: "Accept the totals")
 }
 
-view DecisionCard(case: Case, latest: Version) {
+view DecisionCard(case: Case, latest: Version, can_answer: Bool) {
   live decision = calls.deciding_on(case)
   var is_asking = false
 
@@ -138,6 +139,11 @@ view DecisionCard(case: Case, latest: Version) {
   <div class="card stack decision">
     if @is_asking {
       <h2>"Question one total"</h2>
+      if not can_answer {
+        <p class="alert warning" role="alert">
+          "They can't answer, because their account is disabled or they're now a clerk. You can still send a question, and accept the return later."
+        </p>
+      }
       <form key={case.commissioner_id} on.submit={ask(form)}>
         <div>
           <label>
