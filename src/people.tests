@@ -29,6 +29,13 @@ pub fn id_of(staff: TestClient, name: Str) -> Text {
   copy (everyone.first_where(it => it.email == "{name}@example.com") else panic("not listed")).id
 }
 
+pub fn edit_details(staff: TestClient, id: Str, change: fn(edit Details)) {
+  was = copy (staff.send(Server.people.list()).first_where(it => it.id == id) else never).details
+  var typed = copy was
+  change(edit typed)
+  _ = staff.send(Server.people.update(id, Edit.of(was, typed)))
+}
+
 test "an admin invites someone as a clerk, demotes them, and disables them"
     with scenarios, test_tabs {
   play(() => {

@@ -4,9 +4,10 @@ import server/scenarios { TestClient, move_clock }
 import ../account { signed_in }
 import ../diary { january }
 import ../main { play }
-import ../people { appointed }
+import ../people { appointed, edit_details }
 import ../returns { hand_in_month }
 import ../review { accept_month }
+import ../roles { Role }
 import ../ward
 
 // What the ward's year says of each month's returns, from January.
@@ -47,4 +48,77 @@ test "a month is excused until the minute that it ends in Japan" with scenarios,
     admin.send(Server.people.set_disabled(ben_id, true))
     expect returns_accepted(admin) == ["0 of 3", "0 of 3", "0 of 2"]
   })
+}
+
+// ## Any history of an account
+
+type Change = disable | enable | give(Role) | rename | next_month
+type Changes = List<Change> where it.size <= 8
+
+// Ann's account, and the months from January that she'd be chased for, kept on paper.
+data Record {
+  role: Role = :commissioner,
+  is_disabled: Bool = false,
+  owes: List<Bool> = [true, true, true],
+}
+
+fn Record.serves(self) -> Bool { @role is :commissioner and not @is_disabled }
+
+fn Record.apply(edit self, change: Change) {
+  match change {
+    :disable => @is_disabled = true
+    :enable => @is_disabled = false
+    :give(role) => @role = role
+    :rename => {}
+    :next_month => @owes.push(false)
+  }
+
+  // The last of these months hasn't ended.
+  if @serves() { @owes.fill(true) } else { @owes[@owes.size - 1] = false }
+}
+
+fn send_change(admin: TestClient, id: Str, change: Change) {
+  match change {
+    :disable => admin.send(Server.people.set_disabled(id, true))
+    :enable => admin.send(Server.people.set_disabled(id, false))
+    :give(role) => admin.send(Server.people.set_role(id, role))
+    :rename => edit_details(admin, id, it => { it.name = "{it.name}e" })
+    :next_month => move_clock(24h * 31)
+  }
+}
+
+fn is_listed_from_january(admin: TestClient) -> List<Bool> {
+  months = january.through(admin.send(Server.ward.month(none)).this_month)
+  months.map(month => not admin.send(Server.ward.month(month)).standings.is_empty())
+}
+
+fn check_history(changes: [Change]) {
+  play(() => {
+    var record = Record {}
+    (_, ann_id) = appointed("ann")
+    for change in changes {
+      send_change(signed_in("admin"), ann_id, change)
+      record.apply(change)
+      expect is_listed_from_january(signed_in("admin")) == record.owes
+    }
+  })
+}
+
+test "whatever happens to an account, only the months since it stopped serving are excused" (
+  changes: Changes,
+) with scenarios {
+  set_time_limit(5m)
+  check_history(changes)
+}
+
+test "a second change to an account, a month later, doesn't move the date when it stopped serving"
+    with scenarios {
+  changes: List<Change> = [:disable, :enable, :give(:commissioner), :give(:clerk), :rename]
+  check_history([
+    each(Change.disable, Change.give(:clerk), Change.give(:admin)),
+    :next_month,
+    each(changes),
+    :next_month,
+    :disable,
+  ])
 }
