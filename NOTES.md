@@ -1,8 +1,7 @@
 # Notes
 
 ## Open questions
-- **Should someone who leaves still be listed for the months that they missed?** They aren't, so a
-  past month's "2 of 3" returns becomes "2 of 2". Keeping them would need a last month of service.
+None.
 
 ## Rules that must always hold
 Who may see and do what:
@@ -40,6 +39,8 @@ The return:
 - No question or acceptance is ever lost from a return's history. Each keeps its clerk and time.
 - The ward's figures count each commissioner's month once, and only totals that a clerk saw and
   accepted.
+- Disabling someone, or making them a clerk, never changes who is listed or what is counted for a
+  month that has ended.
 
 ## Other rules that a user would notice
 - The screens are in English. A diary can be written and searched in any language.
@@ -58,8 +59,11 @@ The return:
 - A return's latest version keeps the date, kind and topic of each entry that it counted, for its
   commissioner alone. It keeps no names or notes, so once an entry is deleted, no screen can show
   those.
-- A return is due for each month from a commissioner's first month, which the clerk sets. Someone
-  who is disabled, or hasn't accepted their invitation, isn't listed as owing one.
+- A return is due for each month from a commissioner's first month, which the clerk sets.
+- Someone who stops serving, by being disabled or made a clerk, is excused only the months that
+  hadn't yet ended in Japan. If they serve again, those are due again.
+- Someone who hasn't accepted their invitation isn't listed as owing any month. Nor is someone who
+  left under a release that didn't save when, until they serve again.
 - A commissioner is reminded of questions, then of handed-in months whose diary totals differ from
   the latest version's, and then of missing returns, each oldest first. Each links to its return. A
   questioned month has just its question's reminder. One to correct a month lasts until the totals

@@ -5,9 +5,11 @@
 // Nothing here sets a password or an address, since whoever can do that can sign in as anyone, and
 // read what's private to them. People choose their own passwords, by a link that's mailed to them.
 import calls { Edit }
+import time { YearMonth }
 import server/backend { After, Staff, Tx }
 import server/members { Member }
 import server/password_reset
+import ../share/calendar
 import ../share/versions { ReturnMonth }
 import ./access
 import ./account
@@ -67,13 +69,16 @@ pub fn listed(staff: Staff, db: State, everyone: [Member]) -> List<Person> {
 
 pub fn details_of(db: State, id: Str) -> Details {
   name = db.names.get(id) else fail calls.not_found("There's no such person.")
-  appointment = db.appointments.get(id) else Appointment {}
+  appointment = appointment_of(db, id)
   Details { name, district: appointment.district, first_month: appointment.first_month }
 }
+
+fn appointment_of(db: State, id: Str) -> Appointment { db.appointments.get(id) else Appointment {} }
 
 fn save_details(edit db: State, id: Str, details: Details) {
   db.names.put(id, details.name)
   db.appointments.put(id, Appointment {
+    ..appointment_of(db, id),
     district: details.district,
     first_month: details.first_month,
   })
@@ -127,22 +132,64 @@ export mutation withdraw(staff: Staff, edit db: State, edit tx: Tx, id: Text) {
   db.appointments.remove(id)
 }
 
-export mutation set_role(staff: Staff, edit _db: State, edit tx: Tx, id: Text, role: Role) {
+export mutation set_role(staff: Staff, edit db: State, edit tx: Tx, id: Text, role: Role) {
+  claim if succeeds and not is_serving(tx, id) { keeps_ended_months(id, old tx, old db, db) }
+
   roles.check_at_least(staff.role, :admin)
+  was_serving = is_serving(tx, id)
   members.set_role(edit tx, id, role.rank(), members.as_staff(staff), database)
+  if was_serving { save_if_left(edit db, tx, id) }
 }
 
 // For someone who has left. They're signed out and can't sign in, and their rows stay.
 export mutation set_disabled(
   staff: Staff,
-  edit _db: State,
+  edit db: State,
   edit tx: Tx,
   id: Text,
   is_disabled: Bool,
 ) {
+  claim if succeeds and not is_serving(tx, id) { keeps_ended_months(id, old tx, old db, db) }
+
+  was_serving = is_serving(tx, id)
   if is_disabled {
     members.disable(edit tx, id, members.as_staff(staff), database)
   } else {
     members.enable(edit tx, id, members.as_staff(staff), database)
   }
+
+  if was_serving { save_if_left(edit db, tx, id) }
+}
+
+// ## Who owes a return
+
+// Someone who isn't serving owes only the months that had ended when they stopped.
+pub fn owes_return(db: State, id: Str, serves: Bool, month: YearMonth) -> Bool {
+  appointment = appointment_of(db, id)
+  is_appointed = appointment.first_month is some(first) and first <= month
+  is_appointed and (serves or (appointment.left_in is some(left_in) and month < left_in))
+}
+
+fn is_serving(tx: Tx, id: Str) -> Bool {
+  tx.members.get(id) is some(member) and access.is_serving(member)
+}
+
+// For someone who was serving before this change to their account.
+fn save_if_left(edit db: State, tx: Tx, id: Str) {
+  if is_serving(tx, id) { return }
+  left_in = calendar.today(tx.now).year_month()
+  db.appointments.put(id, Appointment { ..appointment_of(db, id), left_in })
+}
+
+// Now that they aren't serving, they owe just the ended months that they owed when the change had
+// `begun`. No return has changed, and nor has anyone else's appointment.
+spec fn keeps_ended_months(id: Text, begun: Tx, before: State, after: State) -> Bool {
+  identical(after.submissions, before.submissions)
+    and after.appointments.differs_only_at(before.appointments, id)
+    and every month: YearMonth {
+      if month < calendar.today(begun.now).year_month() {
+        owes_return(after, id, false, month)
+          == owes_return(before, id, is_serving(begun, id), month)
+      }
+    }
 }

@@ -34,7 +34,8 @@ export query one(_: Staff, db: State, commissioner_id: Text, month: ReturnMonth)
 export query can_answer(_: Staff, commissioner_id: Text) -> Bool {
   claim never uses saved_state.Database.state
 
-  member = database.members().get(commissioner_id) else fail calls.not_found("There's no such commissioner.")
+  member = database.members().get(commissioner_id)
+    else fail calls.not_found("There's no such commissioner.")
   access.is_serving(member)
 }
 

@@ -176,7 +176,7 @@ fn standings_in(db: State, everyone: [Member], month: YearMonth) -> List<Standin
     details = people.details_of(db, member.id)
     handed_in = submissions.versions_of(db, member.id, month)
     proof submissions.finds_last_accepted(handed_in, db, member.id, month)
-    is_due = access.is_serving(member) and details.first_month is some(first) and first <= month
+    is_due = people.owes_return(db, member.id, access.is_serving(member), month)
     if handed_in.is_empty() and not is_due { continue }
     standings.push(Standing {
       id: member.id,

@@ -1,8 +1,8 @@
 import server/scenarios { TestClient }
 import ./account { joined, signed_in }
-import ./diary { entry_on, february, january, write, write_february }
+import ./diary { entry_on, february, january, march, write, write_february }
 import ./main { play }
-import ./people { Details, invited }
+import ./people { Details, id_of, invited }
 import ./returns { hand_in_month, main_figures }
 import ./review { accept_month, question_month }
 
@@ -58,8 +58,10 @@ test "a month lists those who owe a return, and anyone else who has handed one i
 
     admin.send(Server.people.set_disabled(ann_id, true))
     admin.send(Server.people.set_role(bo_id, :clerk))
+    admin.send(Server.people.set_disabled(id_of(admin, "di"), true))
     expect listed(admin, january) == ["ann waiting"]
-      and listed(admin, february) == ["cy not_handed_in"]
+    expect listed(admin, february) == ["ann not_handed_in", "bo not_handed_in", "cy not_handed_in"]
+    expect listed(admin, march) == ["cy not_handed_in"]
   })
 }
 

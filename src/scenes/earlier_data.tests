@@ -97,3 +97,21 @@ test "someone who left under an earlier release is listed for no month" with sce
       == ["January 2027 0 of 2 0 0 0", "February 2027 1 of 2 2 0 2"]
   })
 }
+
+test "a later change to such an account lists it for no month, until it serves again"
+    with scenarios {
+  play(files: data_folder, () => {
+    admin = signed_in("admin")
+    cho_id = id_of(admin, "cho")
+    for key, (change, listed) in [
+      (Server.people.set_disabled(cho_id, true), 2),
+      (Server.people.set_role(cho_id, :clerk), 2),
+      (Server.people.set_disabled(cho_id, false), 2),
+      (Server.people.set_role(cho_id, :commissioner), 3),
+      (Server.people.set_disabled(cho_id, true), 3),
+    ] {
+      admin.with_header("idempotency-key", "after-the-upgrade-{key}").send(change)
+      expect admin.send(Server.ward.year(none)).months.map(it => it.listed) == [listed, listed]
+    }
+  })
+}
