@@ -60,6 +60,11 @@ The return:
   commissioner alone. It keeps no names or notes, so once an entry is deleted, no screen can show
   those.
 - A return is due for each month from a commissioner's first month, which the clerk sets.
+- A commissioner may have a last month, shown under People. Whoever may edit their details can set
+  or clear it, even after they've left. Nothing is due after it, so nothing at all if it's before
+  the first. It never blocks or hides a hand-in, and their own year still lists the later months.
+- The form offers months from two years ago to six months ahead, and for a last month, any since the
+  first.
 - Someone who stops serving, by being disabled or made a clerk, is excused only the months that
   hadn't yet ended in Japan. If they serve again, those are due again.
 - Someone who hasn't accepted their invitation isn't listed as owing any month. Nor is someone who
@@ -77,8 +82,8 @@ The return:
   come. They may still send the question.
 - A commissioner is mailed a link when a total is questioned, unless they're disabled or now a
   clerk. The mail names only the month.
-- Inviting someone again sends a new link, and replaces their role, district and first month with
-  those in the form.
+- Inviting someone again sends a new link, and replaces their role, district, first month and last
+  month with those in the form.
 - A commissioner can hand in a month before their first, though it isn't due.
 - A printed return has its totals and history, and no diary entries, even if a dialog is open.
 - What's typed in an entry or a search isn't stored on the device, so a reload loses it.

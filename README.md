@@ -48,6 +48,7 @@ For the ward's figures (src/ward.stet):
 - Each figure for a month adds up every account's latest accepted version, once, and nothing else.
 - A year's figures add up those of each month from April to March that has ended, once. Its rows have their months' figures, and add up to the year's.
 - These count each return once, and not each entry. An entry that's moved from an accepted month to another can count twice, until the first month's correction is accepted.
+- Nobody owes a month after their last.
 - A change of role or a disabling that leaves someone not serving doesn't change which ended months they owe, any return, or anyone else's appointment (src/people.stet).
 - That Stet lists each account once, and changes just the one that it's asked to, is taken on trust. Which months someone owes in the first place, the lists that are made from that, and the counts of returns are only tested.
 

@@ -31,7 +31,12 @@ pub fn add_first_admin() {
   )
 }
 
-pub data Details { name: UserName, district: District = "", first_month: ReturnMonth? = none }
+pub data Details {
+  name: UserName,
+  district: District = "",
+  first_month: ReturnMonth? = none,
+  last_month: ReturnMonth? = none,
+}
 
 // `may_edit` is about their details, and `may_change` about their account.
 pub data Person {
@@ -70,7 +75,12 @@ pub fn listed(staff: Staff, db: State, everyone: [Member]) -> List<Person> {
 pub fn details_of(db: State, id: Str) -> Details {
   name = db.names.get(id) else fail calls.not_found("There's no such person.")
   appointment = appointment_of(db, id)
-  Details { name, district: appointment.district, first_month: appointment.first_month }
+  Details {
+    name,
+    district: appointment.district,
+    first_month: appointment.first_month,
+    last_month: appointment.last_month,
+  }
 }
 
 fn appointment_of(db: State, id: Str) -> Appointment { db.appointments.get(id) else Appointment {} }
@@ -81,6 +91,7 @@ fn save_details(edit db: State, id: Str, details: Details) {
     ..appointment_of(db, id),
     district: details.district,
     first_month: details.first_month,
+    last_month: details.last_month,
   })
 }
 
@@ -165,8 +176,11 @@ export mutation set_disabled(
 
 // Someone who isn't serving owes only the months that had ended when they stopped.
 pub fn owes_return(db: State, id: Str, serves: Bool, month: YearMonth) -> Bool {
+  claim if db.appointments.row(id)?.last_month is some(last) and month > last { not result }
+
   appointment = appointment_of(db, id)
-  is_appointed = appointment.first_month is some(first) and first <= month
+  first = appointment.first_month else return false
+  is_appointed = first <= month <= (appointment.last_month else month)
   is_appointed and (serves or (appointment.left_in is some(left_in) and month < left_in))
 }
 

@@ -128,7 +128,7 @@ test "a clerk can't take over a commissioner's account by inviting them again" w
   })
 }
 
-test "an invitation saves a district and a first month only if the form shows them"
+test "an invitation saves a district and its months only if the form shows them"
     with scenarios, test_tabs {
   play(() => {
     admin = signed_in("admin")
@@ -137,15 +137,15 @@ test "an invitation saves a district and a first month only if the form shows th
     office.type("Their name", "ann")
     office.type("Their email", "ann@example.com")
     office.type("Their district", "Honcho 1")
+    office.type("Last month to report", "June 2027")
     for _ in 0..2 { office.type("Their role", each(Role.all).name) }
-    shown = ["Their district", "First month to report"].map(field => if office.is_visible(field) {
-      office.value(field)
-    } else {
-      ""
-    })
+    shown = ["Their district", "First month to report", "Last month to report"].map(
+      field => if office.is_visible(field) { office.value(field) } else { "" }
+    )
 
     office.click("Invite")
     saved = copy admin.send(Server.people.list())[1].details
-    expect shown == [Text(saved.district), saved.first_month.map(month => "{month}") else ""]
+    months = [saved.first_month, saved.last_month].map(it => it.map(month => "{month}") else "")
+    expect shown == [Text(saved.district)] + months
   })
 }

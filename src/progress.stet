@@ -6,6 +6,7 @@ import ../share/calendar { FiscalYear }
 import ../share/totals { Totals }
 import ../share/versions { Status }
 import ./access
+import ./people
 import ./state { State, counted_totals }
 import ./submissions
 
@@ -24,7 +25,7 @@ export query to_do(user: User, db: State, now: Now) -> List<ToDo> {
 
   reader = access.own_diary(user)
   id = reader.owner
-  last_month = calendar.month_before(calendar.today(now).year_month())
+  just_ended = calendar.month_before(calendar.today(now).year_month())
   handed_in = submissions.months_of(db, id).map(month => own_month(db, reader, month))
   questioned = handed_in.filter(it => it.status is :questioned)
   changed = handed_in.filter(it => it.has_changed and it.status is not :questioned)
@@ -36,7 +37,8 @@ export query to_do(user: User, db: State, now: Now) -> List<ToDo> {
     if is_out_of_date(db, id, month) { (questioned + changed).any(it => it.month == month) }
   }
 
-  due = db.appointments.get(id)?.first_month?.through(last_month) else []
+  ended = db.appointments.get(id)?.first_month?.through(just_ended) else []
+  due = ended.filter(month => people.owes_return(db, id, true, month))
   missing = due.filter(month => status_in(db, id, month) is :not_handed_in)
   (questioned + changed).map(it => ToDo { month: it.month, status: it.status })
     + missing.map(month => ToDo { month, status: :not_handed_in })

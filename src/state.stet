@@ -22,12 +22,13 @@ pub type UserName = Text
 
 pub type District = Text where it.char_count() <= 60, "Keep the district to 60 characters."
 
-// Where a commissioner serves. A return is due for `first_month` and each one after it. `left_in`
-// is the month in which they last stopped serving, and matters only until they serve again. Early
-// releases didn't save it.
+// Where a commissioner serves. A return is due for each month from `first_month`, through any
+// `last_month`. `left_in` is the month in which they last stopped serving, and matters only until
+// they serve again. Early releases didn't save it.
 pub data Appointment {
   district: District = "",
   first_month: ReturnMonth? = none,
+  last_month: ReturnMonth? = none,
   left_in: YearMonth? = none,
 }
 

@@ -35,7 +35,10 @@ pub view InviteDialog(is_admin: Bool, on.close) {
             value={edit @role}
             on.change={
               @draft.first_month.switch(@role is :commissioner)
-              if @role is not :commissioner { @draft.district.set("") }
+              if @role is not :commissioner {
+                @draft.district.set("")
+                @draft.last_month.set(none)
+              }
             }
           >
             for choice in Role.all key choice { <option value={choice}>{choice.name}</option> }
@@ -44,6 +47,7 @@ pub view InviteDialog(is_admin: Bool, on.close) {
       }
       if @role is :commissioner {
         <AppointmentFields details={edit @draft} saved_month={none}/>
+        <LastMonthField details={edit @draft} saved={none}/>
       } else if @role is :admin {
         <p class="muted">"An admin can demote or disable any other admin, including you."</p>
       }
@@ -73,6 +77,11 @@ pub view DetailsDialog(person: Person, on.close) {
       if person.role is :commissioner {
         <AppointmentFields details={edit @draft} saved_month={person.details.first_month}/>
       }
+      // A clerk who was a commissioner is still listed for the months that they owed.
+      if person.role is :commissioner
+          or (person.details.first_month else person.details.last_month) is not none {
+        <LastMonthField details={edit @draft} saved={person.details}/>
+      }
       <footer>
         <button class="primary">"Save"</button>
         <button type="button" class="ghost" on.click={on.close()}>"Cancel"</button>
@@ -91,6 +100,25 @@ view AppointmentFields(edit details: Draft<Details>, saved_month: YearMonth?) {
     <select value={edit @details.first_month}>
       <option value="">"No returns are due"</option>
       for month in months_around(@this_month, saved_month) key month {
+        <option value="{month}">{month_title(month)}</option>
+      }
+    </select>
+  </label>
+}
+
+view LastMonthField(edit details: Draft<Details>, saved: Details?) {
+  var this_month = calendar.today(Clock.now()).year_month()
+
+  // However long ago the first month was, any month since then can be the last.
+  live since_first = saved?.first_month?.through(@this_month) else []
+  live months =
+    Set.of((months_around(@this_month, saved?.last_month) + @since_first).sorted().reversed())
+
+  <label>
+    "Last month to report"
+    <select value={edit @details.last_month}>
+      <option value="">"No last month"</option>
+      for month in @months key month {
         <option value="{month}">{month_title(month)}</option>
       }
     </select>

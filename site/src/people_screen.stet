@@ -20,6 +20,7 @@ pub data PersonRow {
   role: Role,
   district: Text,
   first_day: Date?,
+  last_day: Date?,
 }
 
 pub PersonRow is fields.Fields
@@ -32,6 +33,7 @@ fn row_for(person: Person) -> PersonRow {
     role: person.role,
     district: person.details.district,
     first_day: person.details.first_month?.first_day(),
+    last_day: person.details.last_month?.last_day(),
   }
 }
 
@@ -43,6 +45,7 @@ view PeopleScreen() at "/people" in Shell {
     data_table.column("role", "Role", filter: true),
     data_table.column("district", "District"),
     data_table.column("first_day", "Reports from"),
+    data_table.column("last_day", "Last month"),
     data_table.actions_column("Actions"),
   ]
   live table =
@@ -67,6 +70,7 @@ view PeopleScreen() at "/people" in Shell {
           match field {
             "name" => <NameCell person={person}/>
             "first_day" => if person.details.first_month is some(month) { {month_title(month)} }
+            "last_day" => if person.details.last_month is some(month) { {month_title(month)} }
             "actions" => <PersonMenu person={person} is_admin={@me.role is :admin}/>
             else => "{@table.cell_text(row, field)}"
           }

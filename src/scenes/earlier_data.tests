@@ -93,6 +93,7 @@ test "someone who left under an earlier release is listed for no month" with sce
   play(files: data_folder, () => {
     admin = signed_in("admin")
     expect admin.send(Server.people.list()).count(it => it.details.first_month == january) == 3
+    expect admin.send(Server.people.list()).all(it => it.details.last_month is none)
     expect rows_of(admin.open_tab("/figures"))
       == ["January 2027 0 of 2 0 0 0", "February 2027 1 of 2 2 0 2"]
   })

@@ -1,10 +1,13 @@
 // Who is listed for a month, as people leave and come back.
-import test_tabs { css }
+import test_tabs { BrowserTab, css }
+import time { YearMonth }
 import server/scenarios { TestClient, move_clock }
+import ../../share/versions { ReturnMonth }
 import ../account { signed_in }
-import ../diary { january }
+import ../diary { february, january, march }
 import ../main { play }
-import ../people { appointed, edit_details }
+import ../people { appointed, edit_details, invited }
+import ../progress
 import ../returns { hand_in_month }
 import ../review { accept_month }
 import ../roles { Role }
@@ -47,6 +50,83 @@ test "a month is excused until the minute that it ends in Japan" with scenarios,
     move_clock(1m)
     admin.send(Server.people.set_disabled(ben_id, true))
     expect returns_accepted(admin) == ["0 of 3", "0 of 3", "0 of 2"]
+  })
+}
+
+// ## The last month
+
+fn set_last_month(office: BrowserTab, name: Str, month: Str) {
+  office.click("Manage {name}@example.com")
+  office.click("Edit details")
+  office.type("Last month to report", month)
+  office.click("Save")
+}
+
+test "nothing is due after a last month, but it can still be handed in" with scenarios, test_tabs {
+  play(() => {
+    (_, (_, ben_id), (cho, cho_id)) = (appointed("ann"), appointed("ben"), appointed("cho"))
+    (dai, _) = invited("dai", :clerk)
+    dai.send(Server.people.set_disabled(ben_id, true))
+    office = dai.open_tab("/people")
+    for name in ["ben", "cho"] { set_last_month(office, name, "January 2027") }
+    expect office.texts(css("tbody td:nth-child(5)"))
+      == ["", "", "January 2027", "January 2027", ""]
+    expect returns_accepted(dai) == ["0 of 3", "0 of 1"]
+    expect cho.open_tab("/diary").texts(css(".reminder")) == ["Your return for January 2027 is due"]
+
+    hand_in_month(cho)
+    expect returns_accepted(dai) == ["0 of 3", "0 of 2"]
+    is_disabled = each(false, true)
+    if is_disabled { dai.send(Server.people.set_disabled(cho_id, true)) }
+    office.visit("/ward/2027-02/{cho_id}")
+    office.click("Question a total")
+    expect office.has_text(css(".decision"), "can't answer") == is_disabled
+    office.type("Which total?", "Visits: 0")
+    office.type("Your question", "None at all?")
+    office.click("Send question")
+    expect office.texts(css("hgroup .badge")) == ["Questioned"]
+  })
+}
+
+test "a last month can be set and cleared, even once its commissioner is a clerk"
+    with scenarios, test_tabs {
+  play(() => {
+    ((ann, ann_id), _, admin) = (appointed("ann"), appointed("ben"), signed_in("admin"))
+    admin.send(Server.people.set_role(ann_id, :clerk))
+    office = (if each(true, false) { copy admin } else { ann }).open_tab("/people")
+    set_last_month(office, "ann", "January 2027")
+    expect returns_accepted(admin) == ["0 of 2", "0 of 1"]
+    set_last_month(office, "ann", "December 2026")
+    expect returns_accepted(admin) == ["0 of 1", "0 of 1"]
+    set_last_month(office, "ann", "No last month")
+    expect returns_accepted(admin) == ["0 of 2", "0 of 2"]
+  })
+}
+
+test "the last month can be any since the first, however long ago that was"
+    with scenarios, test_tabs {
+  play(() => {
+    (ann, _) = invited("ann", first_month: YearMonth { year: 2023, month: 12 })
+    set_last_month(signed_in("admin").open_tab("/people"), "ann", "January 2024")
+    expect ann.send(Server.progress.to_do()).map(it => "{it.month}") == ["2023-12", "2024-01"]
+  })
+}
+
+test "a commissioner is reminded of just the missing returns that the ward lists them for"
+    with scenarios {
+  play(() => {
+    ((ann, ann_id), admin) = (appointed("ann"), signed_in("admin"))
+    december = YearMonth { year: 2026, month: 12 }
+    (last, due): (ReturnMonth?, List<YearMonth>) = each(
+      (december, []),
+      (january, [january]),
+      (february, [january, february]),
+      (march, [january, february]),
+      (none, [january, february]),
+    )
+    edit_details(admin, ann_id, it => { it.last_month = last })
+    expect ann.send(Server.progress.to_do()).map(it => it.month) == due
+    expect admin.send(Server.ward.year(none)).months.map(it => it.month) == due
   })
 }
 
