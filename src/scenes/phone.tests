@@ -1,0 +1,55 @@
+// These need a layout, so they run in Chromium.
+import test_tabs { BrowserTab, css }
+import server/scenarios
+import ../account { signed_in }
+import ../diary { entry_on, write }
+import ../main { play }
+import ../people { appointed }
+import ../returns { hand_in_month }
+import ../review { accept_month, question_month }
+import ./return_screen { sheet_of }
+
+// Nothing in the sheet is cut short or has to be scrolled to.
+fn check_readable(tab: BrowserTab, width: Int) {
+  tab.resize(width, 800)
+  expect not tab.overflows_horizontally(css("html, .sheet, .sheet *"))
+  card = tab.bounding_box(css(".card:has(.sheet)"))
+  for box in tab.bounding_boxes(css(".sheet td span")) {
+    expect box.width > 0.0 and card.x <= box.x and box.x + box.width <= card.x + card.width
+  }
+}
+
+test "on a phone, a clerk can read three versions and a commissioner both columns"
+    with scenarios, test_tabs {
+  play(() => {
+    ((ann, ann_id), admin) = (appointed("ann"), signed_in("admin"))
+    write(ann, entry_on("2027-02-03", :consultation, :care_insurance))
+    hand_in_month(ann)
+    accept_month(admin, ann_id)
+    write(ann, entry_on("2027-02-04"))
+    hand_in_month(ann)
+    question_month(admin, ann_id, :topic(:care_insurance))
+    write(ann, entry_on("2027-02-04"))
+    hand_in_month(ann)
+    write(ann, entry_on("2027-02-05"))
+
+    if each(true, false) {
+      office = admin.open_tab("/ward/2027-02/{ann_id}")
+      check_readable(office, 390)
+      expect office.texts(css(".sheet thead th"))
+        == ["Total", "Handed in", "Version 2", "Version 1"]
+      expect sheet_of(office) == [
+        "Visits 2 1 0",
+        "Consultations 1 1 1",
+        "Long-term care insurance 1 1 1",
+        "Active days 2 2 1",
+      ]
+    } else {
+      own = ann.open_tab("/returns/2027-02")
+      check_readable(own, 390)
+      expect own.texts(css(".sheet thead th")) == ["Total", "Handed in", "Diary now"]
+      expect sheet_of(own)
+        == ["Visits 2 3", "Consultations 1 1", "Long-term care insurance 1 1", "Active days 2 3"]
+    }
+  })
+}
