@@ -1,6 +1,8 @@
 // These need a layout, so they run in Chromium.
 import test_tabs { BrowserTab, css }
+import time { YearMonth }
 import server/scenarios
+import ../../share/activity { Topic }
 import ../account { signed_in }
 import ../diary { entry_on, write }
 import ../main { play }
@@ -52,4 +54,44 @@ test "on a phone, a clerk can read three versions and a commissioner both column
         == ["Visits 2 3", "Consultations 1 1", "Long-term care insurance 1 1", "Active days 2 3"]
     }
   })
+}
+
+test "no sheet is cut off, whatever its topics, its columns and the screen's width"
+    with scenarios, test_tabs {
+  set_time_limit(2m)
+  play(() => {
+    ((ann, ann_id), admin) = (appointed("ann"), signed_in("admin"))
+
+    // September has the longest name, and is October's month before.
+    (september, october) = (YearMonth { year: 2026, month: 9 }, YearMonth { year: 2026, month: 10 })
+    for topic in Topic.all {
+      write(ann, entry_on("2026-10-01", :visit_with_consultation, topic))
+    }
+
+    (own, office) = (ann.open_tab("/returns/{october}"), admin.open_tab("/ward/{october}/{ann_id}"))
+    hand_in_month(ann, october)
+    check_every_width(office, 1)
+    check_every_width(own, 1)
+
+    hand_in_month(ann, september)
+    accept_month(admin, ann_id, october)
+    check_every_width(office, 2)
+    write(ann, entry_on("2026-10-02"))
+    hand_in_month(ann, october)
+    question_month(admin, ann_id, :consultations, october)
+    write(ann, entry_on("2026-10-03"))
+    check_every_width(office, 3)
+    check_every_width(own, 2)
+
+    hand_in_month(ann, october)
+    question_month(admin, ann_id, :topic(:child_community), october)
+    check_every_width(office, 4)
+  })
+}
+
+// These are phones, and each side of where the layout changes.
+fn check_every_width(tab: BrowserTab, columns: Int) {
+  tab.reload()
+  expect tab.count(css(".sheet thead th")) == 1 + columns
+  for width in [360, 390, 481, 600, 680, 896, 897, 1100, 1280] { check_readable(tab, width) }
 }
