@@ -85,6 +85,8 @@ The return:
 - Inviting someone again sends a new link, and replaces their role, district, first month and last
   month with those in the form.
 - A commissioner can hand in a month before their first, though it isn't due.
+- A return shows every topic's whole name and all its columns of figures without scrolling sideways,
+  on a phone too.
 - A printed return has its totals and history, and no diary entries, even if a dialog is open.
 - What's typed in an entry or a search isn't stored on the device, so a reload loses it.
 - A dialog asks before Escape, Back or a reload loses what was typed in it. Cancel doesn't ask.

@@ -70,6 +70,7 @@ These hold for code that's added later too (package.stet, src/main.stet, site/sr
 
 ## What's only tested
 - All that the page shows. The scenes in src/scenes/ compare its figures with ones worked out by hand, and its dates with Japan's at midnight there, on devices in other zones.
+- That no name or figure on a return is cut off, at widths from 360 to 1280 px in Chromium.
 - That a printed return shows no entry, even with a dialog open.
 - That what's typed in an entry or a search isn't stored on the device, and that a sign-out leaves no name there. The layout does that for every field on a commissioner's screens.
 - That no reply gives one commissioner's diary or returns away to another, or to a visitor. src/access.tests calls the routes in two worlds whose diaries or returns differ, and compares the replies.
@@ -85,7 +86,7 @@ A diary is private from the app's other users, and not from whoever runs it. The
 - src/ is the server. Start with state.stet, its parts rules.stet and diary_rows.stet, and access.stet. diary, returns and progress are a commissioner's calls, and review, ward and people are a clerk's.
 - site/src/ is the page, with a file for each screen.
 
-The page uses Stet's look, data tables, dialogs, menus, toasts, tooltips and combobox. The calendar and the bars are drawn by hand, since there's no part for them. Topics and totals are chosen from plain selects and not a combobox, since the lists are short and fixed. extra/panes and extra/diff_view were left too: a return's two columns have to stack on a phone, and its versions differ in numbers and not in text.
+The page uses Stet's look, data tables, dialogs, menus, toasts, tooltips and combobox. The calendar and the bars are drawn by hand, since there's no part for them. Topics and totals are chosen from plain selects and not a combobox, since the lists are short and fixed. A return's sheet doesn't use the data table's cards on a phone, since its versions have to stay side by side. extra/panes and extra/diff_view were left too: a return's two columns have to stack on a phone, and its versions differ in numbers and not in text.
 
 ## Putting it online
 Stet's pages are experimental. Run `stet accept` after changing a saved type, and commit what it writes.

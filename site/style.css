@@ -81,7 +81,8 @@ main > nav a, .private { display: flex; gap: .35rem; align-items: center }
 .standing p { margin: 0 }
 .standing button { height: auto; padding-block: .4rem; white-space: normal }
 .standing q { font-size: 1.1rem; color: var(--foreground); overflow-wrap: anywhere }
-.sheet .link { white-space: normal; text-align: start }
+.card:has(.sheet) { container-type: inline-size }
+.sheet .link { flex: 0 1 auto; min-width: 0; height: auto; white-space: normal; text-align: start }
 .sheet .line { display: flex; gap: .4rem; align-items: center }
 .sheet tr:has(.line:not(.topic)) td { font-size: 1.1rem; font-weight: 600 }
 .sheet .topic { padding-inline-start: 1.1rem }
@@ -96,6 +97,24 @@ main > nav a, .private { display: flex; gap: .35rem; align-items: center }
 .history li::before { content: ""; position: absolute; inset: .4rem auto auto -6px; width: 10px; height: 10px; border-radius: 50%; background: var(--muted-foreground) }
 .history p { margin: 0 }
 .history small { font-size: .85rem; color: var(--muted-foreground) }
+
+/* On a phone, two columns of figures just fit beside the names. */
+@container (max-width: 23rem) {
+  .sheet th { font-size: .8rem }
+  .sheet tr > * { min-width: 0; padding-inline-end: 0 }
+  .sheet tr > * + * { padding-inline-start: .75rem }
+}
+
+/* Three columns of figures leave no room for a total's name, so it goes on a line above them. */
+@container (max-width: 36rem) {
+  .sheet:has(th:nth-child(4)) {
+    table, thead, tbody { display: block }
+    tr { display: flex; flex-wrap: wrap; border-bottom: 1px solid var(--border) }
+    th, td { flex: 1 1 1px; width: auto; min-width: 0; height: auto; padding: .2rem 0; border: 0; background: none; box-shadow: none }
+    th { font-size: .8rem }
+    tr > :first-child { flex-basis: 100%; max-width: none; padding-bottom: 0 }
+  }
+}
 
 /* A main column, and a narrow one that goes under it on a phone */
 .with-aside { display: grid; grid-template-columns: minmax(0, 1fr) 21rem; gap: 1.5rem; align-items: start }

@@ -93,5 +93,21 @@ test "no sheet is cut off, whatever its topics, its columns and the screen's wid
 fn check_every_width(tab: BrowserTab, columns: Int) {
   tab.reload()
   expect tab.count(css(".sheet thead th")) == 1 + columns
-  for width in [360, 390, 481, 600, 680, 896, 897, 1100, 1280] { check_readable(tab, width) }
+  for width in [360, 390, 412, 440, 481, 600, 680, 896, 897, 1100, 1280] {
+    check_readable(tab, width)
+  }
+}
+
+test "the bars show every topic's whole name on a phone" with scenarios, test_tabs {
+  play(() => {
+    ((ann, ann_id), admin) = (appointed("ann"), signed_in("admin"))
+    for topic in Topic.all { write(ann, entry_on("2027-02-01", :consultation, topic)) }
+    hand_in_month(ann)
+    accept_month(admin, ann_id)
+    for tab in [ann.open_tab("/returns"), admin.open_tab("/ward"), admin.open_tab("/figures")] {
+      tab.resize(390, 800)
+      expect tab.count(css(".bars .topic")) == 14
+      expect not tab.overflows_horizontally(css("html, .bars, .bars .topic"))
+    }
+  })
 }
