@@ -43,7 +43,9 @@ export query month(_: Staff, now: Now, month: ReturnMonth?) -> WardMonth {
     }
   }
 
-  month_in(database.state(), database.members().list().items, now, month)
+  // The accounts are read first, so that anyone whom they show as gone has their `left_in`.
+  accounts = database.members().list().items
+  month_in(database.state(), accounts, now, month)
 }
 
 // A query that reads the members can't be given a State, so the proofs are about this.
@@ -78,7 +80,8 @@ export query year(_: Staff, now: Now, year: FiscalYear?) -> WardYear {
     }
   }
 
-  year_in(database.state(), database.members().list().items, now, year)
+  accounts = database.members().list().items  // first, as in `month`
+  year_in(database.state(), accounts, now, year)
 }
 
 pub fn year_in(db: State, everyone: [Member], now: Moment, year: FiscalYear?) -> WardYear {
