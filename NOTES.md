@@ -20,6 +20,16 @@ The diary:
 - The compiler keeps inviting from reaching a diary. While it does, inviting needs no privacy proof.
 - Nothing is recorded for a day that hasn't come yet.
 
+The watch list:
+- My watch list and my "No answer" marks are as private as my diary, on my device too. Nobody else
+  can even tell that I have any.
+- A household's last-seen date is always that of its latest answered visit in my diary as it now
+  stands.
+- No name or spelling matches another household's on the same list.
+- Adding, editing or removing a household changes no entry.
+- Only a plain Visit can be marked "No answer", and the mark changes no total.
+- A round writes exactly one entry for each household that I ticked, or nothing at all.
+
 The totals:
 - The seven kinds of activity, what each counts as, and the fourteen topics are final.
 - Several activities on one date make one active day.
@@ -73,8 +83,8 @@ The return:
   the latest version's, and then of missing returns, each oldest first. Each links to its return. A
   questioned month has just its question's reminder. One to correct a month lasts until the totals
   agree, sends no mail and blocks no hand-in.
-- A commissioner who is made a clerk can't open their diary until they're a commissioner again.
-  Their returns stay with the ward.
+- A commissioner who is made a clerk can't open their diary or their watch list until they're a
+  commissioner again. Their returns stay with the ward.
 - A diary takes up to 1,000 new entries in a day, whatever dates they're about. There's no other
   limit on a diary's size, and none on a return's versions.
 - A date before the year 2000 is taken for a slip, and refused.
@@ -88,8 +98,31 @@ The return:
 - A return shows every topic's whole name and all its columns of figures without scrolling sideways,
   on a phone too.
 - A printed return has its totals and history, and no diary entries, even if a dialog is open.
-- What's typed in an entry or a search isn't stored on the device, so a reload loses it.
+- What's typed in an entry, a household, a round or a search isn't stored on the device, so a reload
+  loses it.
 - A dialog asks before Escape, Back or a reload loses what was typed in it. Cancel doesn't ask.
 - A clerk's unsent question is kept on the device, and erased once their session is over.
 - A search, and the names that the form suggests, ignore case, accents, wide and narrow letters, and
   the spaces in a name. Hiragana and katakana don't find each other.
+- Changing an entry's kind drops its "No answer" mark. The mark shows wherever the entry does, as it
+  is now, even in a return's list of what was counted. A search doesn't look at it.
+- A watch list has up to 200 households. Each has a name and up to five other spellings, of up to 100
+  characters and not blank, an interval of 1 to 365 days (30 by default), and a note of up to 2,000.
+- On a watch list, two names match if they're wholly the same but for case, spaces, and wide and
+  narrow letters. Accents and voicing marks count, and ② isn't 2, nor ß ss. A household's own
+  spellings may match each other.
+- A household's entries are those whose "Who or where" matches its present name or a spelling,
+  whenever they were written. Opening it shows them all, newest first. Its name and id stay out of
+  the address and the title.
+- A household was last seen on the latest date of its unmarked Visits and Visits with consultation.
+  It's due from that date plus its interval, or now if it has never been seen. Its unanswered visits
+  are the marked ones with a later date, or all of them if it has never been seen.
+- The list has those never seen first, then the earliest due date, and ties in the order that they
+  were added. The diary says how many are due, if any. No mail is sent about them.
+- The entry form suggests households' names before the diary's, and not their other spellings.
+- A round has one date, and writes an ordinary entry under each ticked household's name. A second
+  round may visit a household again on the same date.
+- A round is refused whole if any entry would be, as by the day's limit, if nothing is ticked, or if
+  a ticked household has been removed or renamed. What was ticked and typed stays.
+- A round's form has the households as they were when it was opened. Once it has been refused for a
+  changed one, it shows the new names and which were removed, and can be saved again.
