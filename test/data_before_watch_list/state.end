@@ -1,0 +1,2 @@
+
+3215214020 11255 16 2 5528
