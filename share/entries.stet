@@ -5,6 +5,8 @@ pub type Who = Text where it.char_count() <= 100, "Keep this to 100 characters."
 pub type Note = Text where it.char_count() <= 2_000, "Keep the note to 2,000 characters."
 
 // One activity in a diary. It has no owner or id, so the page can edit all of it.
-pub data Entry { activity: Activity, who: Who = "", note: Note = "" }
+// `no_answer` isn't in the Activity, since no total depends on it.
+pub data Entry { activity: Activity, who: Who = "", note: Note = "", no_answer: Bool = false }
+  where not @no_answer or @activity.kind is :visit, "Only a plain visit can have no answer."
 
 pub data DiaryEntry { key id: Text, entry: Entry }

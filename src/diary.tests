@@ -13,6 +13,10 @@ pub fn entry_on(date: Str, kind: Kind = :visit, topic: Topic? = none, who: Str =
   Entry { activity: Activity { date: Date.parse(date) else never, kind, topic }, who }
 }
 
+pub fn no_answer_on(date: Str, who: Str) -> Entry {
+  Entry { ..entry_on(date, who: who), no_answer: true }
+}
+
 pub fn write(commissioner: TestClient, entry: Entry) {
   _ = commissioner.send(Server.diary.add(entry))
 }
@@ -92,6 +96,20 @@ test "a consultation needs a topic, and nothing else may have one" with scenario
     }
 
     expect entries_of(ann).size == 1
+  })
+}
+
+test "only a plain visit can be marked No answer" with scenarios {
+  play(() => {
+    ann = joined("ann")
+    for kind in Kind.all {
+      topic = if kind.is_consultation { `"work"` } else { "null" }
+      activity = `{"date": "2027-02-01", "kind": "` + kind.name + `", "topic": ` + topic + "}"
+      body = `{"entry": {"no_answer": true, "activity": ` + activity + "}}"
+      expect ann.post("/_calls/diary/add", body).status() == if kind is :visit { 200 } else { 400 }
+    }
+
+    expect entries_of(ann).map(it => it.entry) == [no_answer_on("2027-02-01", "")]
   })
 }
 

@@ -81,6 +81,14 @@ pub view EditEntryDialog(row: DiaryEntry, on.close) {
 
 view EntryFields(edit entry: Draft<Entry>) {
   live has_topic = @entry.activity.kind.value()?.is_consultation else false
+  live is_plain_visit = @entry.activity.kind.value() == :visit
+
+  // This isn't in the kind's handler, since the kind or the mark may come from another device.
+  task drop_mark {
+    run while @entry.no_answer.value() == true and not @is_plain_visit
+
+    @entry.no_answer.set(false)
+  }
 
   <div class="date-and-who">
     <div><label>"Date" <input type="date" value={edit @entry.activity.date} required/></label></div>
@@ -101,6 +109,9 @@ view EntryFields(edit entry: Draft<Entry>) {
       </label>
     }
   </fieldset>
+  if @is_plain_visit {
+    <label><input type="checkbox" checked={edit @entry.no_answer}/> "No answer"</label>
+  }
   if @has_topic {
     <div>
       <label>

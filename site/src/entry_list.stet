@@ -60,7 +60,7 @@ pub view EntryRow(row: DiaryEntry, counted_as: Activity? = none, children: view(
   <li class="entry" tabindex="-1">
     <KindIcon kind={@activity.kind}/>
     <div>
-      <EntryHeading activity={@activity} who={row.entry.who}/>
+      <EntryHeading activity={@activity} who={row.entry.who} no_answer={row.entry.no_answer}/>
       if not row.entry.note.is_blank() {
         <p class="note">{row.entry.note}</p>
       }
@@ -90,7 +90,7 @@ fn describe(entry: Entry) -> Text {
   "{name} on {day_title(entry.activity.date)}"
 }
 
-pub view EntryHeading(activity: Activity, who: Str) {
+pub view EntryHeading(activity: Activity, who: Str, no_answer: Bool = false) {
   <p class="entry-title">
     if who.is_blank() {
       <strong>{activity.kind.label}</strong>
@@ -98,6 +98,7 @@ pub view EntryHeading(activity: Activity, who: Str) {
       <strong>{who}</strong> " " <span class="muted">{activity.kind.label}</span>
     }
     if activity.topic is some(topic) { " " <span class="badge primary">{topic.label}</span> }
+    if no_answer { " " <span class="badge warning">"No answer"</span> }
   </p>
 }
 
