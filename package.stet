@@ -11,9 +11,9 @@ limits src/main.stet
   only share/calendar may use time.date
   // Only a commissioner's calls may use the functions that reach a diary, even one that's added
   // later. The exceptions are what the store calls by itself.
-  only src/diary, src/progress, src/returns, src/privacy may use src/state.stet except src/state.State.rules, src/state.State.invariants, src/state.EntryIndexes.add_keys, src/state.SubmissionIndexes.add_keys
+  only src/diary, src/progress, src/returns, src/watch_list, src/privacy may use src/state.stet except src/state.State.rules, src/state.State.invariants, src/state.EntryIndexes.add_keys, src/state.SubmissionIndexes.add_keys
   // Nor may other code reach a diary by making one of those calls.
-  only src/routes may use src/diary.stet, src/progress.stet, src/returns.stet
+  only src/routes may use src/diary.stet, src/progress.stet, src/returns.stet, src/watch_list.stet
   only src/privacy may use src/state.State.with_diaries_of
   // So that the rules in src/state.stet are proved of every change.
   nobody may use saved_state.Tx.skip_proof

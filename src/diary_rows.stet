@@ -103,6 +103,20 @@ pub fn State.count_written_today(self, reader: Reader, now: Moment) -> Int {
   count
 }
 
+// In the order that they were added, as their ids are.
+pub fn State.watch_list(self, reader: Reader) -> List<ListedHousehold> {
+  rows = @households.all().under(reader.owner).to_list()
+  rows.map(((key, stored)) => ListedHousehold {
+    id: key.1,
+    household: open(stored, reader).household,
+  })
+}
+
+// Someone else's id finds nothing, just as a removed household's does.
+pub fn State.household(self, reader: Reader, id: Str) -> Household? {
+  open(try @households.get((reader.owner, id)), reader).household
+}
+
 fn open<T: Copy + Owned>(stored: Private<T>, reader: Reader) -> T {
   stored.read(reader) else panic("a private row is filed under its owner")
 }
@@ -127,6 +141,14 @@ pub fn State.put_counted(edit self, reader: Reader, month: YearMonth, counted: C
   @counted.put((reader.owner, month), Private(reader.owner, counted))
 }
 
+pub fn State.put_household(edit self, reader: Reader, id: Str, household: Household) {
+  @households.put((reader.owner, id), Private(reader.owner, SavedHousehold { household }))
+}
+
+pub fn State.remove_household(edit self, reader: Reader, id: Str) {
+  @households.remove((reader.owner, id))
+}
+
 // ## For the claims in diary.stet
 
 // The owner's diary has this entry, word for word, under this id.
@@ -149,5 +171,6 @@ pub fn State.with_diaries_of(self, other: State) -> State {
   var swapped = copy self
   swapped.entries = copy other.entries
   swapped.counted = copy other.counted
+  swapped.households = copy other.households
   swapped
 }

@@ -1,5 +1,5 @@
 // Proofs that what a clerk is sent doesn't depend on any diary. Nothing calls these. Each makes a
-// call, swaps every diary for any other, and makes the call again.
+// call, swaps every diary and watch list for any other, and makes the call again.
 import calls { Edit, Seen }
 import server/backend { Staff, Tx, User }
 import server/members { Member }

@@ -12,6 +12,7 @@ import ./returns
 import ./review
 import ./state { database }
 import ./ward
+import ./watch_list
 
 // To keep one user from filling the server, add `calls_per_tenant` (`stet doc OVERLOAD`).
 pub fn config() -> http.Config {
@@ -30,6 +31,7 @@ pub fn add(edit router: backend.Router) {
   returns.add_routes(edit router)
   review.add_routes(edit router)
   ward.add_routes(edit router)
+  watch_list.add_routes(edit router)
   backend.add_sign_out(edit router, database)
   router.background(() => account_mail.send_codes(database))
   router.background(() => account_mail.send_links(database))

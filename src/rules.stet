@@ -21,11 +21,31 @@ fn dates_entries_truly(before: State, after: State, tx: Tx, reader: Reader) -> B
 
 // So an edit can't hand in a return by itself, or leave a mark where a clerk would see it.
 fn changes_a_diary_alone(before: State, after: State) -> Bool {
-  State { names, appointments, submissions, entries, counted } = after
+  State { names, appointments, submissions, entries, counted, households } = after
   if entries.all_changes(before.entries, (_, _, _) => false) { return true }
   names.all_changes(before.names, (_, _, _) => false)
     and appointments.all_changes(before.appointments, (_, _, _) => false)
     and submissions.all_changes(before.submissions, (_, _, _) => false)
+    and counted.all_changes(before.counted, (_, _, _) => false)
+    and households.all_changes(before.households, (_, _, _) => false)
+}
+
+// ## The watch list
+
+fn changes_only_own_watch_list(before: State, after: State, tx: Tx) -> Bool {
+  after.households.all_changes(before.households, ((owner, _), _, household) => {
+    owner == tx.user_id and not is_by_clerk(tx) and (household?.owner else owner) == owner
+  })
+}
+
+// So it changes no entry, and leaves no mark where a clerk would see it.
+fn changes_a_watch_list_alone(before: State, after: State) -> Bool {
+  State { names, appointments, submissions, entries, counted, households } = after
+  if households.all_changes(before.households, (_, _, _) => false) { return true }
+  names.all_changes(before.names, (_, _, _) => false)
+    and appointments.all_changes(before.appointments, (_, _, _) => false)
+    and submissions.all_changes(before.submissions, (_, _, _) => false)
+    and entries.all_changes(before.entries, (_, _, _) => false)
     and counted.all_changes(before.counted, (_, _, _) => false)
 }
 

@@ -12,6 +12,7 @@ import server/store
 import ../share/activity { Activity }
 import ../share/calendar
 import ../share/entries { DiaryEntry, Entry }
+import ../share/households { Household, ListedHousehold }
 import ../share/totals { Totals }
 import ../share/versions { Question, ReturnMonth }
 import ./roles { Role }
@@ -45,6 +46,11 @@ pub EntryIndexes is store.Indexes<EntryKey, Private<SavedEntry>> {
     @id.add_unique((key.0, key.2))
   }
 }
+
+pub data SavedHousehold { household: Household }
+
+// The commissioner's id, and the household's.
+pub type HouseholdKey = (Text, Text)
 
 pub type Verdict = accepted | questioned(Question)
 pub data Decision { verdict: Verdict, clerk_id: Text, at: Moment }
@@ -88,9 +94,10 @@ pub type State {
   pub submissions: store.Table<SubmissionKey, Submission, store.InMemory, SubmissionIndexes> =
     store.Table(),
 
-  // The diaries. Other modules reach these only through diary_rows.stet.
+  // The diaries and their watch lists. Other modules reach these only through diary_rows.stet.
   entries: store.Table<EntryKey, Private<SavedEntry>, store.InMemory, EntryIndexes> = store.Table(),
   counted: store.Table<(Text, YearMonth), Private<Counted>> = store.Table(),
+  households: store.Table<HouseholdKey, Private<SavedHousehold>> = store.Table(),
 }
 
 pub State is store.Tables
@@ -116,7 +123,7 @@ pub State is saved_state.Stored {
   // This runs after every change, whichever mutation or job made it. If a rule is broken, nothing
   // is saved. state.tests breaks each one on purpose.
   fn rules(before: State, after: State, edit tx: Tx) {
-    State { names, appointments, entries: _, submissions: _, counted: _ } = after
+    State { names, appointments, entries: _, submissions: _, counted: _, households: _ } = after
     reader = private_rows.read_as(tx.user_id)
 
     // Clerks read the names, so a call that can open a diary mustn't be able to write one.
@@ -149,6 +156,18 @@ pub State is saved_state.Stored {
       changes_a_diary_alone(before, after),
     )
     proved require unseen
+
+    own_list = tx.keeps_rule(
+      "only its commissioner can change a watch list",
+      changes_only_own_watch_list(before, after, tx),
+    )
+    proved require own_list
+
+    list_alone = tx.keeps_rule(
+      "a change to a watch list changes nothing else",
+      changes_a_watch_list_alone(before, after),
+    )
+    proved require list_alone
 
     unchanged =
       tx.keeps_rule("what was handed in never changes", keeps_what_was_handed_in(before, after))

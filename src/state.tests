@@ -92,6 +92,36 @@ test "a change to a diary changes nothing else" {
   }) == rule
 }
 
+fn list_abe(edit db: State, under: Str = "ann", owner: Str = "ann") {
+  db.households.put((under, "1"), Private(owner, SavedHousehold {
+    household: Household { name: "Abe" },
+  }))
+}
+
+test "only its commissioner can change a watch list" {
+  rule = "only its commissioner can change a watch list"
+  expect broken_by("ann", db => list_abe(edit db)) == ""
+  expect broken_by("ann", :clerk, db => list_abe(edit db)) == rule
+  expect broken_by("bo", db => list_abe(edit db, under: each("ann", "bo"))) == rule
+
+  var listed = sample_state()
+  list_abe(edit listed)
+  expect broken_by("ann", before: listed, db => db.households.remove(("ann", "1"))) == ""
+  expect broken_by("bo", each(Role.all), listed, db => db.households.remove(("ann", "1"))) == rule
+}
+
+test "a change to a watch list changes nothing else" {
+  other_change = each("entry", "return", "name")
+  expect broken_by("ann", db => {
+    list_abe(edit db)
+    match other_change {
+      "entry" => db.entries.remove(("ann", february, "1"))
+      "return" => force_hand_in(edit db, february)
+      else => db.names.put("ann", "Ann (1)")
+    }
+  }).contains("changes nothing else")
+}
+
 test "what was handed in never changes" {
   rule = "what was handed in never changes"
   role = each(Role.all)

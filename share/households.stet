@@ -1,0 +1,26 @@
+// The households that a commissioner keeps watch over.
+import ./entries { Note }
+import ./spelling { match_key }
+
+pub const max_spellings = 5
+
+pub type Name = Text
+  where not it.is_blank() and it.char_count() <= 100, "Enter a name of up to 100 characters."
+
+pub type Spellings = List<Name> where it.size <= max_spellings, "Keep to five other spellings."
+pub type Interval = Int where 1 <= it <= 365, "Enter from 1 to 365 days."
+
+// It has no owner or id, so the page can edit all of it.
+pub data Household {
+  name: Name,
+  spellings: Spellings = [],
+  interval: Interval = 30,  // in days
+  note: Note = "",
+}
+
+pub data ListedHousehold { key id: Text, household: Household }
+
+// The keys of its name and then of its other spellings. Some may be the same.
+pub fn Household.keys(self) -> List<Text> {
+  [match_key(@name)] + @spellings.map(it => match_key(it))
+}

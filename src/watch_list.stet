@@ -1,0 +1,57 @@
+// A commissioner's own watch list.
+import calls { Edit, Seen }
+import server/backend { Tx, User }
+import ../share/households { Household, ListedHousehold }
+import ./access
+import ./state { State }
+
+export query list(user: User, db: State) -> List<ListedHousehold> {
+  db.watch_list(access.own_diary(user))
+}
+
+const max_households = 200
+
+export mutation add(edit db: State, edit tx: Tx, household: Household) {
+  reader = access.diary_to_change(tx)
+  listed = db.watch_list(reader)
+  if listed.size >= max_households {
+    fail calls.invalid("Your watch list is full, with {max_households} households.")
+  }
+
+  check_matches_none(household, listed)
+  db.put_household(reader, tx.new_id(), household)
+}
+
+export mutation update(
+  edit db: State,
+  edit tx: Tx,
+  id: Text,
+  change: Edit<Household>,
+) -> Household {
+  reader = access.diary_to_change(tx)
+  household = change.over(db.household(reader, id) else fail removed())
+  check_matches_none(household, db.watch_list(reader).filter(it => it.id != id))
+  db.put_household(reader, id, household)
+  household
+}
+
+export mutation remove(edit db: State, edit tx: Tx, seen: Seen<ListedHousehold>) {
+  reader = access.diary_to_change(tx)
+  id = seen.value.id
+  household = db.household(reader, id) else fail removed()
+  seen.check_unchanged(ListedHousehold { id, household })
+  db.remove_household(reader, id)
+}
+
+fn removed() -> calls.CallError { calls.not_found("That household has been removed.") }
+
+// Otherwise one visit would count for two households.
+fn check_matches_none(household: Household, others: [ListedHousehold]) {
+  keys = household.keys()
+  for other in others {
+    taken = other.household.keys()
+    at = keys.find_where(key => taken.has(key)) else continue
+    field = if at == 0 { "name" } else { "spellings[{at - 1}]" }
+    fail calls.invalid("That matches {other.household.name}, who is already listed.", field: field)
+  }
+}
