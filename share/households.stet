@@ -1,4 +1,5 @@
 // The households that a commissioner keeps watch over.
+import time { Date }
 import ./entries { Note }
 import ./spelling { match_key }
 
@@ -24,3 +25,17 @@ pub data ListedHousehold { key id: Text, household: Household }
 pub fn Household.keys(self) -> List<Text> {
   [match_key(@name)] + @spellings.map(it => match_key(it))
 }
+
+// One row of the list. It has no `due` date if it has never been seen. `unanswered` counts the
+// marked visits since it was.
+pub data Watched {
+  key id: Text,
+  household: Household,
+  last_seen: Date?,
+  due: Date?,
+  unanswered: Size,
+}
+
+pub fn Watched.is_due(self, today: Date) -> Bool { (@due else today) <= today }
+
+pub fn Watched.listed(self) -> ListedHousehold { ListedHousehold { id: @id, household: @household } }

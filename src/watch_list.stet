@@ -1,12 +1,26 @@
 // A commissioner's own watch list.
 import calls { Edit, Seen }
-import server/backend { Tx, User }
-import ../share/households { Household, ListedHousehold }
+import time { Date }
+import server/backend { Now, Tx, User }
+import ../share/calendar
+import ../share/households { Household, ListedHousehold, Watched }
 import ./access
+import ./last_seen
 import ./state { State }
 
-export query list(user: User, db: State) -> List<ListedHousehold> {
-  db.watch_list(access.own_diary(user))
+pub data WatchList { today: Date, rows: List<Watched> }
+
+// Nothing about visits is saved with a household, so the list can't fall behind the diary.
+export query list(user: User, db: State, now: Now) -> WatchList {
+  reader = access.own_diary(user)
+  listed = db.watch_list(reader)
+  entries = if listed.is_empty() { [] } else { db.entries_where(reader, _ => true) }
+  WatchList { today: calendar.today(now), rows: last_seen.in_order_due(listed, entries) }
+}
+
+export query due_count(user: User, db: State, now: Now) -> Size {
+  WatchList { today, rows } = list(user, db, now)
+  rows.count(it => it.is_due(today))
 }
 
 const max_households = 200

@@ -12,7 +12,7 @@ pub fn watch(commissioner: TestClient, name: Str, interval: Int = 30, spellings:
 }
 
 pub fn listed_by(commissioner: TestClient) -> List<ListedHousehold> {
-  commissioner.send(Server.watch_list.list())
+  commissioner.send(Server.watch_list.list()).rows.map(it => it.listed())
 }
 
 pub fn listed_as(commissioner: TestClient, name: Str) -> ListedHousehold {
@@ -48,7 +48,7 @@ test "households are added, edited and removed, and no entry changes" with scena
     rename(ann, "Sato", "Sato Jiro")
     power_loss()
     start([])
-    expect names_of(ann) == ["Sato Jiro", "ごとう", "ことう"] and entries_of(ann) == written
+    expect names_of(ann) == ["ごとう", "ことう", "Sato Jiro"] and entries_of(ann) == written
 
     unlist(ann, listed_as(ann, "Sato Jiro"))
     expect names_of(ann) == ["ごとう", "ことう"] and entries_of(ann) == written
