@@ -38,4 +38,6 @@ pub data Watched {
 
 pub fn Watched.is_due(self, today: Date) -> Bool { (@due else today) <= today }
 
-pub fn Watched.listed(self) -> ListedHousehold { ListedHousehold { id: @id, household: @household } }
+pub fn Watched.listed(self) -> ListedHousehold {
+  ListedHousehold { id: @id, household: @household }
+}

@@ -67,6 +67,11 @@ main > nav a, .private { display: flex; gap: .35rem; align-items: center }
 .kinds label:has(:checked) .kind-icon { background: none; color: inherit }
 .kinds label:has(:focus-visible) { outline: 2px solid var(--ring); outline-offset: 2px }
 
+/* The watch list */
+.households td:first-child { overflow-wrap: anywhere }
+.households .due { background: var(--seal); font-size: .9rem; font-weight: 600; color: var(--card) }
+.spelling { display: grid; grid-template-columns: minmax(0, 1fr) auto; gap: .25rem; align-items: end }
+
 /* A return */
 .reminder { color: var(--foreground); display: flex; gap: .7rem; align-items: center; font-weight: 600; text-decoration: none }
 .reminder span { flex: 1 }

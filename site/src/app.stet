@@ -15,6 +15,7 @@ import ./search_screen
 import ./sign_in { SignInForm }
 import ./ward_screen
 import ./ward_year_screen
+import ./watch_screen
 import ./year_screen
 
 // A commissioner's family may share their device, so a sign-out leaves nothing on it.

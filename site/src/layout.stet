@@ -47,6 +47,7 @@ pub view Shell(children: view()) in Layout {
       <nav aria-label="Main">
         if @me.role is :commissioner {
           <NavLink section="diary"><Icon name={icons.book_lock}/>"Diary"</NavLink>
+          <NavLink section="watch"><Icon name={icons.house_heart}/>"Watch list"</NavLink>
           <NavLink section="returns"><Icon name={icons.clipboard_list}/>"Returns"</NavLink>
           <NavLink section="search"><Icon name={icons.search}/>"Search"</NavLink>
         } else {

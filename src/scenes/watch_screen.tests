@@ -1,0 +1,98 @@
+import test_tabs { css }
+import server/scenarios { wait }
+import ../../share/households { Household }
+import ../account { joined, signed_in }
+import ../diary { entry_on, no_answer_on, write }
+import ../last_seen { list_four }
+import ../main { play }
+import ../watch_list { listed_by, watch }
+import ./ward_screen { rows_of }
+
+test "the list shows when each household was seen, and those that are due stand out"
+    with scenarios, test_tabs {
+  play(() => {
+    ann = joined("ann")
+    tab = ann.open_tab("/")
+    tab.click("Watch list")
+    expect tab.has_text(css(".empty"), "Add the households")
+
+    list_four(ann)
+    for who in ["Ito", "Saito", "Saito"] { write(ann, no_answer_on("2027-02-28", who)) }
+    wait(2s)
+    expect rows_of(tab) == [
+      "Ōno Never seen Due now",
+      "Ito Never seen 1 unanswered Due now",
+      "田中 花子 Feb 15, 2027 Due Mar 1, 2027",
+      "Saito Feb 27, 2027 2 unanswered Mar 6, 2027",
+    ]
+    expect tab.count(css(".due")) == 3
+    expect signed_in("admin").open_tab("/watch").has_text(css("h1"), "Only commissioners")
+  })
+}
+
+test "a household is added with another spelling, renamed and removed" with scenarios, test_tabs {
+  play(() => {
+    ann = joined("ann")
+    write(ann, entry_on("2027-02-03", who: "佐藤"))
+    write(ann, entry_on("2027-02-09", who: "sato"))
+    tab = ann.open_tab("/watch")
+    tab.click("Add a household")
+    tab.type("Name", "Sato")
+    tab.click("Add another spelling")
+    expect tab.is_focused("Other spelling 1")
+    tab.type("Other spelling 1", "佐藤")
+    tab.type("Private note", "Knock twice.")
+    tab.click("Save")
+    expect rows_of(tab) == ["Sato Feb 9, 2027 Mar 11, 2027"]
+    expect listed_by(ann)[0].household
+      == Household { name: "Sato", spellings: ["佐藤"], interval: 30, note: "Knock twice." }
+
+    tab.click("Edit Sato")
+    tab.type("Name", "Sato Jiro")
+    tab.type("Days between visits", "7")
+    tab.click("Save")
+    expect rows_of(tab) == ["Sato Jiro Feb 3, 2027 Due Feb 10, 2027"]
+    tab.click("Remove Sato Jiro")
+    tab.click("Remove")
+    expect tab.count(css(".empty")) == 1 and listed_by(ann).is_empty()
+  })
+}
+
+test "the form says what's wrong with a household, at its field" with scenarios, test_tabs {
+  play(() => {
+    ann = joined("ann")
+    watch(ann, "Sato", spellings: ["佐藤"])
+    tab = ann.open_tab("/watch")
+    tab.click("Add a household")
+    tab.type("Name", "Ito")
+    tab.click("Add another spelling")
+    tab.type("Other spelling 1", "伊藤")
+    (field, typed, message) = each(
+      ("Name", "ＳＡ ＴＯ", "That matches Sato, who is already listed."),
+      ("Other spelling 1", "佐 藤", "That matches Sato, who is already listed."),
+      ("Name", "\u{3000}", "Enter a name of up to 100 characters."),
+      ("Other spelling 1", "", "Enter a name of up to 100 characters."),
+      ("Days between visits", "0", "Enter from 1 to 365 days."),
+      ("Days between visits", "366", "Enter from 1 to 365 days."),
+    )
+
+    tab.type(field, typed)
+    tab.click("Save")
+    expect tab.texts(css(".field-error")) == [message] and tab.is_focused(field)
+    expect listed_by(ann).size == 1
+  })
+}
+
+test "the form offers five other spellings, and removes one at a time" with scenarios, test_tabs {
+  play(() => {
+    ann = joined("ann")
+    watch(ann, "Sato", spellings: ["a", "b", "c", "d", "e"])
+    tab = ann.open_tab("/watch")
+    tab.click("Edit Sato")
+    expect not tab.is_visible("Add another spelling")
+    tab.double_click("Remove spelling 2")
+    expect tab.is_visible("Add another spelling")
+    tab.click("Save")
+    expect listed_by(ann)[0].household.spellings == ["a", "c", "d", "e"]
+  })
+}
