@@ -10,3 +10,8 @@ pub data Entry { activity: Activity, who: Who = "", note: Note = "", no_answer: 
   where not @no_answer or @activity.kind is :visit, "Only a plain visit can have no answer."
 
 pub data DiaryEntry { key id: Text, entry: Entry }
+
+// Ids are in the order that the entries were written.
+pub fn newest_first(entries: [DiaryEntry]) -> List<DiaryEntry> {
+  entries.sorted_by(row => (row.entry.activity.date, row.id[..])).reversed()
+}

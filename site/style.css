@@ -68,7 +68,10 @@ main > nav a, .private { display: flex; gap: .35rem; align-items: center }
 .kinds label:has(:focus-visible) { outline: 2px solid var(--ring); outline-offset: 2px }
 
 /* The watch list */
-.households td:first-child { overflow-wrap: anywhere }
+.households .link { height: auto; min-width: 2.5rem; min-height: 2.25rem; justify-content: start; font-weight: 600; white-space: normal; overflow-wrap: anywhere; text-align: start }
+.household { width: 34rem; max-width: 100vw; overflow-wrap: anywhere }
+.household > header { display: grid; grid-template-columns: minmax(0, 1fr) auto; align-items: start }
+.household > .note { white-space: pre-line }
 .households .due { background: var(--seal); font-size: .9rem; font-weight: 600; color: var(--card) }
 .spelling { display: grid; grid-template-columns: minmax(0, 1fr) auto; gap: .25rem; align-items: end }
 

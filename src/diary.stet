@@ -3,7 +3,7 @@ import calls { Edit, Seen }
 import time { Date, YearMonth }
 import server/backend { Now, Tx, User }
 import ../share/calendar
-import ../share/entries { DiaryEntry, Entry, Note }
+import ../share/entries { DiaryEntry, Entry, Note, newest_first }
 import ../share/spelling
 import ../share/versions { ReturnMonth, Version }
 import ./access
@@ -28,11 +28,6 @@ export query month(user: User, db: State, now: Now, month: ReturnMonth?) -> Diar
     entries: newest_first(db.entries_in(reader, shown)),
     handed_in: submissions.versions_of(db, reader.owner, shown).last(),
   }
-}
-
-// Ids are in the order that the entries were written.
-fn newest_first(entries: [DiaryEntry]) -> List<DiaryEntry> {
-  entries.sorted_by(row => (row.entry.activity.date, row.id[..])).reversed()
 }
 
 // The names in the diary, with the latest first. Most visits are to someone who has been seen

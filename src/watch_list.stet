@@ -3,7 +3,9 @@ import calls { Edit, Seen }
 import time { Date }
 import server/backend { Now, Tx, User }
 import ../share/calendar
+import ../share/entries { DiaryEntry, newest_first }
 import ../share/households { Household, ListedHousehold, Watched }
+import ../share/spelling { match_key }
 import ./access
 import ./last_seen
 import ./state { State }
@@ -14,13 +16,20 @@ pub data WatchList { today: Date, rows: List<Watched> }
 export query list(user: User, db: State, now: Now) -> WatchList {
   reader = access.own_diary(user)
   listed = db.watch_list(reader)
-  entries = if listed.is_empty() { [] } else { db.entries_where(reader, _ => true) }
-  WatchList { today: calendar.today(now), rows: last_seen.in_order_due(listed, entries) }
+  written = if listed.is_empty() { [] } else { db.entries_where(reader, _ => true) }
+  WatchList { today: calendar.today(now), rows: last_seen.in_order_due(listed, written) }
 }
 
 export query due_count(user: User, db: State, now: Now) -> Size {
   WatchList { today, rows } = list(user, db, now)
   rows.count(it => it.is_due(today))
+}
+
+// All of one household's entries, of every kind.
+export query entries_of(user: User, db: State, id: Text) -> List<DiaryEntry> {
+  reader = access.own_diary(user)
+  keys = (db.household(reader, id) else fail removed()).keys()
+  newest_first(db.entries_where(reader, entry => keys.has(match_key(entry.who))))
 }
 
 const max_households = 200

@@ -1,4 +1,4 @@
-// Diary entries, as the diary, a search and a return list them.
+// Diary entries, as the diary, a search, a household and a return list them.
 import calls
 import icons { Icon }
 import locale
@@ -6,7 +6,7 @@ import time { Date }
 import widgets/dialog
 import ../../share/entries { DiaryEntry, Entry }
 import ../../src/diary
-import ./dates { day_title }
+import ./dates { day_title, month_title }
 import ./entry_form { EditEntryDialog }
 import ../../share/activity { Activity, Kind }
 
@@ -19,7 +19,7 @@ pub view Day(date: Date, children: view()) {
 }
 
 // The entries' dates, once each and in the order that they come.
-pub fn dates_of(entries: [DiaryEntry]) -> List<Date> {
+fn dates_of(entries: [DiaryEntry]) -> List<Date> {
   var dates = List<Date>()
   for row in entries {
     if dates.last() != row.entry.activity.date { dates.push(row.entry.activity.date) }
@@ -33,6 +33,15 @@ pub view EntryDays(entries: [DiaryEntry]) {
     <Day date={date}>
       for row in entries if row.entry.activity.date == date { <EntryRow row={row}/> }
     </Day>
+  }
+}
+
+pub view EntryMonths(entries: [DiaryEntry]) {
+  for month in Set.of(dates_of(entries).map(date => date.year_month())) key month {
+    <h2><a href="/diary?month={month}">{month_title(month)}</a></h2>
+    <div class="diary">
+      <EntryDays entries={entries.filter(row => row.entry.activity.date.year_month() == month)}/>
+    </div>
   }
 }
 

@@ -1,9 +1,7 @@
 // Looks through every month of the diary, as before a visit.
-import time { YearMonth }
-import ../../share/entries { DiaryEntry, Note }
+import ../../share/entries { Note }
 import ../../src/diary
-import ./dates { month_title }
-import ./entry_list { EntryDays, dates_of }
+import ./entry_list { EntryMonths }
 import ./layout { Shell }
 
 view SearchScreen() at "/search" in Shell {
@@ -36,18 +34,7 @@ view SearchScreen() at "/search" in Shell {
           "{found.entries.size.with_noun("entry", "entries")} found"
         }
       </p>
-      for month in months_of(found.entries) key month {
-        <h2><a href="/diary?month={month}">{month_title(month)}</a></h2>
-        <div class="diary">
-          <EntryDays
-            entries={found.entries.filter(row => row.entry.activity.date.year_month() == month)}
-          />
-        </div>
-      }
+      <EntryMonths entries={found.entries}/>
     }
   </main>
-}
-
-fn months_of(entries: [DiaryEntry]) -> Set<YearMonth> {
-  Set.of(dates_of(entries).map(date => date.year_month()))
 }

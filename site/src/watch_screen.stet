@@ -8,6 +8,7 @@ import extra/data_table { Query }
 import widgets/dialog
 import ../../share/households { ListedHousehold, Watched }
 import ../../src/watch_list
+import ./household_entries { HouseholdSheet }
 import ./household_form { EditHouseholdDialog, NewHouseholdDialog }
 import ./layout { Shell }
 
@@ -15,6 +16,7 @@ view WatchScreen() at "/watch" in Shell {
   live list = await Server.watch_list.list()
   var is_adding = false
   var editing_id: Text? = none
+  var open_id: Text? = none
 
   <title>"Watch list"</title>
   <main class="flow">
@@ -28,7 +30,12 @@ view WatchScreen() at "/watch" in Shell {
     if @list.rows.is_empty() {
       <p class="empty">"Add the households that you call on, to see when each is due a visit."</p>
     } else {
-      <Households rows={@list.rows} today={@list.today} on.edit={@editing_id = value}/>
+      <Households
+        rows={@list.rows}
+        today={@list.today}
+        on.open={@open_id = value}
+        on.edit={@editing_id = value}
+      />
     }
   </main>
   if @is_adding {
@@ -37,6 +44,9 @@ view WatchScreen() at "/watch" in Shell {
   if @list.rows.first_where(it => it.id == @editing_id) is some(row) {
     <EditHouseholdDialog row={row.listed()} on.close={@editing_id = none}/>
   }
+  if @list.rows.first_where(it => it.id == @open_id) is some(row) {
+    <HouseholdSheet row={row.listed()} on.close={@open_id = none}/>
+  }
 }
 
 pub data HouseholdRow { id: Text, name: Text }
@@ -44,7 +54,7 @@ pub data HouseholdRow { id: Text, name: Text }
 pub HouseholdRow is fields.Fields
 
 // They're all on one page, in the server's order.
-view Households(rows: [Watched], today: Date, on.edit: Text) {
+view Households(rows: [Watched], today: Date, on.open: Text, on.edit: Text) {
   live columns = [
     data_table.column("name", "Household", sortable: false, cell_class: "wrap"),
     data_table.column("last_seen", "Last seen", has_data: false),
@@ -64,7 +74,7 @@ view Households(rows: [Watched], today: Date, on.edit: Text) {
       view cell(shown, field) {
         row = @by_id.get(shown.id) else return
         match field {
-          "name" => <strong>{row.household.name}</strong>
+          "name" => <button class="link" on.click={on.open(row.id)}>{row.household.name}</button>
           "last_seen" => <LastSeen row={row}/>
           "due" => <DueDate row={row} today={today}/>
           else => <HouseholdButtons row={row.listed()} on.edit={on.edit(row.id)}/>
@@ -76,7 +86,9 @@ view Households(rows: [Watched], today: Date, on.edit: Text) {
 
 view LastSeen(row: Watched) {
   <div class="two-lines">
-    <span>if row.last_seen is some(date) { "{locale.date(date)}" } else { "Never seen" }</span>
+    <span>
+      if row.last_seen is some(date) { "{locale.date(date)}" } else { "Never seen" }
+    </span>
     if row.unanswered > 0 { " " <small>"{row.unanswered} unanswered"</small> }
   </div>
 }
@@ -84,9 +96,7 @@ view LastSeen(row: Watched) {
 view DueDate(row: Watched, today: Date) {
   match row.due {
     none => <span class="badge due">"Due now"</span>
-    some(date) if row.is_due(today) => <span class="badge due">
-      "Due {locale.date(date)}"
-    </span>
+    some(date) if row.is_due(today) => <span class="badge due">"Due {locale.date(date)}"</span>
     some(date) => "{locale.date(date)}"
   }
 }
@@ -109,12 +119,7 @@ view HouseholdButtons(row: ListedHousehold, on.edit) {
   }
 
   <div class="entry-buttons">
-    <button
-      class="ghost icon"
-      aria-label="Edit {@name}"
-      data-tip="Edit"
-      on.click={on.edit()}
-    >
+    <button class="ghost icon" aria-label="Edit {@name}" data-tip="Edit" on.click={on.edit()}>
       <Icon name={icons.pencil}/>
     </button>
     <button class="ghost icon" aria-label="Remove {@name}" data-tip="Remove" on.click={remove()}>

@@ -5,7 +5,7 @@ import ../account { joined, signed_in }
 import ../diary { entry_on, no_answer_on, write }
 import ../last_seen { list_four }
 import ../main { play }
-import ../watch_list { listed_by, watch }
+import ../watch_list { edit_household, listed_as, listed_by, unlist, watch }
 import ./ward_screen { rows_of }
 
 test "the list shows when each household was seen, and those that are due stand out"
@@ -94,5 +94,68 @@ test "the form offers five other spellings, and removes one at a time" with scen
     expect tab.is_visible("Add another spelling")
     tab.click("Save")
     expect listed_by(ann)[0].household.spellings == ["a", "c", "d", "e"]
+  })
+}
+
+test "opening a household shows all its entries, newest first" with scenarios, test_tabs {
+  play(() => {
+    ann = joined("ann")
+    list_four(ann)
+    write(joined("ben"), entry_on("2027-02-26", who: "Ito"))
+    tab = ann.open_tab("/watch")
+    tab.click("田中 花子")
+    expect tab.texts(css(".day h3 b")) == ["25", "15"]
+    expect tab.texts(css(".entry-title .muted")) == ["Consultation", "Visit"]
+    expect tab.address() == "/watch" and tab.title() == "Watch list"
+
+    // Saito's visit isn't Ito's.
+    tab.click("Close")
+    tab.click("Ito")
+    expect tab.is_visible("No entry in your diary has this name.")
+    for _ in 0..101 { write(ann, entry_on("2026-12-01", :meeting, who: "伊藤")) }
+    write(ann, no_answer_on("2027-01-05", "ITO"))
+    edit_household(ann, listed_as(ann, "Ito"), it => {
+      (it.spellings, it.note) = (["伊藤"], "Knock twice.")
+    })
+
+    wait(2s)
+    expect tab.is_visible("Also written 伊藤") and tab.is_visible("Knock twice.")
+    expect tab.texts(css(".household h2")) == ["Ito", "January 2027", "December 2026"]
+    expect tab.texts(css(".entry-title"))[0] == "ITO Visit No answer"
+    expect tab.count(css(".entry")) == 102
+  })
+}
+
+test "an entry that's corrected under its household moves the list" with scenarios, test_tabs {
+  play(() => {
+    ann = joined("ann")
+    watch(ann, "Mori", 7)
+    for date in ["2027-02-10", "2027-02-23"] { write(ann, entry_on(date, who: "Mori")) }
+    tab = ann.open_tab("/watch")
+    tab.click("Mori")
+    tab.click("Edit Mori on Tue, Feb 23")
+    tab.type("Date", "2027-02-05")
+    tab.click("Save")
+    expect rows_of(tab) == ["Mori Feb 10, 2027 Due Feb 17, 2027"]
+    tab.click("Edit Mori on Wed, Feb 10")
+    tab.click("No answer")
+    tab.click("Save")
+    expect rows_of(tab) == ["Mori Feb 5, 2027 1 unanswered Due Feb 12, 2027"]
+    tab.click("Delete Mori on Fri, Feb 5")
+    tab.click("Delete")
+    expect rows_of(tab) == ["Mori Never seen 1 unanswered Due now"]
+  })
+}
+
+test "an open household closes if it's removed on another device" with scenarios, test_tabs {
+  play(() => {
+    ann = joined("ann")
+    for name in ["Abe", "Mori"] { watch(ann, name) }
+    tab = ann.open_tab("/watch")
+    tab.click("Mori")
+    unlist(ann, listed_as(ann, "Mori"))
+    wait(3s)
+    expect tab.count(css("dialog")) == 0 and rows_of(tab) == ["Abe Never seen Due now"]
+    expect tab.texts(css("#notices")).all(it => it.is_blank())
   })
 }
