@@ -76,10 +76,10 @@ main > nav a, .private { display: flex; gap: .35rem; align-items: center }
 .spelling { display: grid; grid-template-columns: minmax(0, 1fr) auto; gap: .25rem; align-items: end }
 
 /* A return */
-.reminder { color: var(--foreground); display: flex; gap: .7rem; align-items: center; font-weight: 600; text-decoration: none }
-.reminder span { flex: 1 }
-.reminder:hover span { text-decoration: underline }
-.reminder + .reminder { margin-top: .5rem }
+.reminder, .households-due { color: var(--foreground); display: flex; gap: .7rem; align-items: center; font-weight: 600; text-decoration: none }
+.reminder span, .households-due span { flex: 1 }
+.reminder:hover span, .households-due:hover span { text-decoration: underline }
+.reminder + :is(.reminder, .households-due) { margin-top: .5rem }
 .return-card { --gap: .7rem }
 .return { display: grid; grid-template: auto 1fr / 27rem minmax(0, 1fr); gap: 1.5rem 2rem; align-items: start }
 .return > .breakdown { grid-area: 1 / 2 / 3; margin: 0; padding: 0; border: 0 }

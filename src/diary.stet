@@ -30,11 +30,13 @@ export query month(user: User, db: State, now: Now, month: ReturnMonth?) -> Diar
   }
 }
 
-// The names in the diary, with the latest first. Most visits are to someone who has been seen
-// before.
+// The households' names, and then those in the diary, with the latest first. Most visits are to
+// someone who has been seen before.
 export query names(user: User, db: State) -> List<Text> {
-  named = db.entries_where(access.own_diary(user), entry => not entry.who.is_blank())
+  reader = access.own_diary(user)
+  named = db.entries_where(reader, entry => not entry.who.is_blank())
   var distinct = Set<Text>()
+  for row in db.watch_list(reader) { distinct.add(row.household.name) }
   for row in newest_first(named) { distinct.add(row.entry.who) }
   var listed = List<Text>()
   for name in distinct { listed.push(name) }

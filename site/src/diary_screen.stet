@@ -6,6 +6,7 @@ import ../../share/totals { Totals }
 import ../../share/versions { ReturnMonth }
 import ../../src/diary { DiaryMonth }
 import ../../src/progress
+import ../../src/watch_list
 import ./dates { MonthStepper, month_name, month_title }
 import ./entry_form { NewEntryDialog }
 import ./entry_list { EntryDays }
@@ -18,6 +19,7 @@ import ./sheet { StatusBadge }
 view DiaryScreen(month: ReturnMonth? = none) at "/diary" in Shell {
   live page = await Server.diary.month(month)
   live to_do = await Server.progress.to_do()
+  live due_count = await Server.watch_list.due_count()
   live activities = @page.entries.map(row => row.entry.activity)
   live figures = totals.tally(@activities)
   var writing_for: Date? = none
@@ -35,6 +37,13 @@ view DiaryScreen(month: ReturnMonth? = none) at "/diary" in Shell {
       </button>
     </header>
     <Reminders to_do={@to_do}/>
+    if @due_count > 0 {
+      <a class="alert households-due" href="/watch">
+        <Icon name={icons.house_heart}/>
+        <span>"{@due_count.with_noun("household is", "households are")} due a visit"</span>
+        <Icon name={icons.chevron_right}/>
+      </a>
+    }
     <div class="with-aside">
       <div class="stack">
         <MainTotals figures={@figures}/>

@@ -127,7 +127,7 @@ view EntryFields(edit entry: Draft<Entry>) {
   <div><label>"Private note" <textarea rows="2" value={edit @entry.note}></textarea></label></div>
 }
 
-// Suggests names from the diary once something has been typed.
+// Suggests names from the watch list and the diary once something has been typed.
 view WhoField(edit who: Draft<Who>) {
   live known = Server.diary.names()
   live typed = Text(@who.text())

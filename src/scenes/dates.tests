@@ -1,12 +1,13 @@
 // Days and months are Japan's, wherever the device is. A scene begins at 18:00 on 1 March in Japan.
 import test_tabs { BrowserTab, css, open_blank_tab }
-import server/scenarios { move_clock }
+import server/scenarios { move_clock, wait }
 import ../account { joined, sign_in_by_form, signed_in }
 import ../diary { entry_on, write }
 import ../main { play }
 import ../people { invited }
 import ../returns { hand_in_month }
 import ../review { accept_month, question_month }
+import ../watch_list { watch }
 
 // It tries a device that's behind Japan, and one that's ahead of it.
 fn tab_abroad(name: Str, address: Str) -> BrowserTab {
@@ -76,5 +77,24 @@ test "a clerk's screens turn to April at midnight in Japan" with scenarios, test
       expect tab.value("First month to report") == this_month
       move_clock(1m)
     }
+  })
+}
+
+test "a household falls due at midnight in Japan, on a screen that's left open"
+    with scenarios, test_tabs {
+  play(() => {
+    ann = joined("ann")
+    watch(ann, "Mori", 7)
+    for date in ["2027-02-10", "2027-02-23"] { write(ann, entry_on(date, who: "Mori")) }
+    move_clock(5h + 59m)
+    (address, marker, words) = each(
+      ("/diary", ".households-due", "1 household is due a visit"),
+      ("/watch", ".due", "Due Mar 2, 2027"),
+    )
+
+    tab = tab_abroad("ann", address)
+    expect tab.texts(css(marker)) == []
+    wait(1m + 5s)
+    expect tab.texts(css(marker)) == [words]
   })
 }

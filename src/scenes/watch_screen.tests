@@ -1,11 +1,12 @@
 import test_tabs { css }
-import server/scenarios { wait }
+import server/scenarios { checkpoint, wait }
 import ../../share/households { Household }
 import ../account { joined, signed_in }
 import ../diary { entry_on, no_answer_on, write }
 import ../last_seen { list_four }
 import ../main { play }
 import ../watch_list { edit_household, listed_as, listed_by, unlist, watch }
+import ./reminders { reminders_on }
 import ./ward_screen { rows_of }
 
 test "the list shows when each household was seen, and those that are due stand out"
@@ -157,5 +158,33 @@ test "an open household closes if it's removed on another device" with scenarios
     wait(3s)
     expect tab.count(css("dialog")) == 0 and rows_of(tab) == ["Abe Never seen Due now"]
     expect tab.texts(css("#notices")).all(it => it.is_blank())
+  })
+}
+
+test "the diary says how many are due, if any, and links to the list" with scenarios, test_tabs {
+  play(() => {
+    (ann, since) = (joined("ann"), checkpoint())
+    tab = ann.open_tab("/diary")
+    expect tab.count(css(".households-due")) == 0
+    list_four(ann)
+    expect reminders_on(tab) == ["Your return for February 2027 is due"]
+    tab.click("3 households are due a visit")
+    expect tab.address() == "/watch"
+    wait(1h)
+    expect since.outgoing_calls("MAIL").is_empty()
+  })
+}
+
+test "the entry form suggests one's own households first, and each name once"
+    with scenarios, test_tabs {
+  play(() => {
+    ann = joined("ann")
+    for who in ["Sato", "Mr Satomi"] { write(ann, entry_on("2027-02-03", who: who)) }
+    for name in ["Sato", "Satō Jiro", "Abe"] { watch(ann, name) }
+    watch(joined("ben"), "Satoyama")
+    tab = ann.open_tab("/diary")
+    tab.click("New entry")
+    tab.type("Who or where", "sat")
+    expect tab.texts(css("[role=option]")) == ["Sato", "Satō Jiro", "Mr Satomi"]
   })
 }
