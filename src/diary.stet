@@ -2,8 +2,10 @@
 import calls { Edit, Seen }
 import time { Date, YearMonth }
 import server/backend { Now, Tx, User }
+import server/private_rows { Reader }
 import ../share/calendar
 import ../share/entries { DiaryEntry, Entry, Note, newest_first }
+import ../share/rounds { Round, Stop, list_has_changed }
 import ../share/spelling
 import ../share/versions { ReturnMonth, Version }
 import ./access
@@ -81,13 +83,26 @@ export mutation add(edit db: State, edit tx: Tx, entry: Entry) -> Date {
   }
 
   reader = access.diary_to_change(tx)
-  check_has_happened(entry, tx.now)
-  if db.count_written_today(reader, tx.now) >= max_new_entries_a_day {
-    fail calls.invalid("Your diary can't take any more new entries today. Please go on tomorrow.")
-  }
-
+  check_has_happened(entry.activity.date, tx.now)
+  check_has_room(db, reader, tx.now, 1)
   db.insert_entry(reader, tx.new_id(), SavedEntry { entry, written_at: tx.now })
   entry.activity.date
+}
+
+export mutation add_round(edit db: State, edit tx: Tx, round: Round) {
+  reader = access.diary_to_change(tx)
+  if round.stops.is_empty() { fail calls.invalid("Tick at least one household.") }
+  if Set.of(round.stops.map(it => it.household_id)).size < round.stops.size {
+    fail calls.invalid("A household can be ticked only once in a round.")
+  }
+
+  check_has_happened(round.date, tx.now, field: "date")
+  check_has_room(db, reader, tx.now, round.stops.size)
+  check_still_listed(db, reader, round.stops)
+  for stop in round.stops {
+    saved = SavedEntry { entry: stop.entry_on(round.date), written_at: tx.now }
+    db.insert_entry(reader, tx.new_id(), saved)
+  }
 }
 
 export mutation update(edit db: State, edit tx: Tx, id: Text, change: Edit<Entry>) -> Entry {
@@ -107,7 +122,7 @@ export mutation update(edit db: State, edit tx: Tx, id: Text, change: Edit<Entry
   reader = access.diary_to_change(tx)
   saved = db.entry(reader, id) else fail calls.not_found("That entry has been deleted.")
   entry = change.over(saved.entry)
-  check_has_happened(entry, tx.now)
+  check_has_happened(entry.activity.date, tx.now)
   db.remove_entry(reader, id, saved.entry)
   db.insert_entry(reader, id, SavedEntry { ..saved, entry })
   entry
@@ -127,8 +142,36 @@ export mutation delete(edit db: State, edit tx: Tx, seen: Seen<DiaryEntry>) {
   db.remove_entry(reader, id, saved.entry)
 }
 
-fn check_has_happened(entry: Entry, now: Moment) {
-  if entry.activity.date > calendar.today(now) {
-    fail calls.invalid("That day hasn't come yet.", field: "activity.date")
+fn check_has_happened(date: Date, now: Moment, field: Str = "activity.date") {
+  if date > calendar.today(now) {
+    fail calls.invalid("That day hasn't come yet.", field: field)
+  }
+}
+
+fn check_has_room(db: State, reader: Reader, now: Moment, wanted: Size) {
+  room = max_new_entries_a_day - db.count_written_today(reader, now)
+  if room <= 0 {
+    fail calls.invalid("Your diary can't take any more new entries today. Please go on tomorrow.")
+  }
+
+  if room < wanted {
+    more = room.with_noun("more new entry", "more new entries")
+    fail calls.invalid("Your diary can take only {more} today. Untick some, or go on tomorrow.")
+  }
+}
+
+fn check_still_listed(db: State, reader: Reader, stops: [Stop]) {
+  changes = stops.filter_map(stop => change_to(db, reader, stop))
+  if changes.is_empty() { return }
+  fail calls.invalid("{changes.join(" ")} Nothing was written. Please check the round.")
+    .with_code(list_has_changed)
+}
+
+// What has become of the household since the screen showed it, if anything has.
+fn change_to(db: State, reader: Reader, stop: Stop) -> Text? {
+  match db.household(reader, stop.household_id) {
+    none => "{stop.name} has been removed from your list."
+    some(now) if now.name != stop.name => "{stop.name} has been renamed {now.name}."
+    some(_) => none
   }
 }
