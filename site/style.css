@@ -52,7 +52,7 @@ main > nav a, .private { display: flex; gap: .35rem; align-items: center }
 .entry .note { margin-top: .15rem; white-space: pre-line; color: var(--muted-foreground) }
 .kind-icon { display: grid; flex: none; place-items: center; width: 2rem; height: 2rem; border-radius: 50%; background: var(--muted); color: var(--muted-foreground) }
 .kind-icon.counted { background: color-mix(in oklab, var(--primary) 13%, transparent); color: var(--primary-text) }
-.entry .remark { margin-top: .15rem; font-size: .9rem; font-weight: 600; color: var(--seal) }
+.entry .remark, .doors .remark { margin-top: .15rem; font-size: .9rem; font-weight: 600; color: var(--seal) }
 .entry.deleted strong { text-decoration: line-through }
 .entry-buttons { display: flex; flex: none; color: var(--muted-foreground) }
 
@@ -72,8 +72,21 @@ main > nav a, .private { display: flex; gap: .35rem; align-items: center }
 .household { width: 34rem; max-width: 100vw; overflow-wrap: anywhere }
 .household > header { display: grid; grid-template-columns: minmax(0, 1fr) auto; align-items: start }
 .household > .note { white-space: pre-line }
-.households .due { background: var(--seal); font-size: .9rem; font-weight: 600; color: var(--card) }
+.badge.due { background: var(--seal); font-size: .9rem; font-weight: 600; color: var(--card) }
 .spelling { display: grid; grid-template-columns: minmax(0, 1fr) auto; gap: .25rem; align-items: end }
+
+/* A round */
+.round { width: 34rem; padding-bottom: 0; scroll-padding-bottom: 5rem }
+.round footer { position: sticky; bottom: 0; align-items: center; padding-bottom: 1rem; background: var(--card) }
+.round .form-error { margin-bottom: 1rem }
+.doors { margin: 0; padding: 0; list-style: none }
+.doors li { margin: 0; border-top: 1px solid var(--border) }
+.doors .door { display: flex; gap: .7rem; align-items: center; padding-block: .6rem; cursor: pointer }
+.door input { flex: none; width: 1.3rem; height: 1.3rem; margin: 0 }
+.door span:first-of-type { flex: 1; min-width: 0; font-weight: 600; overflow-wrap: anywhere }
+.visit { display: grid; grid-template-columns: minmax(0, 1fr); gap: .4rem; padding: 0 0 .8rem 2rem }
+.visit > * { width: 100%; max-width: none }
+.visit textarea { min-height: 0 }
 
 /* A return */
 .reminder, .households-due { color: var(--foreground); display: flex; gap: .7rem; align-items: center; font-weight: 600; text-decoration: none }

@@ -14,7 +14,7 @@ pub view HouseholdSheet(row: ListedHousehold, on.close) {
     <header>
       <hgroup>
         <h2>{@household.name}</h2>
-        <p>"Due {@household.interval.with_noun("day", "days")} after each visit"</p>
+        <p>"{@household.interval.with_noun("day", "days")} between visits"</p>
         if not @household.spellings.is_empty() {
           <p>"Also written {@household.spellings.join(" / ")}"</p>
         }

@@ -11,10 +11,12 @@ import ../../src/watch_list
 import ./household_entries { HouseholdSheet }
 import ./household_form { EditHouseholdDialog, NewHouseholdDialog }
 import ./layout { Shell }
+import ./round_form { RoundDialog }
 
 view WatchScreen() at "/watch" in Shell {
   live list = await Server.watch_list.list()
   var is_adding = false
+  var is_on_round = false
   var editing_id: Text? = none
   var open_id: Text? = none
 
@@ -26,6 +28,11 @@ view WatchScreen() at "/watch" in Shell {
         <p class="private"><Icon name={icons.lock}/>"Only you can read your list"</p>
       </hgroup>
       <button on.click={@is_adding = true}><Icon name={icons.plus}/>"Add a household"</button>
+      if not @list.rows.is_empty() {
+        <button class="primary" on.click={@is_on_round = true}>
+          <Icon name={icons.list_checks}/>"Write a round"
+        </button>
+      }
     </header>
     if @list.rows.is_empty() {
       <p class="empty">"Add the households that you call on, to see when each is due a visit."</p>
@@ -38,6 +45,9 @@ view WatchScreen() at "/watch" in Shell {
       />
     }
   </main>
+  if @is_on_round {
+    <RoundDialog rows={@list.rows} today={@list.today} on.close={@is_on_round = false}/>
+  }
   if @is_adding {
     <NewHouseholdDialog on.close={@is_adding = false}/>
   }
