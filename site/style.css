@@ -26,6 +26,14 @@ html, body { background: var(--paper) }
 .sign-in-again::backdrop { background: var(--background) }
 fieldset[name=code] { display: contents }
 
+/* On a tablet, a commissioner's five links leave no room for their icons or the person's name. */
+@media (48rem <= width <= 66rem) {
+  .shell > header:has(nav a:nth-child(5)) {
+    nav svg, .wide-only { display: none }
+    nav a { padding-inline: .4rem }
+  }
+}
+
 /* A screen's heading */
 main > header > hgroup { flex: 1 1 12rem }
 .stepper { display: flex; gap: .25rem; margin-inline-end: .5rem }

@@ -111,3 +111,13 @@ test "the bars show every topic's whole name on a phone" with scenarios, test_ta
     }
   })
 }
+
+test "a commissioner's links and Sign out fit at any width" with scenarios, test_tabs {
+  play(() => {
+    tab = appointed("ann").0.open_tab("/watch")
+    for width in [360, 390, 600, 700, 720, 740, 768, 769, 820, 900, 1024, 1057, 1280] {
+      tab.resize(width, 800)
+      expect not tab.overflows_horizontally(css("html, .shell > header, .shell nav"))
+    }
+  })
+}
