@@ -3,14 +3,18 @@ import server/access_test { Customer }
 import server/scenarios { TestClient, anonymous, checkpoint, move_clock, stored_rows, wait }
 import server/two_worlds
 import ../share/entries { DiaryEntry }
+import ../share/households { Household }
+import ../share/rounds { Stop }
 import ../share/totals
 import ./account { joined, signed_in }
-import ./diary { correct, entries_of, entry_on, erase, february, write }
+import ./diary { correct, entries_of, entry_on, erase, february, no_answer_on, write }
 import ./main { play }
 import ./people { Details, id_of, invited }
 import ./progress
 import ./returns { Offer, hand_in_month }
 import ./review { accept_month, question_month }
+import ./scenes/round_calls { round_on, stop_at, write_round }
+import ./watch_list { listed_as, rename, unlist, watch }
 
 // This fails if a commissioner can see or change what's another's, or use what's only for the ward
 // office. It finds each export by itself.
@@ -38,6 +42,28 @@ test "nobody can tell what a commissioner has done to their diary since handing 
     })
 
     try_own_writes([admin, bo, anonymous()], kept)
+    use_the_office(admin, ann_id)
+  })
+}
+
+test "nobody can tell that a commissioner has a watch list, a mark or a round" with scenarios {
+  set_time_limit(5m)
+  two_worlds.run(play, worlds => {
+    ((ann, ann_id), (ben, _)) = (invited("ann"), invited("ben"))
+    ((clerk, _), admin) = (invited("cy", :clerk), signed_in("admin"))
+    for who in ["Abe", "Mori"] { write(ann, entry_on("2027-02-03", who: who)) }
+    hand_in_month(ann)
+    row = copy entries_of(ann)[0]
+    _ = worlds.secretly(owner: ann, outsiders: [clerk, admin, ben, anonymous()], () => {
+      watch(ann, "Abe")
+      correct(ann, row, no_answer_on("2027-02-03", "Mori"))
+      ann.post_call(Server.diary.add_round(round_on("2027-03-01", [stop_at(ann, "Abe")])))
+    })
+
+    // Ben can list the same name, and his own ids don't count Ann's.
+    watch(ben, "Abe")
+    write_round(ben, "2027-03-01", [stop_at(ben, "Abe")])
+    try_own_writes([clerk, admin, ben, anonymous()], row)
     use_the_office(admin, ann_id)
   })
 }
@@ -83,7 +109,11 @@ test "no other commissioner can tell that a return was handed in and questioned"
 // The outsiders send the writes that two_worlds can't make up by itself.
 fn try_own_writes(outsiders: [TestClient], row: DiaryEntry) {
   offer = Offer { month: february, totals: totals.tally([]), latest: none }
+  (abe, ito) = (Household { name: "Abe" }, Household { name: "Ito" })
+  round = round_on("2027-03-01", [Stop { household_id: row.id, name: "Abe" }])
   for outsider in outsiders {
+    _ = outsider.post_call(Server.diary.add_round(round))
+    _ = outsider.post_call(Server.watch_list.update(row.id, Edit.of(abe, ito)))
     _ = outsider.post_call(Server.diary.update(row.id, Edit.of(row.entry, entry_on("2027-02-10"))))
     _ = outsider.post_call(Server.returns.hand_in(Seen.of(offer)))
   }
@@ -104,6 +134,23 @@ test "a deleted entry's words aren't kept with its return, or written to the log
     expect stored_rows().any(row => row.value.contains("Hashimoto"))
     _ = ann.send(Server.diary.search("Hashimoto"))
     erase(ann, entries_of(ann)[0])
+    expect not stored_rows().any(row => row.value.contains("Hashimoto"))
+    expect since.places_reached("Hashimoto").is_empty()
+  })
+}
+
+test "a household's words aren't logged, and leave the store within a day of its removal"
+    with scenarios {
+  play(() => {
+    (ann, since) = (joined("ann"), checkpoint())
+    watch(ann, "Hashimoto")
+    stop = stop_at(ann, "Hashimoto")
+    expect watch(ann, "HASHIMOTO") fails _
+    rename(ann, "Hashimoto", "Mrs Hashimoto")
+    expect write_round(ann, "2027-03-01", [stop]) fails _
+    unlist(ann, listed_as(ann, "Mrs Hashimoto"))
+    move_clock(24h)
+    wait(1h)
     expect not stored_rows().any(row => row.value.contains("Hashimoto"))
     expect since.places_reached("Hashimoto").is_empty()
   })
@@ -161,6 +208,9 @@ fn set_up_users(name: Str) -> Customer {
       entry_on("2027-02-01", :visit_with_consultation, :work, "{name}'s neighbor"),
     )
     hand_in_month(commissioner)
+    for listed in ["{name}'s neighbor", "{name}'s cousin"] { watch(commissioner, listed) }
+    unlist(commissioner, listed_as(commissioner, "{name}'s cousin"))
+    write_round(commissioner, "2027-03-01", [stop_at(commissioner, "{name}'s neighbor")])
   }
 
   // No read has a whole Case, so the test needs these to copy.

@@ -9,7 +9,7 @@ import ../review { accept_month }
 import ../ward
 import ../watch_list { listed_as, rename, unlist, watch }
 import ./reminders { correct_february, reminders_on }
-import ./rounds { list_three, write_998 }
+import ./round_calls { list_three, write_998 }
 import ./ward_screen { rows_of }
 
 pub fn box_for(name: Str) -> Text { test_tabs.role(:checkbox, name) }

@@ -6,6 +6,8 @@ import ../diary { entry_on, write }
 import ../main { play }
 import ../people { invited }
 import ../returns { hand_in_month }
+import ../watch_list { watch }
+import ./round_form { box_for }
 
 // Whether the browser's storage has this text. A page stores its typing when it's hidden.
 fn is_on_device(tab: BrowserTab, text: Str) -> Bool {
@@ -38,6 +40,52 @@ test "what's typed in an entry is never stored, and a reload loses it" with scen
     tab.reload()
     tab.click(opener)
     expect not tab.screen().contains("Hashimoto")
+  })
+}
+
+test "what's typed in a household or a round is never stored" with scenarios, test_tabs {
+  play(() => {
+    watch(joined("ann"), "Mr Ito", spellings: ["Itou"])
+    tab = signed_in_tab("ann", "/watch")
+    (opener, field) = each(
+      ("Add a household", "Name"),
+      ("Edit Mr Ito", "Other spelling 1"),
+      ("Edit Mr Ito", "Private note"),
+      ("Write a round", "Note for Mr Ito"),
+    )
+
+    tab.click(opener)
+    if opener == "Write a round" { tab.click(box_for("Mr Ito")) }
+    tab.type(field, "Hashimoto")
+    expect tab.attribute(
+      if opener == "Write a round" { css("form") } else { field },
+      "autocomplete",
+    ) == "off"
+    expect not is_on_device(tab, "Hashimoto") and not is_on_device(tab, "Mr Ito")
+
+    tab.reload()
+    tab.click(opener)
+    expect not tab.screen().contains("Hashimoto")
+  })
+}
+
+test "a sign-out leaves no sign of a household" with scenarios, test_tabs {
+  play(() => {
+    _ = joined("ann")
+    tab = signed_in_tab("ann", "/watch")
+    tab.click("Add a household")
+    tab.type("Name", "Hashimoto")
+    tab.click("Save")
+    tab.click("Write a round")
+    tab.click(box_for("Hashimoto"))
+    tab.click("Save")
+    tab.click("Hashimoto")
+    tab.click("Close")
+    tab.click("Account")
+    tab.click("Sign out")
+    tab.back()
+    expect tab.is_visible("Sign in") and not tab.screen().contains("Hashimoto")
+    for sign in ["Hashimoto", "watch_list", "round"] { expect not is_on_device(tab, sign) }
   })
 }
 

@@ -4,6 +4,8 @@ import server/scenarios
 import ../account { joined, signed_in }
 import ../diary { entry_on, write }
 import ../main { play }
+import ../watch_list { watch }
+import ./round_form { box_for }
 
 test "Escape doesn't throw away a note that's half written" with scenarios, test_tabs {
   play(() => {
@@ -82,6 +84,24 @@ test "an entry that was saved with another to follow isn't asked about" with sce
     tab.type("Private note", "Well.")
     tab.click("Save and add another")
     tab.press("escape")
+    expect tab.count(css("dialog")) == 0
+  })
+}
+
+test "a household or a round asks before Escape only once it's begun" with scenarios, test_tabs {
+  play(() => {
+    ann = joined("ann")
+    watch(ann, "Abe")
+    (tab, opener) = (ann.open_tab("/watch"), each("Add a household", "Edit Abe", "Write a round"))
+    tab.click(opener)
+    tab.press("escape")
+    expect tab.count(css("dialog")) == 0
+
+    tab.click(opener)
+    if opener == "Write a round" { tab.click(box_for("Abe")) } else { tab.type("Name", "Ito") }
+    tab.press("escape")
+    tab.click("Keep writing")
+    tab.click("Save")
     expect tab.count(css("dialog")) == 0
   })
 }
