@@ -15,6 +15,8 @@ import ../progress
 import ../returns { hand_in_month, return_of }
 import ../review { accept_month, question_month }
 import ../ward
+import ../watch_list { watch }
+import ./round_calls { stop_at, write_round }
 
 // There are few of each, so that steps often meet.
 type Person = ann | bo
@@ -28,6 +30,7 @@ table Day | date: Str {
 
 table Deed     | kind: Kind               | topic: Topic? | marks: Str {
   visit        | :visit                   | none          | "visits"
+  no_answer    | :visit                   | none          | "visits"
   health_visit | :visit_with_consultation | :health       | "visits consultations health"
   work_call    | :consultation            | :work         | "consultations work"
   meeting      | :meeting                 | none          | ""
@@ -37,6 +40,7 @@ const lines: List<Line> = [:visits, :consultations, :topic(:health), :topic(:wor
 
 type Step =
   | write(Day, Deed)
+  | round(Day)
   | change_oldest(Day, Deed)
   | delete_oldest
   | hand_in(Month)
@@ -91,6 +95,10 @@ fn Desk.reminders(self) -> List<(Month, Status)> {
 fn Desk.take_step(edit self, step: Step, name: Str) -> Bool {
   match step {
     :write(day, deed) => @diary.push(Jotting { name, day, deed })
+    :round(day) => {
+      @diary.push(Jotting { name: "{name}a", day, deed: :no_answer })
+      @diary.push(Jotting { name: "{name}b", day, deed: :health_visit })
+    }
     :change_oldest(day, deed) => if not @diary.is_empty() {
       @diary[0] = Jotting { name: @diary[0].name, day, deed }
     }
@@ -124,7 +132,9 @@ fn Month.real(self) -> YearMonth {
   if self is :jan { january } else { february }
 }
 
-fn Jotting.entry(self) -> Entry { entry_on(@day.date, @deed.kind, @deed.topic, @name) }
+fn Jotting.entry(self) -> Entry {
+  Entry { ..entry_on(@day.date, @deed.kind, @deed.topic, @name), no_answer: @deed is :no_answer }
+}
 
 fn read_off(figures: Totals) -> List<Int> { lines.map(line => figures.on(line)) }
 
@@ -136,6 +146,13 @@ fn send_step(commissioner: TestClient, id: Str, clerk: TestClient, step: Step, n
   {
     match step {
       :write(day, deed) => write(commissioner, Jotting { name, day, deed }.entry())
+      :round(day) => {
+        for door in ["a", "b"] { watch(commissioner, "{name}{door}") }
+        write_round(commissioner, day.date, [
+          stop_at(commissioner, "{name}a", :no_answer),
+          stop_at(commissioner, "{name}b", :consulted(:health)),
+        ])
+      }
       :change_oldest(day, deed) => if oldest_entry(commissioner) is some(row) {
         correct(commissioner, row, Jotting { name: row.entry.who, day, deed }.entry())
       }
