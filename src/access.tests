@@ -60,9 +60,7 @@ test "nobody can tell that a commissioner has a watch list, a mark or a round" w
       ann.post_call(Server.diary.add_round(round_on("2027-03-01", [stop_at(ann, "Abe")])))
     })
 
-    // Ben can list the same name, and his own ids don't count Ann's.
-    watch(ben, "Abe")
-    write_round(ben, "2027-03-01", [stop_at(ben, "Abe")])
+    // Ben lists the same name here, and his ids mustn't count Ann's.
     try_own_writes([clerk, admin, ben, anonymous()], row)
     use_the_office(admin, ann_id)
   })
@@ -110,8 +108,10 @@ test "no other commissioner can tell that a return was handed in and questioned"
 fn try_own_writes(outsiders: [TestClient], row: DiaryEntry) {
   offer = Offer { month: february, totals: totals.tally([]), latest: none }
   (abe, ito) = (Household { name: "Abe" }, Household { name: "Ito" })
-  round = round_on("2027-03-01", [Stop { household_id: row.id, name: "Abe" }])
   for outsider in outsiders {
+    is_listed = outsider.post_call(Server.watch_list.add(abe)).status() == 200
+    id = if is_listed { listed_as(outsider, "Abe").id } else { row.id }
+    round = round_on("2027-03-01", [Stop { household_id: id, name: "Abe" }])
     _ = outsider.post_call(Server.diary.add_round(round))
     _ = outsider.post_call(Server.watch_list.update(row.id, Edit.of(abe, ito)))
     _ = outsider.post_call(Server.diary.update(row.id, Edit.of(row.entry, entry_on("2027-02-10"))))
