@@ -23,6 +23,10 @@ pub data ListedHousehold { key id: Text, household: Household }
 
 // The keys of its name and then of its other spellings. Some may be the same.
 pub fn Household.keys(self) -> List<Text> {
+  claim every key: Text {
+    result.has(key) == (key == match_key(@name) or @spellings.any(it => match_key(it) == key))
+  }
+
   [match_key(@name)] + @spellings.map(it => match_key(it))
 }
 

@@ -14,6 +14,12 @@ pub data Round { date: DiaryDate, stops: List<Stop> }
 pub const list_has_changed = "list_has_changed"
 
 pub fn Stop.entry_on(self, date: DiaryDate) -> Entry {
+  claim result.activity.date == date and result.who == @name and result.note == @note
+  claim result.activity.kind.is_visit and result.no_answer == (@outcome is :no_answer)
+  claim every topic: Topic {
+    (result.activity.topic == topic) == (@outcome == :consulted(topic))
+  }
+
   activity = match @outcome {
     :seen | :no_answer => Activity { date, kind: :visit }
     :consulted(topic) => Activity { date, kind: :visit_with_consultation, topic }

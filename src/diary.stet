@@ -9,6 +9,7 @@ import ../share/rounds { Round, Stop, list_has_changed }
 import ../share/spelling
 import ../share/versions { ReturnMonth, Version }
 import ./access
+import ./roles { Role }
 import ./state { SavedEntry, State }
 import ./submissions
 
@@ -90,6 +91,28 @@ export mutation add(edit db: State, edit tx: Tx, entry: Entry) -> Date {
 }
 
 export mutation add_round(edit db: State, edit tx: Tx, round: Round) {
+  claim if fails { identical(db, old db) }
+  claim if succeeds {
+    db.entry_count() == (old db).entry_count() + round.stops.size
+      and db.only_adds_entries(old db, tx.user_id, round.date)
+      and every stop in round.stops {
+        any id: Text {
+          db.has_new_entry(old db, tx.user_id, id, stop.entry_on(round.date))
+        }
+      }
+  }
+
+  claim if succeeds {
+    tx.role < Role.clerk.rank() and round.date <= calendar.today(tx.now)
+  }
+
+  // Nothing is written under a name that the household no longer has.
+  claim if succeeds {
+    every stop in round.stops {
+      db.household_of(tx.user_id, stop.household_id)?.name == stop.name
+    }
+  }
+
   reader = access.diary_to_change(tx)
   if round.stops.is_empty() { fail calls.invalid("Tick at least one household.") }
   if Set.of(round.stops.map(it => it.household_id)).size < round.stops.size {
@@ -99,7 +122,15 @@ export mutation add_round(edit db: State, edit tx: Tx, round: Round) {
   check_has_happened(round.date, tx.now, field: "date")
   check_has_room(db, reader, tx.now, round.stops.size)
   check_still_listed(db, reader, round.stops)
-  for stop in round.stops {
+  for done, stop in round.stops {
+    invariant db.entry_count() == (old db).entry_count() + done
+      and db.only_adds_entries(old db, tx.user_id, round.date)
+    invariant every i in 0..done {
+      any id: Text {
+        db.has_new_entry(old db, tx.user_id, id, round.stops[i].entry_on(round.date))
+      }
+    }
+
     saved = SavedEntry { entry: stop.entry_on(round.date), written_at: tx.now }
     db.insert_entry(reader, tx.new_id(), saved)
   }

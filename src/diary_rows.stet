@@ -92,6 +92,22 @@ pub fn State.entries_where(self, reader: Reader, is_wanted: fn(Entry) -> Bool) -
   found
 }
 
+// The whole diary, in no useful order.
+pub fn State.all_entries(self, reader: Reader) -> List<Entry> {
+  claim every entry in result {
+    any key: EntryKey { @entry_at(reader.owner, key) == entry }
+  }
+
+  claim every key: EntryKey {
+    if @entry_at(reader.owner, key) is some(entry) { result.has(entry) }
+  }
+
+  rows = @entries.all().under(reader.owner).to_list()
+  all = rows.map(((_, stored)) => open(stored, reader).entry)
+  prove every i in 0..rows.size { @entry_at(reader.owner, rows[i].0) == all[i] }
+  all
+}
+
 // Counts by when they were written, whatever dates they're about. Ids are in that order.
 pub fn State.count_written_today(self, reader: Reader, now: Moment) -> Int {
   var count = 0
@@ -105,6 +121,11 @@ pub fn State.count_written_today(self, reader: Reader, now: Moment) -> Int {
 
 // In the order that they were added, as their ids are.
 pub fn State.watch_list(self, reader: Reader) -> List<ListedHousehold> {
+  claim every row in result { @household_of(reader.owner, row.id) == row.household }
+  claim every id: Text {
+    if @household_of(reader.owner, id) is not none { result.any(it => it.id == id) }
+  }
+
   rows = @households.all().under(reader.owner).to_list()
   rows.map(((key, stored)) => ListedHousehold {
     id: key.1,
@@ -149,7 +170,7 @@ pub fn State.remove_household(edit self, reader: Reader, id: Str) {
   @households.remove((reader.owner, id))
 }
 
-// ## For the claims in diary.stet
+// ## For the claims in diary.stet and watch_list.stet
 
 // The owner's diary has this entry, word for word, under this id.
 pub spec fn State.has_entry(self, owner: Str, id: Str, entry: Entry) -> Bool {
@@ -163,7 +184,31 @@ pub spec fn State.keeps_other_entries(self, before: State, owner: Str, id: Str) 
   }
 }
 
+pub spec fn State.has_new_entry(self, before: State, owner: Str, id: Str, entry: Entry) -> Bool {
+  @has_entry(owner, id, entry)
+    and before.entries.row((owner, entry.activity.date.year_month(), id)) is none
+}
+
+// Any row that differs is a new entry of the owner's, about this date.
+pub spec fn State.only_adds_entries(self, before: State, owner: Str, date: Date) -> Bool {
+  every key: EntryKey {
+    identical(@entries.row(key), before.entries.row(key))
+      or (before.entries.row(key) is none
+        and key.1 == date.year_month()
+        and @entry_at(owner, key)?.activity.date == date)
+  }
+}
+
 pub spec fn State.entry_count(self) -> Int { @entries.count_in(:all) }
+
+pub spec fn State.entry_at(self, owner: Str, key: EntryKey) -> Entry? {
+  if key.0 != owner { return none }
+  @entries.row(key)?.read(private_rows.read_as(owner))?.entry
+}
+
+pub spec fn State.household_of(self, owner: Str, id: Str) -> Household? {
+  @households.row((owner, id))?.read(private_rows.read_as(owner))?.household
+}
 
 // ## For the proofs in privacy.stet
 

@@ -4,7 +4,7 @@ part diary_rows
 part rules
 part valid
 
-import time { YearMonth }
+import time { Date, YearMonth }
 import server/members
 import server/private_rows { Private, Reader }
 import server/saved_state { Tx }

@@ -8,16 +8,47 @@ import ../share/households { Household, ListedHousehold, Watched }
 import ../share/spelling { match_key }
 import ./access
 import ./last_seen
-import ./state { State }
+import ./state { EntryKey, State }
 
 pub data WatchList { today: Date, rows: List<Watched> }
 
 // Nothing about visits is saved with a household, so the list can't fall behind the diary.
 export query list(user: User, db: State, now: Now) -> WatchList {
+  claim if succeeds {
+    every row in result.rows {
+      db.household_of(user.id, row.id) == row.household
+        and is_latest_visit(db, user.id, row.household, row.last_seen)
+        and last_seen.has_due_date(row)
+    }
+  }
+
+  // Nobody is left off the list.
+  claim if succeeds {
+    every id: Text {
+      if db.household_of(user.id, id) is not none { result.rows.any(it => it.id == id) }
+    }
+  }
+
   reader = access.own_diary(user)
   listed = db.watch_list(reader)
-  written = if listed.is_empty() { [] } else { db.entries_where(reader, _ => true) }
+  written = if listed.is_empty() { [] } else { db.all_entries(reader) }
   WatchList { today: calendar.today(now), rows: last_seen.in_order_due(listed, written) }
+}
+
+// The diary has an answered visit to the household on this date and none later, or has none at all.
+spec fn is_latest_visit(db: State, owner: Str, household: Household, date: Date?) -> Bool {
+  none_is_later = every key: EntryKey {
+    if db.entry_at(owner, key) is some(entry) and last_seen.sees(entry, household) {
+      date is some(latest) and entry.activity.date <= latest
+    }
+  }
+
+  none_is_later
+    and (date is none or any key: EntryKey {
+      db.entry_at(owner, key) is some(entry)
+        and last_seen.sees(entry, household)
+        and entry.activity.date == date
+    })
 }
 
 export query due_count(user: User, db: State, now: Now) -> Size {
@@ -35,6 +66,12 @@ export query entries_of(user: User, db: State, id: Text) -> List<DiaryEntry> {
 const max_households = 200
 
 export mutation add(edit db: State, edit tx: Tx, household: Household) {
+  claim if succeeds {
+    any id: Text {
+      db.household_of(tx.user_id, id) == household and has_own_names(db, tx.user_id, id)
+    }
+  }
+
   reader = access.diary_to_change(tx)
   listed = db.watch_list(reader)
   if listed.size >= max_households {
@@ -51,6 +88,10 @@ export mutation update(
   id: Text,
   change: Edit<Household>,
 ) -> Household {
+  claim if succeeds {
+    db.household_of(tx.user_id, id) == result and has_own_names(db, tx.user_id, id)
+  }
+
   reader = access.diary_to_change(tx)
   household = change.over(db.household(reader, id) else fail removed())
   check_matches_none(household, db.watch_list(reader).filter(it => it.id != id))
@@ -70,6 +111,8 @@ fn removed() -> calls.CallError { calls.not_found("That household has been remov
 
 // Otherwise one visit would count for two households.
 fn check_matches_none(household: Household, others: [ListedHousehold]) {
+  claim succeeds == every other in others { are_apart(household, other.household) }
+
   keys = household.keys()
   for other in others {
     taken = other.household.keys()
@@ -77,4 +120,17 @@ fn check_matches_none(household: Household, others: [ListedHousehold]) {
     field = if at == 0 { "name" } else { "spellings[{at - 1}]" }
     fail calls.invalid("That matches {other.household.name}, who is already listed.", field: field)
   }
+}
+
+// No name or spelling of this household's matches another's on its list.
+spec fn has_own_names(db: State, owner: Str, id: Str) -> Bool {
+  db.household_of(owner, id) is some(household) and every other_id: Text {
+    if other_id != id and db.household_of(owner, other_id) is some(other) {
+      are_apart(household, other)
+    }
+  }
+}
+
+spec fn are_apart(first: Household, second: Household) -> Bool {
+  every key in first.keys() { not second.keys().has(key) }
 }
