@@ -120,6 +120,8 @@ The return:
 - The list has those never seen first, then the earliest due date, and ties in the order that they
   were added. The diary says how many are due, if any. No mail is sent about them.
 - The entry form suggests households' names before the diary's, and not their other spellings.
+- The list and a round need no sideways scrolling on a phone. At a tablet's width, the top bar drops
+  its icons and the commissioner's name, to fit their five links.
 - A round has one date, and writes an ordinary entry under each ticked household's name. A second
   round may visit a household again on the same date.
 - A round is refused whole if any entry would be, as by the day's limit, if nothing is ticked, or if

@@ -1,6 +1,8 @@
 # Diary and Return
 
-A web app for a Japanese ward's volunteer welfare commissioners. Each keeps a private diary of visits and consultations, and the app works out their monthly return. A ward clerk sees only the totals that are handed in, and accepts them or questions one. The commissioner then sees the entries behind that total, corrects them, and hands in again. Until they do, a clerk can accept the return after all. Clerks also get the ward's figures by month and year, as a screen or a spreadsheet. NOTES.md has the rules, and the open questions.
+A web app for a Japanese ward's volunteer welfare commissioners. Each keeps a private diary of visits and consultations, and the app works out their monthly return. A ward clerk sees only the totals that are handed in, and accepts them or questions one. The commissioner then sees the entries behind that total, corrects them, and hands in again. Until they do, a clerk can accept the return after all. Clerks also get the ward's figures by month and year, as a screen or a spreadsheet.
+
+A commissioner also keeps a private watch list of households, which shows who is due a visit. From it they write a whole round at once, and mark the calls that nobody answered. NOTES.md has the rules, and the open questions.
 
 ## Starting it
 
@@ -14,6 +16,7 @@ Open http://127.0.0.1:8081, sign in, and invite a commissioner under People. Wit
 For every change that the server can make (src/rules.stet). These are also checked as each change is saved.
 - Only its commissioner changes a diary, and no entry is dated after today in Japan.
 - A change to a diary changes nothing else, so it never touches a return.
+- Only its commissioner changes a watch list, and that changes nothing else, so it never touches an entry.
 - A version's totals are never changed or removed once it's handed in.
 - Only its commissioner hands in a return, and only once its month is over in Japan.
 - A new version has the totals of that month's entries, and is saved with a private record of those entries. Nothing but handing in changes that record.
@@ -26,6 +29,17 @@ For every change that the server can make (src/rules.stet). These are also check
 For writing in a diary (src/diary.stet):
 - Adding or editing saves the entry word for word as the page sent it, and deleting removes the one that the page sent as seen. None of them touches another entry.
 - Adding makes one more entry, deleting makes one fewer, and editing never makes a second copy. What's said here of deleting and of copies rests on the fact in src/valid.stet (below).
+
+For a round (src/diary.stet, share/rounds.stet):
+- A round that's saved adds as many entries as the page sent ticks. Each tick has a new entry with the round's date, and its own name, note, topic and mark. No earlier entry changes, and a round that's refused changes nothing.
+- It's saved only if each of those households is still on the caller's list, under that name.
+- That the page sends what was ticked, that a household can't be sent twice, and that an allowed round does get saved are only tested.
+
+For the watch list (src/watch_list.stet, src/last_seen.stet):
+- The list that a commissioner is sent leaves out none of their households.
+- Each one's last-seen date is that of its latest answered visit in their diary as it now stands, and it has none if there's no such visit. Its due date is that plus its interval.
+- Adding or editing a household never leaves it with a name or spelling that matches another's on the list.
+- These take `match_key` in share/spelling.stet as the meaning of a match. Which names that makes equal is only tested. So are the list's order, who counts as due today, the count of unanswered visits, the entries shown for a household, and the limit of 200.
 
 For handing in and deciding (src/returns.stet, src/review.stet):
 - The totals that are saved are those that the commissioner's page sent as seen. A verdict goes on the version that the clerk's page named, and on no other. A questioned version is accepted only if the page said that it showed the question. That a page sends what it showed is only tested.
@@ -53,8 +67,8 @@ For the ward's figures (src/ward.stet):
 - That Stet lists each account once, and changes just the one that it's asked to, is taken on trust. Which months someone owes in the first place, the lists that are made from that, and the counts of returns are only tested.
 
 For privacy (src/privacy.stet, src/access.stet):
-- A clerk or an admin can't get a Reader, and a commissioner gets only their own. Apart from the store's rules and its check at a start, no code can look inside a diary without one.
-- What a clerk is sent for a return, the queue, the ward's month and year, the list of people and their own account would be the same whatever the diaries held. That includes refusals. Whether someone can answer a question is read from their account alone.
+- A clerk or an admin can't get a Reader, and a commissioner gets only their own. Apart from the store's rules and its check at a start, no code can look inside a diary or a watch list without one.
+- What a clerk is sent for a return, the queue, the ward's month and year, the list of people and their own account would be the same whatever the diaries and watch lists held. That includes refusals. Whether someone can answer a question is read from their account alone.
 - So would the answer and what's saved when they accept, question, edit someone's details, withdraw an invitation, set a role or disable someone.
 - These take the saved returns and names as given. The rules above limit what a commissioner's calls put there, but what else those calls might send or log is only tested.
 - Inviting has no such proof, and nor do signing in, passwords and mail. The compiler keeps their code from reaching a diary at all (below). Nothing covers how long a reply takes.
@@ -63,7 +77,7 @@ The proofs take Stet's store and sign-in on trust. They cover calls that return,
 
 ## What the compiler checks
 These hold for code that's added later too (package.stet, src/main.stet, site/src/app.stet):
-- Only the state module can name the diaries' tables, even to count their keys. Only the files with a commissioner's calls, and the privacy proofs, can call its functions. On the server, only the router can call into the files with a commissioner's calls.
+- Only the state module can name the tables of the diaries and watch lists, even to count their keys. Only the files with a commissioner's calls, and the privacy proofs, can call its functions. On the server, only the router can call into the files with a commissioner's calls.
 - Only share/calendar.stet asks for the date in UTC, and the page doesn't use the usual calls for the device's date. That `calendar.today` gives Japan's date is proved.
 - Only site/src/form_dialog.stet draws Stet's dialog for a form. That it asks before losing what was typed is only tested.
 - No handler on the page uses `Storage`. That doesn't cover the typing that a page keeps by itself.
@@ -71,22 +85,23 @@ These hold for code that's added later too (package.stet, src/main.stet, site/sr
 ## What's only tested
 - All that the page shows. The scenes in src/scenes/ compare its figures with ones worked out by hand, and its dates with Japan's at midnight there, on devices in other zones.
 - That no name or figure on a return is cut off, at widths from 360 to 1280 px in Chromium.
+- That the watch list and a round of 30 fit at 390 px, with a name of 100 characters.
 - That a printed return shows no entry, even with a dialog open.
-- That what's typed in an entry or a search isn't stored on the device, and that a sign-out leaves no name there. The layout does that for every field on a commissioner's screens.
-- That no reply gives one commissioner's diary or returns away to another, or to a visitor. src/access.tests calls the routes in two worlds whose diaries or returns differ, and compares the replies.
-- That allowed changes do get saved. src/scenes/whole_ward.tests compares the server with a plain model, on generated steps.
-- That an earlier release's data opens with its counted entries and its question. src/scenes/earlier_data.tests starts the server on test/earlier_data/, which that release wrote.
+- That what's typed in an entry, a household, a round or a search isn't stored on the device, and that a sign-out leaves no name there. The layout does that for every field on a commissioner's screens.
+- That no reply gives one commissioner's diary, watch list or returns away to another, or to a visitor. src/access.tests calls the routes in two worlds where those differ, and compares the replies.
+- That allowed changes do get saved. src/scenes/whole_ward.tests and paper_list.tests compare the server with plain models, on generated steps.
+- That an earlier release's data opens with its counted entries and its question. src/scenes/earlier_data.tests starts the server on test/earlier_data/, which that release wrote. src/scenes/data_before_watch_list.tests does the same for the last release without a watch list.
 - What happens with an out-of-date screen, people acting at once, a lost reply or a crash.
 - Accounts, the other reminders, a commissioner's own year, the limit on a day's entries, search, mail and spreadsheets.
 
-A diary is private from the app's other users, and not from whoever runs it. They can read the server's files and backups, which aren't encrypted and may still hold a deleted entry, and anyone who can read a commissioner's mail can reset their password. The store itself keeps a copy of an edited entry for about a day, even if the entry is then deleted.
+A diary is private from the app's other users, and not from whoever runs it. They can read the server's files and backups, which aren't encrypted and may still hold a deleted entry, and anyone who can read a commissioner's mail can reset their password. The store itself keeps a copy of an edited entry or household for about a day, even if that's then deleted.
 
 ## Finding your way
 - share/ has the kinds, topics and counting, and the choice of a total's entries, which the server and the page both use.
-- src/ is the server. Start with state.stet, its parts rules.stet and diary_rows.stet, and access.stet. diary, returns and progress are a commissioner's calls, and review, ward and people are a clerk's.
+- src/ is the server. Start with state.stet, its parts rules.stet and diary_rows.stet, and access.stet. diary, watch_list, returns and progress are a commissioner's calls, and review, ward and people are a clerk's.
 - site/src/ is the page, with a file for each screen.
 
-The page uses Stet's look, data tables, dialogs, menus, toasts, tooltips and combobox. The calendar and the bars are drawn by hand, since there's no part for them. Topics and totals are chosen from plain selects and not a combobox, since the lists are short and fixed. A return's sheet doesn't use the data table's cards on a phone, since its versions have to stay side by side. extra/panes and extra/diff_view were left too: a return's two columns have to stack on a phone, and its versions differ in numbers and not in text.
+The page uses Stet's look, data tables, dialogs, menus, toasts, tooltips and combobox. The calendar and the bars are drawn by hand, since there's no part for them. Topics and totals are chosen from plain selects and not a combobox, since the lists are short and fixed. A return's sheet doesn't use the data table's cards on a phone, since its versions have to stay side by side. A household's other spellings are plain fields and not the combobox's MultiSelect, which would split "Sato, Jiro" at its comma into two names that match other people. A round is a plain list and not a data table with ticks, since each ticked row opens into fields of one form. extra/panes and extra/diff_view were left too: a return's two columns have to stack on a phone, and its versions differ in numbers and not in text.
 
 ## Putting it online
 Stet's pages are experimental. Run `stet accept` after changing a saved type, and commit what it writes.
