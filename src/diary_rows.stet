@@ -35,6 +35,8 @@ pub fn State.countable(self, reader: Reader, month: YearMonth) -> List<CountedEn
 }
 
 fn State.rows_in(self, reader: Reader, month: YearMonth) -> List<Row> {
+  claim every row in result { row.0.0 == reader.owner and row.0.1 == month }
+
   @entries.all().under((reader.owner, month)).to_list()
 }
 
