@@ -1,7 +1,12 @@
 # Notes
 
 ## Open questions
-None.
+- **Should a changed diary be chased?** The ticket chases whoever has something to do "as their own
+  reminders show", and one of those reminders is "Your diary has changed. Correct your return".
+  Counting that person, or showing a date beside their waiting or accepted return, would tell the
+  clerk that they've changed their diary, which the ward office must never be able to tell. So that
+  rule wins: only a missing or questioned return is chased, and a held-up reminder is dropped once
+  the return is neither. Mailing the others uncounted would need the mail's code to open diaries.
 
 ## Rules that must always hold
 Who may see and do what:
@@ -52,6 +57,12 @@ The return:
 - Disabling someone, or making them a clerk, never changes who is listed or what is counted for a
   month that has ended.
 
+Chasing:
+- Only a clerk or an admin can chase, and only about a month that has ended.
+- Nobody is chased twice about one month on one day, however many clerks press the button.
+- Chasing changes no diary, return or figure.
+- Who is chased, the count, the dates and the mail never depend on a diary.
+
 ## Other rules that a user would notice
 - The screens are in English. A diary can be written and searched in any language.
 - Days and months are Japan's, wherever the device is. A year runs from April to March.
@@ -91,7 +102,17 @@ The return:
 - Before a clerk questions someone who is disabled or now a clerk, they're warned that no answer can
   come. They may still send the question.
 - A commissioner is mailed a link when a total is questioned, unless they're disabled or now a
-  clerk. The mail names only the month.
+  clerk. The mail names only the month, and isn't a chase.
+- "Send reminders" asks first, and then chases each serving commissioner whose return for that month
+  is questioned, or is due and not handed in. It skips anyone who has been chased about that month
+  today. The clerk is told how many were chased, or that there was nobody.
+- Each chase sends one mail, which names only the month and links to the return. No reminder is
+  mailed unless the button is pressed.
+- A chase is dated by the press, and not by when its mail goes. The month's list shows each person's
+  last date, which stays once they've handed in. The spreadsheets don't have it.
+- A reminder that's held up is tried until it's sent, even after a restart. It's dropped if by then
+  the return is neither missing nor questioned, or they no longer serve. Those from different days
+  are each sent, so after a long outage they can arrive together.
 - Inviting someone again sends a new link, and replaces their role, district, first month and last
   month with those in the form.
 - A commissioner can hand in a month before their first, though it isn't due.
@@ -122,6 +143,8 @@ The return:
 - The entry form suggests households' names before the diary's, and not their other spellings.
 - The list and a round need no sideways scrolling on a phone. At a tablet's width, the top bar drops
   its icons and the commissioner's name, to fit their five links.
+- On a phone, a due household's row says "Due" once, and its count of unanswered visits is no larger
+  than the date above it.
 - A round has one date, and writes an ordinary entry under each ticked household's name. A second
   round may visit a household again on the same date.
 - A round is refused whole if any entry would be, as by the day's limit, if nothing is ticked, or if
