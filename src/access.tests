@@ -7,6 +7,7 @@ import ../share/households { Household }
 import ../share/rounds { Stop }
 import ../share/totals
 import ./account { joined, signed_in }
+import ./chasing { chase_month }
 import ./diary { correct, entries_of, entry_on, erase, february, no_answer_on, write }
 import ./main { play }
 import ./people { Details, id_of, invited }
@@ -121,7 +122,9 @@ fn try_own_writes(outsiders: [TestClient], row: DiaryEntry) {
 
 // A new account's id would give the secret away if it counted the changes before it.
 fn use_the_office(admin: TestClient, commissioner_id: Str) {
+  _ = chase_month(admin)
   question_month(admin, commissioner_id, :visits)
+  _ = chase_month(admin)
   admin.send(Server.people.invite(:commissioner, "di@example.com", Details { name: "di" }))
   admin.send(Server.people.withdraw(id_of(admin, "di")))
 }
@@ -220,7 +223,7 @@ fn set_up_users(name: Str) -> Customer {
   Customer {
     people: [user],
     staff: [copy admin, copy clerk],
-    staff_only: ["/_calls/people/*", "/_calls/review/*", "/_calls/ward/*"],
+    staff_only: ["/_calls/chasing/*", "/_calls/people/*", "/_calls/review/*", "/_calls/ward/*"],
     refused: [(signed_out, "/_calls/account/me"), (clerk, only_for_admins)],
     leavers: [(leaver, admin.new_call(Server.people.set_disabled(leaver_id, true)))],
   }

@@ -18,6 +18,7 @@ import ./account_mail
 import ./roles
 import ./roles { Role }
 import ./state { Appointment, District, database, State }
+import ./submissions
 
 // If the role went to whoever joined first, a stranger could take over a new server. If no admin
 // can sign in, a new ADMIN_EMAIL adds another, who can then disable the old ones.
@@ -182,6 +183,18 @@ pub fn owes_return(db: State, id: Str, serves: Bool, month: YearMonth) -> Bool {
   first = appointment.first_month else return false
   is_appointed = first <= month <= (appointment.last_month else month)
   is_appointed and (serves or (appointment.left_in is some(left_in) and month < left_in))
+}
+
+// Whether the ward office is waiting for them to hand in a month that has ended, or to answer its
+// question. Their own reminders also have the months whose diary has changed, but those mustn't
+// count here, since a clerk sees who is chased.
+pub fn is_awaited(db: State, member: Member, month: YearMonth) -> Bool {
+  if not access.is_serving(member) { return false }
+  match versions.status_of(submissions.versions_of(db, member.id, month)) {
+    :not_handed_in => owes_return(db, member.id, true, month)
+    :questioned => true
+    else => false
+  }
 }
 
 fn is_serving(tx: Tx, id: Str) -> Bool {

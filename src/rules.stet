@@ -21,11 +21,12 @@ fn dates_entries_truly(before: State, after: State, tx: Tx, reader: Reader) -> B
 
 // So an edit can't hand in a return by itself, or leave a mark where a clerk would see it.
 fn changes_a_diary_alone(before: State, after: State) -> Bool {
-  State { names, appointments, submissions, entries, counted, households } = after
+  State { names, appointments, submissions, chases, entries, counted, households } = after
   if entries.all_changes(before.entries, (_, _, _) => false) { return true }
   names.all_changes(before.names, (_, _, _) => false)
     and appointments.all_changes(before.appointments, (_, _, _) => false)
     and submissions.all_changes(before.submissions, (_, _, _) => false)
+    and chases.all_changes(before.chases, (_, _, _) => false)
     and counted.all_changes(before.counted, (_, _, _) => false)
     and households.all_changes(before.households, (_, _, _) => false)
 }
@@ -40,11 +41,12 @@ fn changes_only_own_watch_list(before: State, after: State, tx: Tx) -> Bool {
 
 // So it changes no entry, and leaves no mark where a clerk would see it.
 fn changes_a_watch_list_alone(before: State, after: State) -> Bool {
-  State { names, appointments, submissions, entries, counted, households } = after
+  State { names, appointments, submissions, chases, entries, counted, households } = after
   if households.all_changes(before.households, (_, _, _) => false) { return true }
   names.all_changes(before.names, (_, _, _) => false)
     and appointments.all_changes(before.appointments, (_, _, _) => false)
     and submissions.all_changes(before.submissions, (_, _, _) => false)
+    and chases.all_changes(before.chases, (_, _, _) => false)
     and entries.all_changes(before.entries, (_, _, _) => false)
     and counted.all_changes(before.counted, (_, _, _) => false)
 }
@@ -149,4 +151,31 @@ fn times_versions_truly(before: State, after: State, tx: Tx) -> Bool {
         if outcome is :decided(decision) { decision.at == tx.now } else { true }
       },
     )
+}
+
+// ## Chasing
+
+fn chases_finished_month(before: State, after: State, tx: Tx) -> Bool {
+  after.chases.all_changes(before.chases, ((_, month), _, _) => {
+    is_by_clerk(tx) and month < calendar.today(tx.now).year_month()
+  })
+}
+
+// A chase's date is never removed, and only moves on to today.
+fn chases_once_a_day(before: State, after: State, tx: Tx) -> Bool {
+  today = calendar.today(tx.now)
+  after.chases.all_changes(before.chases, (_, old_row, new_row) => {
+    new_row?.date == today and if old_row is some(last) { last.date < today } else { true }
+  })
+}
+
+fn changes_chases_alone(before: State, after: State) -> Bool {
+  State { names, appointments, submissions, chases, entries, counted, households } = after
+  if chases.all_changes(before.chases, (_, _, _) => false) { return true }
+  names.all_changes(before.names, (_, _, _) => false)
+    and appointments.all_changes(before.appointments, (_, _, _) => false)
+    and submissions.all_changes(before.submissions, (_, _, _) => false)
+    and entries.all_changes(before.entries, (_, _, _) => false)
+    and counted.all_changes(before.counted, (_, _, _) => false)
+    and households.all_changes(before.households, (_, _, _) => false)
 }

@@ -88,11 +88,15 @@ pub fn counted_totals(entries: [CountedEntry]) -> Totals {
   totals.tally(entries.map(it => it.activity))
 }
 
+// The last time that someone was chased about a month. The date is Japan's.
+pub data Chase { date: Date }
+
 pub type State {
   pub names: store.Table<Text, UserName> = store.Table(),            // by account id
   pub appointments: store.Table<Text, Appointment> = store.Table(),  // by account id
   pub submissions: store.Table<SubmissionKey, Submission, store.InMemory, SubmissionIndexes> =
     store.Table(),
+  pub chases: store.Table<(Text, YearMonth), Chase> = store.Table(),  // by account id and month
 
   // The diaries and their watch lists. Other modules reach these only through diary_rows.stet.
   entries: store.Table<EntryKey, Private<SavedEntry>, store.InMemory, EntryIndexes> = store.Table(),
@@ -123,7 +127,16 @@ pub State is saved_state.Stored {
   // This runs after every change, whichever mutation or job made it. If a rule is broken, nothing
   // is saved. state.tests breaks each one on purpose.
   fn rules(before: State, after: State, edit tx: Tx) {
-    State { names, appointments, entries: _, submissions: _, counted: _, households: _ } = after
+    State {
+      names,
+      appointments,
+      entries: _,
+      submissions: _,
+      chases: _,
+      counted: _,
+      households: _,
+    } = after
+
     reader = private_rows.read_as(tx.user_id)
 
     // Clerks read the names, so a call that can open a diary mustn't be able to write one.
@@ -212,6 +225,21 @@ pub State is saved_state.Stored {
       times_versions_truly(before, after, tx),
     )
     proved require timed
+
+    by_clerk = tx.keeps_rule(
+      "only a clerk chases a month, once it's over",
+      chases_finished_month(before, after, tx),
+    )
+    proved require by_clerk
+
+    once_a_day = tx.keeps_rule(
+      "nobody is chased twice about one month on one day",
+      chases_once_a_day(before, after, tx),
+    )
+    proved require once_a_day
+
+    chase_alone = tx.keeps_rule("chasing changes nothing else", changes_chases_alone(before, after))
+    proved require chase_alone
 
     // The tests that break a rule on purpose skip this.
     if not tx.skips_proof {

@@ -249,6 +249,42 @@ test "a version and its decision have the time when they were made" {
   }) == rule
 }
 
+fn chase_ann(edit db: State, date: Str, month: YearMonth = january) {
+  db.chases.put(("ann", month), Chase { date: Date.parse(date) else never })
+}
+
+test "only a clerk chases a month, once it's over" {
+  rule = "only a clerk chases a month, once it's over"
+  expect broken_by("cy", :clerk, db => chase_ann(edit db, "2027-03-01", february)) == ""
+  expect broken_by("cy", :clerk, db => chase_ann(edit db, "2027-03-01", march)) == rule
+  expect broken_by(each("ann", "bo"), db => chase_ann(edit db, "2027-03-01")) == rule
+}
+
+test "a chase's date only moves on to today" {
+  rule = "nobody is chased twice about one month on one day"
+  var chased = sample_state()
+  chase_ann(edit chased, "2027-02-27")
+  expect broken_by("cy", :clerk, chased, db => chase_ann(edit db, "2027-03-01")) == ""
+  expect broken_by("cy", :clerk, chased, db => chase_ann(edit db, each("2027-02-28", "2027-03-02")))
+    == rule
+  expect broken_by("cy", :clerk, chased, db => db.chases.remove(("ann", january))) == rule
+
+  chase_ann(edit chased, "2027-03-02")
+  expect broken_by("cy", :clerk, chased, db => chase_ann(edit db, "2027-03-01")) == rule
+}
+
+test "chasing changes nothing else" {
+  other_change = each("return", "name", "appointment")
+  expect broken_by("cy", :clerk, db => {
+    chase_ann(edit db, "2027-03-01")
+    match other_change {
+      "return" => accept_as(edit db, "cy")
+      "name" => db.names.put("ann", "Ann (late)")
+      else => db.appointments.put("ann", Appointment {})
+    }
+  }) == "chasing changes nothing else"
+}
+
 // As a start does, this compares the rows with an empty State.
 fn would_start_on(rows: State) -> Bool { lists_the_latest_entries(State {}, rows) }
 

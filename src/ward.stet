@@ -1,7 +1,7 @@
 // The whole ward's returns, for its clerks.
 part ward_proofs
 
-import time { YearMonth }
+import time { Date, YearMonth }
 import server/backend { Now, Staff }
 import server/members { Member, Members }
 import ../share/calendar { FiscalYear }
@@ -20,6 +20,7 @@ pub data Standing {
   status: Status,
   latest: Totals?,
   accepted: Totals?,
+  chased_on: Date?,
 }
 
 pub data Waiting { commissioner_id: Text, month: YearMonth }
@@ -188,6 +189,7 @@ fn standings_in(db: State, everyone: [Member], month: YearMonth) -> List<Standin
       status: versions.status_of(handed_in),
       latest: handed_in.last()?.totals,
       accepted: versions.accepted_totals(handed_in),
+      chased_on: db.chases.get((member.id, month))?.date,
     })
   }
 
