@@ -15,6 +15,8 @@ limits src/main.stet
   // Nor may other code reach a diary by making one of those calls.
   only src/routes may use src/diary.stet, src/progress.stet, src/returns.stet, src/watch_list.stet
   only src/privacy may use src/state.State.with_diaries_of
+  // No reminder is mailed unless a clerk chases.
+  only src/chasing may use src/chase_mail.queue
   // So that the rules in src/state.stet are proved of every change.
   nobody may use saved_state.Tx.skip_proof
 

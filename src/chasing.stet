@@ -5,6 +5,7 @@ import server/backend { Staff, Tx }
 import server/members { Member }
 import ../share/calendar
 import ../share/versions { ReturnMonth }
+import ./chase_mail
 import ./people
 import ./state { Chase, State }
 
@@ -13,7 +14,10 @@ export mutation chase(_: Staff, edit db: State, edit tx: Tx, month: ReturnMonth)
   today = calendar.today(tx.now)
   if month >= today.year_month() { fail calls.invalid("A month can be chased once it's over.") }
   chosen = tx.members.list().items.filter(it => is_to_be_chased(db, it, month, today))
-  for member in chosen { db.chases.put((member.id, month), Chase { date: today }) }
+  for member in chosen {
+    db.chases.put((member.id, month), Chase { date: today })
+    chase_mail.queue(edit tx, member.id, month)
+  }
 
   chosen.size
 }

@@ -1,5 +1,6 @@
-import server/scenarios { TestClient, anonymous, move_clock }
+import server/scenarios { TestClient, anonymous, checkpoint, move_clock, wait }
 import ./account { signed_in }
+import ./chase_mail { mails, reminded }
 import ./diary { entries_of, entry_on, february, january, march, write }
 import ./main { play }
 import ./people { Details, edit_details, id_of, invited }
@@ -21,6 +22,7 @@ pub fn open_ward() -> TestClient {
 
   question_month(clerk, id_of(clerk, "ben"), :visits)
   accept_month(clerk, id_of(clerk, "dai"))
+  wait(2s)  // for the question's mail
   clerk
 }
 
@@ -111,7 +113,9 @@ test "nobody is chased who doesn't serve, or doesn't owe the month" with scenari
     edit_details(clerk, fumi_id, it => { it.last_month = january })
     expect clerk.send(Server.ward.month(february)).standings.map(it => Text(it.name))
       == ["ann", "ben", "cho", "dai"]
-    expect chase_month(clerk) == 0 and chased(clerk) == []
+    wait(2s)  // for Emi's invitation
+    since = checkpoint()
+    expect chase_month(clerk) == 0 and chased(clerk) == [] and mails(since) == []
   })
 }
 
@@ -133,6 +137,8 @@ test "someone whose only reminder is to correct a return isn't chased" with scen
       expect commissioner.send(Server.progress.to_do()).map(it => it.month) == [february]
     }
 
+    since = checkpoint()
     expect chase_month(clerk) == 2 and chased(clerk) == ann_and_ben
+    expect mails(since) == reminded(["ann", "ben"])
   })
 }

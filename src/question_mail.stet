@@ -5,10 +5,10 @@ import smtp
 import time { YearMonth }
 import server/backend { Tx }
 import server/jobs
-import server/mail
 import ../share/versions
 import ./access
 import ./mail_settings { Mailer }
+import ./return_mail
 import ./state { database }
 import ./submissions
 
@@ -42,16 +42,15 @@ pub fn send_all() {
 fn send(mailer: Mailer, site_url: Href, notice: Notice) {
   month = YearMonth { year: notice.year, month: notice.month }
   address = address_to_tell(notice.commissioner_id, month) else return
-  title = "{time.month_names[month.month - 1]} {month.year}"
-  link: Href = "{site_url}/returns/{month}"
-  message = smtp.Mail {
-    sender: smtp.Mailbox { name: "", address: mailer.sender },
-    to: [smtp.Mailbox { name: "", address }],
-    subject: "A question about your return for {title}",
-    text: "{link}\n\nThe ward office has a question about one of your totals for {title}. Open that link to see it.\n",
-  }
-
-  with mail.Transport = mailer.relay { jobs.require_sent(mail.try_send("", message)) }
+  title = return_mail.month_title(month)
+  return_mail.send(
+    mailer,
+    site_url,
+    address,
+    month,
+    "A question about your return for {title}",
+    "The ward office has a question about one of your totals for {title}. Open that link to see it.",
+  )
 }
 
 fn address_to_tell(commissioner_id: Str, month: YearMonth) -> smtp.Address? {
