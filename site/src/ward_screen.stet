@@ -1,9 +1,13 @@
 // The clerk's desk: where each commissioner's return stands for one month.
 import fields
 import icons { Icon }
-import time { YearMonth }
+import locale
+import time { Date, YearMonth }
 import extra/data_table { DataTable, FilterOption }
+import widgets/dialog
+import widgets/toasts
 import ../../share/versions { ReturnMonth, Status }
+import ../../src/chasing
 import ../../src/ward { Standing, Waiting }
 import ./dates { MonthStepper, month_title }
 import ./figures { MainTotals, TopicBars }
@@ -23,6 +27,7 @@ pub data StandingRow {
   visits: Int?,
   consultations: Int?,
   active_days: Int?,
+  chased_on: Date?,
 }
 
 pub StandingRow is fields.Fields
@@ -37,6 +42,7 @@ fn row_for(standing: Standing) -> StandingRow {
     visits: standing.latest?.on(:visits),
     consultations: standing.latest?.on(:consultations),
     active_days: standing.latest?.on(:active_days),
+    chased_on: standing.chased_on,
   }
 }
 
@@ -57,6 +63,11 @@ view WardScreen(month: ReturnMonth? = none) at "/ward" in Shell {
         <h1>"Returns for {month_title(@shown.month)}"</h1>
         <p>"You see only the totals that commissioners hand in."</p>
       </hgroup>
+      if @shown.month < @shown.this_month {
+        <button on.click={await chase(@shown.month)}>
+          <Icon name={icons.mail}/>"Send reminders"
+        </button>
+      }
       if @queue.first_where(it => it.month == @shown.month) is some(next) {
         <a class="button primary" href="/ward/{next.month}/{next.commissioner_id}">
           <Icon name={icons.inbox}/>"Start reviewing"
@@ -94,6 +105,18 @@ view WardScreen(month: ReturnMonth? = none) at "/ward" in Shell {
       </section>
     }
   </main>
+}
+
+fn chase(month: ReturnMonth) {
+  is_sure = await dialog.confirm(
+    "Send reminders for {month_title(month)}?",
+    detail: "Each serving commissioner whose return is missing or questioned will get a mail, unless they've already been chased about it today.",
+    accept: "Send the reminders",
+  )
+  if not is_sure { return }
+  count = await Server.chasing.chase(month)
+  if count == 0 { return toasts.show("There was nobody to chase.") }
+  toasts.show("{count.with_noun("commissioner was", "commissioners were")} chased.", kind: :success)
 }
 
 view OtherMonths(queue: [Waiting]) {
@@ -138,6 +161,7 @@ view Standings(standings: [Standing], month: YearMonth) {
     data_table.column("visits", "Visits"),
     data_table.column("consultations", "Consultations"),
     data_table.column("active_days", "Active days"),
+    data_table.column("chased_on", "Last chased", searchable: false),
   ]
   live table =
     data_table.table(standings.map(row_for), row => row.id, @columns, default_sort: "name")
@@ -151,6 +175,7 @@ view Standings(standings: [Standing], month: YearMonth) {
             <StatusBadge status={row.status}/>
             if row.is_correction { " " <small class="muted">"correction"</small> }
           }
+          "chased_on" => if row.chased_on is some(date) { "{locale.date(date)}" }
           else => "{@table.cell_text(row, field)}"
         }
       }

@@ -4,11 +4,13 @@
 //
 // For February, Ann has handed in nothing, Ben's one visit is questioned, Cho's zeros are waiting
 // and Dai's are accepted. Kei is a clerk, and Ann has Mori on her watch list.
-import test_tabs
-import server/scenarios
+import test_tabs { css }
+import server/scenarios { checkpoint }
 import ../account { signed_in }
+import ../chase_mail { mails, reminded }
 import ../last_seen { standings_of }
 import ../main { play }
+import ./send_reminders { dates_on, send_reminders }
 import ./ward_screen { rows_of }
 
 const data_folder: [(Str, [u8])] = [
@@ -29,5 +31,21 @@ test "the ward's month and a watch list are as the last release left them"
     expect rows_of(signed_in("kei").open_tab("/ward"))
       == ["ann Not handed in", "ben Questioned 1 0 1", "cho Waiting 0 0 0", "dai Accepted 0 0 0"]
     expect standings_of(signed_in("ann")) == ["Mori - - 0"]
+  })
+}
+
+test "nobody has been chased, and a clerk can chase and read the dates on a phone"
+    with scenarios, test_tabs {
+  play(files: data_folder, () => {
+    (tab, since) = (signed_in("kei").open_tab("/ward"), checkpoint())
+    tab.resize(390, 800)
+    expect dates_on(tab) == []
+    expect send_reminders(tab) == "2 commissioners were chased."
+    expect mails(since) == reminded(["ann", "ben"])
+    expect dates_on(tab) == ["Mar 1, 2027", "Mar 1, 2027"]
+    expect not tab.overflows_horizontally(css("html, main > header, .card, .card table, .card td"))
+    for box in tab.bounding_boxes(css("main > header > *, [data-label='Last chased']")) {
+      expect 0.0 <= box.x and box.x + box.width <= 390.0
+    }
   })
 }

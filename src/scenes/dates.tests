@@ -2,12 +2,14 @@
 import test_tabs { BrowserTab, css, open_blank_tab }
 import server/scenarios { move_clock, wait }
 import ../account { joined, sign_in_by_form, signed_in }
+import ../chasing { open_ward }
 import ../diary { entry_on, write }
 import ../main { play }
 import ../people { invited }
 import ../returns { hand_in_month }
 import ../review { accept_month, question_month }
 import ../watch_list { watch }
+import ./send_reminders { dates_on, send_reminders }
 
 // It tries a device that's behind Japan, and one that's ahead of it.
 fn tab_abroad(name: Str, address: Str) -> BrowserTab {
@@ -96,5 +98,20 @@ test "a household falls due at midnight in Japan, on a screen that's left open"
     expect tab.texts(css(marker)) == []
     wait(1m + 5s)
     expect tab.texts(css(marker)) == [words]
+  })
+}
+
+test "a chase has Japan's date, and another can follow at midnight there"
+    with scenarios, test_tabs {
+  play(() => {
+    _ = open_ward()
+    move_clock(13h + 59m)
+    tab = tab_abroad("kei", "/ward")
+    for date in ["Mar 1, 2027", "Mar 2, 2027"] {
+      expect send_reminders(tab) == "2 commissioners were chased."
+      expect dates_on(tab) == [date, date, "", ""]
+      expect send_reminders(tab) == "There was nobody to chase."
+      move_clock(1m)
+    }
   })
 }
