@@ -83,6 +83,11 @@ main > nav a, .private { display: flex; gap: .35rem; align-items: center }
 .badge.due { background: var(--seal); font-size: .9rem; font-weight: 600; color: var(--card) }
 .spelling { display: grid; grid-template-columns: minmax(0, 1fr) auto; gap: .25rem; align-items: end }
 
+/* On a phone each row is a card, whose type is smaller than the look's <small>. */
+@media (max-width: 48rem) {
+  .households small { font-size: inherit }
+}
+
 /* A round */
 .round { width: 34rem; padding-bottom: 0; scroll-padding-bottom: 5rem }
 .round footer { position: sticky; bottom: 0; align-items: center; padding-bottom: 1rem; background: var(--card) }

@@ -105,10 +105,15 @@ view LastSeen(row: Watched) {
 
 view DueDate(row: Watched, today: Date) {
   match row.due {
-    none => <span class="badge due">"Due now"</span>
-    some(date) if row.is_due(today) => <span class="badge due">"Due {locale.date(date)}"</span>
+    none => <DueBadge when="now"/>
+    some(date) if row.is_due(today) => <DueBadge when={locale.date(date)}/>
     some(date) => "{locale.date(date)}"
   }
+}
+
+// On a phone, the column's heading is already beside the badge.
+view DueBadge(when: Str) {
+  <span class="badge due"><span><span class="wide-only">"Due "</span>{when}</span></span>
 }
 
 view HouseholdButtons(row: ListedHousehold, on.edit) {

@@ -4,11 +4,12 @@ import time { YearMonth }
 import server/scenarios
 import ../../share/activity { Topic }
 import ../account { signed_in }
-import ../diary { entry_on, write }
+import ../diary { entry_on, no_answer_on, write }
 import ../main { play }
 import ../people { appointed }
 import ../returns { hand_in_month }
 import ../review { accept_month, question_month }
+import ../watch_list { watch }
 import ./return_screen { sheet_of }
 
 // Nothing in the sheet is cut short or has to be scrolled to.
@@ -118,6 +119,28 @@ test "a commissioner's links and Sign out fit at any width" with scenarios, test
     for width in [360, 390, 600, 700, 720, 740, 768, 769, 820, 900, 1024, 1057, 1280] {
       tab.resize(width, 800)
       expect not tab.overflows_horizontally(css("html, .shell > header, .shell nav"))
+    }
+  })
+}
+
+test "on a phone, a due household says Due once, and its count is no larger than its date"
+    with scenarios, test_tabs {
+  play(() => {
+    (ann, _) = appointed("ann")
+    for name in ["Ueda", "Mori", "Abe"] { watch(ann, name, 7) }
+    write(ann, no_answer_on("2027-02-03", "Ueda"))
+    write(ann, entry_on("2027-02-03", who: "Mori"))
+    write(ann, entry_on("2027-02-28", who: "Abe"))
+    tab = ann.open_tab("/watch")
+    tab.resize(769, 800)
+    expect tab.texts(css(".due")) == ["Due now", "Due Feb 10, 2027"]
+
+    // A card draws each cell's `data-label` before it. Both lines' heights go by their type's size.
+    for width in [768, 390] {
+      tab.resize(width, 800)
+      expect tab.texts(css("td[data-label=Due]")) == ["now", "Feb 10, 2027", "Mar 7, 2027"]
+      expect tab.bounding_box(css("small", text: "1 unanswered")).height
+        <= tab.bounding_box(css(".two-lines span", text: "Never seen")).height
     }
   })
 }
