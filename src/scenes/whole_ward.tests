@@ -1,13 +1,15 @@
 // Plays generated steps on the server and on plain lists, and compares all that each person is then
 // sent. The proofs would pass a server that refused everything, and this wouldn't.
 import time { YearMonth }
-import server/scenarios { TestClient, kill, start }
+import server/scenarios { TestClient, checkpoint, kill, move_clock, start, wait }
 import ../../share/activity { Activity, Kind, Topic }
 import ../../share/entries { DiaryEntry, Entry }
 import ../../share/totals { Line, Totals }
 import ../../share/traces
 import ../../share/versions { Status }
 import ../account { signed_in }
+import ../chase_mail { mails, reminded }
+import ../chasing { chase_month, chased }
 import ../diary { correct, entries_of, entry_on, erase, february, january, write }
 import ../main { play }
 import ../people { appointed }
@@ -45,6 +47,7 @@ type Step =
   | delete_oldest
   | hand_in(Month)
   | decide(Month, is_accepted: Bool)
+  | chase(Month, is_next_day: Bool)
   | crash
 
 type Steps = List<(Person, Step)> where it.size <= 10
@@ -54,7 +57,9 @@ type Steps = List<(Person, Step)> where it.size <= 10
 // Each line of a diary has a name of its own.
 data Jotting { name: Text, day: Day, deed: Deed }
 data Sheet { month: Month, jottings: List<Jotting>, status: Status, was_questioned: Bool = false }
-data Desk { diary: List<Jotting> = [], sheets: List<Sheet> = [] }
+
+// `chases` has a month, and the day of March on which it was chased.
+data Desk { diary: List<Jotting> = [], sheets: List<Sheet> = [], chases: List<(Month, Int)> = [] }
 
 fn Desk.written_in(self, month: Month) -> List<Jotting> {
   @diary.filter(it => it.day.name.starts_with(month.name))
@@ -91,6 +96,14 @@ fn Desk.reminders(self) -> List<(Month, Status)> {
   asked + changed + missing
 }
 
+// Returns whether they're chased. A reminder that comes from their diary isn't the clerk's to know.
+fn Desk.chase(edit self, month: Month, day: Int) -> Bool {
+  has_reminder = [Status.questioned, :not_handed_in].any(it => @reminders().has((month, it)))
+  if not has_reminder or @chases.has((month, day)) { return false }
+  @chases.push((month, day))
+  true
+}
+
 // Takes a step, and returns whether it's allowed.
 fn Desk.take_step(edit self, step: Step, name: Str) -> Bool {
   match step {
@@ -120,7 +133,7 @@ fn Desk.take_step(edit self, step: Step, name: Str) -> Bool {
       @sheets[at].status = if is_accepted { :accepted } else { :questioned }
       if not is_accepted { @sheets[at].was_questioned = true }
     }
-    :crash => {}
+    :chase(_, _) | :crash => {}
   }
 
   true
@@ -160,6 +173,7 @@ fn send_step(commissioner: TestClient, id: Str, clerk: TestClient, step: Step, n
       :hand_in(month) => hand_in_month(commissioner, month.real())
       :decide(month, true) => accept_month(clerk, id, month.real())
       :decide(month, false) => question_month(clerk, id, :visits, month.real())
+      :chase(_, _) => panic("a chase isn't one commissioner's step")
       :crash => {
         kill()
         start([])
@@ -171,6 +185,26 @@ fn send_step(commissioner: TestClient, id: Str, clerk: TestClient, step: Step, n
   }
 
   true
+}
+
+fn check_chase(edit desks: [Desk], clerk: TestClient, month: Month, day: Int) {
+  var names = List<Text>()
+  for person in Person.all {
+    if desks[Int(person)].chase(month, day) { names.push(person.name) }
+  }
+
+  wait(2s)  // for any question's mail
+  since = checkpoint()
+  expect chase_month(clerk, month.real()) == names.size
+  expect mails(since)
+    == reminded(names, if month is :jan { "January 2027" } else { "February 2027" })
+}
+
+fn last_chased(desks: [Desk], month: Month) -> List<Text> {
+  Person.all.filter_map(person => {
+    (_, day) = try desks[Int(person)].chases.last_where(it => it.0 == month)
+    "{person.name} 2027-03-{day.zero_pad(2)}"
+  })
 }
 
 fn check_return(commissioner: TestClient, desk: Desk, month: Month) {
@@ -228,8 +262,18 @@ test "the server agrees with diaries and returns that are kept on paper" (steps:
   set_time_limit(5m)
   play(() => {
     (people, clerk) = ([appointed("ann"), appointed("bo")], signed_in("admin"))
-    var desks = [Desk {}, Desk {}]
+    var desks = [Desk {}, Desk {}], day = 1
     for number, (person, step) in opening + steps {
+      if step is :chase(month, is_next_day) {
+        if is_next_day {
+          move_clock(24h)
+          day += 1
+        }
+
+        check_chase(edit desks, clerk, month, day)
+        continue
+      }
+
       ((commissioner, id), name) = (people[Int(person)], "Resident {number}")
       is_allowed = desks[Int(person)].take_step(step, name)
       expect send_step(commissioner, id, clerk, step, name) == is_allowed
@@ -239,6 +283,7 @@ test "the server agrees with diaries and returns that are kept on paper" (steps:
       for i in 0..2 { check_return(people[i].0, desks[i], month) }
       expect read_off(clerk.send(Server.ward.month(month.real())).totals)
         == accepted_figures(desks, [month])
+      expect chased(clerk, month.real()) == last_chased(desks, month)
     }
 
     for i in 0..2 {
