@@ -189,6 +189,20 @@ pub fn owes_return(db: State, id: Str, serves: Bool, month: YearMonth) -> Bool {
 // question. Their own reminders also have the months whose diary has changed, but those mustn't
 // count here, since a clerk sees who is chased.
 pub fn is_awaited(db: State, member: Member, month: YearMonth) -> Bool {
+  // Nobody is troubled who can't answer, or whose return is with the ward office.
+  claim if result {
+    member.role == Role.commissioner.rank() and not member.disabled and not member.invited
+  }
+
+  claim every number: Int {
+    if result and db.submissions.row((member.id, month, number)) is some(version) {
+      (version.outcome is :decided(decision) and decision.verdict is :questioned(_))
+        or any later: Int {
+          later > number and db.submissions.row((member.id, month, later)) is not none
+        }
+    }
+  }
+
   if not access.is_serving(member) { return false }
   match versions.status_of(submissions.versions_of(db, member.id, month)) {
     :not_handed_in => owes_return(db, member.id, true, month)

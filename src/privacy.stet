@@ -7,6 +7,7 @@ import ../share/calendar { FiscalYear }
 import ../share/totals { Line }
 import ../share/versions { Message, ReturnMonth }
 import ./account
+import ./chasing
 import ./people { Details }
 import ./review { Case }
 import ./roles { Role }
@@ -64,6 +65,7 @@ fn reply<T, E>(call: fn() -> T fails E) -> Reply<T, E> {
 pub type Mutation =
   | accept(Seen<Case>)
   | question(Seen<Case>, Line, Message)
+  | chase(ReturnMonth)
   | update(id: Text, change: Edit<Details>)
   | withdraw(id: Text)
   | set_role(id: Text, role: Role)
@@ -84,6 +86,8 @@ pub fn no_mutation_depends_on_a_diary(
       worlds,
       (db, tx) => review.question(staff, edit db, edit tx, seen, line, message),
     )
+    :chase(month) =>
+      changes_alike(worlds, (db, tx) => chasing.chase(staff, edit db, edit tx, month))
     :update(id, change) =>
       changes_alike(worlds, (db, tx) => people.update(staff, edit db, edit tx, id, change))
     :withdraw(id) => changes_alike(worlds, (db, tx) => people.withdraw(staff, edit db, edit tx, id))
