@@ -105,7 +105,8 @@ Chasing:
   clerk. The mail names only the month, and isn't a chase.
 - "Send reminders" asks first, and then chases each serving commissioner whose return for that month
   is questioned, or is due and not handed in. It skips anyone who has been chased about that month
-  today. The clerk is told how many were chased, or that there was nobody.
+  today, or on a later date if the clock has been set back. The clerk is told how many were chased,
+  or that there was nobody.
 - Each chase sends one mail, which names only the month and links to the return. No reminder is
   mailed unless the button is pressed.
 - A chase is dated by the press, and not by when its mail goes. The month's list shows each person's

@@ -1,6 +1,6 @@
 # Diary and Return
 
-A web app for a Japanese ward's volunteer welfare commissioners. Each keeps a private diary of visits and consultations, and the app works out their monthly return. A ward clerk sees only the totals that are handed in, and accepts them or questions one. The commissioner then sees the entries behind that total, corrects them, and hands in again. Until they do, a clerk can accept the return after all. Clerks also get the ward's figures by month and year, as a screen or a spreadsheet.
+A web app for a Japanese ward's volunteer welfare commissioners. Each keeps a private diary of visits and consultations, and the app works out their monthly return. A ward clerk sees only the totals that are handed in, and accepts them or questions one. The commissioner then sees the entries behind that total, corrects them, and hands in again. Until they do, a clerk can accept the return after all. Clerks also get the ward's figures by month and year, as a screen or a spreadsheet. Once a month has ended, a clerk can chase its missing and questioned returns by mail.
 
 A commissioner also keeps a private watch list of households, which shows who is due a visit. From it they write a whole round at once, and mark the calls that nobody answered. NOTES.md has the rules, and the open questions.
 
@@ -25,6 +25,8 @@ For every change that the server can make (src/rules.stet). These are also check
 - Handing in again never leaves the version before it waiting.
 - A version and its decisions are saved with the time when they were made.
 - Only a clerk sets an appointment or someone else's name, or changes a name once it's set.
+- Only a clerk chases a month, and only once it's over in Japan. A chase's date is never removed, and only moves forward to that day's.
+- Chasing changes nothing else, so it never touches a diary or a return.
 
 For writing in a diary (src/diary.stet):
 - Adding or editing saves the entry word for word as the page sent it, and deleting removes the one that the page sent as seen. None of them touches another entry.
@@ -58,6 +60,12 @@ For the entries behind a total (src/returns_proofs.stet):
 For reminders (src/progress.stet):
 - A commissioner is sent a reminder for each handed-in month whose diary totals differ from its latest version's. Its wording and place in the list, and that it goes once they agree, are only tested.
 
+For chasing (src/chasing.stet, src/people.stet):
+- A clerk's chase is refused just when its month isn't over.
+- Each account that it picks gets today's date and one queued reminder about that month, and nobody else gets either. The count that's sent back is how many it picked.
+- It never picks someone who has today's date for that month, who doesn't serve, or whose latest version is waiting or accepted.
+- That it picks everyone whose own reminders show a missing or questioned return, and nobody who doesn't owe the month, is only tested. So are the dates in the list, and sending the mail. That Stet lists each account once is taken on trust.
+
 For the ward's figures (src/ward.stet):
 - Each figure for a month adds up every account's latest accepted version, once, and nothing else.
 - A year's figures add up those of each month from April to March that has ended, once. Its rows have their months' figures, and add up to the year's.
@@ -69,7 +77,7 @@ For the ward's figures (src/ward.stet):
 For privacy (src/privacy.stet, src/access.stet):
 - A clerk or an admin can't get a Reader, and a commissioner gets only their own. Apart from the store's rules and its check at a start, no code can look inside a diary or a watch list without one.
 - What a clerk is sent for a return, the queue, the ward's month and year, the list of people and their own account would be the same whatever the diaries and watch lists held. That includes refusals. Whether someone can answer a question is read from their account alone.
-- So would the answer and what's saved when they accept, question, edit someone's details, withdraw an invitation, set a role or disable someone.
+- So would the answer and what's saved when they accept, question, chase, edit someone's details, withdraw an invitation, set a role or disable someone.
 - These take the saved returns and names as given. The rules above limit what a commissioner's calls put there, but what else those calls might send or log is only tested.
 - Inviting has no such proof, and nor do signing in, passwords and mail. The compiler keeps their code from reaching a diary at all (below). Nothing covers how long a reply takes.
 
@@ -78,6 +86,7 @@ The proofs take Stet's store and sign-in on trust. They cover calls that return,
 ## What the compiler checks
 These hold for code that's added later too (package.stet, src/main.stet, site/src/app.stet):
 - Only the state module can name the tables of the diaries and watch lists, even to count their keys. Only the files with a commissioner's calls, and the privacy proofs, can call its functions. On the server, only the router can call into the files with a commissioner's calls.
+- Only src/chasing.stet can queue a reminder's mail.
 - Only share/calendar.stet asks for the date in UTC, and the page doesn't use the usual calls for the device's date. That `calendar.today` gives Japan's date is proved.
 - Only site/src/form_dialog.stet draws Stet's dialog for a form. That it asks before losing what was typed is only tested.
 - No handler on the page uses `Storage`. That doesn't cover the typing that a page keeps by itself.
@@ -85,12 +94,12 @@ These hold for code that's added later too (package.stet, src/main.stet, site/sr
 ## What's only tested
 - All that the page shows. The scenes in src/scenes/ compare its figures with ones worked out by hand, and its dates with Japan's at midnight there, on devices in other zones.
 - That no name or figure on a return is cut off, at widths from 360 to 1280 px in Chromium.
-- That the watch list and a round of 30 fit at 390 px, with a name of 100 characters.
+- That the watch list and a round of 30 fit at 390 px, with a name of 100 characters, and that a clerk can chase and read the dates at that width.
 - That a printed return shows no entry, even with a dialog open.
 - That what's typed in an entry, a household, a round or a search isn't stored on the device, and that a sign-out leaves no name there. The layout does that for every field on a commissioner's screens.
 - That no reply gives one commissioner's diary, watch list or returns away to another, or to a visitor. src/access.tests calls the routes in two worlds where those differ, and compares the replies.
 - That allowed changes do get saved. src/scenes/whole_ward.tests and paper_list.tests compare the server with plain models, on generated steps.
-- That an earlier release's data opens with its counted entries and its question. src/scenes/earlier_data.tests starts the server on test/earlier_data/, which that release wrote. src/scenes/data_before_watch_list.tests does the same for the last release without a watch list.
+- That an earlier release's data opens with its counted entries and its question. src/scenes/earlier_data.tests starts the server on test/earlier_data/, which that release wrote. data_before_watch_list.tests and data_before_chasing.tests do the same for the last releases without those.
 - What happens with an out-of-date screen, people acting at once, a lost reply or a crash.
 - Accounts, the other reminders, a commissioner's own year, the limit on a day's entries, search, mail and spreadsheets.
 
@@ -98,7 +107,7 @@ A diary is private from the app's other users, and not from whoever runs it. The
 
 ## Finding your way
 - share/ has the kinds, topics and counting, and the choice of a total's entries, which the server and the page both use.
-- src/ is the server. Start with state.stet, its parts rules.stet and diary_rows.stet, and access.stet. diary, watch_list, returns and progress are a commissioner's calls, and review, ward and people are a clerk's.
+- src/ is the server. Start with state.stet, its parts rules.stet and diary_rows.stet, and access.stet. diary, watch_list, returns and progress are a commissioner's calls, and review, ward, chasing and people are a clerk's.
 - site/src/ is the page, with a file for each screen.
 
 The page uses Stet's look, data tables, dialogs, menus, toasts, tooltips and combobox. The calendar and the bars are drawn by hand, since there's no part for them. Topics and totals are chosen from plain selects and not a combobox, since the lists are short and fixed. A return's sheet doesn't use the data table's cards on a phone, since its versions have to stay side by side. A household's other spellings are plain fields and not the combobox's MultiSelect, which would split "Sato, Jiro" at its comma into two names that match other people. A round is a plain list and not a data table with ticks, since each ticked row opens into fields of one form. extra/panes and extra/diff_view were left too: a return's two columns have to stack on a phone, and its versions differ in numbers and not in text.
@@ -111,4 +120,4 @@ For a hosting service, run `stet release --verify --target x86_64-linux-gnu` and
 - STET_BEHIND_PROXY=https says that a proxy in front of it handles TLS. With no proxy, as on a local network, set it to `none`. Passwords and cookies then travel unencrypted.
 - DATA is the folder that it saves in, which has to be on a disk that lasts. After the first start, set DATA_THERE=1, so that it won't start empty if that disk is missing. Back it up with `out/backup --from FOLDER --to NEW_FOLDER`, and never with cp.
 - ADMIN_EMAIL and ADMIN_PASSWORD add an admin. Use an address that's yours, since its mail can reset the password. If no admin can sign in, a new address adds another.
-- SMTP is the mail relay's HOST:PORT, and SMTP_LOGIN is user:password@HOST if it needs a login. MAIL_FROM is the sender's address, and SITE_URL is where a mail's links lead. Without them, nobody can be invited. To try the built server, SMTP=log prints each mail instead.
+- SMTP is the mail relay's HOST:PORT, and SMTP_LOGIN is user:password@HOST if it needs a login. MAIL_FROM is the sender's address, and SITE_URL is where a mail's links lead. Without them, nobody can be invited, and reminders wait until they're set. A reminder that the relay refuses is tried again for as long as it's wanted. One can arrive twice if the server is killed just as the relay takes it. To try the built server, SMTP=log prints each mail instead.
