@@ -132,7 +132,18 @@ export mutation add_round(edit db: State, edit tx: Tx, round: Round) {
     }
 
     saved = SavedEntry { entry: stop.entry_on(round.date), written_at: tx.now }
-    db.insert_entry(reader, tx.new_id(), saved)
+    new_id = tx.new_id()
+    spec earlier = db
+    db.insert_entry(reader, new_id, saved)
+
+    // This stop has its entry, and the earlier stops keep theirs.
+    prove db.has_new_entry(earlier, tx.user_id, new_id, saved.entry)
+    prove db.has_new_entry(old db, tx.user_id, new_id, saved.entry)
+    prove every id: Text, entry: Entry {
+      if earlier.has_new_entry(old db, tx.user_id, id, entry) {
+        db.has_new_entry(old db, tx.user_id, id, entry)
+      }
+    }
   }
 }
 
