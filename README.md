@@ -13,7 +13,9 @@ Open http://127.0.0.1:8081, sign in, and invite a commissioner under People. Wit
 `stet prove` checks the proofs, and `stet test --scripts` runs the tests. These need Node 22.15 or later, and some need Chromium.
 
 ## What's proved
-For every change that the server can make (src/rules.stet). These are also checked as each change is saved.
+The proofs are about the server. That the page draws what it's sent, and sends what it showed, is only tested. Here "a clerk" includes an admin, and each handing in of a month makes a new "version" of its return.
+
+For every change that the server can make, which is also checked as it's saved (src/rules.stet):
 - Only its commissioner changes a diary, and no entry is dated after today in Japan.
 - A change to a diary changes nothing else, so it never touches a return.
 - Only its commissioner changes a watch list, and that changes nothing else, so it never touches an entry.
@@ -30,58 +32,63 @@ For every change that the server can make (src/rules.stet). These are also check
 
 For writing in a diary (src/diary.stet):
 - Adding or editing saves the entry word for word as the page sent it, and deleting removes the one that the page sent as seen. None of them touches another entry.
-- Adding makes one more entry, deleting makes one fewer, and editing never makes a second copy. What's said here of deleting and of copies rests on the fact in src/valid.stet (below).
+- Adding makes one more entry, deleting makes one fewer, and editing never makes a second copy.
 
 For a round (src/diary.stet, share/rounds.stet):
 - A round that's saved adds as many entries as the page sent ticks. Each tick has a new entry with the round's date, and its own name, note, topic and mark. No earlier entry changes, and a round that's refused changes nothing.
 - It's saved only if each of those households is still on the caller's list, under that name.
-- That the page sends what was ticked, that a household can't be sent twice, and that an allowed round does get saved are only tested.
+- Refusing a household that's ticked twice, and saving every round that's allowed, are only tested.
 
 For the watch list (src/watch_list.stet, src/last_seen.stet):
 - The list that a commissioner is sent leaves out none of their households.
 - Each one's last-seen date is that of its latest answered visit in their diary as it now stands, and it has none if there's no such visit. Its due date is that plus its interval.
 - Adding or editing a household never leaves it with a name or spelling that matches another's on the list.
-- These take `match_key` in share/spelling.stet as the meaning of a match. Which names that makes equal is only tested. So are the list's order, who counts as due today, the count of unanswered visits, the entries shown for a household, and the limit of 200.
+- Which names count as a match (share/spelling.stet) is only tested. So are the list's order, who counts as due today, the count of unanswered visits, the entries shown for a household, and the limit of 200.
 
 For handing in and deciding (src/returns.stet, src/review.stet):
-- The totals that are saved are those that the commissioner's page sent as seen. A verdict goes on the version that the clerk's page named, and on no other. A questioned version is accepted only if the page said that it showed the question. That a page sends what it showed is only tested.
+- The totals that are saved are those that the commissioner's page said it showed.
+- A clerk accepts or questions the version that their page named, and no other.
+- A questioned version is accepted only if the clerk's page said that it showed the question.
 
 For the counting (share/totals.stet, src/diary_rows.stet):
-- A month counts each entry that's filed under it and no other, and an entry is filed under the month of its date.
+- A month counts every entry that's dated in it, and no other. That it counts none twice is only tested.
 - Visits, consultations and each topic are counted exactly, and the topics add up to the consultations.
 - A date's first activity adds an active day, and no later one does.
 
 For the entries behind a total (src/returns_proofs.stet):
 - The list for any total has exactly the entries that the latest version counted under it, with the date, kind and topic that they had then. Before a month is handed in, it has exactly the diary's entries for that total.
 - Counting that list gives the total. For active days, counting its dates does.
-- This stops at the list that the page is to draw. Drawing it, showing what has become of a counted entry, and listing those that were added since are only tested.
-- It rests on a fact about the saved rows (src/valid.stet), which is true of a new server and kept by every change. For rows that came from another release or an upgrade, it isn't proved. A release checks as it starts that each latest version's totals are made of its counted entries, and doesn't start otherwise. The rest of the fact is taken on trust there.
+- Showing what has become of a counted entry, and listing those that were added since, are only tested.
 
-For reminders (src/progress.stet):
-- A commissioner is sent a reminder for each handed-in month whose diary totals differ from its latest version's. Its wording and place in the list, and that it goes once they agree, are only tested.
+For the reminders on a commissioner's own screens (src/progress.stet):
+- Their list of returns to do has each handed-in month whose diary totals differ from its latest version's. No mail is sent about that, and the screens name only the first two months in the list.
+- The list's order, and that a month leaves it once the totals agree, are only tested.
 
-For chasing (src/chasing.stet, src/people.stet):
+For chasing (src/chasing.stet):
 - A clerk's chase is refused just when its month isn't over.
-- Each account that it picks gets today's date and one queued reminder about that month, and nobody else gets either. The count that's sent back is how many it picked.
-- It never picks someone who has today's date for that month, who doesn't serve, or whose latest version is waiting or accepted.
-- That it picks everyone whose own reminders show a missing or questioned return, and nobody who doesn't owe the month, is only tested. So are the dates in the list, and sending the mail. That Stet lists each account once is taken on trust.
+- Nobody is chased twice about one month on one day.
+- Each person who is chased gets today's date, and one mail is requested for them. Nobody else gets either, and the count that's sent back is how many were chased.
+- A chase is meant to pick just the serving commissioners whose return is missing or questioned. That's only tested, including that it leaves out those who have left or handed in. So are queuing and sending the mail, the month that it names, and the dates in the list.
 
 For the ward's figures (src/ward.stet):
 - Each figure for a month adds up every account's latest accepted version, once, and nothing else.
 - A year's figures add up those of each month from April to March that has ended, once. Its rows have their months' figures, and add up to the year's.
 - These count each return once, and not each entry. An entry that's moved from an accepted month to another can count twice, until the first month's correction is accepted.
 - Nobody owes a month after their last.
-- A change of role or a disabling that leaves someone not serving doesn't change which ended months they owe, any return, or anyone else's appointment (src/people.stet).
-- That Stet lists each account once, and changes just the one that it's asked to, is taken on trust. Which months someone owes in the first place, the lists that are made from that, and the counts of returns are only tested.
+- Disabling someone or making them a clerk doesn't change which ended months they owe, any return, or anyone else's appointment (src/people.stet).
+- Which months someone owes in the first place, who is listed for a month, and the counts of returns are only tested.
 
 For privacy (src/privacy.stet, src/access.stet):
-- A clerk or an admin can't get a Reader, and a commissioner gets only their own. Apart from the store's rules and its check at a start, no code can look inside a diary or a watch list without one.
+- A clerk's calls can't open any diary or watch list, and a commissioner's can open only their own. The only other code that can is the server's own checking, as it starts and as it saves a change.
 - What a clerk is sent for a return, the queue, the ward's month and year, the list of people and their own account would be the same whatever the diaries and watch lists held. That includes refusals. Whether someone can answer a question is read from their account alone.
-- So would the answer and what's saved when they accept, question, chase, edit someone's details, withdraw an invitation, set a role or disable someone.
-- These take the saved returns and names as given. The rules above limit what a commissioner's calls put there, but what else those calls might send or log is only tested.
+- So would the answer, and the changes to returns, dates and people, when they accept, question, chase, edit someone's details, withdraw an invitation, set a role or disable someone.
+- The rules above limit what a commissioner's calls can save where a clerk sees it. What else those calls might send or log is only tested.
 - Inviting has no such proof, and nor do signing in, passwords and mail. The compiler keeps their code from reaching a diary at all (below). Nothing covers how long a reply takes.
 
-The proofs take Stet's store and sign-in on trust. They cover calls that return, and not one that panics.
+All the proofs share these limits:
+- They take Stet's store and sign-in on trust, including that it lists each account once, and changes just the one that it's asked to.
+- They cover calls that return, and not one that panics.
+- Those about editing, deleting, counting and the entries behind a total need the saved data to be consistent (src/valid.stet). That's proved of a new server, and every change keeps it so. Data from another release is taken on trust, except that the server won't start unless each latest version's totals are made of its counted entries.
 
 ## What the compiler checks
 These hold for code that's added later too (package.stet, src/main.stet, site/src/app.stet):
