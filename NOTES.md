@@ -1,12 +1,7 @@
 # Notes
 
 ## Open questions
-- **Should a changed diary be chased?** The ticket chases whoever has something to do "as their own
-  reminders show", and one of those reminders is "Your diary has changed. Correct your return".
-  Counting that person, or showing a date beside their waiting or accepted return, would tell the
-  clerk that they've changed their diary, which the ward office must never be able to tell. So that
-  rule wins: only a missing or questioned return is chased, and a held-up reminder is dropped once
-  the return is neither. Mailing the others uncounted would need the mail's code to open diaries.
+None.
 
 ## Rules that must always hold
 Who may see and do what:
@@ -61,7 +56,8 @@ Chasing:
 - Only a clerk or an admin can chase, and only about a month that has ended.
 - Nobody is chased twice about one month on one day, however many clerks press the button.
 - Chasing changes no diary, return or figure.
-- Who is chased, the count, the dates and the mail never depend on a diary.
+- Who is chased, the count, the dates and the mail never depend on a diary. So a changed diary is
+  never chased, and only a missing or questioned return is.
 
 ## Other rules that a user would notice
 - The screens are in English. A diary can be written and searched in any language.
