@@ -71,13 +71,14 @@ const cases = {
     await pause();
   },
 
-  // What a page stores at a reload stays in the browser's files even after it has been erased.
-  async "an unsent question and a reload"(tab) {
+  // A page stores its typing when it's hidden, and erasing that leaves it in the browser's files.
+  async "an unsent question in a tab that's been hidden"(tab) {
     await tab.signIn("admin", `/ward/2020-02/${annId}`);
     await tab.click("Question a total");
     await tab.type("Your question", note);
-    await tab.send("Page.reload");
+    await tab.send("Target.createTarget", { url: "about:blank" });
     await pause();
+    await tab.send("Page.bringToFront");
   },
 
   // This shows that the search below can find a text.

@@ -7,6 +7,7 @@ import ../main { play }
 import ../people { invited }
 import ../returns { hand_in_month }
 import ../watch_list { watch }
+import ./forms { Form, open_form }
 import ./round_form { box_for }
 
 // Whether the browser's storage has this text. A page stores its typing when it's hidden.
@@ -109,6 +110,20 @@ test "the browser isn't asked to remember a name" with scenarios, test_tabs {
     tab.visit("/diary")
     tab.click("New entry")
     expect tab.attribute("Who or where", "autocomplete") == "off"
+  })
+}
+
+// Chromium saves every field that could be autocompleted, even a date, a tick or a choice.
+test "neither the browser nor the page may keep any field that's about a resident"
+    with scenarios, test_tabs {
+  play(() => {
+    form = each(Form.all.filter(it => it is not :invitation | :details))
+    tab = open_form(form)
+    tab.type(form.field, "Hashimoto")
+    expect tab.count(
+      css(":is(input, select, textarea):not([autocomplete=off], [autocomplete=off] *)")
+    ) == 0
+    expect not is_on_device(tab, "Hashimoto")
   })
 }
 
