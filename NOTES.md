@@ -19,6 +19,8 @@ The diary:
 - The ward office runs neither the server nor the mail, since whoever does can read any diary.
 - The compiler keeps inviting from reaching a diary. While it does, inviting needs no privacy proof.
 - Nothing is recorded for a day that hasn't come yet.
+- Nothing that I type or open in my diary or watch list is left on the device after I sign out.
+  README.md gives what a page can't prevent.
 
 The watch list:
 - My watch list and my "No answer" marks are as private as my diary, on my device too. Nobody else
@@ -116,10 +118,11 @@ Chasing:
 - A return shows every topic's whole name and all its columns of figures without scrolling sideways,
   on a phone too.
 - A printed return has its totals and history, and no diary entries, even if a dialog is open.
-- What's typed in an entry, a household, a round or a search isn't stored on the device, so a reload
-  loses it.
+- What's typed in an entry, a household, a round, a search or a clerk's question isn't stored on the
+  device, so a reload loses it.
 - A dialog asks before Escape, Back or a reload loses what was typed in it. Cancel doesn't ask.
-- A clerk's unsent question is kept on the device, and erased once their session is over.
+- A clerk's unsent invitation or edit of someone's details is kept on the device, and erased once
+  their session is over.
 - A search, and the names that the form suggests, ignore case, accents, wide and narrow letters, and
   the spaces in a name. Hiragana and katakana don't find each other.
 - Changing an entry's kind drops its "No answer" mark. The mark shows wherever the entry does, as it

@@ -103,7 +103,7 @@ These hold for code that's added later too (package.stet, src/main.stet, site/sr
 - That no name or figure on a return is cut off, at widths from 360 to 1280 px in Chromium.
 - That the watch list and a round of 30 fit at 390 px, with a name of 100 characters, and that a clerk can chase and read the dates at that width.
 - That a printed return shows no entry, even with a dialog open.
-- That what's typed in an entry, a household, a round or a search isn't stored on the device, and that a sign-out leaves no name there. The layout does that for every field on a commissioner's screens.
+- That what's typed or opened in an entry, a household, a round, a search or a clerk's question isn't stored on the device, by the page or the browser. test/browser_files.mjs signs out of a real Chromium and searches its profile. No other browser's files have been searched.
 - That no reply gives one commissioner's diary, watch list or returns away to another, or to a visitor. src/access.tests calls the routes in two worlds where those differ, and compares the replies.
 - That allowed changes do get saved. src/scenes/whole_ward.tests and paper_list.tests compare the server with plain models, on generated steps.
 - That an earlier release's data opens with its counted entries and its question. src/scenes/earlier_data.tests starts the server on test/earlier_data/, which that release wrote. data_before_watch_list.tests and data_before_chasing.tests do the same for the last releases without those.
@@ -111,6 +111,8 @@ These hold for code that's added later too (package.stet, src/main.stet, site/sr
 - Accounts, the other reminders, a commissioner's own year, the limit on a day's entries, search, mail and spreadsheets.
 
 A diary is private from the app's other users, and not from whoever runs it. They can read the server's files and backups, which aren't encrypted and may still hold a deleted entry, and anyone who can read a commissioner's mail can reset their password. The store itself keeps a copy of an edited entry or household for about a day, even if that's then deleted.
+
+A page can't keep everything off a device. The browser's history has each screen's address and title, which show that the watch list was opened, and which months and totals were, but no name or note. A keyboard, an input method, a spelling dictionary, an extension or the clipboard may remember words, and the system may write the browser's memory to disk. On a shared computer, a private window avoids the history.
 
 ## Finding your way
 - share/ has the kinds, topics and counting, and the choice of a total's entries, which the server and the page both use.

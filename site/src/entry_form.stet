@@ -29,6 +29,7 @@ pub view NewEntryDialog(date: Date, on.written: YearMonth, on.close) {
       id="new-entry"
       edits={edit @draft}
       key={1}
+      autocomplete="off"
       on.submit={
         @first_date = await Server.diary.add(form)
         toasts.show("Written for {day_title(@first_date)}.", kind: :success)
@@ -64,6 +65,7 @@ pub view EditEntryDialog(row: DiaryEntry, on.close) {
       id="edit-entry"
       edits={edit @draft}
       key={row.id}
+      autocomplete="off"
       on.submit={
         await Server.diary.update(row.id, form)
         toasts.show("Your diary has been changed.", kind: :success)

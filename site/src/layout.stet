@@ -40,7 +40,8 @@ pub view Shell(children: view()) in Layout {
 
   task live { await Server.follow_changes() }
 
-  // Whatever a commissioner types may name a resident.
+  // Whatever a commissioner types may name a resident. This stops the page from storing it, and
+  // `autocomplete="off"` on each form stops the browser.
   <div class="shell" data-never-store={if @me.role is :commissioner { "" }}>
     <header>
       <a class="brand" href="/"><Icon name={icons.notebook_pen}/>"Diary and Return"</a>

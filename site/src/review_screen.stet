@@ -144,7 +144,8 @@ view DecisionCard(case: Case, latest: Version, can_answer: Bool) {
           "They can't answer, because their account is disabled or they're now a clerk. You can still send a question, and accept the return later."
         </p>
       }
-      <form key={case.commissioner_id} on.submit={ask(form)}>
+      // A question may name a resident.
+      <form key={case.commissioner_id} autocomplete="off" data-never-store="" on.submit={ask(form)}>
         <div>
           <label>
             "Which total?"

@@ -5,7 +5,6 @@ import ../account { joined, sign_in_by_form, signed_in }
 import ../diary { entry_on, write }
 import ../main { play }
 import ../people { invited }
-import ../returns { hand_in_month }
 import ../watch_list { watch }
 import ./forms { Form, open_form }
 import ./round_form { box_for }
@@ -143,14 +142,12 @@ test "Back doesn't bring up a diary after a sign-out" with scenarios, test_tabs 
   })
 }
 
-// A clerk's question is kept while it's typed, which also shows that `is_on_device` can find one.
+// An invitation is kept while it's typed, which also shows that `is_on_device` can find one.
 test "typing that was stored is erased once its session is over" with scenarios, test_tabs {
   play(() => {
-    (ann, ann_id) = invited("ann")
-    hand_in_month(ann)
-    tab = signed_in_tab("admin", "/ward/2027-02/{ann_id}")
-    tab.click("Question a total")
-    tab.type("Your question", "Didn't you visit Mrs Hashimoto?")
+    tab = signed_in_tab("admin", "/people")
+    tab.click("Invite someone")
+    tab.type("Their name", "Mrs Hashimoto")
     expect is_on_device(tab, "Hashimoto")
 
     move_clock(24h * 31)
