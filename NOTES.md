@@ -22,6 +22,9 @@ The diary:
 - Nothing that I type or open in my diary or watch list is left on the device after I sign out.
   README.md gives what a page can't prevent.
 
+The forms:
+- A change from elsewhere never silently loses what I've put in a form.
+
 The watch list:
 - My watch list and my "No answer" marks are as private as my diary, on my device too. Nobody else
   can even tell that I have any.
@@ -121,12 +124,19 @@ Chasing:
 - What's typed in an entry, a household, a round, a search or a clerk's question isn't stored on the
   device, so a reload loses it.
 - A dialog asks before Escape, Back or a reload loses what was typed in it. Cancel doesn't ask.
+- A form's dialog stays open with all that's in it, whatever changes behind it. If its entry,
+  household or person has been removed, it says so, and Save is refused. An ended session or a
+  changed role still hides the diary.
+- Another device's change to the same record shows in an open form, and the next Save is stopped once
+  to point it out. A topic or a mark that no longer suits the kind stays in sight, with a warning.
+- A clerk's question isn't in a dialog. If another clerk decides first, its form goes, and its text
+  is quoted.
 - A clerk's unsent invitation or edit of someone's details is kept on the device, and erased once
   their session is over.
 - A search, and the names that the form suggests, ignore case, accents, wide and narrow letters, and
   the spaces in a name. Hiragana and katakana don't find each other.
-- Changing an entry's kind drops its "No answer" mark. The mark shows wherever the entry does, as it
-  is now, even in a return's list of what was counted. A search doesn't look at it.
+- Choosing another kind for an entry drops its "No answer" mark. The mark shows wherever the entry
+  does, as it is now, even in a return's list of what was counted. A search doesn't look at it.
 - A watch list has up to 200 households. Each has a name and up to five other spellings, of up to 100
   characters and not blank, an interval of 1 to 365 days (30 by default), and a note of up to 2,000.
 - On a watch list, two names match if they're wholly the same but for case, spaces, and wide and

@@ -19,7 +19,7 @@ html, body { background: var(--paper) }
 .porch > .brand { display: flex; gap: .6rem; align-items: center; justify-content: center; font: 600 1.5rem var(--font-heading); color: var(--primary-text) }
 .refusal { font-size: 1.4rem }
 .sign-in { width: 100%; max-width: 26rem; margin-inline: auto }
-.signed-out { visibility: hidden }
+.signed-out, .signed-out dialog { visibility: hidden }
 .sign-in-again { width: 26rem; border: 0; background: none; box-shadow: none }
 .sign-in-again[open] { display: grid; gap: 1rem }
 .sign-in-again > .row { order: -1 }

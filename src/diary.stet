@@ -33,6 +33,13 @@ export query month(user: User, db: State, now: Now, month: ReturnMonth?) -> Diar
   }
 }
 
+// One entry as it is now, whichever month it has been moved to.
+export query entry_with_id(user: User, db: State, id: Text) -> Entry {
+  db.entry(access.own_diary(user), id)?.entry else fail deleted()
+}
+
+fn deleted() -> calls.CallError { calls.not_found("That entry has been deleted.") }
+
 // The households' names, and then those in the diary, with the latest first. Most visits are to
 // someone who has been seen before.
 export query names(user: User, db: State) -> List<Text> {
@@ -162,7 +169,7 @@ export mutation update(edit db: State, edit tx: Tx, id: Text, change: Edit<Entry
   claim if succeeds and (old db).is_valid() { db.entry_count() == (old db).entry_count() }
 
   reader = access.diary_to_change(tx)
-  saved = db.entry(reader, id) else fail calls.not_found("That entry has been deleted.")
+  saved = db.entry(reader, id) else fail deleted()
   entry = change.over(saved.entry)
   check_has_happened(entry.activity.date, tx.now)
   db.remove_entry(reader, id, saved.entry)
@@ -179,7 +186,7 @@ export mutation delete(edit db: State, edit tx: Tx, seen: Seen<DiaryEntry>) {
 
   reader = access.diary_to_change(tx)
   id = seen.value.id
-  saved = db.entry(reader, id) else fail calls.not_found("That entry has been deleted.")
+  saved = db.entry(reader, id) else fail deleted()
   seen.check_unchanged(DiaryEntry { id, entry: saved.entry })
   db.remove_entry(reader, id, saved.entry)
 }

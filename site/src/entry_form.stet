@@ -1,5 +1,7 @@
 // The dialogs in which an entry is written and corrected.
+import calls
 import editing { Draft }
+import router
 import time { Date, YearMonth }
 import widgets/combobox
 import widgets/toasts
@@ -9,7 +11,7 @@ import ../../share/spelling { plain_name }
 import ../../src/diary
 import ./dates { day_title }
 import ./entry_list { KindIcon }
-import ./form_dialog { FormDialog }
+import ./form_dialog { FormDialog, Warning }
 
 const max_suggestions = 6
 
@@ -51,8 +53,28 @@ pub view NewEntryDialog(date: Date, on.written: YearMonth, on.close) {
   </FormDialog>
 }
 
-pub view EditEntryDialog(row: DiaryEntry, on.close) {
-  var draft = Draft.of(row.entry)
+// The entry that's being edited, as it was when its dialog opened.
+var opened: DiaryEntry? = none
+
+pub fn open_editor(row: DiaryEntry) { @opened = row }
+
+// `Shell` draws this for every list of entries, since a row can leave its list at any time.
+pub view EntryEditor() {
+  task close_on_leaving {
+    restart on router.url
+
+    @opened = none
+  }
+
+  if @opened is some(row) {
+    <EditEntryDialog key={row.id} row={row} on.close={@opened = none}/>
+  }
+}
+
+view EditEntryDialog(row: DiaryEntry, on.close) {
+  live saved = Server.diary.entry_with_id(row.id)
+  live last_known = calls.keep_previous(@saved)
+  var draft = Draft.of(@last_known.value else row.entry)
 
   <FormDialog
     form_id="edit-entry"
@@ -61,6 +83,9 @@ pub view EditEntryDialog(row: DiaryEntry, on.close) {
     on.close={on.close()}
   >
     <h2>"Edit entry"</h2>
+    if @saved.failure?.kind == :not_found {
+      <Warning>"This entry has been deleted, so it can't be saved."</Warning>
+    }
     <form
       id="edit-entry"
       edits={edit @draft}
@@ -82,12 +107,17 @@ pub view EditEntryDialog(row: DiaryEntry, on.close) {
 }
 
 view EntryFields(edit entry: Draft<Entry>) {
-  live has_topic = @entry.activity.kind.value()?.is_consultation else false
+  live needs_topic = @entry.activity.kind.value()?.is_consultation else false
   live is_plain_visit = @entry.activity.kind.value() == :visit
 
-  // This isn't in the kind's handler, since the kind or the mark may come from another device.
+  // Only another device's change can leave these. They stay in sight until she has chosen.
+  live has_stray_topic = @entry.activity.topic.value() is not none and not @needs_topic
+  live has_stray_mark = @entry.no_answer.value() == true and not @is_plain_visit
+  var is_mark_wanted = false
+
+  // This isn't in the kind's handler, since the mark may come from another device afterwards.
   task drop_mark {
-    run while @entry.no_answer.value() == true and not @is_plain_visit
+    run while @has_stray_mark and not @is_mark_wanted
 
     @entry.no_answer.set(false)
   }
@@ -104,21 +134,32 @@ view EntryFields(edit entry: Draft<Entry>) {
           type="radio"
           value={kind}
           checked={edit @entry.activity.kind}
-          on.change={@entry.activity.topic.switch(kind.is_consultation)}
+          on.change={
+            @entry.activity.topic.switch(kind.is_consultation)
+            if kind is not :visit { @is_mark_wanted = false }
+          }
         />
         <KindIcon kind={kind}/>
         {kind.label}
       </label>
     }
   </fieldset>
-  if @is_plain_visit {
-    <label><input type="checkbox" checked={edit @entry.no_answer}/> "No answer"</label>
+  if @has_stray_topic or (@has_stray_mark and @is_mark_wanted) {
+    <Warning>
+      "This entry was changed on another device, and these choices don't go together."
+    </Warning>
   }
-  if @has_topic {
+  if @is_plain_visit or @has_stray_mark {
+    <label>
+      <input type="checkbox" checked={edit @entry.no_answer} on.change={@is_mark_wanted = checked}/>
+      " No answer"
+    </label>
+  }
+  if @needs_topic or @has_stray_topic {
     <div>
       <label>
         "Topic"
-        <select value={edit @entry.activity.topic} required>
+        <select value={edit @entry.activity.topic} required={@needs_topic}>
           <option value="">"Choose one"</option>
           for topic in Topic.all key topic { <option value={topic}>{topic.label}</option> }
         </select>

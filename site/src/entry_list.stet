@@ -7,7 +7,7 @@ import widgets/dialog
 import ../../share/entries { DiaryEntry, Entry }
 import ../../src/diary
 import ./dates { day_title, month_title }
-import ./entry_form { EditEntryDialog }
+import ./entry_form { open_editor }
 import ../../share/activity { Activity, Kind }
 
 // One date's entries. Its children are list items.
@@ -50,7 +50,6 @@ pub view EntryRow(row: DiaryEntry, counted_as: Activity? = none, children: view(
   live activity = counted_as else row.entry.activity
   live decision = calls.deciding_on(row)
   live title = describe(row.entry)
-  var is_editing = false
 
   action delete() {
     skip if running
@@ -80,7 +79,7 @@ pub view EntryRow(row: DiaryEntry, counted_as: Activity? = none, children: view(
         class="ghost icon"
         aria-label="Edit {@title}"
         data-tip="Edit"
-        on.click={@is_editing = true}
+        on.click={open_editor(row)}
       >
         <Icon name={icons.pencil}/>
       </button>
@@ -88,9 +87,6 @@ pub view EntryRow(row: DiaryEntry, counted_as: Activity? = none, children: view(
         <Icon name={icons.trash_2}/>
       </button>
     </div>
-    if @is_editing {
-      <EditEntryDialog row={row} on.close={@is_editing = false}/>
-    }
   </li>
 }
 

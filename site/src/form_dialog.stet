@@ -1,4 +1,5 @@
 // A dialog around a form. It asks before Escape, Back or a reload loses what has been typed.
+// Draw it from a screen, and never from a row, which someone else's change can take away.
 import form_state
 import router
 import widgets/dialog
@@ -33,3 +34,6 @@ pub view FormDialog(form_id: Str, on.close, children: view(), ...dialog) {
 
   <dialog.AlertDialog on.close={close()} ...>children()</dialog.AlertDialog>
 }
+
+// Says what has happened behind a dialog since it opened.
+pub view Warning(children: view()) { <p class="alert warning" role="alert">children()</p> }

@@ -1,10 +1,11 @@
 // The dialogs in which a household is added to the watch list, and edited.
+import calls
 import editing { Draft }
 import icons { Icon }
 import widgets/toasts
 import ../../share/households { Household, ListedHousehold, max_spellings }
 import ../../src/watch_list
-import ./form_dialog { FormDialog }
+import ./form_dialog { FormDialog, Warning }
 import ./layout { Field }
 
 pub view NewHouseholdDialog(on.close) {
@@ -27,11 +28,16 @@ pub view NewHouseholdDialog(on.close) {
   </FormDialog>
 }
 
-pub view EditHouseholdDialog(row: ListedHousehold, on.close) {
-  var draft = Draft.of(row.household)
+// `row` is as it was when the dialog opened, and `saved` is none once it has been removed.
+pub view EditHouseholdDialog(row: ListedHousehold, saved: Household?, on.close) {
+  live last_known = calls.keep_previous(saved)
+  var draft = Draft.of(@last_known.value else row.household)
 
   <FormDialog form_id="edit-household" aria-label="Edit household" on.close={on.close()}>
     <h2>"Edit household"</h2>
+    if saved is none {
+      <Warning>"This household has been removed, so it can't be saved."</Warning>
+    }
     <form
       id="edit-household"
       edits={edit @draft}

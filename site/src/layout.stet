@@ -5,6 +5,7 @@ import widgets/dialog
 import widgets/toasts
 import widgets/tooltips
 import ../../src/account
+import ./entry_form { EntryEditor }
 import ./sign_in { SignInAgain }
 
 // Goes around every screen.
@@ -64,6 +65,7 @@ pub view Shell(children: view()) in Layout {
       </div>
     </header>
     children()
+    if @me.role is :commissioner { <EntryEditor/> }
   </div>
 }
 

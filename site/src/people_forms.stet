@@ -1,4 +1,5 @@
 // The dialogs in which the ward office invites someone, and edits their details.
+import calls
 import editing { Draft }
 import time { YearMonth }
 import widgets/toasts
@@ -6,7 +7,7 @@ import ../../share/calendar
 import ../../src/people { Details, Person }
 import ../../src/roles { Role }
 import ./dates { month_title }
-import ./form_dialog { FormDialog }
+import ./form_dialog { FormDialog, Warning }
 import ./layout { Field }
 
 pub view InviteDialog(is_admin: Bool, on.close) {
@@ -28,7 +29,7 @@ pub view InviteDialog(is_admin: Bool, on.close) {
     >
       <Field label="Their name" value={edit @draft.name} required autocomplete="off"/>
       <Field label="Their email" name="email" type="email" required autocomplete="off"/>
-      if is_admin {
+      if is_admin or @role is not :commissioner {
         <label>
           "Their role"
           <select
@@ -59,28 +60,35 @@ pub view InviteDialog(is_admin: Bool, on.close) {
   </FormDialog>
 }
 
-pub view DetailsDialog(person: Person, on.close) {
-  var draft = Draft.of(person.details)
+// `opened` is the person as they were when the dialog opened, and `saved` is none once they've been
+// removed. The fields go by `opened`, so that none goes away with something in it.
+pub view DetailsDialog(opened: Person, saved: Person?, on.close) {
+  live last_known = calls.keep_previous(saved)
+  live details = (@last_known.value else opened).details
+  var draft = Draft.of(@details)
 
   <FormDialog form_id="details" aria-label="Edit details" on.close={on.close()}>
     <h2>"Edit details"</h2>
+    if saved is none {
+      <Warning>"This person has been removed, so nothing can be saved."</Warning>
+    }
     <form
       id="details"
       edits={edit @draft}
-      key={person.id}
+      key={opened.id}
       on.submit={
-        await Server.people.update(person.id, form)
+        await Server.people.update(opened.id, form)
         await on.close()
       }
     >
       <Field label="Their name" value={edit @draft.name} required/>
-      if person.role is :commissioner {
-        <AppointmentFields details={edit @draft} saved_month={person.details.first_month}/>
+      if opened.role is :commissioner {
+        <AppointmentFields details={edit @draft} saved_month={@details.first_month}/>
       }
       // A clerk who was a commissioner is still listed for the months that they owed.
-      if person.role is :commissioner
-          or (person.details.first_month else person.details.last_month) is not none {
-        <LastMonthField details={edit @draft} saved={person.details}/>
+      if opened.role is :commissioner
+          or (opened.details.first_month else opened.details.last_month) is not none {
+        <LastMonthField details={edit @draft} saved={@details}/>
       }
       <footer>
         <button class="primary">"Save"</button>
@@ -99,7 +107,7 @@ view AppointmentFields(edit details: Draft<Details>, saved_month: YearMonth?) {
     "First month to report"
     <select value={edit @details.first_month}>
       <option value="">"No returns are due"</option>
-      for month in months_around(@this_month, saved_month) key month {
+      for month in months_around(@this_month, [saved_month]) key month {
         <option value="{month}">{month_title(month)}</option>
       }
     </select>
@@ -111,8 +119,9 @@ view LastMonthField(edit details: Draft<Details>, saved: Details?) {
 
   // However long ago the first month was, any month since then can be the last.
   live since_first = saved?.first_month?.through(@this_month) else []
-  live months =
-    Set.of((months_around(@this_month, saved?.last_month) + @since_first).sorted().reversed())
+  live chosen = @details.last_month.value()
+  live offered = months_around(@this_month, [saved?.last_month, @chosen]) + @since_first
+  live months = Set.of(@offered.sorted().reversed())
 
   <label>
     "Last month to report"
@@ -125,10 +134,13 @@ view LastMonthField(edit details: Draft<Details>, saved: Details?) {
   </label>
 }
 
-// From six months ahead back to two years ago, and any other that's `saved`.
-fn months_around(middle: YearMonth, saved: YearMonth?) -> List<YearMonth> {
+// From six months ahead back to two years ago, and any `others`.
+fn months_around(middle: YearMonth, others: [YearMonth?]) -> List<YearMonth> {
   var months = List<YearMonth>()
   for offset in -24..=6 { months.push(middle.plus_months(offset) else continue) }
-  if saved is some(month) and not months.has(month) { months.push(month) }
+  for other in others {
+    if other is some(month) and not months.has(month) { months.push(month) }
+  }
+
   months.sorted().reversed()
 }

@@ -51,6 +51,7 @@ view PeopleScreen() at "/people" in Shell {
   live table =
     data_table.table(@everyone.map(row_for), row => row.id, @columns, default_sort: "name")
   var is_inviting = false
+  var editing: Person? = none
 
   <title>"People"</title>
   <main class="flow">
@@ -71,7 +72,11 @@ view PeopleScreen() at "/people" in Shell {
             "name" => <NameCell person={person}/>
             "first_day" => if person.details.first_month is some(month) { {month_title(month)} }
             "last_day" => if person.details.last_month is some(month) { {month_title(month)} }
-            "actions" => <PersonMenu person={person} is_admin={@me.role is :admin}/>
+            "actions" => <PersonMenu
+              person={person}
+              is_admin={@me.role is :admin}
+              on.edit={@editing = person}
+            />
             else => "{@table.cell_text(row, field)}"
           }
         }
@@ -80,6 +85,10 @@ view PeopleScreen() at "/people" in Shell {
   </main>
   if @is_inviting {
     <InviteDialog is_admin={@me.role is :admin} on.close={@is_inviting = false}/>
+  }
+  if @editing is some(opened) {
+    saved = @everyone.first_where(it => it.id == opened.id)
+    <DetailsDialog key={opened.id} opened={opened} saved={saved} on.close={@editing = none}/>
   }
 }
 
@@ -94,9 +103,7 @@ view NameCell(person: Person) {
   </div>
 }
 
-view PersonMenu(person: Person, is_admin: Bool) {
-  var is_editing = false
-
+view PersonMenu(person: Person, is_admin: Bool, on.edit) {
   action give_role(role: Role) {
     skip if running
 
@@ -109,7 +116,7 @@ view PersonMenu(person: Person, is_admin: Bool) {
   if person.may_edit {
     <menus.Menu class="ghost icon" aria-label="Manage {person.email}">
       view label() { <Icon name={icons.ellipsis}/> }
-      <menus.MenuItem on.click={@is_editing = true}>"Edit details"</menus.MenuItem>
+      <menus.MenuItem on.click={on.edit()}>"Edit details"</menus.MenuItem>
       if person.may_change {
         for role in Role.all if is_admin and role != person.role key role {
           <menus.MenuItem on.click={give_role(role)}>"Make {role.name}"</menus.MenuItem>
@@ -126,9 +133,6 @@ view PersonMenu(person: Person, is_admin: Bool) {
         }
       }
     </menus.Menu>
-  }
-  if @is_editing {
-    <DetailsDialog person={person} on.close={@is_editing = false}/>
   }
 }
 

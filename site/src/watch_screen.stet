@@ -17,7 +17,7 @@ view WatchScreen() at "/watch" in Shell {
   live list = await Server.watch_list.list()
   var is_adding = false
   var is_on_round = false
-  var editing_id: Text? = none
+  var editing: ListedHousehold? = none
   var open_id: Text? = none
 
   <title>"Watch list"</title>
@@ -41,7 +41,7 @@ view WatchScreen() at "/watch" in Shell {
         rows={@list.rows}
         today={@list.today}
         on.open={@open_id = value}
-        on.edit={@editing_id = value}
+        on.edit={@editing = value}
       />
     }
   </main>
@@ -51,8 +51,9 @@ view WatchScreen() at "/watch" in Shell {
   if @is_adding {
     <NewHouseholdDialog on.close={@is_adding = false}/>
   }
-  if @list.rows.first_where(it => it.id == @editing_id) is some(row) {
-    <EditHouseholdDialog row={row.listed()} on.close={@editing_id = none}/>
+  if @editing is some(row) {
+    saved = @list.rows.first_where(it => it.id == row.id)?.household
+    <EditHouseholdDialog key={row.id} row={row} saved={saved} on.close={@editing = none}/>
   }
   if @list.rows.first_where(it => it.id == @open_id) is some(row) {
     <HouseholdSheet row={row.listed()} on.close={@open_id = none}/>
@@ -64,7 +65,7 @@ pub data HouseholdRow { id: Text, name: Text }
 pub HouseholdRow is fields.Fields
 
 // They're all on one page, in the server's order.
-view Households(rows: [Watched], today: Date, on.open: Text, on.edit: Text) {
+view Households(rows: [Watched], today: Date, on.open: Text, on.edit: ListedHousehold) {
   live columns = [
     data_table.column("name", "Household", sortable: false, cell_class: "wrap"),
     data_table.column("last_seen", "Last seen", has_data: false),
@@ -87,7 +88,7 @@ view Households(rows: [Watched], today: Date, on.open: Text, on.edit: Text) {
           "name" => <button class="link" on.click={on.open(row.id)}>{row.household.name}</button>
           "last_seen" => <LastSeen row={row}/>
           "due" => <DueDate row={row} today={today}/>
-          else => <HouseholdButtons row={row.listed()} on.edit={on.edit(row.id)}/>
+          else => <HouseholdButtons row={row.listed()} on.edit={on.edit(row.listed())}/>
         }
       }
     </data_table.Table>

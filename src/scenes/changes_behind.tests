@@ -2,7 +2,7 @@
 import test_tabs { BrowserTab, css, role }
 import time { YearMonth }
 import server/scenarios { TestClient, move_clock, wait }
-import ../account { joined, signed_in }
+import ../account { joined, sign_in_by_form, signed_in }
 import ../diary { correct, entries_of, entry_on, erase, march, no_answer_on, write }
 import ../main { play }
 import ../people { Details, edit_details, id_of, invited }
@@ -97,13 +97,12 @@ fn everyones_details() -> List<Details> {
 
 test "Edit details outlasts its row's move to the next page" with scenarios, test_tabs {
   play(() => {
-    for number in 1..=23 { invite("c{number}") }
-    invite("zen")
+    invite(List.filled_by(23, number => "c{number}") + ["zen"])
     tab = signed_in("admin").open_tab("/people")
     tab.click("Manage zen@example.com")
     tab.click("Edit details")
     tab.type("Last month to report", "June 2027")
-    invite("bo")
+    invite(["bo"])
     wait(10s)
     expect not tab.has_text(css("tbody"), "zen@example.com")
 
@@ -116,7 +115,7 @@ test "Edit details outlasts its row's move to the next page" with scenarios, tes
 
 test "the heading and labels of Edit details begin at the left" with scenarios, test_tabs {
   play(() => {
-    invite("zen")
+    invite(["zen"])
     tab = signed_in("admin").open_tab("/people")
     tab.click("Manage zen@example.com")
     tab.click("Edit details")
@@ -152,7 +151,7 @@ fn make_change(change: Change) {
     :household_removed => unlist(ann, listed_as(ann, "Abe"))
     :return_questioned => question_month(admin, id_of(admin, "ann"), :consultations)
     :return_accepted => accept_month(admin, id_of(admin, "ann"))
-    :people_invited => for number in 1..=25 { invite("c{number}") }
+    :people_invited => invite(List.filled_by(23, number => "c{number}"))
     :person_made_a_clerk => admin.send(Server.people.set_role(id_of(admin, "zen"), :clerk))
     :person_withdrawn => admin.send(Server.people.withdraw(id_of(admin, "zen")))
   }
@@ -207,7 +206,8 @@ test "a topic or a mark stays in sight when another device changes the kind"
 
     tab.click(role(:radio, was.activity.kind.label))
     tab.click("Save")
-    if tab.is_visible("Keep mine") { tab.click("Keep mine") }
+    tab.click(css("fieldset button", text: "Keep mine"))
+    if not is_mark { tab.click("Keep mine") }
     tab.click("Save")
     expect entries_of(ann).map(it => it.entry) == [
       if is_mark {
@@ -252,5 +252,26 @@ test "an ended session or a changed role hides every form of a diary's" with sce
 
     wait(40s)
     expect not tab.is_visible(form.field) and not tab.screen().contains("Abe")
+  })
+}
+
+test "an edit is still there after signing in again, and goes with its screen"
+    with scenarios, test_tabs {
+  play(() => {
+    ((ann, ann_id), admin) = (invited("ann"), signed_in("admin"))
+    write(ann, entry_on("2027-02-10", who: "Abe"))
+    tab = ann.open_tab("/diary")
+    tab.click("Previous month")
+    begin_consultation(tab)
+    for is_disabled in [true, false] {
+      admin.send(Server.people.set_disabled(ann_id, is_disabled))
+      wait(40s)
+    }
+
+    sign_in_by_form(tab, "ann", "a-password")
+    expect has_consultation(tab)
+    tab.set_allowed(:dialogs, true)
+    tab.back()
+    expect tab.address() == "/diary" and tab.count(css("dialog")) == 0
   })
 }

@@ -30,7 +30,7 @@ pub fn open_form(form: Form) -> BrowserTab {
   watch(ann, "Abe")
   write(ann, entry_on("2027-02-10", who: "Abe"))
   hand_in_month(ann)
-  invite("zen")
+  invite(["zen"])
 
   tab = signed_in(form.user).open_tab(form.address)
   match form {
@@ -46,6 +46,9 @@ pub fn open_form(form: Form) -> BrowserTab {
   tab
 }
 
-pub fn invite(name: Str) {
-  signed_in("admin").send(Server.people.invite(:commissioner, "{name}@example.com", Details { name }))
+pub fn invite(names: [Text]) {
+  admin = signed_in("admin")
+  for name in names {
+    admin.send(Server.people.invite(:commissioner, "{name}@example.com", Details { name }))
+  }
 }
