@@ -4,7 +4,7 @@
 import { readFileSync, readdirSync } from "node:fs";
 import { join, resolve } from "node:path";
 import { setTimeout as sleep } from "node:timers/promises";
-import { invited, openBrowser, signedIn, startServer } from "./support/real_browser.mjs";
+import { invited, openBrowser, signedIn, startServer } from "./support/built_app.mjs";
 
 const [name, note] = ["Noda Jiro", "Behind with the rent"];
 

@@ -6,14 +6,6 @@ import { setTimeout as sleep } from "node:timers/promises";
 
 const url = process.env.URL;
 const password = "a-long-password";
-const { CHROME, CHROME_PATH } = process.env;
-const chromium = [CHROME, CHROME_PATH, "chromium", "chromium-browser", "google-chrome"]
-  .find(command => command && spawnSync(command, ["--version"]).status === 0);
-
-if (!chromium) {
-  writeFileSync(process.env.SKIP_FILE, "It needs Chromium.");
-  process.exit(0);
-}
 
 export async function until(what, condition) {
   for (const end = Date.now() + 60_000; Date.now() < end; await sleep(100)) {
@@ -67,10 +59,20 @@ export async function invited(admin, name) {
 
 // ## The browser
 
+// The script is skipped if there's none.
+function findChromium() {
+  const { CHROME, CHROME_PATH, SKIP_FILE } = process.env;
+  const found = [CHROME, CHROME_PATH, "chromium", "chromium-browser", "google-chrome"]
+    .find(command => command && spawnSync(command, ["--version"]).status === 0);
+  if (found) return found;
+  writeFileSync(SKIP_FILE, "It needs Chromium.");
+  process.exit(0);
+}
+
 // Each target is a control's whole label.
 export async function openBrowser(profile) {
   const flags = ["--headless", "--no-sandbox", "--no-first-run", "--remote-debugging-pipe"];
-  const child = start(chromium, [...flags, "--window-size=1280,1000", `--user-data-dir=${profile}`, "about:blank"], {
+  const child = start(findChromium(), [...flags, "--window-size=1280,1000", `--user-data-dir=${profile}`, "about:blank"], {
     stdio: ["ignore", "ignore", "ignore", "pipe", "pipe"],
   });
 
