@@ -61,6 +61,8 @@ export query list(staff: Staff) -> List<Person> {
 
 // A query that reads the members can't be given a State, so privacy.stet's proof is about this.
 pub fn listed(staff: Staff, db: State, everyone: [Member]) -> List<Person> {
+  claim succeeds
+
   everyone.map(member => Person {
     id: member.id,
     details: details_of(db, member.id),

@@ -164,6 +164,7 @@ export query waiting(_: Staff, db: State) -> List<Waiting> {
 
 // Lists everyone who has handed in this month's return, or owes it.
 fn standings_in(db: State, everyone: [Member], month: YearMonth) -> List<Standing> {
+  claim succeeds
   claim if succeeds {
     every line: Line {
       result.sum(it => count_in(it.accepted, line)) == ward_count(db, everyone, month, line)
