@@ -63,7 +63,8 @@ export query list(staff: Staff) -> List<Person> {
 pub fn listed(staff: Staff, db: State, everyone: [Member]) -> List<Person> {
   claim succeeds
 
-  everyone.map(member => Person {
+  // Someone who was invited after `db` was read is left for the next time.
+  everyone.filter(member => db.names.has(member.id)).map(member => Person {
     id: member.id,
     details: details_of(db, member.id),
     email: member.name,
@@ -75,7 +76,7 @@ pub fn listed(staff: Staff, db: State, everyone: [Member]) -> List<Person> {
   })
 }
 
-pub fn details_of(db: State, id: Str) -> Details {
+fn details_of(db: State, id: Str) -> Details {
   name = db.names.get(id) else fail calls.not_found("There's no such person.")
   appointment = appointment_of(db, id)
   Details {
@@ -86,7 +87,9 @@ pub fn details_of(db: State, id: Str) -> Details {
   }
 }
 
-fn appointment_of(db: State, id: Str) -> Appointment { db.appointments.get(id) else Appointment {} }
+pub fn appointment_of(db: State, id: Str) -> Appointment {
+  db.appointments.get(id) else Appointment {}
+}
 
 fn save_details(edit db: State, id: Str, details: Details) {
   db.names.put(id, details.name)

@@ -8,6 +8,7 @@ import ../share/calendar { FiscalYear }
 import ../share/totals { Line, Totals, count_of }
 import ../share/versions { ReturnMonth, Status }
 import ./access
+import ./account
 import ./people
 import ./state { State, database }
 import ./submissions
@@ -178,15 +179,14 @@ fn standings_in(db: State, everyone: [Member], month: YearMonth) -> List<Standin
         == ward_count(db, everyone[..at], month, line)
     }
 
-    details = people.details_of(db, member.id)
     handed_in = submissions.versions_of(db, member.id, month)
     proof submissions.finds_last_accepted(handed_in, db, member.id, month)
     is_due = people.owes_return(db, member.id, access.is_serving(member), month)
     if handed_in.is_empty() and not is_due { continue }
     standings.push(Standing {
       id: member.id,
-      name: details.name,
-      district: details.district,
+      name: account.name_of(db, member.id),
+      district: people.appointment_of(db, member.id).district,
       status: versions.status_of(handed_in),
       latest: handed_in.last()?.totals,
       accepted: versions.accepted_totals(handed_in),
