@@ -1,8 +1,9 @@
 // What follows "Save and add another".
-import test_tabs { BrowserTab, css }
-import server/scenarios
+import test_tabs { BrowserTab, css, role }
+import server/scenarios { wait }
+import ../../share/entries { Entry }
 import ../account { joined }
-import ../diary { entries_of, march }
+import ../diary { entries_of, entry_on, march }
 import ../main { play }
 
 fn totals_on(tab: BrowserTab) -> List<Text> { tab.texts(css(".stats dd")) }
@@ -28,5 +29,76 @@ test "Save just finishes if nothing has changed, and a nameless visit takes a ne
     tab.click("Meeting")
     tab.click("Save")
     expect totals_on(tab) == ["3", "0", "1"] and entries_of(ann, march).size == 4
+  })
+}
+
+type Step = name(Bool) | note(Bool) | meeting(Bool) | date(Bool) | mark | add_another | save | enter
+
+const all_steps: List<Step> = [
+  :name(true), :name(false), :note(true), :note(false), :meeting(true), :meeting(false),
+  :date(true), :date(false), :mark, :add_another, :save, :enter,
+]
+
+fn sitting(first: Step, second: Step) -> List<Step> { [:add_another, first, second, :save] }
+
+// This tries every two steps between "Save and add another" and Save.
+// The model keeps what the form shows, and what it showed just after "Save and add another".
+test "a sitting writes just the entries that were meant" with scenarios, test_tabs {
+  set_time_limit(2m)
+  play(() => {
+    first = each(all_steps)
+    steps = all_steps.flat_map(second => sitting(first, second))
+    ann = joined("ann")
+    (tab, blank) = (ann.open_tab("/diary"), entry_on("2027-03-01"))
+    var meant = List<Entry>(), shown = blank
+    var after_another: Entry? = none
+    for step in steps {
+      if tab.count(css("dialog")) == 0 {
+        tab.visit("/diary")
+        tab.click("New entry")
+        (shown, after_another) = (blank, none)
+      }
+
+      match step {
+        :name(is_given) => {
+          shown.who = if is_given { "Noda" } else { "" }
+          tab.type("Who or where", shown.who)
+        }
+        :note(is_given) => {
+          shown.note = if is_given { "Well." } else { "" }
+          tab.type("Private note", shown.note)
+        }
+        :meeting(is_meeting) => {
+          shown.no_answer = shown.no_answer and not is_meeting
+          shown.activity.kind = if is_meeting { :meeting } else { :visit }
+          tab.click(role(:radio, shown.activity.kind.label))
+        }
+        :date(is_today) => {
+          shown.activity.date =
+            entry_on(if is_today { "2027-03-01" } else { "2027-02-20" }).activity.date
+          tab.type("Date", "{shown.activity.date}")
+        }
+        :mark => if shown.activity.kind is :visit {
+          shown.no_answer = not shown.no_answer
+          tab.click(role(:checkbox))
+        }
+        :add_another => {
+          meant.push(shown)
+          shown = entry_on("{shown.activity.date}")
+          after_another = shown
+          tab.click("Save and add another")
+        }
+        :save | :enter => {
+          if shown != after_another { meant.push(shown) }
+          if step is :save { tab.click("Save") } else { tab.press_in("Who or where", "enter") }
+          expect tab.count(css("dialog")) == 0
+        }
+      }
+
+      wait(1s)
+    }
+
+    written = (entries_of(ann) + entries_of(ann, march)).sorted_by(it => Text(it.id))
+    expect written.map(it => it.entry) == meant
   })
 }
