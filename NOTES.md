@@ -69,6 +69,9 @@ Chasing:
 - Days and months are Japan's, wherever the device is. A year runs from April to March.
 - One entry is one activity. A visit with a consultation counts as one of each. Meetings, training,
   community work and contact with a service count only towards active days.
+- After "Save and add another", Save writes nothing while the form is as that left it, even if it was
+  changed and changed back. It closes the dialog and says so. Otherwise a blank form is a nameless
+  Visit.
 - A month with no entries can be handed in, as a return of zeros.
 - Handing in again with the same totals is refused, unless it answers a question.
 - There's no reply in words. To say that a questioned total is right, a commissioner hands it in

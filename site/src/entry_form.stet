@@ -1,6 +1,7 @@
 // The dialogs in which an entry is written and corrected.
 import calls
 import editing { Draft }
+import form_state
 import router
 import time { Date, YearMonth }
 import widgets/combobox
@@ -20,6 +21,7 @@ pub view NewEntryDialog(date: Date, on.written: YearMonth, on.close) {
   // On a round of visits, each entry begins with the date of the one before.
   var first_date = date
   var wants_another = false
+  var has_just_added = false
   var draft = Draft<Entry>.blank().preset((edit new) => {
     new.activity.date.set(@first_date)
     new.activity.kind.set(:visit)
@@ -33,7 +35,14 @@ pub view NewEntryDialog(date: Date, on.written: YearMonth, on.close) {
       key={1}
       autocomplete="off"
       on.submit={
+        if @has_just_added and not @wants_another and not form_state.is_dirty("new-entry") {
+          toasts.show("Nothing more was written.")
+          return await on.written(@first_date.year_month())
+        }
+
+        @has_just_added = false
         @first_date = await Server.diary.add(form)
+        @has_just_added = true
         toasts.show("Written for {day_title(@first_date)}.", kind: :success)
         form.reset()
         if @wants_another {

@@ -49,12 +49,11 @@ test "a sitting writes just the entries that were meant" with scenarios, test_ta
     first = each(all_steps)
     steps = all_steps.flat_map(second => sitting(first, second))
     ann = joined("ann")
-    (tab, blank) = (ann.open_tab("/diary"), entry_on("2027-03-01"))
+    (tab, blank) = (ann.open_tab("/returns/2027-03?total=housing"), entry_on("2027-03-01"))
     var meant = List<Entry>(), shown = blank
     var after_another: Entry? = none
     for step in steps {
       if tab.count(css("dialog")) == 0 {
-        tab.visit("/diary")
         tab.click("New entry")
         (shown, after_another) = (blank, none)
       }
