@@ -1,0 +1,73 @@
+// Saving again, after a try that was saved though its every reply was lost.
+import test_tabs { BrowserTab, css }
+import server/scenarios { TestClient, wait }
+import ../account { joined }
+import ../diary { entries_of, march }
+import ../main { play }
+import ./round_calls { list_three }
+import ./round_form { box_for }
+
+fn save_unheard(tab: BrowserTab, button: Str = "Save") {
+  tab.set_network(:lost_reply(1000), only: "/_calls/diary/add")
+  tab.click(button)
+  wait(1m)
+  expect tab.has_text(css(".form-error"), "may or may not have been saved")
+  tab.set_network(:ok)
+}
+
+fn save_up_to(tab: BrowserTab, presses: Int) {
+  for _ in 0..presses {
+    if tab.count(css("dialog")) > 0 { tab.click("Save") }
+  }
+}
+
+// The oldest is first.
+fn names_and_notes(ann: TestClient) -> List<Text> {
+  entries_of(ann, march).reversed().map(it => "{it.entry.who}:{it.entry.note}")
+}
+
+fn unheard_round() -> (TestClient, BrowserTab) {
+  ann = joined("ann")
+  _ = list_three(ann)
+  tab = ann.open_tab("/watch")
+  tab.click("Write a round")
+  for name in ["Abe", "Kato"] { tab.click(box_for(name)) }
+  save_unheard(tab)
+  (ann, tab)
+}
+
+test "a round's written households are shown so, and only the rest are written"
+    with scenarios, test_tabs {
+  play(() => {
+    (ann, tab) = unheard_round()
+    tab.click(box_for("Noda"))
+    tab.type("Note for Noda", "Well.")
+    tab.click("Save")
+    shown = tab.texts(css(".door"))
+    save_up_to(tab, 3)
+    expect names_and_notes(ann) == ["Abe:", "Kato:", "Noda:Well."]
+    expect shown == ["Abe Written", "Kato Written", "Noda Due"] and tab.count(css("dialog")) == 0
+
+    tab.click("Write a round")
+    tab.click(box_for("Abe"))
+    tab.click("Save")
+    tab.visit("/diary")
+    expect tab.texts(css(".stats dd")) == ["4", "0", "1"]
+  })
+}
+
+test "a new entry isn't written again with the note that was added to it"
+    with scenarios, test_tabs {
+  play(() => {
+    ann = joined("ann")
+    tab = ann.open_tab("/diary")
+    tab.click("New entry")
+    tab.type("Who or where", "Ueda")
+    save_unheard(tab)
+    tab.type("Private note", "Well.")
+    save_up_to(tab, 3)
+    expect names_and_notes(ann) == ["Ueda:"]
+    expect tab.has_text(css("dialog"), "change wasn't saved")
+      and tab.value("Private note") == "Well."
+  })
+}
