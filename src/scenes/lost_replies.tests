@@ -71,3 +71,39 @@ test "a new entry isn't written again with the note that was added to it"
       and tab.value("Private note") == "Well."
   })
 }
+
+type Line = working | losing_replies | losing_requests
+
+// Three tries, each with one more tick or word.
+test "whichever tries are lost, each call is written once" with scenarios, test_tabs {
+  set_time_limit(3m)
+  play(() => {
+    (ann, is_round) = (joined("ann"), each(true, false))
+    _ = list_three(ann)
+    tab = ann.open_tab(if is_round { "/watch" } else { "/diary" })
+    tab.click(if is_round { "Write a round" } else { "New entry" })
+    var called = List<Text>()
+    for name in ["Abe", "Kato", "Noda"] {
+      if tab.count(css("dialog")) == 0 { break }
+      called.push(name)
+      if is_round { tab.click(box_for(name)) } else { tab.type("Private note", name) }
+      match each(Line.all) {
+        :working => tab.set_network(:ok)
+        :losing_replies =>
+          tab.set_network(:lost_reply(1000), only: "/_calls/diary/add", optional: true)
+        :losing_requests =>
+          tab.set_network(:lost_request(1000), only: "/_calls/diary/add", optional: true)
+      }
+
+      for _ in 0..2 {
+        save_up_to(tab, 1)
+        wait(1m)
+      }
+    }
+
+    tab.set_network(:ok)
+    save_up_to(tab, 3)
+    written = entries_of(ann, march).map(it => Text(it.entry.who)).sorted()
+    expect written == if is_round { called } else { [""] }
+  })
+}
