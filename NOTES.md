@@ -24,6 +24,7 @@ The diary:
 
 The forms:
 - A change from elsewhere never silently loses what I've put in a form.
+- Saving again never writes the same visit twice.
 
 The watch list:
 - My watch list and my "No answer" marks are as private as my diary, on my device too. Nobody else
@@ -160,6 +161,14 @@ Chasing:
   than the date above it.
 - A round has one date, and writes an ordinary entry under each ticked household's name. A second
   round may visit a household again on the same date.
+- If a try was saved though its reply was lost, its form says so as soon as it knows, and writes none
+  of those visits again, even one that's then deleted. A visit that was deleted before the form had
+  heard of it counts as never written.
+- A round marks those households "Written", and Save writes the rest. If a written one is altered,
+  unticked or given another date, its row says that this wasn't saved, and so does a message that
+  stays after the dialog has closed.
+- In "New entry", Save then finishes as usual. If the entry has been altered, it's refused, and the
+  text stays in the form.
 - A round is refused whole if any entry would be, as by the day's limit, if nothing is ticked, or if
   a ticked household has been removed or renamed. What was ticked and typed stays.
 - A round's form has the households as they were when it was opened. Once it has been refused for a

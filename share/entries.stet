@@ -11,6 +11,13 @@ pub data Entry { activity: Activity, who: Who = "", note: Note = "", no_answer: 
 
 pub data DiaryEntry { key id: Text, entry: Entry }
 
+// The page makes one up for each round that's opened, and for each blank entry form.
+pub type FormId = Text where it.size <= 64
+
+// The form that wrote an entry, and in a round, the household that it was for. Each writes only
+// once, so a save whose reply was lost can be changed and sent again.
+pub data Source { form_id: FormId, household_id: Text? = none }
+
 // Ids are in the order that the entries were written.
 pub fn newest_first(entries: [DiaryEntry]) -> List<DiaryEntry> {
   entries.sorted_by(row => (row.entry.activity.date, row.id[..])).reversed()

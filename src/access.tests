@@ -205,7 +205,9 @@ fn set_up_users(name: Str) -> Customer {
   expect signed_out.post("/_calls/sign_out", "").status() == 204
   ((clerk, _), (leaver, leaver_id)) = (invited("clerk-{name}", :clerk), invited("left-{name}"))
   for commissioner in [copy user, copy leaver] {
-    write(commissioner, entry_on("2027-03-01", :consultation, :health, "A friend of {name}"))
+    friend = entry_on("2027-03-01", :consultation, :health, "A friend of {name}")
+    _ = commissioner.send(Server.diary.add(friend, "form-{name}"))
+    _ = commissioner.send(Server.diary.written_by("form-{name}"))
     write(
       commissioner,
       entry_on("2027-02-01", :visit_with_consultation, :work, "{name}'s neighbor"),

@@ -4,7 +4,7 @@ import time { Date, YearMonth }
 import server/backend { Now, Tx, User }
 import server/private_rows { Reader }
 import ../share/calendar
-import ../share/entries { DiaryEntry, Entry, Note, newest_first }
+import ../share/entries { DiaryEntry, Entry, FormId, Note, Source, newest_first }
 import ../share/rounds { Round, Stop, list_has_changed }
 import ../share/spelling
 import ../share/versions { ReturnMonth, Version }
@@ -79,11 +79,21 @@ fn has_words(entry: Entry, words: [Text]) -> Bool {
   words.all(word => name.contains(word) or rest.contains(word))
 }
 
+pub data Written { source: Source, entry: Entry }
+
+// What a form's earlier tries have saved, for a page that didn't hear. It gives no `form_id` until
+// a try has failed.
+export query written_by(user: User, db: State, form_id: FormId?) -> List<Written> {
+  reader = access.own_diary(user)
+  saved = db.written_by(reader, form_id else return [])
+  saved.filter_map(it => Written { source: try it.source, entry: it.entry })
+}
+
 // Everyone shares the server's memory, which one account could otherwise fill in a minute.
 const max_new_entries_a_day = 1_000
 
 // Returns the entry's date, so that the page can turn to it.
-export mutation add(edit db: State, edit tx: Tx, entry: Entry) -> Date {
+export mutation add(edit db: State, edit tx: Tx, entry: Entry, form_id: FormId? = none) -> Date {
   claim if succeeds {
     db.entry_count() == (old db).entry_count() + 1 and any id: Text {
       db.has_entry(tx.user_id, id, entry) and db.keeps_other_entries(old db, tx.user_id, id)
@@ -91,13 +101,15 @@ export mutation add(edit db: State, edit tx: Tx, entry: Entry) -> Date {
   }
 
   reader = access.diary_to_change(tx)
+  check_unwritten(db, reader, form_id, [none])
   check_has_happened(entry.activity.date, tx.now)
   check_has_room(db, reader, tx.now, 1)
-  db.insert_entry(reader, tx.new_id(), SavedEntry { entry, written_at: tx.now })
+  source = source_in(form_id, none)
+  db.insert_entry(reader, tx.new_id(), SavedEntry { entry, written_at: tx.now, source })
   entry.activity.date
 }
 
-export mutation add_round(edit db: State, edit tx: Tx, round: Round) {
+export mutation add_round(edit db: State, edit tx: Tx, round: Round, form_id: FormId? = none) {
   claim if fails { identical(db, old db) }
   claim if succeeds {
     db.entry_count() == (old db).entry_count() + round.stops.size
@@ -126,6 +138,7 @@ export mutation add_round(edit db: State, edit tx: Tx, round: Round) {
     fail calls.invalid("A household can be ticked only once in a round.")
   }
 
+  check_unwritten(db, reader, form_id, round.stops.map(it => some(it.household_id)))
   check_has_happened(round.date, tx.now, field: "date")
   check_has_room(db, reader, tx.now, round.stops.size)
   check_still_listed(db, reader, round.stops)
@@ -138,7 +151,8 @@ export mutation add_round(edit db: State, edit tx: Tx, round: Round) {
       }
     }
 
-    saved = SavedEntry { entry: stop.entry_on(round.date), written_at: tx.now }
+    source = source_in(form_id, stop.household_id)
+    saved = SavedEntry { entry: stop.entry_on(round.date), written_at: tx.now, source }
     new_id = tx.new_id()
     spec earlier = db
     db.insert_entry(reader, new_id, saved)
@@ -189,6 +203,19 @@ export mutation delete(edit db: State, edit tx: Tx, seen: Seen<DiaryEntry>) {
   saved = db.entry(reader, id) else fail deleted()
   seen.check_unchanged(DiaryEntry { id, entry: saved.entry })
   db.remove_entry(reader, id, saved.entry)
+}
+
+fn source_in(form_id: FormId?, household_id: Text?) -> Source? {
+  Source { form_id: try form_id, household_id }
+}
+
+fn check_unwritten(db: State, reader: Reader, form_id: FormId?, household_ids: [Text?]) {
+  written = db.written_by(reader, form_id else return)
+  for household_id in household_ids {
+    if written.any(it => it.source == source_in(form_id, household_id)) {
+      fail calls.invalid("Your earlier try was saved, so nothing was written now. Please check.")
+    }
+  }
 }
 
 fn check_has_happened(date: Date, now: Moment, field: Str = "activity.date") {

@@ -110,6 +110,20 @@ pub fn State.all_entries(self, reader: Reader) -> List<Entry> {
   all
 }
 
+// The entries that one form has written, as they are now.
+pub fn State.written_by(self, reader: Reader, form_id: FormId) -> List<SavedEntry> {
+  claim every key: EntryKey {
+    if @source_at(reader.owner, key) is some(source) and source.form_id == form_id {
+      result.any(it => it.source == source)
+    }
+  }
+
+  rows = @entries.all().under(reader.owner).to_list()
+  rows
+    .filter(((_, stored)) => stored.read(reader)?.source?.form_id == form_id)
+    .map(((_, stored)) => open(stored, reader))
+}
+
 // Counts by when they were written, whatever dates they're about. Ids are in that order.
 pub fn State.count_written_today(self, reader: Reader, now: Moment) -> Int {
   var count = 0
@@ -206,6 +220,15 @@ pub spec fn State.entry_count(self) -> Int { @entries.count_in(:all) }
 pub spec fn State.entry_at(self, owner: Str, key: EntryKey) -> Entry? {
   if key.0 != owner { return none }
   @entries.row(key)?.read(private_rows.read_as(owner))?.entry
+}
+
+pub spec fn State.source_at(self, owner: Str, key: EntryKey) -> Source? {
+  if key.0 != owner { return none }
+  @entries.row(key)?.read(private_rows.read_as(owner))?.source
+}
+
+pub spec fn State.has_source(self, owner: Str, source: Source) -> Bool {
+  any key: EntryKey { @source_at(owner, key) == source }
 }
 
 pub spec fn State.household_of(self, owner: Str, id: Str) -> Household? {

@@ -11,7 +11,7 @@ import server/saved_state { Tx }
 import server/store
 import ../share/activity { Activity }
 import ../share/calendar
-import ../share/entries { DiaryEntry, Entry }
+import ../share/entries { DiaryEntry, Entry, FormId, Source }
 import ../share/households { Household, ListedHousehold }
 import ../share/totals { Totals }
 import ../share/versions { Question, ReturnMonth }
@@ -33,7 +33,8 @@ pub data Appointment {
   left_in: YearMonth? = none,
 }
 
-pub data SavedEntry { entry: Entry, written_at: Moment }
+// Pages from earlier releases give no `source`.
+pub data SavedEntry { entry: Entry, written_at: Moment, source: Source? = none }
 
 // The commissioner's id, the month of the entry's date, and the entry's id.
 pub type EntryKey = (Text, YearMonth, Text)

@@ -11,10 +11,14 @@ import ../../share/entries { DiaryEntry, Entry, Who }
 import ../../share/spelling { plain_name }
 import ../../src/diary
 import ./dates { day_title }
+import ./earlier_tries { earlier_tries }
 import ./entry_list { KindIcon }
 import ./form_dialog { FormDialog, Warning }
 
 const max_suggestions = 6
+
+const change_not_saved =
+  "Your later change wasn't saved. Press Cancel, and edit the entry in your diary."
 
 // `on.written` gives the entry's month, when the dialog is about to close.
 pub view NewEntryDialog(date: Date, on.written: YearMonth, on.close) {
@@ -27,12 +31,29 @@ pub view NewEntryDialog(date: Date, on.written: YearMonth, on.close) {
     new.activity.kind.set(:visit)
   })
 
+  live tries = earlier_tries()
+
+  fn write(entry: Entry) -> Date {
+    if @tries.written() is some(written) {
+      if entry != written { fail calls.invalid(change_not_saved) }
+      return entry.activity.date
+    }
+
+    await Server.diary.add(entry, @tries.form_id) catch error {
+      @tries.look()
+      fail error
+    }
+  }
+
   <FormDialog form_id="new-entry" aria-label="New entry" class="entry-dialog" on.close={on.close()}>
     <h2>"New entry"</h2>
+    if @tries.written() is not none {
+      <Warning>"This entry has been written, and won't be written again."</Warning>
+    }
     <form
       id="new-entry"
       edits={edit @draft}
-      key={1}
+      key={@tries.form_id}
       autocomplete="off"
       on.submit={
         if @has_just_added and not @wants_another and not form_state.is_dirty("new-entry") {
@@ -41,7 +62,8 @@ pub view NewEntryDialog(date: Date, on.written: YearMonth, on.close) {
         }
 
         @has_just_added = false
-        @first_date = await Server.diary.add(form)
+        @first_date = await write(form)
+        @tries.start_afresh()
         @has_just_added = true
         toasts.show("Written for {day_title(@first_date)}.", kind: :success)
         form.reset()

@@ -3,11 +3,12 @@ import editing { Draft }
 import time { Date }
 import widgets/toasts
 import ../../share/activity { DiaryDate, Topic }
-import ../../share/entries { Note }
+import ../../share/entries { Entry, Note }
 import ../../share/households { Name, Watched }
 import ../../share/rounds { Outcome, Round, Stop, list_has_changed }
 import ../../src/diary
 import ./dates { day_title }
+import ./earlier_tries { earlier_tries }
 import ./form_dialog { FormDialog }
 import ./layout { Field }
 
@@ -24,10 +25,40 @@ pub view RoundDialog(rows: [Watched], today: Date, on.close) {
   var draft = Draft<Ticks>.blank().preset((edit new) => new.set(@opened))
   live listed = Map.of(rows, row => (row.id, row))
   live ticked = @draft.doors.count(door => door.visit.is_on())
+  live tries = earlier_tries()
+
+  // Whether the form now has something else for a household that an earlier try wrote.
+  fn is_altered(i: Int) -> Bool {
+    written = @tries.written(@opened.doors[i].id) else return false
+    (some(door), some(date)) = (@draft.doors[i].value(), @draft.date.value()) else return true
+    stop = stop_at(door, @names[door.id]) else return true
+    Entry { ..stop.entry_on(date), who: written.who } != written
+  }
 
   fn save(ticks: Ticks) {
-    stops = ticks.doors.filter_map(door => stop_at(door, @names[door.id]))
-    await Server.diary.add_round(Round { date: ticks.date, stops }) catch refusal {
+    unwritten = ticks.doors.filter(door => @tries.written(door.id) is none)
+    stops = unwritten.filter_map(door => stop_at(door, @names[door.id]))
+    if stops.is_empty() and unwritten.size < ticks.doors.size {
+      toasts.show("Nothing more was written.")
+    } else {
+      await write(Round { date: ticks.date, stops })
+    }
+
+    if any i in 0..ticks.doors.size { is_altered(i) } {
+      toasts.show(
+        "Your change to a visit that was already written wasn't saved. Edit it in your diary.",
+        kind: :warning,
+        duration: 0s,
+      )
+    }
+
+    await on.close()
+  }
+
+  fn write(round: Round) {
+    await Server.diary.add_round(round, @tries.form_id) catch refusal {
+      @tries.look()
+
       // The refusal has given the new names, so the next press goes by those.
       if refusal.code == list_has_changed {
         for id, row in @listed { @names[id] = row.household.name }
@@ -36,9 +67,8 @@ pub view RoundDialog(rows: [Watched], today: Date, on.close) {
       fail refusal
     }
 
-    written = stops.size.with_noun("entry", "entries")
-    toasts.show("{written} written for {day_title(ticks.date)}.", kind: :success)
-    await on.close()
+    written = round.stops.size.with_noun("entry", "entries")
+    toasts.show("{written} written for {day_title(round.date)}.", kind: :success)
   }
 
   <FormDialog form_id="round" aria-label="Write a round" class="round" on.close={on.close()}>
@@ -47,6 +77,7 @@ pub view RoundDialog(rows: [Watched], today: Date, on.close) {
       <Field label="Date" type="date" value={edit @draft.date} required/>
       <ul class="doors">
         for i, door in @opened.doors {
+          is_written = @tries.written(door.id) is not none
           <li>
             <label class="door">
               <input
@@ -55,11 +86,17 @@ pub view RoundDialog(rows: [Watched], today: Date, on.close) {
                 checked={edit @draft.doors[i].visit}
               />
               <span>{@names[door.id]}</span>
-              if @listed.get(door.id)?.is_due(today) == true {
+              if is_written {
+                <span class="badge success">"Written"</span>
+              } else if @listed.get(door.id)?.is_due(today) == true {
                 <span class="badge due">"Due"</span>
               }
             </label>
-            if not @listed.has(door.id) {
+            if is_altered(i) {
+              <p class="remark" role="alert">
+                "Your later change wasn't saved. Edit this visit in your diary."
+              </p>
+            } else if not is_written and not @listed.has(door.id) {
               <p class="remark">"Removed from your list, so leave it unticked."</p>
             }
             if @draft.doors[i].visit.is_on() {

@@ -1,10 +1,12 @@
 // Saving again, after a try that was saved though its every reply was lost.
+import tasks
 import test_tabs { BrowserTab, css }
-import server/scenarios { TestClient, wait }
+import server/scenarios { TestClient, kill, start, wait }
 import ../account { joined }
-import ../diary { entries_of, march }
+import ../diary { correct, entries_of, entry_on, erase, march }
 import ../main { play }
-import ./round_calls { list_three }
+import ../watch_list { listed_as, rename, unlist }
+import ./round_calls { list_three, round_on }
 import ./round_form { box_for }
 
 fn save_unheard(tab: BrowserTab, button: Str = "Save") {
@@ -69,6 +71,91 @@ test "a new entry isn't written again with the note that was added to it"
     expect names_and_notes(ann) == ["Ueda:"]
     expect tab.has_text(css("dialog"), "change wasn't saved")
       and tab.value("Private note") == "Well."
+  })
+}
+
+test "an altered household is pointed out, and isn't written again" with scenarios, test_tabs {
+  play(() => {
+    (ann, tab) = unheard_round()
+    match each("note", "outcome", "unticked", "date") {
+      "note" => tab.type("Note for Abe", "Has a cough.")
+      "outcome" => tab.type("Visit to Abe", "No answer")
+      "unticked" => tab.click(box_for("Abe"))
+      else => tab.type("Date", "2027-02-28")
+    }
+
+    expect tab.has_text(css(".doors li:first-child"), "Your later change wasn't saved.")
+    tab.click("Save")
+    expect tab.count(css("dialog")) == 0 and entries_of(ann).is_empty()
+    expect entries_of(ann, march).map(it => it.entry)
+      == ["Kato", "Abe"].map(name => entry_on("2027-03-01", who: name))
+    wait(1m)
+    expect tab.has_text(css("[data-kind=warning]"), "wasn't saved")
+  })
+}
+
+test "what's done elsewhere to a written visit isn't undone, or taken for an alteration"
+    with scenarios, test_tabs {
+  play(() => {
+    (ann, tab) = unheard_round()
+    [kato, abe] = entries_of(ann, march) else never
+    erase(ann, abe)
+    correct(ann, kato, entry_on("2027-03-01", who: "Kato Jiro"))
+    rename(ann, "Abe", "Abe Ichiro")
+    unlist(ann, listed_as(ann, "Kato"))
+    wait(5s)
+    tab.click(box_for("Noda"))
+    expect tab.count(css(".remark")) == 0
+    save_up_to(tab, 2)
+    expect names_and_notes(ann) == ["Kato Jiro:", "Noda:"]
+    expect not tab.screen().contains("wasn't saved")
+  })
+}
+
+test "the entry after an unheard one is written at its first press" with scenarios, test_tabs {
+  play(() => {
+    ann = joined("ann")
+    tab = ann.open_tab("/diary")
+    tab.click("New entry")
+    tab.type("Who or where", "Ueda")
+    save_unheard(tab, "Save and add another")
+    expect tab.has_text(css("dialog"), "This entry has been written")
+    tab.click("Save and add another")
+    tab.type("Who or where", "Kato")
+    tab.click("Save")
+    expect names_and_notes(ann) == ["Ueda:", "Kato:"]
+  })
+}
+
+test "the server writes a form's visit once, through a race, an edit and a restart" with scenarios {
+  play(() => {
+    (ann, ben) = (joined("ann"), joined("ben"))
+    stops = list_three(ann)
+    (round, ueda) = (round_on("2027-03-01", stops[..2]), entry_on("2027-03-01", who: "Ueda"))
+    statuses = tasks.map_index(3, _ => {
+      [
+        ann.post_call(Server.diary.add_round(round, "round")).status(),
+        ann.post_call(Server.diary.add(ueda, "entry")).status(),
+      ]
+    })
+
+    expect statuses.flat_map(it => it).count(it => it == 400) == 4
+
+    correct(
+      ann,
+      entries_of(ann, march).first_where(it => it.entry == ueda) else never,
+      entry_on("2027-02-01"),
+    )
+    kill()
+    start([])
+    expect ann.send(Server.diary.add(ueda, "entry")) fails _
+    expect ann.send(Server.diary.add_round(round_on("2027-02-28", stops[1..]), "round")) fails _
+    ann.send(Server.diary.add_round(round_on("2027-03-01", stops[2..]), "round"))
+    expect names_and_notes(ann) == ["Abe:", "Kato:", "Noda:"] and entries_of(ann).size == 1
+
+    // A form's id means nothing in another diary.
+    expect ben.send(Server.diary.written_by("entry")) == []
+    _ = ben.send(Server.diary.add(ueda, "entry"))
   })
 }
 
