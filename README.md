@@ -33,6 +33,8 @@ For every change that the server can make, which is also checked as it's saved (
 For writing in a diary (src/diary.stet):
 - Adding or editing saves the entry word for word as the page sent it, and deleting removes the one that the page sent as seen. None of them touches another entry.
 - Adding makes one more entry, deleting makes one fewer, and editing never makes a second copy.
+- A new entry or a round is saved only if the diary has no entry from that form, or in a round, none from that form for a ticked household. Each entry is saved with its form's id, and keeps it through an edit.
+- The page always sends a form's id (site/src/app.stet). That it keeps the same one between tries, and shows what was written, is only tested.
 
 For a round (src/diary.stet, share/rounds.stet):
 - A round that's saved adds as many entries as the page sent ticks. Each tick has a new entry with the round's date, and its own name, note, topic and mark. No earlier entry changes, and a round that's refused changes nothing.

@@ -10,7 +10,7 @@ import ../share/spelling
 import ../share/versions { ReturnMonth, Version }
 import ./access
 import ./roles { Role }
-import ./state { SavedEntry, State }
+import ./state { EntryKey, SavedEntry, State }
 import ./submissions
 
 pub data DiaryMonth {
@@ -100,6 +100,10 @@ export mutation add(edit db: State, edit tx: Tx, entry: Entry, form_id: FormId? 
     }
   }
 
+  claim if succeeds and form_id is some(id) {
+    writes_first_from(Source { form_id: id }, tx.user_id, old db, db)
+  }
+
   reader = access.diary_to_change(tx)
   check_unwritten(db, reader, form_id, [none])
   check_has_happened(entry.activity.date, tx.now)
@@ -116,7 +120,13 @@ export mutation add_round(edit db: State, edit tx: Tx, round: Round, form_id: Fo
       and db.only_adds_entries(old db, tx.user_id, round.date)
       and every stop in round.stops {
         any id: Text {
-          db.has_new_entry(old db, tx.user_id, id, stop.entry_on(round.date))
+          db.has_new_entry(
+            old db,
+            tx.user_id,
+            id,
+            stop.entry_on(round.date),
+            source_in(form_id, stop.household_id),
+          )
         }
       }
   }
@@ -129,6 +139,17 @@ export mutation add_round(edit db: State, edit tx: Tx, round: Round, form_id: Fo
   claim if succeeds {
     every stop in round.stops {
       db.household_of(tx.user_id, stop.household_id)?.name == stop.name
+    }
+  }
+
+  claim if succeeds and form_id is some(id) {
+    every stop in round.stops {
+      writes_first_from(
+        Source { form_id: id, household_id: stop.household_id },
+        tx.user_id,
+        old db,
+        db,
+      )
     }
   }
 
@@ -147,7 +168,13 @@ export mutation add_round(edit db: State, edit tx: Tx, round: Round, form_id: Fo
       and db.only_adds_entries(old db, tx.user_id, round.date)
     invariant every i in 0..done {
       any id: Text {
-        db.has_new_entry(old db, tx.user_id, id, round.stops[i].entry_on(round.date))
+        db.has_new_entry(
+          old db,
+          tx.user_id,
+          id,
+          round.stops[i].entry_on(round.date),
+          source_in(form_id, round.stops[i].household_id),
+        )
       }
     }
 
@@ -158,11 +185,14 @@ export mutation add_round(edit db: State, edit tx: Tx, round: Round, form_id: Fo
     db.insert_entry(reader, new_id, saved)
 
     // This stop has its entry, and the earlier stops keep theirs.
-    prove db.has_new_entry(earlier, tx.user_id, new_id, saved.entry)
-    prove db.has_new_entry(old db, tx.user_id, new_id, saved.entry)
-    prove every id: Text, entry: Entry {
-      if earlier.has_new_entry(old db, tx.user_id, id, entry) {
-        db.has_new_entry(old db, tx.user_id, id, entry)
+    spec key: EntryKey = (tx.user_id, round.date.year_month(), new_id)
+    prove db.has_entry(tx.user_id, new_id, saved.entry)
+    prove db.source_at(tx.user_id, key) == saved.source
+    prove db.has_new_entry(earlier, tx.user_id, new_id, saved.entry, saved.source)
+    prove db.has_new_entry(old db, tx.user_id, new_id, saved.entry, saved.source)
+    prove every id: Text, entry: Entry, its_source: Source? {
+      if earlier.has_new_entry(old db, tx.user_id, id, entry, its_source) {
+        db.has_new_entry(old db, tx.user_id, id, entry, its_source)
       }
     }
   }
@@ -179,15 +209,28 @@ export mutation update(edit db: State, edit tx: Tx, id: Text, change: Edit<Entry
     db.has_entry(tx.user_id, id, result) and db.keeps_other_entries(old db, tx.user_id, id)
   }
 
+  // An edit doesn't let a form write its visit again.
+  claim if succeeds and (old db).is_valid() {
+    (old db).has_entry_from(
+      tx.user_id,
+      id,
+      db.source_at(tx.user_id, (tx.user_id, result.activity.date.year_month(), id)),
+    )
+  }
+
   // So an entry that moves to another month isn't left in the old one too.
   claim if succeeds and (old db).is_valid() { db.entry_count() == (old db).entry_count() }
 
   reader = access.diary_to_change(tx)
   saved = db.entry(reader, id) else fail deleted()
+  spec source = saved.source
+  prove db.has_entry_from(tx.user_id, id, source)
   entry = change.over(saved.entry)
   check_has_happened(entry.activity.date, tx.now)
   db.remove_entry(reader, id, saved.entry)
   db.insert_entry(reader, id, SavedEntry { ..saved, entry })
+  prove db.has_entry(tx.user_id, id, entry)
+  prove db.source_at(tx.user_id, (tx.user_id, entry.activity.date.year_month(), id)) == source
   entry
 }
 
@@ -205,11 +248,24 @@ export mutation delete(edit db: State, edit tx: Tx, seen: Seen<DiaryEntry>) {
   db.remove_entry(reader, id, saved.entry)
 }
 
+// The diary had no entry from this source, and now has one.
+spec fn writes_first_from(source: Source, owner: Str, before: State, after: State) -> Bool {
+  not before.has_source(owner, source) and after.has_source(owner, source)
+}
+
 fn source_in(form_id: FormId?, household_id: Text?) -> Source? {
   Source { form_id: try form_id, household_id }
 }
 
 fn check_unwritten(db: State, reader: Reader, form_id: FormId?, household_ids: [Text?]) {
+  claim if succeeds {
+    every household_id in household_ids {
+      if source_in(form_id, household_id) is some(source) {
+        not db.has_source(reader.owner, source)
+      }
+    }
+  }
+
   written = db.written_by(reader, form_id else return)
   for household_id in household_ids {
     if written.any(it => it.source == source_in(form_id, household_id)) {

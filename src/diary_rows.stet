@@ -200,9 +200,18 @@ pub spec fn State.keeps_other_entries(self, before: State, owner: Str, id: Str) 
   }
 }
 
-pub spec fn State.has_new_entry(self, before: State, owner: Str, id: Str, entry: Entry) -> Bool {
+pub spec fn State.has_new_entry(
+  self,
+  before: State,
+  owner: Str,
+  id: Str,
+  entry: Entry,
+  source: Source?,
+) -> Bool {
+  key = (owner, entry.activity.date.year_month(), id)
   @has_entry(owner, id, entry)
-    and before.entries.row((owner, entry.activity.date.year_month(), id)) is none
+    and @source_at(owner, key) == source
+    and before.entries.row(key) is none
 }
 
 // Any row that differs is a new entry of the owner's, about this date.
@@ -229,6 +238,12 @@ pub spec fn State.source_at(self, owner: Str, key: EntryKey) -> Source? {
 
 pub spec fn State.has_source(self, owner: Str, source: Source) -> Bool {
   any key: EntryKey { @source_at(owner, key) == source }
+}
+
+pub spec fn State.has_entry_from(self, owner: Str, id: Str, source: Source?) -> Bool {
+  any key: EntryKey {
+    key.2 == id and @entry_at(owner, key) is not none and @source_at(owner, key) == source
+  }
 }
 
 pub spec fn State.household_of(self, owner: Str, id: Str) -> Household? {

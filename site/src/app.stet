@@ -4,6 +4,7 @@ import calls { CallError }
 import router
 import site
 import ../../src/account
+import ../../src/diary
 import ./layout { Layout, Porch, Shell }
 import ./account_screen
 import ./diary_screen
@@ -24,6 +25,10 @@ const config = site.Config { erase_unsent_at_sign_out: true }
 // Nor does any screen put anything there. This doesn't cover the typing that a page keeps by
 // itself, which `Shell` turns off for a commissioner.
 claim never uses Storage
+
+// Without its form's id, the server couldn't tell that a visit had been written.
+claim before Server.diary.add(_, form_id) { form_id is not none }
+claim before Server.diary.add_round(_, form_id) { form_id is not none }
 
 // Sends each person to the screen where their work is.
 view Home() at "/" in Shell {
