@@ -11,6 +11,20 @@ const cases = {
     await tab.type("Who or where", "Kato");
     await tab.type("Private note", "Has a cough");
   },
+  name: tab => tab.type("Who or where", "Kato"),
+  note: tab => tab.type("Private note", "Has a cough"),
+
+  async unaimed(tab) {
+    await tab.keys("Kato");
+    await tab.type("Private note", "Has a cough");
+  },
+
+  // The reply comes in the middle of the note. A space would press a button that had the focus.
+  async across(tab) {
+    await tab.type("Private note", "H");
+    await tab.shows("Written for");
+    await tab.keys("as a cough");
+  },
 };
 
 await startServer();

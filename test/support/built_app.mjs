@@ -108,16 +108,20 @@ export async function openBrowser(profile) {
     }
   }
 
-  async function type(label, text) {
-    await click(label);
+  async function keys(text) {
     for (const key of text) {
       await send("Input.dispatchKeyEvent", { type: "keyDown", key, text: key });
       await send("Input.dispatchKeyEvent", { type: "keyUp", key });
     }
   }
 
+  async function type(label, text) {
+    await click(label);
+    await keys(text);
+  }
+
   return {
-    click, evaluate, send, shows, type,
+    click, evaluate, keys, send, shows, type,
     value: label => evaluate(`${control(label)}.value`),
 
     async signIn(name, address) {
