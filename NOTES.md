@@ -73,6 +73,8 @@ Chasing:
 - After "Save and add another", Save writes nothing while the form is as that left it, even if it was
   changed and changed back. It closes the dialog and says so. Otherwise a blank form is a nameless
   Visit.
+- While "Save and add another" waits, the form is dimmed, says so and takes no typing. The next entry
+  begins at "Who or where", unless something was pressed meanwhile, when no field has the focus.
 - A month with no entries can be handed in, as a return of zeros.
 - Handing in again with the same totals is refused, unless it answers a question.
 - There's no reply in words. To say that a questioned total is right, a commissioner hands it in

@@ -110,6 +110,7 @@ These hold for code that's added later too (package.stet, src/main.stet, site/sr
 - That allowed changes do get saved. src/scenes/whole_ward.tests and paper_list.tests compare the server with plain models, on generated steps.
 - That an earlier release's data opens with its counted entries and its question. src/scenes/earlier_data.tests starts the server on test/earlier_data/, which that release wrote. data_before_watch_list.tests and data_before_chasing.tests do the same for the last releases without those.
 - That a form keeps what was put in it when something changes elsewhere. src/scenes/changes_behind.tests tries each form against each kind of change.
+- That nothing typed while "Save and add another" waits lands in another field. test/slow_line.mjs tries that in Chromium.
 - What happens with an out-of-date screen, people acting at once, a lost reply or a crash.
 - Accounts, the other reminders, a commissioner's own year, the limit on a day's entries, search, mail and spreadsheets.
 

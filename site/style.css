@@ -66,6 +66,9 @@ main > nav a, .private { display: flex; gap: .35rem; align-items: center }
 
 /* The entry form */
 .entry-dialog { width: 38rem }
+.entry-fields { padding: 0; border: 0 }
+.entry-fields:disabled { opacity: .45; pointer-events: none }
+.saving { position: absolute; z-index: 1; inset: 50% 1.5rem auto; margin: 0; outline: 0; font-weight: 600 }
 .date-and-who { display: grid; grid-template-columns: 11rem minmax(0, 1fr); gap: 1rem }
 .kinds { display: flex; flex-flow: row wrap; gap: .4rem; padding: 0; border: 0 }
 .kinds legend { margin-bottom: .4rem; padding: 0 }

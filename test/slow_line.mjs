@@ -19,6 +19,15 @@ const cases = {
     await tab.type("Private note", "Has a cough");
   },
 
+  async tabbed(tab) {
+    await tab.keys("Kato");
+    for (const type of ["keyDown", "keyUp"]) {
+      await tab.send("Input.dispatchKeyEvent", { type, key: "Tab", windowsVirtualKeyCode: 9 });
+    }
+    await tab.shows("Written for");
+    await tab.keys("Has a cough");
+  },
+
   // The reply comes in the middle of the note. A space would press a button that had the focus.
   async across(tab) {
     await tab.type("Private note", "H");

@@ -33,6 +33,11 @@ pub view NewEntryDialog(date: Date, on.written: YearMonth, on.close) {
 
   live tries = earlier_tries()
 
+  // The next form takes no typing until it has come. If she has pressed anything meanwhile, no
+  // field gets the focus, since her keys may be meant for another.
+  live is_waiting = @wants_another and not Server.diary.add.pending.is_empty()
+  var has_gone_on = false
+
   fn write(entry: Entry) -> Date {
     if @tries.written() is some(written) {
       if entry != written { fail calls.invalid(change_not_saved) }
@@ -45,8 +50,22 @@ pub view NewEntryDialog(date: Date, on.written: YearMonth, on.close) {
     }
   }
 
-  <FormDialog form_id="new-entry" aria-label="New entry" class="entry-dialog" on.close={on.close()}>
+  <FormDialog
+    form_id="new-entry"
+    aria-label="New entry"
+    class="entry-dialog"
+    on.close={on.close()}
+    on.pointerdown={if @is_waiting { @has_gone_on = true }}
+    on.keydown={if @is_waiting { @has_gone_on = true }}
+  >
     <h2>"New entry"</h2>
+
+    // It takes the focus out of the form, which would hold her keys and enter them afterwards.
+    if @is_waiting {
+      <p class="alert saving" role="status" tabindex="-1" autofocus>
+        "Saving. Please wait before typing."
+      </p>
+    }
     if @tries.written() is not none {
       <Warning>"This entry has been written, and won't be written again."</Warning>
     }
@@ -62,19 +81,18 @@ pub view NewEntryDialog(date: Date, on.written: YearMonth, on.close) {
         }
 
         @has_just_added = false
+        @has_gone_on = false
         @first_date = await write(form)
         @tries.start_afresh()
         @has_just_added = true
         toasts.show("Written for {day_title(@first_date)}.", kind: :success)
         form.reset()
-        if @wants_another {
-          Window.focus("entry-who")
-        } else {
-          await on.written(@first_date.year_month())
-        }
+        if not @wants_another { await on.written(@first_date.year_month()) }
       }
     >
-      <EntryFields entry={edit @draft}/>
+      <fieldset class="entry-fields" disabled={@is_waiting}>
+        <EntryFields entry={edit @draft} takes_focus={not @has_gone_on}/>
+      </fieldset>
       <footer>
         <button class="primary" on.click={@wants_another = false}>"Save"</button>
         <button on.click={@wants_another = true}>"Save and add another"</button>
@@ -137,7 +155,7 @@ view EditEntryDialog(row: DiaryEntry, on.close) {
   </FormDialog>
 }
 
-view EntryFields(edit entry: Draft<Entry>) {
+view EntryFields(edit entry: Draft<Entry>, takes_focus: Bool = true) {
   live needs_topic = @entry.activity.kind.value()?.is_consultation else false
   live is_plain_visit = @entry.activity.kind.value() == :visit
 
@@ -155,7 +173,7 @@ view EntryFields(edit entry: Draft<Entry>) {
 
   <div class="date-and-who">
     <div><label>"Date" <input type="date" value={edit @entry.activity.date} required/></label></div>
-    <WhoField who={edit @entry.who}/>
+    <WhoField who={edit @entry.who} takes_focus={takes_focus}/>
   </div>
   <fieldset class="kinds">
     <legend>"What did you do?"</legend>
@@ -202,7 +220,7 @@ view EntryFields(edit entry: Draft<Entry>) {
 }
 
 // Suggests names from the watch list and the diary once something has been typed.
-view WhoField(edit who: Draft<Who>) {
+view WhoField(edit who: Draft<Who>, takes_focus: Bool) {
   live known = Server.diary.names()
   live typed = Text(@who.text())
   live wanted = plain_name(@typed)
@@ -214,12 +232,11 @@ view WhoField(edit who: Draft<Who>) {
     <label>
       "Who or where"
       <combobox.Combobox
-        id="entry-who"
         text={@typed}
         options={@matches[..min(@matches.size, max_suggestions)]}
         no_options=""
         form-part={edit @who}
-        autofocus
+        autofocus={takes_focus}
         on.input={editing.enter(edit @who, value)}
         on.pick={editing.enter(edit @who, value)}
       >

@@ -32,6 +32,29 @@ test "Save just finishes if nothing has changed, and a nameless visit takes a ne
   })
 }
 
+test "the form plainly takes no typing until the reply comes, and then begins at the name"
+    with scenarios, test_tabs {
+  play(() => {
+    tab = joined("ann").open_tab("/diary")
+    tab.click("New entry")
+    tab.set_network(:late_reply(1500ms), only: "/_calls/diary/add")
+    tab.click("Save and add another")
+    expect tab.is_visible("Saving. Please wait before typing.")
+    expect tab.is_disabled("Who or where") and tab.is_disabled("Private note")
+    wait(2s)
+    expect tab.count(css(".saving")) == 0 and tab.is_focused("Who or where")
+
+    tab.type("Who or where", "Kato")
+    tab.double_click("Save and add another")
+    wait(2s)
+    expect totals_on(tab) == ["2", "0", "1"]
+
+    tab.type("Date", "2027-03-02")
+    tab.click("Save and add another")
+    expect tab.is_visible("That day hasn't come yet.") and tab.is_focused("Date")
+  })
+}
+
 type Step = name(Bool) | note(Bool) | meeting(Bool) | date(Bool) | mark | add_another | save | enter
 
 const all_steps: List<Step> = [

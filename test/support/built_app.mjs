@@ -15,6 +15,8 @@ export async function until(what, condition) {
   throw new Error(`Gave up waiting for ${what}.`);
 }
 
+process.setMaxListeners(0);
+
 function start(command, args, options) {
   const child = spawn(command, args, options);
   process.on("exit", () => child.kill());
