@@ -120,7 +120,8 @@ pub view EntryEditor() {
   }
 }
 
-view EditEntryDialog(row: DiaryEntry, on.close) {
+// It's lazy so that it stays out of the download that everyone starts with.
+lazy view EditEntryDialog(row: DiaryEntry, on.close) {
   live saved = Server.diary.entry_with_id(row.id)
   live last_known = calls.keep_previous(@saved)
   var draft = Draft.of(@last_known.value else row.entry)
