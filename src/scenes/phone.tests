@@ -4,6 +4,7 @@ import time { YearMonth }
 import server/scenarios
 import ../../share/activity { Topic }
 import ../account { signed_in }
+import ../chasing { chase_month }
 import ../diary { entry_on, no_answer_on, write }
 import ../main { play }
 import ../people { appointed }
@@ -141,6 +142,39 @@ test "on a phone, a due household says Due once, and its count is no larger than
       expect tab.texts(css("td[data-label=Due]")) == ["now", "Feb 10, 2027", "Mar 7, 2027"]
       expect tab.bounding_box(css("small", text: "1 unanswered")).height
         <= tab.bounding_box(css(".two-lines span", text: "Never seen")).height
+    }
+  })
+}
+
+// Each of these boxes lies inside the other.
+fn check_inside(tab: BrowserTab, inner: Str, outer: Str) {
+  frame = tab.bounding_box(css(outer))
+  for box in tab.bounding_boxes(css(inner)) {
+    expect frame.x <= box.x and box.x + box.width <= frame.x + frame.width + 0.5
+    expect frame.y <= box.y and box.y + box.height <= frame.y + frame.height + 0.5
+  }
+}
+
+fn check_top_bar(tab: BrowserTab) {
+  expect not tab.overflows_horizontally(css("html, .shell > header, .shell nav"))
+  check_inside(
+    tab,
+    ".shell > header > :is(.brand, .row), .shell > header button",
+    ".shell > header",
+  )
+  expect tab.bounding_box(css(".shell .brand")).height < 40.0  // one line
+}
+
+test "a clerk's month fits a tablet, with the date when each was chased" with scenarios, test_tabs {
+  play(() => {
+    (_, admin) = (appointed("ann"), signed_in("admin"))
+    _ = chase_month(admin)
+    tab = admin.open_tab("/ward")
+    for width in [390, 768, 780, 800, 1024, 1280] {
+      tab.resize(width, 800)
+      check_top_bar(tab)
+      expect tab.texts(css("[data-label='Last chased']")) == ["Mar 1, 2027"]
+      check_inside(tab, "[data-label='Last chased']", ".card:has(table)")
     }
   })
 }
