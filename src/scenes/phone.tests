@@ -7,7 +7,7 @@ import ../account { signed_in }
 import ../chasing { chase_month }
 import ../diary { entry_on, no_answer_on, write }
 import ../main { play }
-import ../people { appointed }
+import ../people { appointed, edit_details, id_of }
 import ../returns { hand_in_month }
 import ../review { accept_month, question_month }
 import ../watch_list { watch }
@@ -175,6 +175,39 @@ test "a clerk's month fits a tablet, with the date when each was chased" with sc
       check_top_bar(tab)
       expect tab.texts(css("[data-label='Last chased']")) == ["Mar 1, 2027"]
       check_inside(tab, "[data-label='Last chased']", ".card:has(table)")
+    }
+  })
+}
+
+test "both top bars and the month's table fit at any width, with the longest names"
+    with scenarios, test_tabs {
+  set_time_limit(2m)
+  play(() => {
+    ((ann, ann_id), admin) = (appointed("ann"), signed_in("admin"))
+    long_name = each("Watanabe-Hashimoto Michiko", "W".repeat(100))
+    for id in [ann_id, id_of(admin, "admin")] {
+      edit_details(admin, id, it => {
+        (it.name, it.district) = (long_name, long_name.first_bytes(60))
+      })
+    }
+
+    // A questioned correction has the widest status.
+    for day in ["2027-02-03", "2027-02-04"] {
+      if day == "2027-02-04" { accept_month(admin, ann_id) }
+      write(ann, entry_on(day))
+      hand_in_month(ann)
+    }
+
+    question_month(admin, ann_id, :visits)
+    _ = (appointed("ben"), chase_month(admin))
+    (office, own) = (admin.open_tab("/ward"), ann.open_tab("/watch"))
+    for width in [360, 390, 600, 768, 769, 780, 800, 850, 900, 1024, 1056, 1057, 1100, 1280] {
+      for tab in [office, own] {
+        tab.resize(width, 800)
+        check_top_bar(tab)
+      }
+
+      check_inside(office, "[data-label='Last chased']", ".card:has(table)")
     }
   })
 }
