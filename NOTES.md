@@ -158,7 +158,8 @@ Chasing:
   were added. The diary says how many are due, if any. No mail is sent about them.
 - The entry form suggests households' names before the diary's, and not their other spellings.
 - The list and a round need no sideways scrolling on a phone. At a tablet's width, the top bar drops
-  its icons and the commissioner's name, to fit their five links.
+  its icons and the person's name, and on a wider screen it cuts a long name short.
+- A clerk's month shows all its columns without scrolling sideways, at any width.
 - On a phone, a due household's row says "Due" once, and its count of unanswered visits is no larger
   than the date above it.
 - A round has one date, and writes an ordinary entry under each ticked household's name. A second

@@ -104,6 +104,7 @@ These hold for code that's added later too (package.stet, src/main.stet, site/sr
 - All that the page shows. The scenes in src/scenes/ compare its figures with ones worked out by hand, and its dates with Japan's at midnight there, on devices in other zones.
 - That no name or figure on a return is cut off, at widths from 360 to 1280 px in Chromium.
 - That the watch list and a round of 30 fit at 390 px, with a name of 100 characters, and that a clerk can chase and read the dates at that width.
+- That both top bars and a clerk's month, with its "Last chased", fit from 360 to 1280 px, with the longest names.
 - That a printed return shows no entry, even with a dialog open.
 - That what's typed or opened in an entry, a household, a round, a search or a clerk's question isn't stored on the device, by the page or the browser. test/browser_files.mjs signs out of a real Chromium and searches its profile. No other browser's files have been searched.
 - That no reply gives one commissioner's diary, watch list or returns away to another, or to a visitor. src/access.tests calls the routes in two worlds where those differ, and compares the replies.

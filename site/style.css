@@ -26,9 +26,13 @@ html, body { background: var(--paper) }
 .sign-in-again::backdrop { background: var(--background) }
 fieldset[name=code] { display: contents }
 
-/* On a tablet, a commissioner's five links leave no room for their icons or the person's name. */
+/* A long name is cut short, so that the rest of the top bar keeps to one line. */
+.shell > header .brand { white-space: nowrap }
+.shell > header .wide-only { max-width: min(100vw - 62rem, 14rem); overflow: hidden; text-overflow: ellipsis; white-space: nowrap }
+
+/* On a tablet, the links leave no room for their icons or the person's name. */
 @media (48rem <= width <= 66rem) {
-  .shell > header:has(nav a:nth-child(5)) {
+  .shell > header {
     nav svg, .wide-only { display: none }
     nav a { padding-inline: .4rem }
   }
@@ -48,6 +52,14 @@ main > nav a, .private { display: flex; gap: .35rem; align-items: center }
 .alert { max-width: none }
 .alert:not(.warning) { background: color-mix(in oklab, var(--primary) 10%, var(--card)) }
 .two-lines { display: grid; padding-block: .2rem; line-height: 1.35 }
+
+/* A month's seven columns fit a tablet only if they're close together, and their words wrap. */
+@media (48rem < width <= 66rem) {
+  .standings :is(th, td) { min-width: 0; padding-inline: .3rem }
+  .standings :is(th, td):last-child { padding-inline: 1rem 0 }
+  .standings th, .standings th * { font-size: .8rem; white-space: normal }
+}
+.standings .wrap { overflow-wrap: anywhere }
 
 /* Diary entries */
 .diary { padding: .25rem .75rem .25rem .25rem; border: 1px solid var(--border); border-radius: var(--radius); background: var(--card) }

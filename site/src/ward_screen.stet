@@ -155,8 +155,8 @@ view Progress(standings: [Standing]) {
 view Standings(standings: [Standing], month: YearMonth) {
   live options = statuses.map(status => FilterOption { value: status.name, label: status.label })
   live columns = [
-    data_table.column("name", "Commissioner"),
-    data_table.column("district", "District"),
+    data_table.column("name", "Commissioner", cell_class: "wrap"),
+    data_table.column("district", "District", cell_class: "wrap"),
     data_table.column("status", "Status", options: @options, cell_class: "card-top"),
     data_table.column("visits", "Visits"),
     data_table.column("consultations", "Consultations"),
@@ -166,7 +166,7 @@ view Standings(standings: [Standing], month: YearMonth) {
   live table =
     data_table.table(standings.map(row_for), row => row.id, @columns, default_sort: "name")
 
-  <div class="card stack">
+  <div class="card stack standings">
     <DataTable table={@table} label="Commissioners">
       view cell(row, field) {
         match field {
