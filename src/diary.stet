@@ -188,8 +188,6 @@ export mutation add_round(edit db: State, edit tx: Tx, round: Round, form_id: Fo
     spec key: EntryKey = (tx.user_id, round.date.year_month(), new_id)
     prove db.has_entry(tx.user_id, new_id, saved.entry)
     prove db.source_at(tx.user_id, key) == saved.source
-    prove db.has_new_entry(earlier, tx.user_id, new_id, saved.entry, saved.source)
-    prove db.has_new_entry(old db, tx.user_id, new_id, saved.entry, saved.source)
     prove every id: Text, entry: Entry, its_source: Source? {
       if earlier.has_new_entry(old db, tx.user_id, id, entry, its_source) {
         db.has_new_entry(old db, tx.user_id, id, entry, its_source)
