@@ -33,7 +33,7 @@ For every change that the server can make, which is also checked as it's saved (
 For writing in a diary (src/diary.stet):
 - Adding or editing saves the entry word for word as the page sent it, and deleting removes the one that the page sent as seen. None of them touches another entry.
 - Adding makes one more entry, deleting makes one fewer, and editing never makes a second copy.
-- A new entry or a round is saved only if the diary has no entry from that form, or in a round, none from that form for a ticked household. Each entry is saved with its form's id, and keeps it through an edit.
+- A form can't write a visit that it already has in the diary. Each entry is saved with its form's id and, in a round, its household's, and keeps them through an edit. A call that gives no id, as a page from an earlier release does, isn't checked.
 - The page always sends a form's id (site/src/app.stet). That it keeps the same one between tries, and shows what was written, is only tested.
 
 For a round (src/diary.stet, share/rounds.stet):
@@ -77,6 +77,7 @@ For the ward's figures (src/ward.stet):
 - A year's figures add up those of each month from April to March that has ended, once. Its rows have their months' figures, and add up to the year's.
 - These count each return once, and not each entry. An entry that's moved from an accepted month to another can count twice, until the first month's correction is accepted.
 - Nobody owes a month after their last.
+- Listing people, or those who owe a month, is never refused because someone has just been invited or withdrawn (src/people.stet). That it doesn't panic then is only tested, by test/people_at_once.mjs.
 - Disabling someone or making them a clerk doesn't change which ended months they owe, any return, or anyone else's appointment (src/people.stet).
 - Which months someone owes in the first place, who is listed for a month, and the counts of returns are only tested.
 

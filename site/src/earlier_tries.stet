@@ -5,7 +5,7 @@ import ../../src/diary
 
 pub helper earlier_tries() {
   var id = new_id()
-  var has_failed = false
+  var has_failed = false  // Until then there's nothing to look for.
   pub live form_id = @id
 
   // An entry stays here as it was first seen, even if it's then edited or deleted elsewhere.

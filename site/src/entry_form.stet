@@ -69,6 +69,8 @@ pub view NewEntryDialog(date: Date, on.written: YearMonth, on.close) {
     if @tries.written() is not none {
       <Warning>"This entry has been written, and won't be written again."</Warning>
     }
+
+    // Each entry has a new form, which takes the focus and forgets the last one's tries.
     <form
       id="new-entry"
       edits={edit @draft}

@@ -182,6 +182,10 @@ test "no change from elsewhere loses what's in a form, and the form says if its 
 
     expect tab.value(form.field) == "Hashimoto"
     expect tab.is_visible(css("dialog .alert, dialog .doors .remark")) == removes(change, form)
+    if removes(change, form) {
+      tab.click("Save")
+      expect tab.is_visible(css(".form-error")) and tab.value(form.field) == "Hashimoto"
+    }
   })
 }
 
