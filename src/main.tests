@@ -2,9 +2,12 @@
 import server/scenarios
 import ./account { joined }  // so that stet eval has it
 
-// Starts the server and runs a scene. Put any settings that the server needs here, as in "LIMIT=5".
-// Its disk begins with `files`.
-pub fn play(files: [(Str, [u8])] = [], scene: fn()) {
+// Starts the server on an empty disk, and runs a scene. `stet eval` starts its lines with this too,
+// but only while the scene is its one parameter.
+pub fn play(scene: fn()) { play_on([], scene) }
+
+// The same on a disk that has `files`. Put any settings that the server needs here.
+pub fn play_on(files: [(Str, [u8])], scene: fn()) {
   settings: [Str] = [
     "ADMIN_EMAIL=admin@example.com",
     "ADMIN_PASSWORD=a-password",

@@ -9,7 +9,7 @@ import server/scenarios { checkpoint }
 import ../account { signed_in }
 import ../chase_mail { mails, reminded }
 import ../last_seen { standings_of }
-import ../main { play }
+import ../main { play_on }
 import ./send_reminders { dates_on, send_reminders }
 import ./ward_screen { rows_of }
 
@@ -27,7 +27,7 @@ const state_repeats: [u8] = embed "../../test/data_before_chasing/state.repeats"
 
 test "the ward's month and a watch list are as the last release left them"
     with scenarios, test_tabs {
-  play(files: data_folder, () => {
+  play_on(data_folder, () => {
     expect rows_of(signed_in("kei").open_tab("/ward"))
       == ["ann Not handed in", "ben Questioned 1 0 1", "cho Waiting 0 0 0", "dai Accepted 0 0 0"]
     expect standings_of(signed_in("ann")) == ["Mori - - 0"]
@@ -36,7 +36,7 @@ test "the ward's month and a watch list are as the last release left them"
 
 test "nobody has been chased, and a clerk can chase and read the dates on a phone"
     with scenarios, test_tabs {
-  play(files: data_folder, () => {
+  play_on(data_folder, () => {
     (tab, since) = (signed_in("kei").open_tab("/ward"), checkpoint())
     tab.resize(390, 800)
     expect dates_on(tab) == []

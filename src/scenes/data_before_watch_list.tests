@@ -8,7 +8,7 @@ import ../../share/traces
 import ../account { signed_in }
 import ../diary { entries_of, entry_on, march }
 import ../last_seen { standings_of }
-import ../main { play }
+import ../main { play_on }
 import ../returns { main_figures, return_of }
 import ../watch_list { watch }
 import ./reminders { reminders_on }
@@ -28,7 +28,7 @@ const state_repeats: [u8] = embed "../../test/data_before_watch_list/state.repea
 
 test "an entry and its accepted return are as the last release left them"
     with scenarios, test_tabs {
-  play(files: data_folder, () => {
+  play_on(data_folder, () => {
     (ann, visit) = (signed_in("ann"), entry_on("2027-02-10", who: "Abe"))
     expect entries_of(ann).map(it => it.entry) == [visit]
     expect standings_of(ann) == []
@@ -45,7 +45,7 @@ test "an entry and its accepted return are as the last release left them"
 test "an earlier visit counts for a new household, and a round of 30 fits a phone"
     with scenarios, test_tabs {
   set_time_limit(2m)
-  play(files: data_folder, () => {
+  play_on(data_folder, () => {
     ann = signed_in("ann")
     var names = List.filled_by(28, i => "Flat {i + 1}") + ["W".repeat(100)]
 

@@ -13,7 +13,7 @@ import ../../share/traces
 import ../../share/versions { Question, Review }
 import ../account { signed_in }
 import ../diary { february, january }
-import ../main { play }
+import ../main { play_on }
 import ../people { id_of }
 import ../returns { return_of }
 import ../review { accept_month }
@@ -41,7 +41,7 @@ const bens_question = Review {
 
 test "each total that an earlier release saved is made of the entries listed for it"
     with scenarios {
-  play(files: data_folder, () => {
+  play_on(data_folder, () => {
     (name, visits) = each(("ann", 2), ("ben", 3))
     own = return_of(signed_in(name))
     [version] = own.versions else never
@@ -56,7 +56,7 @@ test "each total that an earlier release saved is made of the entries listed for
 
 test "a return that an earlier release accepted still lists an entry that was deleted"
     with scenarios, test_tabs {
-  play(files: data_folder, () => {
+  play_on(data_folder, () => {
     tab = signed_in("ann").open_tab("/returns/2027-02")
     expect tab.is_visible("Visits: 2") and tab.texts(css("hgroup .badge")) == ["Accepted"]
     expect tab.texts(css(".making-up .day h3 b")) == ["3", "10"]
@@ -68,7 +68,7 @@ test "a return that an earlier release accepted still lists an entry that was de
 }
 
 test "a question that an earlier release saved keeps its words, clerk and time" with scenarios {
-  play(files: data_folder, () => {
+  play_on(data_folder, () => {
     admin = signed_in("admin")
     shown = admin.send(Server.review.one(id_of(admin, "ben"), february)).versions
     expect shown.size == 1 and shown[0].status is :questioned and shown[0].review == bens_question
@@ -78,7 +78,7 @@ test "a question that an earlier release saved keeps its words, clerk and time" 
 
 test "a return that an earlier release questioned can be accepted after all"
     with scenarios, test_tabs {
-  play(files: data_folder, () => {
+  play_on(data_folder, () => {
     admin = signed_in("admin")
 
     // Every scene makes up the same keys, and the folder remembers those of the one that wrote it.
@@ -90,7 +90,7 @@ test "a return that an earlier release questioned can be accepted after all"
 }
 
 test "someone who left under an earlier release is listed for no month" with scenarios, test_tabs {
-  play(files: data_folder, () => {
+  play_on(data_folder, () => {
     admin = signed_in("admin")
     expect admin.send(Server.people.list()).count(it => it.details.first_month == january) == 3
     expect admin.send(Server.people.list()).all(it => it.details.last_month is none)
@@ -101,7 +101,7 @@ test "someone who left under an earlier release is listed for no month" with sce
 
 test "a later change to such an account lists it for no month, until it serves again"
     with scenarios {
-  play(files: data_folder, () => {
+  play_on(data_folder, () => {
     admin = signed_in("admin")
     cho_id = id_of(admin, "cho")
     for key, (change, listed) in [
