@@ -5,8 +5,7 @@ import ../../share/entries { Entry }
 import ../account { joined }
 import ../diary { entries_of, entry_on, march }
 import ../main { play }
-
-fn totals_on(tab: BrowserTab) -> List<Text> { tab.texts(css(".stats dd")) }
+import ../support/screens { totals_on }
 
 test "Save just finishes if nothing has changed, and a nameless visit takes a new form"
     with scenarios, test_tabs {

@@ -10,8 +10,7 @@ import ../account { signed_in }
 import ../chase_mail { mails, reminded }
 import ../last_seen { standings_of }
 import ../main { play_on }
-import ./send_reminders { dates_on, send_reminders }
-import ./ward_screen { rows_of }
+import ../support/screens { dates_on, rows_of, send_reminders }
 
 const data_folder: [(Str, [u8])] = [
   ("data/state.0", state_0),

@@ -10,9 +10,8 @@ import ../diary { entries_of, entry_on, march }
 import ../last_seen { standings_of }
 import ../main { play_on }
 import ../returns { main_figures, return_of }
+import ../support/screens { box_for, reminders_on }
 import ../watch_list { watch }
-import ./reminders { reminders_on }
-import ./round_form { box_for }
 
 const data_folder: [(Str, [u8])] = [
   ("data/state.0", state_0),

@@ -8,8 +8,8 @@ import ../main { play }
 import ../people { invited }
 import ../returns { hand_in_month }
 import ../review { accept_month, question_month }
+import ../support/screens { dates_on, send_reminders }
 import ../watch_list { watch }
-import ./send_reminders { dates_on, send_reminders }
 
 // It tries a device that's behind Japan, and one that's ahead of it.
 fn tab_abroad(name: Str, address: Str) -> BrowserTab {

@@ -3,6 +3,7 @@ import server/scenarios { wait }
 import ../account { joined, sign_in_by_form, signed_in }
 import ../diary { entries_of, entry_on, march, write, write_february }
 import ../main { play }
+import ../support/screens { totals_on }
 
 test "a month shows its entries and totals, newest first" with scenarios, test_tabs {
   play(() => {
@@ -14,7 +15,7 @@ test "a month shows its entries and totals, newest first" with scenarios, test_t
 
     tab.click("Previous month")
     expect tab.texts(css(".stats dt")) == ["Visits", "Consultations", "Active days"]
-    expect tab.texts(css(".stats dd")) == ["5", "4", "6"]
+    expect totals_on(tab) == ["5", "4", "6"]
     expect tab.texts(css(".day h3")) == ["28 Sun", "18 Thu", "13 Sat", "9 Tue", "2 Tue", "1 Mon"]
     expect tab.texts(css(`[aria-label="February 1, 2027"] .entry-title`)) == [
       "Mr Ogawa Visit with consultation Health and medical care",
@@ -28,7 +29,7 @@ test "an empty month says so, and a clerk is told why there's no diary" with sce
   play(() => {
     tab = joined("ann").open_tab("/diary")
     expect tab.is_visible("Nothing is written for March yet.")
-    expect tab.texts(css(".stats dd")) == ["0", "0", "0"]
+    expect totals_on(tab) == ["0", "0", "0"]
     expect signed_in("admin")
       .open_tab("/diary")
       .has_text(css("h1"), "Only commissioners keep a diary")
@@ -65,7 +66,7 @@ test "a round of visits is written in one sitting, and makes one active day"
     tab.click("Save")
     expect tab.address() == "/diary?month=2027-02"
     expect tab.texts(css(".entry-title")) == ["Visit with consultation Housing", "Mr Ito Visit"]
-    expect tab.texts(css(".stats dd")) == ["2", "1", "1"]
+    expect totals_on(tab) == ["2", "1", "1"]
   })
 }
 
@@ -110,7 +111,7 @@ test "an entry whose reply is lost is saved once" with scenarios, test_tabs {
     tab.set_network(:lost_reply(1), only: "/_calls/diary/add")
     tab.click("Save")
     wait(1m)
-    expect tab.texts(css(".stats dd")) == ["1", "0", "1"] and tab.count(css("dialog")) == 0
+    expect totals_on(tab) == ["1", "0", "1"] and tab.count(css("dialog")) == 0
   })
 }
 
@@ -137,9 +138,9 @@ test "an entry is moved to another date while a second device writes" with scena
     tab.type("Date", "2027-02-12")
     write(ann, entry_on("2027-02-12", who: "Ms Mori"))
     wait(2s)
-    expect tab.texts(css(".stats dd")) == ["2", "0", "2"]
+    expect totals_on(tab) == ["2", "0", "2"]
     tab.click("Save")
-    expect tab.texts(css(".stats dd")) == ["2", "0", "1"] and tab.texts(css(".day h3 b")) == ["12"]
+    expect totals_on(tab) == ["2", "0", "1"] and tab.texts(css(".day h3 b")) == ["12"]
     expect tab.count(css("dialog")) == 0 and tab.is_visible("Your diary has been changed.")
     expect tab.texts(css("#notices")).all(it => it.is_blank())
   })

@@ -17,9 +17,8 @@ import ../main { play_on }
 import ../people { id_of }
 import ../returns { return_of }
 import ../review { accept_month }
+import ../support/screens { correct_february, reminders_on, rows_of }
 import ../ward
-import ./reminders { correct_february, reminders_on }
-import ./ward_screen { rows_of }
 
 const data_folder: [(Str, [u8])] = [
   ("data/state.0", state_0),

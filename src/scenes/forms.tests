@@ -5,8 +5,8 @@ import ../account { signed_in }
 import ../diary { entry_on, write }
 import ../people { Details, invited }
 import ../returns { hand_in_month }
+import ../support/screens { box_for }
 import ../watch_list { watch }
-import ./round_form { box_for }
 
 // `field` is one that takes any text.
 pub table Form        | user: Str | address: Href          | opener: Str               | field: Str {

@@ -5,9 +5,9 @@ import server/scenarios { TestClient, kill, start, wait }
 import ../account { joined }
 import ../diary { correct, entries_of, entry_on, erase, march }
 import ../main { play }
+import ../support/screens { box_for, totals_on }
 import ../watch_list { listed_as, rename, unlist }
 import ./round_calls { list_three, round_on }
-import ./round_form { box_for }
 
 fn save_unheard(tab: BrowserTab, button: Str = "Save") {
   tab.set_network(:lost_reply(1000), only: "/_calls/diary/add")
@@ -54,7 +54,7 @@ test "a round's written households are shown so, and only the rest are written"
     tab.click(box_for("Abe"))
     tab.click("Save")
     tab.visit("/diary")
-    expect tab.texts(css(".stats dd")) == ["4", "0", "1"]
+    expect totals_on(tab) == ["4", "0", "1"]
   })
 }
 

@@ -6,7 +6,7 @@ import ../account { joined }
 import ../diary { correct, entries_of, entry_on, no_answer_on, write }
 import ../main { play }
 import ../returns { hand_in_month }
-import ./reminders { reminders_on }
+import ../support/screens { reminders_on, totals_on }
 
 test "a visit with no answer still counts, and the next entry isn't marked"
     with scenarios, test_tabs {
@@ -19,7 +19,7 @@ test "a visit with no answer still counts, and the next entry isn't marked"
     expect not tab.is_checked(css("[type=checkbox]"))
     tab.click("Cancel")
     expect tab.texts(css(".entry-title")) == ["Abe Visit No answer"]
-    expect tab.texts(css(".stats dd")) == ["1", "0", "1"]
+    expect totals_on(tab) == ["1", "0", "1"]
   })
 }
 

@@ -10,8 +10,8 @@ import ../main { play }
 import ../people { appointed, edit_details, id_of }
 import ../returns { hand_in_month }
 import ../review { accept_month, question_month }
+import ../support/screens { dates_on, sheet_of }
 import ../watch_list { watch }
-import ./return_screen { sheet_of }
 
 // Nothing in the sheet is cut short or has to be scrolled to.
 fn check_readable(tab: BrowserTab, width: Int) {
@@ -173,7 +173,7 @@ test "a clerk's month fits a tablet, with the date when each was chased" with sc
     for width in [390, 768, 780, 800, 1024, 1280] {
       tab.resize(width, 800)
       check_top_bar(tab)
-      expect tab.texts(css("[data-label='Last chased']")) == ["Mar 1, 2027"]
+      expect dates_on(tab) == ["Mar 1, 2027"]
       check_inside(tab, "[data-label='Last chased']", ".card:has(table)")
     }
   })

@@ -7,7 +7,7 @@ import ../main { play }
 import ../people { invited }
 import ../returns { hand_in_month }
 import ../review { question_month }
-import ./return_screen { sheet_of }
+import ../support/screens { sheet_of }
 
 // The names, notes and dates of the visits below.
 const private_words: [Str] = ["Tanaka", "Ito", "Ogawa", "Abe", "Noda", "Wada", "tablets", "Feb 18"]

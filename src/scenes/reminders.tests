@@ -9,15 +9,9 @@ import ../people { appointed, invited }
 import ../progress
 import ../returns { hand_in_month }
 import ../review { accept_month, question_month }
+import ../support/screens { correct_february, reminders_on }
 import ../ward
 
-// What an open screen shows, once it has caught up.
-pub fn reminders_on(tab: BrowserTab) -> List<Text> {
-  wait(2s)
-  tab.texts(css(".reminder"))
-}
-
-pub const correct_february = "Your diary has changed. Correct your return for February 2027"
 const january_is_due = "Your return for January 2027 is due"
 
 fn consultations_this_year(clerk: TestClient) -> Int {

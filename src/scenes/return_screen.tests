@@ -8,12 +8,7 @@ import ../main { play }
 import ../people { invited }
 import ../returns { hand_in_month, return_of }
 import ../review { accept_month, question_month }
-
-// Each line of the return, as in "Visits 5".
-pub fn sheet_of(tab: BrowserTab) -> List<Text> {
-  cells = tab.texts(css(".sheet tbody td"))
-  cells.chunks(tab.count(css(".sheet thead th"))).map(row => row.join(" "))
-}
+import ../support/screens { sheet_of }
 
 test "a commissioner checks a month's totals and hands them in" with scenarios, test_tabs {
   play(() => {

@@ -7,8 +7,8 @@ import ../people { appointed, invited }
 import ../returns { hand_in_month, return_of }
 import ../review { accept_month, question_month }
 import ../roles { Role }
+import ../support/screens { sheet_of }
 import ../ward
-import ./return_screen { sheet_of }
 
 test "a clerk questions a total, sees the correction and accepts it" with scenarios, test_tabs {
   play(() => {

@@ -6,13 +6,10 @@ import ../main { play }
 import ../people { invited }
 import ../returns { hand_in_month, main_figures, return_of }
 import ../review { accept_month }
+import ../support/screens { box_for, correct_february, reminders_on, rows_of, totals_on }
 import ../ward
 import ../watch_list { listed_as, rename, unlist, watch }
-import ./reminders { correct_february, reminders_on }
 import ./round_calls { list_three, write_998 }
-import ./ward_screen { rows_of }
-
-pub fn box_for(name: Str) -> Text { test_tabs.role(:checkbox, name) }
 
 fn begin_round(tab: BrowserTab, names: [Str]) {
   tab.click("Write a round")
@@ -58,7 +55,7 @@ test "a round is written once, though its reply is lost and it's saved again"
     expect tab.texts(css(".entry-title"))
       == ["Noda Visit No answer", "Kato Visit with consultation Housing", "Abe Visit"]
     expect tab.texts(css(".note")) == ["Post piling up."]
-    expect tab.texts(css(".stats dd")) == ["3", "1", "1"]
+    expect totals_on(tab) == ["3", "1", "1"]
     expect tab.is_visible("2 households are due a visit")
   })
 }
@@ -180,8 +177,7 @@ test "a round in an accepted month brings a reminder, and a mark doesn't"
     tab.click("Save")
     expect rows_of(tab)[0] == "Abe Feb 10, 2027 Mar 12, 2027"
     tab.visit("/diary?month=2027-02")
-    expect tab.texts(css(".stats dd")) == ["3", "0", "1"]
-      and reminders_on(tab) == [correct_february]
+    expect totals_on(tab) == ["3", "0", "1"] and reminders_on(tab) == [correct_february]
     expect return_of(ann).versions.map(it => main_figures(it.totals)) == [[1, 0, 1]]
     expect admin.send(Server.ward.month(february)).totals.visits == 1
 

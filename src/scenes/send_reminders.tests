@@ -8,22 +8,7 @@ import ../main { play }
 import ../people { id_of }
 import ../returns { hand_in_month }
 import ../review { question_month }
-import ./ward_screen { rows_of }
-
-// Presses the button, confirms, and returns what the clerk is told.
-pub fn send_reminders(tab: BrowserTab) -> Text {
-  tab.click("Send reminders")
-  tab.click("Send the reminders")
-  told(tab)
-}
-
-// The newest toast's words, without its button.
-fn told(tab: BrowserTab) -> Text {
-  (tab.texts(css("[data-kind]")).first() else panic("there's no toast")).replace(" ×", "")
-}
-
-// Each row's date, which is blank if they haven't been chased. A phone leaves out the blanks.
-pub fn dates_on(tab: BrowserTab) -> List<Text> { tab.texts(css("[data-label='Last chased']")) }
+import ../support/screens { dates_on, rows_of, send_reminders, told, totals_on }
 
 test "a clerk cancels, and then chases two, whose dates another clerk sees"
     with scenarios, test_tabs {
@@ -43,7 +28,7 @@ test "a clerk cancels, and then chases two, whose dates another clerk sees"
       "cho Waiting 1 0 1",
       "dai Accepted 1 0 1",
     ]
-    expect other.texts(css(".stats dd")) == ["1", "0", "1"]
+    expect totals_on(other) == ["1", "0", "1"]
 
     hand_in_month(signed_in("ann"))
     wait(5s)

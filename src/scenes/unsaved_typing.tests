@@ -4,8 +4,8 @@ import server/scenarios
 import ../account { joined, signed_in }
 import ../diary { entry_on, write }
 import ../main { play }
+import ../support/screens { box_for }
 import ../watch_list { watch }
-import ./round_form { box_for }
 
 test "Escape doesn't throw away a note that's half written" with scenarios, test_tabs {
   play(() => {

@@ -5,13 +5,8 @@ import ../diary { entry_on, january, write }
 import ../main { play }
 import ../returns { hand_in_month }
 import ../review { accept_month }
+import ../support/screens { rows_of, totals_on }
 import ../ward { fill_ward }
-
-// Each row of the screen's table, with its cells joined by spaces.
-pub fn rows_of(tab: BrowserTab) -> List<Text> {
-  cells = tab.texts(css("tbody td"))
-  cells.chunks(tab.count(css("thead th"))).map(row => row.filter(it => not it.is_blank()).join(" "))
-}
 
 test "the desk shows each return, and adds up those that were accepted" with scenarios, test_tabs {
   play(() => {
@@ -32,7 +27,7 @@ test "the desk shows each return, and adds up those that were accepted" with sce
     }
 
     expect tab.is_visible("From 2 accepted returns, out of 5")
-    expect tab.texts(css(".stats dd")) == ["6", "5", "7"]
+    expect totals_on(tab) == ["6", "5", "7"]
     expect tab.texts(css(".bars .topic")) == ["Health and medical care", "Living costs", "Housing"]
     expect tab.texts(css(".bars b")) == ["3", "1", "1"]
     expect (tab.attribute(css(".bars li:last-child .bar"), "style") else "").contains("33%")
@@ -53,7 +48,7 @@ test "a clerk works through the queue, and into another month" with scenarios, t
     expect not tab.is_visible("Next waiting return")
     tab.click("All returns for January 2027")
     tab.click("Next month")
-    expect tab.texts(css(".stats dd")) == ["8", "5", "9"] and not tab.is_visible("Start reviewing")
+    expect totals_on(tab) == ["8", "5", "9"] and not tab.is_visible("Start reviewing")
   })
 }
 
@@ -94,11 +89,10 @@ test "the year adds up its months" with scenarios, test_tabs {
     accept_month(admin, ann_id, january)
     tab = admin.open_tab("/figures")
     expect rows_of(tab) == ["January 2027 1 of 1 1 1 1", "February 2027 2 of 5 6 5 7"]
-    expect tab.texts(css(".stats dd")) == ["7", "6", "8"]
-      and tab.texts(css(".bars b")) == ["4", "1", "1"]
+    expect totals_on(tab) == ["7", "6", "8"] and tab.texts(css(".bars b")) == ["4", "1", "1"]
     expect downloaded(tab, 5)[1..] == ["January 2027,1,1,1,1", "February 2027,2,6,5,7"]
     tab.click("Previous year")
-    expect tab.texts(css(".stats dd")) == ["0", "0", "0"]
+    expect totals_on(tab) == ["0", "0", "0"]
       and tab.is_visible("There are no returns for this year.")
   })
 }
@@ -123,7 +117,7 @@ test "a correction is listed as one, and isn't counted until it's accepted"
     hand_in_month(ann)
     tab = signed_in("admin").open_tab("/ward")
     expect rows_of(tab)[0] == "ann Waiting correction 6 4 7"
-    expect tab.texts(css(".stats dd")) == ["6", "5", "7"] and downloaded(tab, 5)[1] == "ann,,5,4,6"
+    expect totals_on(tab) == ["6", "5", "7"] and downloaded(tab, 5)[1] == "ann,,5,4,6"
     tab.click("ann")
     expect tab.is_visible("This corrects version 1, which was accepted.")
   })

@@ -5,9 +5,8 @@ import ../account { joined, signed_in }
 import ../diary { entry_on, no_answer_on, write }
 import ../last_seen { list_four }
 import ../main { play }
+import ../support/screens { reminders_on, rows_of }
 import ../watch_list { edit_household, listed_as, listed_by, unlist, watch }
-import ./reminders { reminders_on }
-import ./ward_screen { rows_of }
 
 test "the list shows when each household was seen, and those that are due stand out"
     with scenarios, test_tabs {

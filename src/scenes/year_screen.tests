@@ -8,7 +8,7 @@ import ../main { play }
 import ../people { Details, invited }
 import ../returns { hand_in_month }
 import ../review { accept_month, question_month }
-import ./ward_screen { rows_of }
+import ../support/screens { rows_of, totals_on }
 
 test "a commissioner's year has what they handed in, or else their diary"
     with scenarios, test_tabs {
@@ -23,8 +23,7 @@ test "a commissioner's year has what they handed in, or else their diary"
       "February 2027 Waiting diary changed since 5 4 6",
       "January 2027 Not handed in 1 1 1",
     ]
-    expect tab.texts(css(".stats dd")) == ["7", "5", "8"]
-      and tab.texts(css(".bars b")) == ["3", "1", "1"]
+    expect totals_on(tab) == ["7", "5", "8"] and tab.texts(css(".bars b")) == ["3", "1", "1"]
 
     tab.visit("/diary?month=2027-02")
     expect tab.has_text(css(".return-card"), "Waiting")
