@@ -8,13 +8,15 @@ import ../share/rounds { Stop }
 import ../share/totals
 import ./account { joined, signed_in }
 import ./chasing { chase_month }
-import ./diary { correct, entries_of, entry_on, erase, february, no_answer_on, write }
+import ./diary {
+  correct, entries_of, entry_on, erase, february, no_answer_on, round_on, stop_at, write,
+  write_round,
+}
 import ./main { play }
 import ./people { Details, id_of, invited }
 import ./progress
 import ./returns { Offer, hand_in_month }
 import ./review { accept_month, question_month }
-import ./scenes/round_calls { round_on, stop_at, write_round }
 import ./watch_list { listed_as, rename, unlist, watch }
 
 // This fails if a commissioner can see or change what's another's, or use what's only for the ward

@@ -1,30 +1,14 @@
 import tasks
-import server/scenarios { Checkpoint, checkpoint, kill, move_clock, set_peer, start, wait }
+import server/scenarios { checkpoint, kill, move_clock, set_peer, start, wait }
 import ./account { signed_in }
-import ./chasing { ann_and_ben, chase_month, chased, open_ward }
+import ./chasing { chase_month, chased }
 import ./diary { february, january }
 import ./main { play }
 import ./people { edit_details, id_of }
 import ./returns { hand_in_month }
 import ./review { accept_month, question_month }
-
-// Each mail's recipient and subject, once any that's on its way has come.
-pub fn mails(since: Checkpoint) -> List<Text> {
-  wait(5s)
-  since.outgoing_calls("MAIL ")
-    .map(it => "{it.text["MAIL ".size..].cut('@').0}: {it.header("subject")}")
-    .sorted()
-}
-
-pub fn reminded(names: [Text], month: Str = "February 2027") -> List<Text> {
-  names.map(name => "{name}: A reminder about your return for {month}")
-}
-
-// The tries of a held-up mail are at most ten minutes apart.
-fn bring_back_the_relay() {
-  set_peer("smtp", :ok)
-  wait(15m)
-}
+import ./support/mail { bring_back_the_relay, mails, reminded }
+import ./support/samples { ann_and_ben, open_ward }
 
 test "each gets one mail, which has only the month and a link to their return" with scenarios {
   play(() => {

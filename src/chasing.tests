@@ -1,30 +1,14 @@
 import server/scenarios { TestClient, anonymous, checkpoint, move_clock, wait }
 import ./account { signed_in }
-import ./chase_mail { mails, reminded }
 import ./diary { entries_of, entry_on, february, january, march, write }
 import ./main { play }
 import ./people { Details, edit_details, id_of, invited }
 import ./progress
 import ./returns { hand_in_month, return_of }
-import ./review { accept_month, question_month }
+import ./review { question_month }
+import ./support/mail { mails, reminded }
+import ./support/samples { ann_and_ben, open_ward }
 import ./ward
-
-// Starts at 10:00 on 1 March in Japan, and returns a clerk. For February, Ann has handed in
-// nothing, Ben's return is questioned, Cho's is waiting and Dai's is accepted.
-pub fn open_ward() -> TestClient {
-  move_clock(-8h)
-  (clerk, _) = invited("kei", :clerk)
-  for name in ["ann", "ben", "cho", "dai"] {
-    (commissioner, _) = invited(name)
-    write(commissioner, entry_on("2027-02-10"))
-    if name != "ann" { hand_in_month(commissioner) }
-  }
-
-  question_month(clerk, id_of(clerk, "ben"), :visits)
-  accept_month(clerk, id_of(clerk, "dai"))
-  wait(2s)  // for the question's mail
-  clerk
-}
 
 pub fn chase_month(clerk: TestClient, month: YearMonth = february) -> Int {
   clerk.send(Server.chasing.chase(month))
@@ -35,8 +19,6 @@ pub fn chased(clerk: TestClient, month: YearMonth = february) -> List<Text> {
   standings = clerk.send(Server.ward.month(month)).standings
   standings.filter_map(it => it.chased_on.map(date => "{it.name} {date}"))
 }
-
-pub const ann_and_ben: List<Text> = ["ann 2027-03-01", "ben 2027-03-01"]
 
 test "a missing return and a questioned one are chased, and nothing else changes" with scenarios {
   play(() => {

@@ -1,8 +1,10 @@
 import tasks
 import server/scenarios { TestClient, anonymous, kill, move_clock, start }
 import ../share/activity { Activity, Kind, Topic }
+import ../share/rounds { Outcome }
 import ./account { joined, signed_in }
 import ./main { play }
+import ./watch_list { listed_as }
 
 // Scenes begin on 1 March 2027, so February has just ended.
 pub const january = YearMonth { year: 2027, month: 1 }
@@ -33,30 +35,16 @@ pub fn erase(commissioner: TestClient, row: DiaryEntry) {
   commissioner.send(Server.diary.delete(Seen.of(row)))
 }
 
-// This has 5 visits, 4 consultations (2 on health, 1 on housing and 1 on living costs) and 6 active
-// days. The entries on either side of the month mustn't count.
-pub fn write_february(commissioner: TestClient) {
-  for entry in [
-    entry_on("2027-01-31", :visit_with_consultation, :health, "Mr Ogawa"),
-    Entry {
-      ..entry_on("2027-02-01", who: "Mrs Tanaka"),
-      note: "Well. Her daughter comes on Sundays.",
-    },
-    entry_on("2027-02-01", who: "Mr Ito"),
-    Entry {
-      ..entry_on("2027-02-01", :visit_with_consultation, :health, "Mr Ogawa"),
-      note: "Dizzy since his tablets were changed. He'll let me ring the clinic.",
-    },
-    entry_on("2027-02-02", :service_contact, who: "Community support center"),
-    entry_on("2027-02-09", :consultation, :housing, "Ms Mori"),
-    entry_on("2027-02-09", :consultation, :living_costs, "The Kato family"),
-    entry_on("2027-02-13", :meeting),
-    entry_on("2027-02-18", :visit_with_consultation, :health, "Mrs Abe"),
-    entry_on("2027-02-28", who: "Mr Noda"),
-    entry_on("2027-03-01", who: "Mrs Tanaka"),
-  ] {
-    write(commissioner, entry)
-  }
+pub fn stop_at(commissioner: TestClient, name: Str, outcome: Outcome = :seen) -> Stop {
+  Stop { household_id: listed_as(commissioner, name).id, name, outcome }
+}
+
+pub fn round_on(date: Str, stops: [Stop]) -> Round {
+  Round { date: Date.parse(date) else never, stops }
+}
+
+pub fn write_round(commissioner: TestClient, date: Str, stops: [Stop]) {
+  commissioner.send(Server.diary.add_round(round_on(date, stops)))
 }
 
 test "a month has just its own entries, newest first" with scenarios {

@@ -2,6 +2,7 @@ import server/scenarios { TestClient, move_clock }
 import ./account { joined }
 import ./diary { correct, entries_of, entry_on, erase, no_answer_on, write }
 import ./main { play }
+import ./support/samples { list_four }
 import ./watch_list { edit_household, listed_as, rename, watch }
 
 // Each row's name, when it was last seen, when it's due, and its unanswered visits.
@@ -14,17 +15,6 @@ pub fn standings_of(commissioner: TestClient) -> List<Text> {
 
 pub fn due_count_of(commissioner: TestClient) -> Int {
   commissioner.send(Server.watch_list.due_count())
-}
-
-// Saito, 田中 花子, Ōno and Ito are listed after the entries were written.
-pub fn list_four(ann: TestClient) {
-  write(ann, entry_on("2027-02-15", who: "田中\u{3000}花子"))
-  write(ann, entry_on("2027-02-20", who: "Ono"))
-  write(ann, entry_on("2027-02-27", who: "SAITO"))
-  write(ann, entry_on("2027-02-25", :consultation, :health, "田中花子"))
-  for (name, interval) in [("Saito", 7), ("田中 花子", 14), ("Ōno", 30), ("Ito", 30)] {
-    watch(ann, name, interval)
-  }
 }
 
 test "those never seen come first, and then the earliest due" with scenarios {

@@ -1,11 +1,12 @@
 import test_tabs { css }
 import server/scenarios { TestClient, anonymous, checkpoint }
-import ./account { mailed_code, signed_in }
+import ./account { signed_in }
 import ./diary { february, january }
 import ./main { play }
 import ./people
 import ./reset
 import ./roles { Role }
+import ./support/mail { mailed_code }
 
 // Returns someone whom the admin has invited, and their account's id. A commissioner reports from
 // `first_month`.
@@ -23,6 +24,14 @@ pub fn invited(
 
 // A commissioner who reports from January 2027.
 pub fn appointed(name: Str) -> (TestClient, Text) { invited(name, first_month: january) }
+
+// Invites commissioners, who don't accept.
+pub fn invite_all(names: [Text]) {
+  admin = signed_in("admin")
+  for name in names {
+    admin.send(Server.people.invite(:commissioner, "{name}@example.com", Details { name }))
+  }
+}
 
 pub fn id_of(staff: TestClient, name: Str) -> Text {
   everyone = staff.send(Server.people.list())

@@ -2,8 +2,9 @@ import tasks
 import server/scenarios { TestClient, move_clock, power_loss, start }
 import ../share/totals { main_lines }
 import ./account { joined, signed_in }
-import ./diary { correct, entries_of, entry_on, erase, february, march, write, write_february }
+import ./diary { correct, entries_of, entry_on, erase, february, march, write }
 import ./main { play }
+import ./support/samples { write_february }
 
 pub fn return_of(commissioner: TestClient, shown: YearMonth = february) -> OwnReturn {
   commissioner.send(Server.returns.month(shown))

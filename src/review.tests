@@ -1,9 +1,10 @@
 import tasks
 import server/scenarios { TestClient }
 import ./account { joined, signed_in }
-import ./diary { entry_on, february, write, write_february }
+import ./diary { entry_on, february, write }
 import ./main { play }
 import ./people { invited }
+import ./support/samples { write_february }
 import ./ward
 import ./roles { Role }
 import ./returns { hand_in_month, main_figures, return_of }

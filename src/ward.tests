@@ -1,28 +1,11 @@
 import server/scenarios { TestClient }
-import ./account { joined, signed_in }
-import ./diary { entry_on, february, january, march, write, write_february }
+import ./account { signed_in }
+import ./diary { entry_on, february, january, march, write }
 import ./main { play }
 import ./people { Details, id_of, invited }
 import ./returns { hand_in_month, main_figures }
 import ./review { accept_month, question_month }
-
-// In February, Ann's 5, 4 and 6 are accepted, and so are Bo's 1, 1 and 1. Cy's 2, 0 and 2 are
-// waiting, Di's zeros are questioned, and Ed hasn't handed in. Ann's January is waiting too.
-pub fn fill_ward() -> (TestClient, Text) {
-  admin = signed_in("admin")
-  ((ann, ann_id), (bo, bo_id), (cy, _), (di, di_id)) =
-    (invited("ann"), invited("bo"), invited("cy"), invited("di"))
-  write_february(ann)
-  write(bo, entry_on("2027-02-01", :visit_with_consultation, :health))
-  for date in ["2027-02-05", "2027-02-06"] { write(cy, entry_on(date)) }
-  write(joined("ed"), entry_on("2027-02-07"))
-  for commissioner in [copy ann, bo, cy, di] { hand_in_month(commissioner) }
-  hand_in_month(ann, january)
-  accept_month(admin, ann_id)
-  accept_month(admin, bo_id)
-  question_month(admin, di_id, :visits)
-  (ann, ann_id)
-}
+import ./support/samples { fill_ward }
 
 fn listed(clerk: TestClient, shown: YearMonth) -> List<Text> {
   clerk.send(Server.ward.month(shown)).standings.map(it => "{it.name} {it.status.name}").sorted()

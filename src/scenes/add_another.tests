@@ -1,5 +1,5 @@
 // What follows "Save and add another".
-import test_tabs { BrowserTab, css, role }
+import test_tabs { css, role }
 import server/scenarios { wait }
 import ../../share/entries { Entry }
 import ../account { joined }

@@ -5,11 +5,11 @@ import server/scenarios { TestClient, move_clock, wait }
 import ../account { joined, sign_in_by_form, signed_in }
 import ../diary { correct, entries_of, entry_on, erase, march, no_answer_on, write }
 import ../main { play }
-import ../people { Details, edit_details, id_of, invited }
+import ../people { Details, edit_details, id_of, invite_all, invited }
 import ../returns { hand_in_month, main_figures, return_of }
 import ../review { accept_month, question_month }
 import ../watch_list { listed_as, rename, unlist }
-import ./forms { Form, invite, open_form }
+import ./forms { Form, open_form }
 
 fn begin_consultation(tab: BrowserTab, opener: Str = "Edit Abe on Wed, Feb 10") {
   tab.click(opener)
@@ -97,12 +97,12 @@ fn everyones_details() -> List<Details> {
 
 test "Edit details outlasts its row's move to the next page" with scenarios, test_tabs {
   play(() => {
-    invite(List.filled_by(23, number => "c{number}") + ["zen"])
+    invite_all(List.filled_by(23, number => "c{number}") + ["zen"])
     tab = signed_in("admin").open_tab("/people")
     tab.click("Manage zen@example.com")
     tab.click("Edit details")
     tab.type("Last month to report", "June 2027")
-    invite(["bo"])
+    invite_all(["bo"])
     wait(10s)
     expect not tab.has_text(css("tbody"), "zen@example.com")
 
@@ -115,7 +115,7 @@ test "Edit details outlasts its row's move to the next page" with scenarios, tes
 
 test "the heading and labels of Edit details begin at the left" with scenarios, test_tabs {
   play(() => {
-    invite(["zen"])
+    invite_all(["zen"])
     tab = signed_in("admin").open_tab("/people")
     tab.click("Manage zen@example.com")
     tab.click("Edit details")
@@ -151,7 +151,7 @@ fn make_change(change: Change) {
     :household_removed => unlist(ann, listed_as(ann, "Abe"))
     :return_questioned => question_month(admin, id_of(admin, "ann"), :consultations)
     :return_accepted => accept_month(admin, id_of(admin, "ann"))
-    :people_invited => invite(List.filled_by(23, number => "c{number}"))
+    :people_invited => invite_all(List.filled_by(23, number => "c{number}"))
     :person_made_a_clerk => admin.send(Server.people.set_role(id_of(admin, "zen"), :clerk))
     :person_withdrawn => admin.send(Server.people.withdraw(id_of(admin, "zen")))
   }

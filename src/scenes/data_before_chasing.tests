@@ -7,9 +7,9 @@
 import test_tabs { css }
 import server/scenarios { checkpoint }
 import ../account { signed_in }
-import ../chase_mail { mails, reminded }
 import ../last_seen { standings_of }
 import ../main { play_on }
+import ../support/mail { mails, reminded }
 import ../support/screens { dates_on, rows_of, send_reminders }
 
 const data_folder: [(Str, [u8])] = [

@@ -2,12 +2,12 @@
 import test_tabs { BrowserTab, css, open_blank_tab }
 import server/scenarios { move_clock, wait }
 import ../account { joined, sign_in_by_form, signed_in }
-import ../chasing { open_ward }
 import ../diary { entry_on, write }
 import ../main { play }
 import ../people { invited }
 import ../returns { hand_in_month }
 import ../review { accept_month, question_month }
+import ../support/samples { open_ward }
 import ../support/screens { dates_on, send_reminders }
 import ../watch_list { watch }
 

@@ -1,8 +1,9 @@
 import test_tabs { css, open_tab }
 import server/scenarios { wait }
 import ../account { joined, sign_in_by_form, signed_in }
-import ../diary { entries_of, entry_on, march, write, write_february }
+import ../diary { entries_of, entry_on, march, write }
 import ../main { play }
+import ../support/samples { write_february }
 import ../support/screens { totals_on }
 
 test "a month shows its entries and totals, newest first" with scenarios, test_tabs {

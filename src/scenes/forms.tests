@@ -3,7 +3,7 @@
 import test_tabs { BrowserTab }
 import ../account { signed_in }
 import ../diary { entry_on, write }
-import ../people { Details, invited }
+import ../people { invite_all, invited }
 import ../returns { hand_in_month }
 import ../support/screens { box_for }
 import ../watch_list { watch }
@@ -30,7 +30,7 @@ pub fn open_form(form: Form) -> BrowserTab {
   watch(ann, "Abe")
   write(ann, entry_on("2027-02-10", who: "Abe"))
   hand_in_month(ann)
-  invite(["zen"])
+  invite_all(["zen"])
 
   tab = signed_in(form.user).open_tab(form.address)
   match form {
@@ -44,11 +44,4 @@ pub fn open_form(form: Form) -> BrowserTab {
   tab.click(form.opener)
   if form is :round { tab.click(box_for("Abe")) }
   tab
-}
-
-pub fn invite(names: [Text]) {
-  admin = signed_in("admin")
-  for name in names {
-    admin.send(Server.people.invite(:commissioner, "{name}@example.com", Details { name }))
-  }
 }

@@ -3,11 +3,11 @@ import tasks
 import test_tabs { BrowserTab, css }
 import server/scenarios { TestClient, kill, start, wait }
 import ../account { joined }
-import ../diary { correct, entries_of, entry_on, erase, march }
+import ../diary { correct, entries_of, entry_on, erase, march, round_on }
 import ../main { play }
+import ../support/samples { list_three }
 import ../support/screens { box_for, totals_on }
 import ../watch_list { listed_as, rename, unlist }
-import ./round_calls { list_three, round_on }
 
 fn save_unheard(tab: BrowserTab, button: Str = "Save") {
   tab.set_network(:lost_reply(1000), only: "/_calls/diary/add")

@@ -5,11 +5,10 @@ import ../../share/activity { Kind, Topic }
 import ../../share/entries { Entry }
 import ../../share/rounds { Outcome }
 import ../account { joined }
-import ../diary { correct, entries_of, entry_on, erase, write }
+import ../diary { correct, entries_of, entry_on, erase, stop_at, write, write_round }
 import ../last_seen { due_count_of, standings_of }
 import ../main { play }
 import ../watch_list { edit_household, listed_as, listed_by, unlist, watch }
-import ./round_calls { stop_at, write_round }
 
 // Names match if they're in the same family.
 table Name  | typed: Str  | family: Int {

@@ -2,11 +2,12 @@
 import test_tabs { BrowserTab, css }
 import server/scenarios { wait }
 import ../account { signed_in }
-import ../diary { entry_on, write, write_february }
+import ../diary { entry_on, write }
 import ../main { play }
 import ../people { invited }
 import ../returns { hand_in_month }
 import ../review { question_month }
+import ../support/samples { write_february }
 import ../support/screens { sheet_of }
 
 // The names, notes and dates of the visits below.

@@ -1,6 +1,6 @@
-import test_tabs { BrowserTab, css }
+import test_tabs
 import time { YearMonth }
-import server/scenarios { TestClient, checkpoint, wait }
+import server/scenarios { TestClient, checkpoint }
 import ../../share/entries { Entry }
 import ../account { signed_in }
 import ../diary { correct, entries_of, entry_on, erase, february, january, write }

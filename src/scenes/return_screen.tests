@@ -3,11 +3,12 @@ import server/scenarios { wait }
 import ../../share/activity { Kind, Topic }
 import ../../share/totals { Line }
 import ../account { joined, signed_in }
-import ../diary { correct, entries_of, entry_on, erase, write, write_february }
+import ../diary { correct, entries_of, entry_on, erase, write }
 import ../main { play }
 import ../people { invited }
 import ../returns { hand_in_month, return_of }
 import ../review { accept_month, question_month }
+import ../support/samples { write_february }
 import ../support/screens { sheet_of }
 
 test "a commissioner checks a month's totals and hands them in" with scenarios, test_tabs {

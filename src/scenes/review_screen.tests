@@ -1,12 +1,13 @@
 import test_tabs { css }
 import server/scenarios { move_clock, wait }
 import ../account { signed_in }
-import ../diary { entry_on, february, january, write, write_february }
+import ../diary { entry_on, february, january, write }
 import ../main { play }
 import ../people { appointed, invited }
 import ../returns { hand_in_month, return_of }
 import ../review { accept_month, question_month }
 import ../roles { Role }
+import ../support/samples { write_february }
 import ../support/screens { sheet_of }
 import ../ward
 

@@ -1,33 +1,16 @@
 // Writing a round, by the call that the page makes.
 import tasks
-import time { Date }
-import server/scenarios { TestClient, kill, move_clock, start }
+import server/scenarios { kill, move_clock, start }
 import ../../share/entries { Entry }
-import ../../share/rounds { Outcome, Round, Stop }
+import ../../share/rounds { Stop }
 import ../account { joined, signed_in }
-import ../diary { correct, entries_of, entry_on, erase, march, no_answer_on, write }
+import ../diary {
+  correct, entries_of, entry_on, erase, march, no_answer_on, round_on, write, write_round,
+}
 import ../last_seen { standings_of }
 import ../main { play }
+import ../support/samples { list_three, write_998 }
 import ../watch_list { edit_household, listed_as, rename, unlist, watch }
-
-pub fn stop_at(commissioner: TestClient, name: Str, outcome: Outcome = :seen) -> Stop {
-  Stop { household_id: listed_as(commissioner, name).id, name, outcome }
-}
-
-pub fn round_on(date: Str, stops: [Stop]) -> Round {
-  Round { date: Date.parse(date) else never, stops }
-}
-
-pub fn write_round(commissioner: TestClient, date: Str, stops: [Stop]) {
-  commissioner.send(Server.diary.add_round(round_on(date, stops)))
-}
-
-// Lists Abe, Kato and Noda, and gives a stop for each.
-pub fn list_three(commissioner: TestClient) -> List<Stop> {
-  names = ["Abe", "Kato", "Noda"]
-  for name in names { watch(commissioner, name) }
-  names.map(name => stop_at(commissioner, name))
-}
 
 test "a round writes an ordinary entry for each household, once" with scenarios {
   play(() => {
@@ -111,12 +94,6 @@ test "a round is refused whole if a ticked household was removed or renamed" wit
     write_round(ben, "2027-03-01", stops[..1])
     expect entries_of(ben, march).size == 1
   })
-}
-
-// Ann then has room for two more today.
-pub fn write_998(ann: TestClient, stops: [Stop]) {
-  for _ in 0..332 { write_round(ann, "2027-01-10", stops) }
-  for _ in 0..2 { write(ann, entry_on("2027-01-11")) }
 }
 
 test "rounds and single entries share the day's limit, from any device" with scenarios {

@@ -6,10 +6,10 @@ import ../main { play }
 import ../people { invited }
 import ../returns { hand_in_month, main_figures, return_of }
 import ../review { accept_month }
+import ../support/samples { list_three, write_998 }
 import ../support/screens { box_for, correct_february, reminders_on, rows_of, totals_on }
 import ../ward
 import ../watch_list { listed_as, rename, unlist, watch }
-import ./round_calls { list_three, write_998 }
 
 fn begin_round(tab: BrowserTab, names: [Str]) {
   tab.click("Write a round")

@@ -1,13 +1,14 @@
-import test_tabs { BrowserTab, css }
+import test_tabs
 import server/scenarios { checkpoint, move_clock, wait }
 import ../account { signed_in }
-import ../chase_mail { mails, reminded }
-import ../chasing { chased, open_ward }
+import ../chasing { chased }
 import ../diary { march }
 import ../main { play }
 import ../people { id_of }
 import ../returns { hand_in_month }
 import ../review { question_month }
+import ../support/mail { mails, reminded }
+import ../support/samples { open_ward }
 import ../support/screens { dates_on, rows_of, send_reminders, told, totals_on }
 
 test "a clerk cancels, and then chases two, whose dates another clerk sees"

@@ -5,8 +5,8 @@ import ../diary { entry_on, january, write }
 import ../main { play }
 import ../returns { hand_in_month }
 import ../review { accept_month }
+import ../support/samples { fill_ward }
 import ../support/screens { rows_of, totals_on }
-import ../ward { fill_ward }
 
 test "the desk shows each return, and adds up those that were accepted" with scenarios, test_tabs {
   play(() => {

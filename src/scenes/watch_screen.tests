@@ -3,8 +3,8 @@ import server/scenarios { checkpoint, wait }
 import ../../share/households { Household }
 import ../account { joined, signed_in }
 import ../diary { entry_on, no_answer_on, write }
-import ../last_seen { list_four }
 import ../main { play }
+import ../support/samples { list_four }
 import ../support/screens { reminders_on, rows_of }
 import ../watch_list { edit_household, listed_as, listed_by, unlist, watch }
 

@@ -2,23 +2,24 @@
 // sent. The proofs would pass a server that refused everything, and this wouldn't.
 import time { YearMonth }
 import server/scenarios { TestClient, checkpoint, kill, move_clock, start, wait }
-import ../../share/activity { Activity, Kind, Topic }
+import ../../share/activity { Kind, Topic }
 import ../../share/entries { DiaryEntry, Entry }
 import ../../share/totals { Line, Totals }
 import ../../share/traces
 import ../../share/versions { Status }
 import ../account { signed_in }
-import ../chase_mail { mails, reminded }
 import ../chasing { chase_month, chased }
-import ../diary { correct, entries_of, entry_on, erase, february, january, write }
+import ../diary {
+  correct, entries_of, entry_on, erase, february, january, stop_at, write, write_round,
+}
 import ../main { play }
 import ../people { appointed }
 import ../progress
 import ../returns { hand_in_month, return_of }
 import ../review { accept_month, question_month }
+import ../support/mail { mails, reminded }
 import ../ward
 import ../watch_list { watch }
-import ./round_calls { stop_at, write_round }
 
 // There are few of each, so that steps often meet.
 type Person = ann | bo

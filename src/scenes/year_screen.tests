@@ -3,11 +3,12 @@ import test_tabs { css }
 import time { YearMonth }
 import server/scenarios { move_clock }
 import ../account { joined, signed_in }
-import ../diary { entry_on, february, january, write, write_february }
+import ../diary { entry_on, february, january, write }
 import ../main { play }
 import ../people { Details, invited }
 import ../returns { hand_in_month }
 import ../review { accept_month, question_month }
+import ../support/samples { write_february }
 import ../support/screens { rows_of, totals_on }
 
 test "a commissioner's year has what they handed in, or else their diary"
