@@ -1,5 +1,4 @@
-// Opens a data folder that an earlier release wrote, in a scene on 1 March 2027. That release's
-// types are those of saved/0002. Never write the folder again with a later one: add another.
+// Opens the data of the last release in which a questioned version couldn't be accepted.
 //
 // Ann, Ben and Cho report from January. Ann's February was accepted by the admin, with visits to Mr
 // Ito on the 3rd and Mrs Abe on the 10th, and she then deleted the second. Ben's February has
@@ -13,24 +12,12 @@ import ../../share/traces
 import ../../share/versions { Question, Review }
 import ../account { signed_in }
 import ../diary { february, january }
-import ../main { play_on }
 import ../people { id_of }
 import ../returns { return_of }
 import ../review { accept_month }
+import ../support/old_data { before_accepting_after_all, play_on_data, with_new_key }
 import ../support/screens { correct_february, reminders_on, rows_of }
 import ../ward
-
-const data_folder: [(Str, [u8])] = [
-  ("data/state.0", state_0),
-  ("data/state.1", state_1),
-  ("data/state.end", state_end),
-  ("data/state.repeats", state_repeats),
-]
-
-const state_0: [u8] = embed "../../test/earlier_data/state.0"
-const state_1: [u8] = embed "../../test/earlier_data/state.1"
-const state_end: [u8] = embed "../../test/earlier_data/state.end"
-const state_repeats: [u8] = embed "../../test/earlier_data/state.repeats"
 
 const bens_question = Review {
   clerk: "dai",
@@ -40,7 +27,7 @@ const bens_question = Review {
 
 test "each total that an earlier release saved is made of the entries listed for it"
     with scenarios {
-  play_on(data_folder, () => {
+  play_on_data(before_accepting_after_all, () => {
     (name, visits) = each(("ann", 2), ("ben", 3))
     own = return_of(signed_in(name))
     [version] = own.versions else never
@@ -55,7 +42,7 @@ test "each total that an earlier release saved is made of the entries listed for
 
 test "a return that an earlier release accepted still lists an entry that was deleted"
     with scenarios, test_tabs {
-  play_on(data_folder, () => {
+  play_on_data(before_accepting_after_all, () => {
     tab = signed_in("ann").open_tab("/returns/2027-02")
     expect tab.is_visible("Visits: 2") and tab.texts(css("hgroup .badge")) == ["Accepted"]
     expect tab.texts(css(".making-up .day h3 b")) == ["3", "10"]
@@ -67,7 +54,7 @@ test "a return that an earlier release accepted still lists an entry that was de
 }
 
 test "a question that an earlier release saved keeps its words, clerk and time" with scenarios {
-  play_on(data_folder, () => {
+  play_on_data(before_accepting_after_all, () => {
     admin = signed_in("admin")
     shown = admin.send(Server.review.one(id_of(admin, "ben"), february)).versions
     expect shown.size == 1 and shown[0].status is :questioned and shown[0].review == bens_question
@@ -77,11 +64,9 @@ test "a question that an earlier release saved keeps its words, clerk and time" 
 
 test "a return that an earlier release questioned can be accepted after all"
     with scenarios, test_tabs {
-  play_on(data_folder, () => {
+  play_on_data(before_accepting_after_all, () => {
     admin = signed_in("admin")
-
-    // Every scene makes up the same keys, and the folder remembers those of the one that wrote it.
-    accept_month(admin.with_header("idempotency-key", "after-the-upgrade"), id_of(admin, "ben"))
+    accept_month(with_new_key(admin), id_of(admin, "ben"))
     expect admin.send(Server.ward.month(february)).totals.visits == 5
     expect signed_in("ben").open_tab("/returns/2027-02").texts(css(".history p"))[..2]
       == ["Admin accepted version 1", "dai questioned Visits: Were these all in February?"]
@@ -89,7 +74,7 @@ test "a return that an earlier release questioned can be accepted after all"
 }
 
 test "someone who left under an earlier release is listed for no month" with scenarios, test_tabs {
-  play_on(data_folder, () => {
+  play_on_data(before_accepting_after_all, () => {
     admin = signed_in("admin")
     expect admin.send(Server.people.list()).count(it => it.details.first_month == january) == 3
     expect admin.send(Server.people.list()).all(it => it.details.last_month is none)
@@ -100,17 +85,17 @@ test "someone who left under an earlier release is listed for no month" with sce
 
 test "a later change to such an account lists it for no month, until it serves again"
     with scenarios {
-  play_on(data_folder, () => {
+  play_on_data(before_accepting_after_all, () => {
     admin = signed_in("admin")
     cho_id = id_of(admin, "cho")
-    for key, (change, listed) in [
+    for (change, listed) in [
       (Server.people.set_disabled(cho_id, true), 2),
       (Server.people.set_role(cho_id, :clerk), 2),
       (Server.people.set_disabled(cho_id, false), 2),
       (Server.people.set_role(cho_id, :commissioner), 3),
       (Server.people.set_disabled(cho_id, true), 3),
     ] {
-      admin.with_header("idempotency-key", "after-the-upgrade-{key}").send(change)
+      with_new_key(admin).send(change)
       expect admin.send(Server.ward.year(none)).months.map(it => it.listed) == [listed, listed]
     }
   })

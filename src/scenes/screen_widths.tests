@@ -1,16 +1,18 @@
-// These need a layout, so they run in Chromium.
+// How the screens fit phones, tablets and desktops. These need a layout, so they run in Chromium.
 import test_tabs { BrowserTab, css }
 import time { YearMonth }
-import server/scenarios
+import server/scenarios { checkpoint }
 import ../../share/activity { Topic }
 import ../account { signed_in }
 import ../chasing { chase_month }
-import ../diary { entry_on, no_answer_on, write }
+import ../diary { entries_of, entry_on, march, no_answer_on, write }
 import ../main { play }
 import ../people { appointed, edit_details, id_of }
 import ../returns { hand_in_month }
 import ../review { accept_month, question_month }
-import ../support/screens { dates_on, sheet_of }
+import ../support/mail { mails, reminded }
+import ../support/samples { open_ward }
+import ../support/screens { box_for, dates_on, send_reminders, sheet_of }
 import ../watch_list { watch }
 
 // Nothing in the sheet is cut short or has to be scrolled to.
@@ -144,6 +146,57 @@ test "on a phone, a due household says Due once, and its count is no larger than
         <= tab.bounding_box(css(".two-lines span", text: "Never seen")).height
     }
   })
+}
+
+test "a watch list and a round of 30 fit a phone, with the longest name" with scenarios, test_tabs {
+  set_time_limit(2m)
+  play(() => {
+    (ann, _) = appointed("ann")
+    write(ann, entry_on("2027-02-10", who: "Abe"))
+    longest = "W".repeat(100)
+    names = List.filled_by(28, i => "Flat {i + 1}") + [longest, "Abe"]
+    for name in names { watch(ann, name) }
+
+    tab = ann.open_tab("/watch")
+    tab.resize(390, 800)
+    expect tab.texts(css(".households .link")) == names
+    expect not tab.overflows_horizontally(
+      css("html, .households, .households td, .households .link")
+    )
+    check_on_phone(tab, ".households button, .households .badge")
+
+    tab.click(longest)
+    expect not tab.overflows_horizontally(css("html, .household, .household h2"))
+    tab.click("Close")
+
+    tab.click("Write a round")
+    for name in names { tab.click(box_for(name)) }
+    tab.type("Visit to {longest}", "Seen with a consultation")
+    tab.type("Topic for {longest}", "Long-term care insurance")
+    expect tab.texts(css(".door span:first-of-type")) == names
+    expect not tab.overflows_horizontally(css("html, .round, .door, .door span, .visit"))
+    tab.click("Save")
+    expect tab.is_visible("30 entries written for Mon, Mar 1.")
+    expect entries_of(ann, march).reversed().map(it => Text(it.entry.who)) == names
+  })
+}
+
+test "a clerk can chase and read the dates on a phone" with scenarios, test_tabs {
+  play(() => {
+    (tab, since) = (open_ward().open_tab("/ward"), checkpoint())
+    tab.resize(390, 800)
+    expect dates_on(tab) == []
+    expect send_reminders(tab) == "2 commissioners were chased."
+    expect mails(since) == reminded(["ann", "ben"])
+    expect dates_on(tab) == ["Mar 1, 2027", "Mar 1, 2027"]
+    expect not tab.overflows_horizontally(css("html, main > header, .card, .card table, .card td"))
+    check_on_phone(tab, "main > header > *, [data-label='Last chased']")
+  })
+}
+
+// None of these boxes sticks out of a screen that's 390 px wide.
+fn check_on_phone(tab: BrowserTab, boxes: Str) {
+  for box in tab.bounding_boxes(css(boxes)) { expect 0.0 <= box.x and box.x + box.width <= 390.0 }
 }
 
 // Each of these boxes lies inside the other.
