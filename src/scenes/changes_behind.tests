@@ -8,8 +8,8 @@ import ../main { play }
 import ../people { Details, edit_details, id_of, invite_all, invited }
 import ../returns { hand_in_month, main_figures, return_of }
 import ../review { accept_month, question_month }
+import ../support/forms { Form, open_form }
 import ../watch_list { listed_as, rename, unlist }
-import ./forms { Form, open_form }
 
 fn begin_consultation(tab: BrowserTab, opener: Str = "Edit Abe on Wed, Feb 10") {
   tab.click(opener)

@@ -5,9 +5,9 @@ import ../account { joined, sign_in_by_form, signed_in }
 import ../diary { entry_on, write }
 import ../main { play }
 import ../people { invited }
+import ../support/forms { Form, open_form }
 import ../support/screens { box_for }
 import ../watch_list { watch }
-import ./forms { Form, open_form }
 
 // Whether the browser's storage has this text. A page stores its typing when it's hidden.
 fn is_on_device(tab: BrowserTab, text: Str) -> Bool {

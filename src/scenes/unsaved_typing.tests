@@ -1,9 +1,9 @@
 // What's typed in a dialog mustn't be lost to a slip of the hand.
 import test_tabs { BrowserTab, css }
-import server/scenarios
-import ../account { joined, signed_in }
-import ../diary { entry_on, write }
+import server/scenarios { stored_rows }
+import ../account { joined }
 import ../main { play }
+import ../support/forms { Form, open_form }
 import ../support/screens { box_for }
 import ../watch_list { watch }
 
@@ -20,34 +20,23 @@ test "Escape doesn't throw away a note that's half written" with scenarios, test
   })
 }
 
-table Form     | opener: Str                 | field: Str     | saver: Str {
-  new_entry    | "New entry"                 | "Private note" | "Save"
-  edit_entry   | "Edit Mr Ito on Mon, Mar 1" | "Who or where" | "Save"
-  invitation   | "Invite someone"            | "Their name"   | "Invite"
-  edit_details | "Edit details"              | "Their name"   | "Save"
-}
+// A question isn't in a dialog.
+const in_dialogs = Form.all.filter(it => it is not :question)
 
-fn open_form(form: Form) -> BrowserTab {
-  ann = joined("ann")
-  write(ann, entry_on("2027-03-01", who: "Mr Ito"))
-  is_in_diary = form is :new_entry | :edit_entry
-  tab = (if is_in_diary { ann } else { signed_in("admin") }).open_tab("/account")
-  tab.click(if is_in_diary { "Diary" } else { "People" })
-  if form is :edit_details { tab.click("Manage ann@example.com") }
-  tab.click(form.opener)
-  tab
-}
+// A household's own sheet stays open behind the edit of one of its entries.
+fn has_no_dialog(tab: BrowserTab) -> Bool { tab.count(css("dialog:not(.household)")) == 0 }
 
 test "each form asks before Escape, Back or a reload loses what was typed"
     with scenarios, test_tabs {
+  set_time_limit(2m)
   play(() => {
-    form = each(Form.all)
-    tab = open_form(form)
-    tab.type(form.field, "Hashimoto")
+    form = each(in_dialogs)
+    (tab, field) = (open_form(form), each(form.field, form.name_field else form.field))
+    tab.type(field, "Hashimoto")
     for _ in 0..4 { tab.press("escape") }
-    expect tab.is_visible(form.saver) and tab.value(form.field) == "Hashimoto"
+    expect tab.is_visible(form.saver) and tab.value(field) == "Hashimoto"
     tab.back()
-    expect tab.value(form.field) == "Hashimoto"
+    expect tab.value(field) == "Hashimoto"
     tab.reload()
     expect tab.browser_messages() == ["Discard what you've typed?", "Leave site?"]
   })
@@ -55,12 +44,15 @@ test "each form asks before Escape, Back or a reload loses what was typed"
 
 test "each form lets go once it's untouched, saved, canceled or discarded"
     with scenarios, test_tabs {
+  set_time_limit(2m)
   play(() => {
-    (form, ending) = (each(Form.all), each("untouched", "saved", "canceled", "discarded"))
+    (form, ending) = (each(in_dialogs), each("untouched", "saved", "canceled", "discarded"))
     tab = open_form(form)
     if ending != "untouched" {
-      tab.type(form.field, "Hashimoto")
+      tab.type(form.name_field else form.field, "Hashimoto")
       if form is :invitation { tab.type("Their email", "bo@example.com") }
+    } else if form is :round {
+      tab.click(box_for("Abe"))  // to undo the tick that `open_form` made
     }
 
     match ending {
@@ -70,10 +62,14 @@ test "each form lets go once it's untouched, saved, canceled or discarded"
     }
 
     if ending == "discarded" { tab.click("Discard") }
-    expect tab.count(css("dialog")) == 0
+    expect has_no_dialog(tab)
     tab.reload()
     expect tab.browser_messages().is_empty()
-    expect tab.screen().contains("Hashimoto") == (ending == "saved")
+    expect stored_rows().any(row => row.value.contains("Hashimoto")) == (ending == "saved")
+
+    // After a reload, these three screens list no entries.
+    is_listed = form is not :entry_in_search | :entry_in_household | :round
+    expect tab.screen().contains("Hashimoto") == (ending == "saved" and is_listed)
   })
 }
 
