@@ -1,9 +1,9 @@
 // Scenes get their users from `joined`, `signed_in` and `join_by_form`, and from people.tests.
-import test_tabs { BrowserTab, open_tab }
+import test_tabs { BrowserTab, css, open_tab }
 import server/scenarios { Reply, TestClient, anonymous, as_user, checkpoint }
 import ./main { play }
 import ./people { invited }
-import ./support/mail { mailed_code }
+import ./support/mail { mailed_code, mails }
 
 // `Server.FILE.NAME(…)` makes the call that the page would. A client's `send` sends it and returns
 // the result, or fails as it would on the page. `post_call` returns the whole reply.
@@ -68,5 +68,20 @@ test "nobody joins without the code that was mailed to their address" with scena
     refusal = if anyone_may_join { "That code is wrong" } else { "You need an invitation" }
     expect post_join("bo", code).contains(refusal)
     expect anonymous().send(Server.account.sign_in("bo@example.com", "a-password")) fails _
+  })
+}
+
+test "a visitor is told to ask for an invitation, and a call to join is refused"
+    with scenarios, test_tabs {
+  play(() => {
+    (tab, since) = (open_tab("/"), checkpoint())
+    expect tab.texts(css("main :is(a, button)")) == ["Sign in", "Forgot your password?"]
+    expect tab.is_visible("New here? Ask the ward office to invite you.")
+
+    code = each(none, some(Text("")), some(Text("a-code")))
+    reply = anonymous().post_call(Server.account.join("Eve", "eve@example.com", "a-password", code))
+    expect reply.status() == 403 and reply.contains("You need an invitation to join.")
+    expect mails(since) == []
+    expect anonymous().send(Server.account.sign_in("eve@example.com", "a-password")) fails _
   })
 }

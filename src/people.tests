@@ -1,12 +1,13 @@
 import test_tabs { css }
-import server/scenarios { TestClient, anonymous, checkpoint }
+import server/scenarios { TestClient, anonymous, checkpoint, wait }
 import ./account { signed_in }
-import ./diary { february, january }
+import ./diary { february, january, march }
 import ./main { play }
 import ./people
 import ./reset
 import ./roles { Role }
 import ./support/mail { mailed_code }
+import ./support/screens { rows_of }
 
 // Returns someone whom the admin has invited, and their account's id. A commissioner reports from
 // `first_month`.
@@ -156,5 +157,39 @@ test "an invitation saves a district and its months only if the form shows them"
     saved = copy admin.send(Server.people.list())[1].details
     months = [saved.first_month, saved.last_month].map(it => it.map(month => "{month}") else "")
     expect shown == [Text(saved.district)] + months
+  })
+}
+
+test "inviting someone again replaces their details and their link" with scenarios, test_tabs {
+  play(() => {
+    (admin, since) = (signed_in("admin"), checkpoint())
+    details = Details { name: "Emi", district: "Honcho 1", first_month: january }
+    admin.send(Server.people.invite(:commissioner, "emi@example.com", details))
+    first_code = mailed_code("emi", since)
+    wait(20m)
+
+    (office, later) = (admin.open_tab("/people"), checkpoint())
+    office.click("Invite someone")
+    office.type("Their name", "Emi")
+    office.type("Their email", "emi@example.com")
+    office.click("Invite")
+    second_code = mailed_code("emi", later)
+    listed = admin.send(Server.people.list()).filter(it => it.email == "emi@example.com")
+    expect listed.map(it => it.details) == [Details { name: "Emi", first_month: march }]
+
+    expect anonymous().send(Server.reset.set_password(first_code, "a-password")) fails _
+    anonymous().send(Server.reset.set_password(second_code, "a-password"))
+    expect signed_in("emi").send(Server.account.me()).name == "Emi"
+  })
+}
+
+test "a clerk who is made a commissioner owes nothing until a first month is set"
+    with scenarios, test_tabs {
+  play(() => {
+    (_, (_, cy_id), admin) = (invited("ann"), invited("cy", :clerk), signed_in("admin"))
+    admin.send(Server.people.set_role(cy_id, :commissioner))
+    expect rows_of(admin.open_tab("/ward")) == ["ann Not handed in"]
+    edit_details(admin, cy_id, it => { it.first_month = february })
+    expect rows_of(admin.open_tab("/ward")) == ["ann Not handed in", "cy Not handed in"]
   })
 }

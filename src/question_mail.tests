@@ -1,11 +1,13 @@
 import server/scenarios { becomes_true, checkpoint, kill, last_as_reply, set_peer, start, wait }
 import ./account { signed_in }
+import ./chasing { chase_month }
 import ./diary { february }
 import ./main { play }
 import ./people { invited }
 import ./returns { hand_in_month }
 import ./review { question_month }
 import ./roles { Role }
+import ./support/mail { bring_back_the_relay, mails, reminded }
 
 test "a question is mailed to its commissioner, even after an outage and a restart" with scenarios {
   play(() => {
@@ -63,5 +65,20 @@ test "a question is mailed just when its link would open" with scenarios {
     wait(1m)
     opens = ann.post_call(Server.returns.month(february)).status() == 200
     expect since.outgoing_calls("MAIL").size == if opens { 1 } else { 0 }
+  })
+}
+
+test "a question's mail is lost in a week's outage, though a reminder isn't" with scenarios {
+  play(() => {
+    ((ann, ann_id), _, (clerk, _)) = (invited("ann"), invited("ben"), invited("cy", :clerk))
+    hand_in_month(ann)
+    since = checkpoint()
+    set_peer("smtp", :down)
+    question_month(clerk, ann_id, :visits)
+    expect chase_month(clerk) == 2
+    wait(24h * 7, jumps: 20)
+    bring_back_the_relay()
+    wait(24h, jumps: 20)
+    expect mails(since) == reminded(["ann", "ben"])
   })
 }

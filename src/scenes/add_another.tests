@@ -31,6 +31,25 @@ test "Save just finishes if nothing has changed, and a nameless visit takes a ne
   })
 }
 
+test "the diary turns to the last entry's month only when Save finishes" with scenarios, test_tabs {
+  play(() => {
+    tab = joined("ann").open_tab("/diary")
+    tab.click("New entry")
+    tab.type("Date", "2027-02-20")
+    tab.type("Who or where", "Mori")
+    tab.click("Consultation")
+    tab.type("Topic", "Work")
+    tab.click("Save and add another")
+    expect tab.title() == "Diary, March 2027"
+    expect tab.value("Date") == "2027-02-20" and tab.value("Who or where") == ""
+    expect tab.is_checked(role(:radio, "Visit"))
+
+    tab.click("Save")
+    expect tab.is_visible("Nothing more was written.")
+    expect tab.title() == "Diary, February 2027" and totals_on(tab) == ["0", "1", "1"]
+  })
+}
+
 test "the form plainly takes no typing until the reply comes, and then begins at the name"
     with scenarios, test_tabs {
   play(() => {

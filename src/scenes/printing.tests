@@ -4,9 +4,9 @@ import server/scenarios { wait }
 import ../account { signed_in }
 import ../diary { entry_on, write }
 import ../main { play }
-import ../people { invited }
+import ../people { edit_details, invited }
 import ../returns { hand_in_month }
-import ../review { question_month }
+import ../review { accept_month, question_month }
 import ../support/samples { write_february }
 import ../support/screens { sheet_of }
 
@@ -70,5 +70,25 @@ test "the notice that an entry was written isn't printed with the return"
     tab.click("Save")
     expect tab.is_visible("Written for Thu, Feb 18.")
     check_printout(tab)
+  })
+}
+
+test "a printed return has its clerk's present name, and the diary's present totals"
+    with scenarios, test_tabs {
+  play(() => {
+    ((ann, ann_id), (cy, cy_id)) = (invited("ann"), invited("cy", :clerk))
+    write(ann, entry_on("2027-02-10", who: "Abe"))
+    hand_in_month(ann)
+    accept_month(cy, ann_id)
+    edit_details(cy, cy_id, it => { it.name = "Chiyo" })
+    write(ann, entry_on("2027-02-11", who: "Kato"))
+
+    tab = ann.open_tab("/returns/2027-02")
+    expect tab.is_visible("Kato")
+    tab.set_printing(true)
+    expect tab.is_visible("Chiyo accepted version 1") and tab.has_text(css(".seal"), "Chiyo")
+    expect tab.texts(css(".sheet thead th")) == ["Total", "Handed in", "Diary now"]
+    expect sheet_of(tab)[0] == "Visits 1 2"
+    expect not tab.screen().contains("Abe") and not tab.screen().contains("Kato")
   })
 }

@@ -187,3 +187,16 @@ test "the entry form suggests one's own households first, and each name once"
     expect tab.texts(css("[role=option]")) == ["Sato", "Satō Jiro", "Mr Satomi"]
   })
 }
+
+test "the entry form suggests six names, with the diary's latest first" with scenarios, test_tabs {
+  play(() => {
+    ann = joined("ann")
+    for day in 1..=7 { write(ann, entry_on("2027-02-0{day}", who: "Sato {day}")) }
+    watch(ann, "Sato Jiro")
+    tab = ann.open_tab("/diary")
+    tab.click("New entry")
+    tab.type("Who or where", "sato")
+    expect tab.texts(css("[role=option]"))
+      == ["Sato Jiro", "Sato 7", "Sato 6", "Sato 5", "Sato 4", "Sato 3"]
+  })
+}

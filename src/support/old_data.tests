@@ -5,10 +5,11 @@ import ../main { play_on }
 
 pub type Folder = [(Str, [u8])]
 
-// Their types are those of saved/0002, saved/0005 and saved/0006.
+// Their types are those of saved/0002, 0005, 0006 and 0009.
 pub const before_accepting_after_all: Folder = embed "../../test/data_before_accepting_after_all/"
 pub const before_watch_list: Folder = embed "../../test/data_before_watch_list/"
 pub const before_chasing: Folder = embed "../../test/data_before_chasing/"
+pub const with_held_mail: Folder = embed "../../test/data_with_held_mail/"
 
 // Starts today's server on the folder, and runs a scene.
 pub fn play_on_data(folder: Folder, scene: fn()) {
