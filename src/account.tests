@@ -1,43 +1,20 @@
-// Scenes get their users from `joined`, `signed_in` and `join_by_form`, and from people.tests.
-import test_tabs { BrowserTab, css, open_tab }
-import server/scenarios { Reply, TestClient, anonymous, as_user, checkpoint }
-import ./main { play }
-import ./people { invited }
-import ./support/mail { mailed_code, mails }
-
+// Scenes get their users from `joined` and `signed_in`, and from people.tests.
+//
 // `Server.FILE.NAME(…)` makes the call that the page would. A client's `send` sends it and returns
 // the result, or fails as it would on the page. `post_call` returns the whole reply.
-pub fn joined(name: Str) -> TestClient {
-  if not anyone_may_join { return invited(name).0 }
-  since = checkpoint()
-  _ = post_join(name, none)
-  as_user(name).with_login(post_join(name, mailed_code(name, since)))
-}
+import test_tabs { BrowserTab, css, open_tab }
+import server/scenarios { TestClient, anonymous, as_user, checkpoint }
+import ./main { play }
+import ./people { invited }
+import ./support/mail { mails }
 
-fn post_join(name: Str, code: Text?) -> Reply {
-  anonymous().post_call(Server.account.join(name, "{name}@example.com", "a-password", code))
-}
+// A commissioner who has accepted the admin's invitation, and reports from February 2027.
+pub fn joined(name: Str) -> TestClient { invited(name).0 }
 
 // The settings in `play` add an admin, who is `signed_in("admin")`.
 pub fn signed_in(name: Str) -> TestClient {
   signing_in = Server.account.sign_in("{name}@example.com", "a-password")
   as_user(name).with_login(anonymous().post_call(signing_in))
-}
-
-pub fn join_by_form(tab: BrowserTab, name: Str) {
-  if not anyone_may_join {
-    _ = invited(name)
-    return sign_in_by_form(tab, name, "a-password")
-  }
-
-  tab.click("Create an account")
-  tab.type("Email", "{name}@example.com")
-  tab.type("Name", name)
-  tab.type("Password", "a-password")
-  since = checkpoint()
-  tab.click("Join")
-  tab.type("Code", mailed_code(name, since))
-  tab.click("Join")
 }
 
 pub fn sign_in_by_form(tab: BrowserTab, name: Str, password: Str) {
@@ -60,17 +37,6 @@ test "signing in takes the right password, which its owner can change" with scen
   })
 }
 
-test "nobody joins without the code that was mailed to their address" with scenarios {
-  play(() => {
-    since = checkpoint()
-    _ = post_join("ann", none)
-    code = if anyone_may_join { mailed_code("ann", since) } else { "" }
-    refusal = if anyone_may_join { "That code is wrong" } else { "You need an invitation" }
-    expect post_join("bo", code).contains(refusal)
-    expect anonymous().send(Server.account.sign_in("bo@example.com", "a-password")) fails _
-  })
-}
-
 test "a visitor is told to ask for an invitation, and a call to join is refused"
     with scenarios, test_tabs {
   play(() => {
@@ -79,7 +45,8 @@ test "a visitor is told to ask for an invitation, and a call to join is refused"
     expect tab.is_visible("New here? Ask the ward office to invite you.")
 
     code = each(none, some(Text("")), some(Text("a-code")))
-    reply = anonymous().post_call(Server.account.join("Eve", "eve@example.com", "a-password", code))
+    eve = each(anonymous(), anonymous().with_header("cookie", "s=an-ended-session"))
+    reply = eve.post_call(Server.account.join("Eve", "eve@example.com", "a-password", code))
     expect reply.status() == 403 and reply.contains("You need an invitation to join.")
     expect mails(since) == []
     expect anonymous().send(Server.account.sign_in("eve@example.com", "a-password")) fails _

@@ -20,8 +20,8 @@ import ./roles { Role }
 import ./state { Appointment, District, database, State }
 import ./submissions
 
-// If the role went to whoever joined first, a stranger could take over a new server. If no admin
-// can sign in, a new ADMIN_EMAIL adds another, who can then disable the old ones.
+// Nobody can invite the first admin, so the settings name them. If no admin can sign in, a new
+// ADMIN_EMAIL adds another, who can then disable the old ones.
 pub fn add_first_admin() {
   members.add_admin_from_env_with(
     "ADMIN_EMAIL",

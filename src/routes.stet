@@ -36,7 +36,6 @@ pub fn add(edit router: backend.Router) {
   ward.add_routes(edit router)
   watch_list.add_routes(edit router)
   backend.add_sign_out(edit router, database)
-  router.background(() => account_mail.send_codes(database))
   router.background(() => account_mail.send_links(database))
   router.background(() => chase_mail.send_all())
   router.background(() => question_mail.send_all())

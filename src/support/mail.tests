@@ -14,13 +14,12 @@ pub fn reminded(names: [Text], month: Str = "February 2027") -> List<Text> {
   names.map(name => "{name}: A reminder about your return for {month}")
 }
 
-// Returns the code in the newest mail to them, which starts with that or with a link that ends in
-// it.
+// Returns the code in the newest mail to them, which starts with a link that ends in it.
 pub fn mailed_code(name: Str, since: Checkpoint) -> Text {
   to_them: Text = "MAIL {name.lower_ascii()}@example.com"
   expect becomes_true(20s, () => not since.outgoing_calls(to_them).is_empty())
   line = copy last_as_reply(since.outgoing_calls(to_them)).body.lines()[0]
-  Text(line.cut('#').1 else line)
+  Text(line.cut('#').1 else panic("it has no link"))
 }
 
 // The tries of a held-up mail are at most ten minutes apart.
