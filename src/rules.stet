@@ -4,6 +4,42 @@ part of state
 
 fn is_by_clerk(tx: Tx) -> Bool { tx.role >= Role.clerk.rank() }
 
+fn is_unchanged<K: store.SavedKey, V: Equal + Owned + Copy, By: store.Indexes<K, V>>(
+  before: store.Table<K, V, store.InMemory, By>,
+  after: store.Table<K, V, store.InMemory, By>,
+) -> Bool {
+  after.all_changes(before, (_, _, _) => false)
+}
+
+fn changes_only_one_table(before: State, after: State) -> Bool {
+  // This names every field, so that a new table won't compile until it's counted here.
+  State { names, appointments, submissions, chases, entries, counted, households } = after
+  unchanged = [
+    is_unchanged(before.names, names),
+    is_unchanged(before.appointments, appointments),
+    is_unchanged(before.submissions, submissions),
+    is_unchanged(before.chases, chases),
+    is_unchanged(before.entries, entries),
+    is_unchanged(before.counted, counted),
+    is_unchanged(before.households, households),
+  ]
+
+  unchanged.count(it => not it) == 1
+}
+
+// ## People
+
+// Clerks read the names, so a call that can open a diary mustn't be able to write one.
+fn leaves_names_to_clerks(before: State, after: State, tx: Tx) -> Bool {
+  is_own_new_name =
+    after.names.all_changes(before.names, (id, was, _) => id == tx.user_id and was is none)
+  is_own_new_name or is_by_clerk(tx)
+}
+
+fn leaves_appointments_to_clerks(before: State, after: State, tx: Tx) -> Bool {
+  is_unchanged(before.appointments, after.appointments) or is_by_clerk(tx)
+}
+
 // ## The diary
 
 fn changes_only_own_diary(before: State, after: State, tx: Tx) -> Bool {
@@ -21,14 +57,7 @@ fn dates_entries_truly(before: State, after: State, tx: Tx, reader: Reader) -> B
 
 // So an edit can't hand in a return by itself, or leave a mark where a clerk would see it.
 fn changes_a_diary_alone(before: State, after: State) -> Bool {
-  State { names, appointments, submissions, chases, entries, counted, households } = after
-  if entries.all_changes(before.entries, (_, _, _) => false) { return true }
-  names.all_changes(before.names, (_, _, _) => false)
-    and appointments.all_changes(before.appointments, (_, _, _) => false)
-    and submissions.all_changes(before.submissions, (_, _, _) => false)
-    and chases.all_changes(before.chases, (_, _, _) => false)
-    and counted.all_changes(before.counted, (_, _, _) => false)
-    and households.all_changes(before.households, (_, _, _) => false)
+  is_unchanged(before.entries, after.entries) or changes_only_one_table(before, after)
 }
 
 // ## The watch list
@@ -41,14 +70,7 @@ fn changes_only_own_watch_list(before: State, after: State, tx: Tx) -> Bool {
 
 // So it changes no entry, and leaves no mark where a clerk would see it.
 fn changes_a_watch_list_alone(before: State, after: State) -> Bool {
-  State { names, appointments, submissions, chases, entries, counted, households } = after
-  if households.all_changes(before.households, (_, _, _) => false) { return true }
-  names.all_changes(before.names, (_, _, _) => false)
-    and appointments.all_changes(before.appointments, (_, _, _) => false)
-    and submissions.all_changes(before.submissions, (_, _, _) => false)
-    and chases.all_changes(before.chases, (_, _, _) => false)
-    and entries.all_changes(before.entries, (_, _, _) => false)
-    and counted.all_changes(before.counted, (_, _, _) => false)
+  is_unchanged(before.households, after.households) or changes_only_one_table(before, after)
 }
 
 // ## Handing in
@@ -105,7 +127,7 @@ fn follows_the_last_version(before: State, after: State) -> Bool {
   })
 }
 
-// ## Deciding
+// ## Deciding, and a return's history
 
 fn decides_in_turn(before: State, after: State, tx: Tx) -> Bool {
   after.submissions.all_changes(before.submissions, ((owner, month, number), old_row, new_row) => {
@@ -126,8 +148,6 @@ fn decides_in_turn(before: State, after: State, tx: Tx) -> Bool {
 fn is_by_another_clerk(decision: Decision, owner: Str, tx: Tx) -> Bool {
   is_by_clerk(tx) and decision.clerk_id == tx.user_id and owner != tx.user_id
 }
-
-// ## The history
 
 fn keeps_every_decision(before: State, after: State) -> Bool {
   after.submissions.all_changes(before.submissions, (_, old_row, new_row) => {
@@ -170,12 +190,5 @@ fn chases_once_a_day(before: State, after: State, tx: Tx) -> Bool {
 }
 
 fn changes_chases_alone(before: State, after: State) -> Bool {
-  State { names, appointments, submissions, chases, entries, counted, households } = after
-  if chases.all_changes(before.chases, (_, _, _) => false) { return true }
-  names.all_changes(before.names, (_, _, _) => false)
-    and appointments.all_changes(before.appointments, (_, _, _) => false)
-    and submissions.all_changes(before.submissions, (_, _, _) => false)
-    and entries.all_changes(before.entries, (_, _, _) => false)
-    and counted.all_changes(before.counted, (_, _, _) => false)
-    and households.all_changes(before.households, (_, _, _) => false)
+  is_unchanged(before.chases, after.chases) or changes_only_one_table(before, after)
 }

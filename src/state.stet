@@ -126,11 +126,13 @@ pub State is saved_state.Stored {
   staff_role = Role.clerk.rank()  // The lowest rank for an export that takes `Staff`.
 
   // This runs after every change, whichever mutation or job made it. If a rule is broken, nothing
-  // is saved. state.tests breaks each one on purpose.
+  // is saved. Each `proved require` has the prover show that no change can break the rule above it.
+  // The groups follow those in rules.stet, and state.tests breaks each rule on purpose.
   fn rules(before: State, after: State, edit tx: Tx) {
+    // A new table won't compile until it's listed here. Decide then who may change it, and how.
     State {
-      names,
-      appointments,
+      names: _,
+      appointments: _,
       entries: _,
       submissions: _,
       chases: _,
@@ -140,18 +142,21 @@ pub State is saved_state.Stored {
 
     reader = private_rows.read_as(tx.user_id)
 
-    // Clerks read the names, so a call that can open a diary mustn't be able to write one.
-    is_joining = names.all_changes(before.names, (id, was, _) => id == tx.user_id and was is none)
+    // ## People
+
     named = tx.keeps_rule(
       "only a clerk can change a name, or set someone else's name",
-      is_joining or is_by_clerk(tx),
+      leaves_names_to_clerks(before, after, tx),
     )
     proved require named
 
-    same_appointments = appointments.all_changes(before.appointments, (_, _, _) => false)
-    appointed =
-      tx.keeps_rule("only a clerk can set an appointment", same_appointments or is_by_clerk(tx))
+    appointed = tx.keeps_rule(
+      "only a clerk can set an appointment",
+      leaves_appointments_to_clerks(before, after, tx),
+    )
     proved require appointed
+
+    // ## The diary
 
     own_diary = tx.keeps_rule(
       "only its commissioner can change a diary",
@@ -171,6 +176,8 @@ pub State is saved_state.Stored {
     )
     proved require unseen
 
+    // ## The watch list
+
     own_list = tx.keeps_rule(
       "only its commissioner can change a watch list",
       changes_only_own_watch_list(before, after, tx),
@@ -182,6 +189,8 @@ pub State is saved_state.Stored {
       changes_a_watch_list_alone(before, after),
     )
     proved require list_alone
+
+    // ## Handing in
 
     unchanged =
       tx.keeps_rule("what was handed in never changes", keeps_what_was_handed_in(before, after))
@@ -211,6 +220,8 @@ pub State is saved_state.Stored {
     )
     proved require in_order
 
+    // ## Deciding, and a return's history
+
     in_turn = tx.keeps_rule(
       "another clerk questions a version at most once, and accepting it is final",
       decides_in_turn(before, after, tx),
@@ -227,6 +238,8 @@ pub State is saved_state.Stored {
     )
     proved require timed
 
+    // ## Chasing
+
     by_clerk = tx.keeps_rule(
       "only a clerk chases a month, once it's over",
       chases_finished_month(before, after, tx),
@@ -241,6 +254,8 @@ pub State is saved_state.Stored {
 
     chase_alone = tx.keeps_rule("chasing changes nothing else", changes_chases_alone(before, after))
     proved require chase_alone
+
+    // ## All the rows together (valid.stet)
 
     // The tests that break a rule on purpose skip this.
     if not tx.skips_proof {
