@@ -10,8 +10,10 @@ import ../share/spelling
 import ../share/versions { ReturnMonth, Version }
 import ./access
 import ./roles { Role }
-import ./state { EntryKey, SavedEntry, State }
+import ./state { SavedEntry, State }
 import ./submissions
+
+// ## Reading
 
 pub data DiaryMonth {
   month: YearMonth,
@@ -89,6 +91,8 @@ export query written_by(user: User, db: State, form_id: FormId?) -> List<Written
   saved.filter_map(it => Written { source: try it.source, entry: it.entry })
 }
 
+// ## Writing
+
 // Everyone shares the server's memory, which one account could otherwise fill in a minute.
 const max_new_entries_a_day = 1_000
 
@@ -100,15 +104,15 @@ export mutation add(edit db: State, edit tx: Tx, entry: Entry, form_id: FormId? 
     }
   }
 
-  claim if succeeds and form_id is some(id) {
-    writes_first_from(Source { form_id: id }, tx.user_id, old db, db)
+  claim if succeeds {
+    writes_first_from(source_in(form_id), tx.user_id, old db, db)
   }
 
   reader = access.diary_to_change(tx)
-  check_unwritten(db, reader, form_id, [none])
+  source = source_in(form_id)
+  check_unwritten(db, reader, form_id, [source])
   check_has_happened(entry.activity.date, tx.now)
   check_has_room(db, reader, tx.now, 1)
-  source = source_in(form_id, none)
   db.insert_entry(reader, tx.new_id(), SavedEntry { entry, written_at: tx.now, source })
   entry.activity.date
 }
@@ -116,83 +120,30 @@ export mutation add(edit db: State, edit tx: Tx, entry: Entry, form_id: FormId? 
 export mutation add_round(edit db: State, edit tx: Tx, round: Round, form_id: FormId? = none) {
   claim if fails { identical(db, old db) }
   claim if succeeds {
-    db.entry_count() == (old db).entry_count() + round.stops.size
-      and db.only_adds_entries(old db, tx.user_id, round.date)
-      and every stop in round.stops {
-        any id: Text {
-          db.has_new_entry(
-            old db,
-            tx.user_id,
-            id,
-            stop.entry_on(round.date),
-            source_in(form_id, stop.household_id),
-          )
-        }
-      }
+    tx.role < Role.clerk.rank()
+      and round.date <= calendar.today(tx.now)
+      and writes_stops(round.stops, round.date, form_id, tx.user_id, old db, db)
   }
 
-  claim if succeeds {
-    tx.role < Role.clerk.rank() and round.date <= calendar.today(tx.now)
-  }
-
-  // Nothing is written under a name that the household no longer has.
+  // No household is written twice by one form, or under a name that it no longer has.
   claim if succeeds {
     every stop in round.stops {
-      db.household_of(tx.user_id, stop.household_id)?.name == stop.name
-    }
-  }
-
-  claim if succeeds and form_id is some(id) {
-    every stop in round.stops {
-      writes_first_from(
-        Source { form_id: id, household_id: stop.household_id },
-        tx.user_id,
-        old db,
-        db,
-      )
+      writes_first_from(source_in(form_id, stop.household_id), tx.user_id, old db, db)
+        and db.household_of(tx.user_id, stop.household_id)?.name == stop.name
     }
   }
 
   reader = access.diary_to_change(tx)
-  if round.stops.is_empty() { fail calls.invalid("Tick at least one household.") }
-  if Set.of(round.stops.map(it => it.household_id)).size < round.stops.size {
-    fail calls.invalid("A household can be ticked only once in a round.")
-  }
-
-  check_unwritten(db, reader, form_id, round.stops.map(it => some(it.household_id)))
+  check_ticks(round.stops)
+  check_unwritten(db, reader, form_id, round.stops.map(it => source_in(form_id, it.household_id)))
   check_has_happened(round.date, tx.now, field: "date")
   check_has_room(db, reader, tx.now, round.stops.size)
   check_still_listed(db, reader, round.stops)
   for done, stop in round.stops {
-    invariant db.entry_count() == (old db).entry_count() + done
-      and db.only_adds_entries(old db, tx.user_id, round.date)
-    invariant every i in 0..done {
-      any id: Text {
-        db.has_new_entry(
-          old db,
-          tx.user_id,
-          id,
-          round.stops[i].entry_on(round.date),
-          source_in(form_id, round.stops[i].household_id),
-        )
-      }
-    }
+    invariant writes_stops(round.stops[..done], round.date, form_id, tx.user_id, old db, db)
 
-    source = source_in(form_id, stop.household_id)
-    saved = SavedEntry { entry: stop.entry_on(round.date), written_at: tx.now, source }
-    new_id = tx.new_id()
-    spec earlier = db
-    db.insert_entry(reader, new_id, saved)
-
-    // This stop has its entry, and the earlier stops keep theirs.
-    spec key: EntryKey = (tx.user_id, round.date.year_month(), new_id)
-    prove db.has_entry(tx.user_id, new_id, saved.entry)
-    prove db.source_at(tx.user_id, key) == saved.source
-    prove every id: Text, entry: Entry, its_source: Source? {
-      if earlier.has_new_entry(old db, tx.user_id, id, entry, its_source) {
-        db.has_new_entry(old db, tx.user_id, id, entry, its_source)
-      }
-    }
+    (entry, source) = (stop.entry_on(round.date), source_in(form_id, stop.household_id))
+    db.insert_entry(reader, tx.new_id(), SavedEntry { entry, written_at: tx.now, source })
   }
 }
 
@@ -209,11 +160,10 @@ export mutation update(edit db: State, edit tx: Tx, id: Text, change: Edit<Entry
 
   // An edit doesn't let a form write its visit again.
   claim if succeeds and (old db).is_valid() {
-    (old db).has_entry_from(
-      tx.user_id,
-      id,
-      db.source_at(tx.user_id, (tx.user_id, result.activity.date.year_month(), id)),
-    )
+    any month: YearMonth {
+      (old db).saved_at(tx.user_id, month, id) is some(was)
+        and db.saved_at(tx.user_id, result.activity.date.year_month(), id)?.source == was.source
+    }
   }
 
   // So an entry that moves to another month isn't left in the old one too.
@@ -221,14 +171,10 @@ export mutation update(edit db: State, edit tx: Tx, id: Text, change: Edit<Entry
 
   reader = access.diary_to_change(tx)
   saved = db.entry(reader, id) else fail deleted()
-  spec source = saved.source
-  prove db.has_entry_from(tx.user_id, id, source)
   entry = change.over(saved.entry)
   check_has_happened(entry.activity.date, tx.now)
   db.remove_entry(reader, id, saved.entry)
   db.insert_entry(reader, id, SavedEntry { ..saved, entry })
-  prove db.has_entry(tx.user_id, id, entry)
-  prove db.source_at(tx.user_id, (tx.user_id, entry.activity.date.year_month(), id)) == source
   entry
 }
 
@@ -246,29 +192,37 @@ export mutation delete(edit db: State, edit tx: Tx, seen: Seen<DiaryEntry>) {
   db.remove_entry(reader, id, saved.entry)
 }
 
-// The diary had no entry from this source, and now has one.
-spec fn writes_first_from(source: Source, owner: Str, before: State, after: State) -> Bool {
-  not before.has_source(owner, source) and after.has_source(owner, source)
-}
+// Only an entry in a round has a household. A page from an earlier release gives no `form_id`, so
+// its entries have no source.
+fn source_in(form_id: FormId?, household_id: Text? = none) -> Source? {
+  claim result?.form_id == form_id
+  claim if result is some(source) { source.household_id == household_id }
 
-fn source_in(form_id: FormId?, household_id: Text?) -> Source? {
   Source { form_id: try form_id, household_id }
 }
 
-fn check_unwritten(db: State, reader: Reader, form_id: FormId?, household_ids: [Text?]) {
+// ## Refusals
+
+// `sources` are those of the entries that this form is about to write.
+fn check_unwritten(db: State, reader: Reader, form_id: FormId?, sources: [Source?]) {
   claim if succeeds {
-    every household_id in household_ids {
-      if source_in(form_id, household_id) is some(source) {
+    every wanted in sources {
+      if wanted is some(source) and source.form_id == form_id {
         not db.has_source(reader.owner, source)
       }
     }
   }
 
   written = db.written_by(reader, form_id else return)
-  for household_id in household_ids {
-    if written.any(it => it.source == source_in(form_id, household_id)) {
-      fail calls.invalid("Your earlier try was saved, so nothing was written now. Please check.")
-    }
+  if written.any(it => sources.has(it.source)) {
+    fail calls.invalid("Your earlier try was saved, so nothing was written now. Please check.")
+  }
+}
+
+fn check_ticks(stops: [Stop]) {
+  if stops.is_empty() { fail calls.invalid("Tick at least one household.") }
+  if Set.of(stops.map(it => it.household_id)).size < stops.size {
+    fail calls.invalid("A household can be ticked only once in a round.")
   }
 }
 
@@ -304,4 +258,33 @@ fn change_to(db: State, reader: Reader, stop: Stop) -> Text? {
     some(now) if now.name != stop.name => "{stop.name} has been renamed {now.name}."
     some(_) => none
   }
+}
+
+// ## For the claims
+
+// If there's a source, the diary had no entry from it, and now has one.
+spec fn writes_first_from(source: Source?, owner: Str, before: State, after: State) -> Bool {
+  known = source else return true
+  not before.has_source(owner, known) and after.has_source(owner, known)
+}
+
+// The diary has gained an entry for each stop, and no diary has changed in any other way.
+spec fn writes_stops(
+  stops: [Stop],
+  date: Date,
+  form_id: FormId?,
+  owner: Str,
+  before: State,
+  after: State,
+) -> Bool {
+  after.entry_count() == before.entry_count() + stops.size
+    and after.only_adds_entries(before, owner, date)
+    and every stop in stops {
+      any id: Text {
+        before.saved_at(owner, date.year_month(), id) is none
+          and after.saved_at(owner, date.year_month(), id) is some(saved)
+          and saved.entry == stop.entry_on(date)
+          and saved.source == source_in(form_id, stop.household_id)
+      }
+    }
 }

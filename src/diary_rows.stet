@@ -78,6 +78,10 @@ pub fn State.counted_entries(self, reader: Reader, month: YearMonth) -> List<Cou
 
 // Someone else's id finds nothing, just as a deleted entry's does.
 pub fn State.entry(self, reader: Reader, id: Str) -> SavedEntry? {
+  claim if result is some(saved) {
+    any month: YearMonth { identical(@saved_at(reader.owner, month, id), some(saved)) }
+  }
+
   (_, stored) = try @entries.find(it => it.id, (reader.owner, id))
   open(stored, reader)
 }
@@ -97,23 +101,26 @@ pub fn State.entries_where(self, reader: Reader, is_wanted: fn(Entry) -> Bool) -
 // The whole diary, in no useful order.
 pub fn State.all_entries(self, reader: Reader) -> List<Entry> {
   claim every entry in result {
-    any key: EntryKey { @entry_at(reader.owner, key) == entry }
+    any month: YearMonth, id: Text { @saved_at(reader.owner, month, id)?.entry == entry }
   }
 
-  claim every key: EntryKey {
-    if @entry_at(reader.owner, key) is some(entry) { result.has(entry) }
+  claim every month: YearMonth, id: Text {
+    if @saved_at(reader.owner, month, id) is some(saved) { result.has(saved.entry) }
   }
 
   rows = @entries.all().under(reader.owner).to_list()
   all = rows.map(((_, stored)) => open(stored, reader).entry)
-  prove every i in 0..rows.size { @entry_at(reader.owner, rows[i].0) == all[i] }
+  prove every i in 0..rows.size {
+    @saved_at(reader.owner, rows[i].0.1, rows[i].0.2)?.entry == all[i]
+  }
+
   all
 }
 
 // The entries that one form has written, as they are now.
 pub fn State.written_by(self, reader: Reader, form_id: FormId) -> List<SavedEntry> {
-  claim every key: EntryKey {
-    if @source_at(reader.owner, key) is some(source) and source.form_id == form_id {
+  claim every month: YearMonth, id: Text {
+    if @saved_at(reader.owner, month, id)?.source is some(source) and source.form_id == form_id {
       result.any(it => it.source == source)
     }
   }
@@ -161,6 +168,10 @@ fn open<T: Copy + Owned>(stored: Private<T>, reader: Reader) -> T {
 // ## Writing
 
 pub fn State.insert_entry(edit self, reader: Reader, id: Str, saved: SavedEntry) {
+  spec month = saved.entry.activity.date.year_month()
+  claim (old self).saved_at(reader.owner, month, id) is none
+    and identical(@saved_at(reader.owner, month, id), some(saved))
+
   @entries.insert(key_of(reader, id, saved.entry), Private(reader.owner, saved))
 }
 
@@ -188,30 +199,26 @@ pub fn State.remove_household(edit self, reader: Reader, id: Str) {
 
 // ## For the claims in diary.stet and watch_list.stet
 
-// The owner's diary has this entry, word for word, under this id.
-pub spec fn State.has_entry(self, owner: Str, id: Str, entry: Entry) -> Bool {
-  stored = @entries.row((owner, entry.activity.date.year_month(), id))
-  stored?.read(private_rows.read_as(owner))?.entry == entry
+// The entry with this id, if the owner's diary has it in this month.
+pub spec fn State.saved_at(self, owner: Str, month: YearMonth, id: Str) -> SavedEntry? {
+  @entries.row((owner, month, id))?.read(private_rows.read_as(owner))
 }
 
+// The owner's diary has this entry, word for word, under this id.
+pub spec fn State.has_entry(self, owner: Str, id: Str, entry: Entry) -> Bool {
+  @saved_at(owner, entry.activity.date.year_month(), id)?.entry == entry
+}
+
+// Some entry in the owner's diary was written from this source.
+pub spec fn State.has_source(self, owner: Str, source: Source) -> Bool {
+  any month: YearMonth, id: Text { @saved_at(owner, month, id)?.source == source }
+}
+
+// Apart from the owner's entry with this id, every diary is as it was.
 pub spec fn State.keeps_other_entries(self, before: State, owner: Str, id: Str) -> Bool {
   every key: EntryKey {
     (key.0 == owner and key.2 == id) or identical(@entries.row(key), before.entries.row(key))
   }
-}
-
-pub spec fn State.has_new_entry(
-  self,
-  before: State,
-  owner: Str,
-  id: Str,
-  entry: Entry,
-  source: Source?,
-) -> Bool {
-  key = (owner, entry.activity.date.year_month(), id)
-  @has_entry(owner, id, entry)
-    and @source_at(owner, key) == source
-    and before.entries.row(key) is none
 }
 
 // Any row that differs is a new entry of the owner's, about this date.
@@ -219,32 +226,13 @@ pub spec fn State.only_adds_entries(self, before: State, owner: Str, date: Date)
   every key: EntryKey {
     identical(@entries.row(key), before.entries.row(key))
       or (before.entries.row(key) is none
+        and key.0 == owner
         and key.1 == date.year_month()
-        and @entry_at(owner, key)?.activity.date == date)
+        and @saved_at(owner, key.1, key.2)?.entry.activity.date == date)
   }
 }
 
 pub spec fn State.entry_count(self) -> Int { @entries.count_in(:all) }
-
-pub spec fn State.entry_at(self, owner: Str, key: EntryKey) -> Entry? {
-  if key.0 != owner { return none }
-  @entries.row(key)?.read(private_rows.read_as(owner))?.entry
-}
-
-pub spec fn State.source_at(self, owner: Str, key: EntryKey) -> Source? {
-  if key.0 != owner { return none }
-  @entries.row(key)?.read(private_rows.read_as(owner))?.source
-}
-
-pub spec fn State.has_source(self, owner: Str, source: Source) -> Bool {
-  any key: EntryKey { @source_at(owner, key) == source }
-}
-
-pub spec fn State.has_entry_from(self, owner: Str, id: Str, source: Source?) -> Bool {
-  any key: EntryKey {
-    key.2 == id and @entry_at(owner, key) is not none and @source_at(owner, key) == source
-  }
-}
 
 pub spec fn State.household_of(self, owner: Str, id: Str) -> Household? {
   @households.row((owner, id))?.read(private_rows.read_as(owner))?.household

@@ -1,6 +1,6 @@
 // A commissioner's own watch list.
 import calls { Edit, Seen }
-import time { Date }
+import time { Date, YearMonth }
 import server/backend { Now, Tx, User }
 import ../share/calendar
 import ../share/entries { DiaryEntry, newest_first }
@@ -8,7 +8,7 @@ import ../share/households { Household, ListedHousehold, Watched }
 import ../share/spelling { match_key }
 import ./access
 import ./last_seen
-import ./state { EntryKey, State }
+import ./state { State }
 
 pub data WatchList { today: Date, rows: List<Watched> }
 
@@ -37,15 +37,15 @@ export query list(user: User, db: State, now: Now) -> WatchList {
 
 // The diary has an answered visit to the household on this date and none later, or has none at all.
 spec fn is_latest_visit(db: State, owner: Str, household: Household, date: Date?) -> Bool {
-  none_is_later = every key: EntryKey {
-    if db.entry_at(owner, key) is some(entry) and last_seen.sees(entry, household) {
+  none_is_later = every month: YearMonth, id: Text {
+    if db.saved_at(owner, month, id)?.entry is some(entry) and last_seen.sees(entry, household) {
       date is some(latest) and entry.activity.date <= latest
     }
   }
 
   none_is_later
-    and (date is none or any key: EntryKey {
-      db.entry_at(owner, key) is some(entry)
+    and (date is none or any month: YearMonth, id: Text {
+      db.saved_at(owner, month, id)?.entry is some(entry)
         and last_seen.sees(entry, household)
         and entry.activity.date == date
     })
