@@ -7,8 +7,8 @@ import ../../share/totals { Line }
 import ../../share/traces { Trace, counted_under, counts_in, uncounted_under }
 import ../../src/returns { OwnReturn }
 import ./dates { day_title }
-import ./entry_form { NewEntryDialog }
 import ./entry_list { Day, EntryDays, EntryHeading, EntryRow, KindIcon }
+import ./new_entry { NewEntryDialog }
 
 pub view Breakdown(own: OwnReturn, line: Line) {
   live month = own.offer.month

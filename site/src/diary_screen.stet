@@ -8,11 +8,11 @@ import ../../src/diary { DiaryMonth }
 import ../../src/progress
 import ../../src/watch_list
 import ./dates { MonthStepper, month_name, month_title }
-import ./entry_form { NewEntryDialog }
 import ./entry_list { EntryDays }
 import ./figures { MainTotals }
 import ./layout { Shell }
 import ./month_calendar { MonthCalendar }
+import ./new_entry { NewEntryDialog }
 import ./reminders { Reminders }
 import ./sheet { StatusBadge }
 

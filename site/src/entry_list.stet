@@ -7,7 +7,7 @@ import widgets/dialog
 import ../../share/entries { DiaryEntry, Entry }
 import ../../src/diary
 import ./dates { day_title, month_title }
-import ./entry_form { open_editor }
+import ./entry_editor { open_editor }
 import ../../share/activity { Activity, Kind }
 
 // One date's entries. Its children are list items.

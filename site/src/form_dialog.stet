@@ -1,5 +1,6 @@
 // A dialog around a form. It asks before Escape, Back or a reload loses what has been typed.
 // Draw it from a screen, and never from a row, which someone else's change can take away.
+import calls
 import form_state
 import router
 import widgets/dialog
@@ -33,6 +34,13 @@ pub view FormDialog(form_id: Str, on.close, children: view(), ...dialog) {
   }
 
   <dialog.AlertDialog on.close={close()} ...>children()</dialog.AlertDialog>
+}
+
+// The record that a dialog edits. `opened` is how it was when the dialog opened, and `saved` is how
+// it is now, or none if it has been removed or hasn't come yet. The form then stays as it was.
+pub helper last_known<T: Owned + Copy + Equal>(opened: T, saved: T?) {
+  live kept = calls.keep_previous(saved)
+  pub live value: T = @kept.value else opened
 }
 
 // Says what has happened behind a dialog since it opened.

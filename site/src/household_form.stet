@@ -1,11 +1,10 @@
 // The dialogs in which a household is added to the watch list, and edited.
-import calls
 import editing { Draft }
 import icons { Icon }
 import widgets/toasts
 import ../../share/households { Household, ListedHousehold, max_spellings }
 import ../../src/watch_list
-import ./form_dialog { FormDialog, Warning }
+import ./form_dialog { FormDialog, Warning, last_known }
 import ./layout { Field }
 
 pub view NewHouseholdDialog(on.close) {
@@ -17,6 +16,7 @@ pub view NewHouseholdDialog(on.close) {
       id="new-household"
       edits={edit @draft}
       key={1}
+      autocomplete="off"
       on.submit={
         await Server.watch_list.add(form)
         toasts.show("The household has been added.", kind: :success)
@@ -28,10 +28,10 @@ pub view NewHouseholdDialog(on.close) {
   </FormDialog>
 }
 
-// `row` is as it was when the dialog opened, and `saved` is none once it has been removed.
-pub view EditHouseholdDialog(row: ListedHousehold, saved: Household?, on.close) {
-  live last_known = calls.keep_previous(saved)
-  var draft = Draft.of(@last_known.value else row.household)
+// `saved` is none once the household has been removed.
+pub view EditHouseholdDialog(opened: ListedHousehold, saved: Household?, on.close) {
+  live record = last_known(opened.household, saved)
+  var draft = Draft.of(@record.value)
 
   <FormDialog form_id="edit-household" aria-label="Edit household" on.close={on.close()}>
     <h2>"Edit household"</h2>
@@ -41,9 +41,10 @@ pub view EditHouseholdDialog(row: ListedHousehold, saved: Household?, on.close) 
     <form
       id="edit-household"
       edits={edit @draft}
-      key={row.id}
+      key={opened.id}
+      autocomplete="off"
       on.submit={
-        await Server.watch_list.update(row.id, form)
+        await Server.watch_list.update(opened.id, form)
         await on.close()
       }
     >
@@ -53,14 +54,13 @@ pub view EditHouseholdDialog(row: ListedHousehold, saved: Household?, on.close) 
 }
 
 view HouseholdFields(edit household: Draft<Household>, on.cancel) {
-  <Field label="Name" value={edit @household.name} autocomplete="off" required autofocus/>
+  <Field label="Name" value={edit @household.name} required autofocus/>
   for i, _ in @household.spellings key i {
     <div class="spelling">
       <Field
         label="Other spelling {i + 1}"
         id="spelling-{i + 1}"
         value={edit @household.spellings[i]}
-        autocomplete="off"
       />
       // The next spelling moves under the pointer, and a double click mustn't take that one too.
       <button
@@ -86,16 +86,11 @@ view HouseholdFields(edit household: Draft<Household>, on.cancel) {
       </button>
     </div>
   }
-  <Field
-    label="Days between visits"
-    value={edit @household.interval}
-    inputmode="numeric"
-    autocomplete="off"
-  />
+  <Field label="Days between visits" value={edit @household.interval} inputmode="numeric"/>
   <div>
     <label>
       "Private note"
-      <textarea rows="2" value={edit @household.note} autocomplete="off"></textarea>
+      <textarea rows="2" value={edit @household.note}></textarea>
     </label>
   </div>
   <footer>

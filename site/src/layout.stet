@@ -5,7 +5,7 @@ import widgets/dialog
 import widgets/toasts
 import widgets/tooltips
 import ../../src/account
-import ./entry_form { EntryEditor }
+import ./entry_editor { EntryEditor }
 import ./sign_in { SignInAgain }
 
 // Goes around every screen.

@@ -1,5 +1,4 @@
 // The dialogs in which the ward office invites someone, and edits their details.
-import calls
 import editing { Draft }
 import time { YearMonth }
 import widgets/toasts
@@ -7,7 +6,7 @@ import ../../share/calendar
 import ../../src/people { Details, Person }
 import ../../src/roles { Role }
 import ./dates { month_title }
-import ./form_dialog { FormDialog, Warning }
+import ./form_dialog { FormDialog, Warning, last_known }
 import ./layout { Field }
 
 pub view InviteDialog(is_admin: Bool, on.close) {
@@ -60,12 +59,11 @@ pub view InviteDialog(is_admin: Bool, on.close) {
   </FormDialog>
 }
 
-// `opened` is the person as they were when the dialog opened, and `saved` is none once they've been
-// removed. The fields go by `opened`, so that none goes away with something in it.
+// `saved` is none once the person has been removed. Which fields are shown goes by `opened`, so
+// that none goes away with something in it.
 pub view DetailsDialog(opened: Person, saved: Person?, on.close) {
-  live last_known = calls.keep_previous(saved)
-  live details = (@last_known.value else opened).details
-  var draft = Draft.of(@details)
+  live record = last_known(opened.details, saved?.details)
+  var draft = Draft.of(@record.value)
 
   <FormDialog form_id="details" aria-label="Edit details" on.close={on.close()}>
     <h2>"Edit details"</h2>
@@ -83,12 +81,12 @@ pub view DetailsDialog(opened: Person, saved: Person?, on.close) {
     >
       <Field label="Their name" value={edit @draft.name} required/>
       if opened.role is :commissioner {
-        <AppointmentFields details={edit @draft} saved_month={@details.first_month}/>
+        <AppointmentFields details={edit @draft} saved_month={@record.value.first_month}/>
       }
       // A clerk who was a commissioner is still listed for the months that they owed.
       if opened.role is :commissioner
           or (opened.details.first_month else opened.details.last_month) is not none {
-        <LastMonthField details={edit @draft} saved={@details}/>
+        <LastMonthField details={edit @draft} saved={@record.value}/>
       }
       <footer>
         <button class="primary">"Save"</button>

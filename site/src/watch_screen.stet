@@ -51,9 +51,9 @@ view WatchScreen() at "/watch" in Shell {
   if @is_adding {
     <NewHouseholdDialog on.close={@is_adding = false}/>
   }
-  if @editing is some(row) {
-    saved = @list.rows.first_where(it => it.id == row.id)?.household
-    <EditHouseholdDialog key={row.id} row={row} saved={saved} on.close={@editing = none}/>
+  if @editing is some(opened) {
+    saved = @list.rows.first_where(it => it.id == opened.id)?.household
+    <EditHouseholdDialog key={opened.id} opened={opened} saved={saved} on.close={@editing = none}/>
   }
   if @list.rows.first_where(it => it.id == @open_id) is some(row) {
     <HouseholdSheet row={row.listed()} on.close={@open_id = none}/>

@@ -57,10 +57,8 @@ test "what's typed in a household or a round is never stored" with scenarios, te
     tab.click(opener)
     if opener == "Write a round" { tab.click(box_for("Mr Ito")) }
     tab.type(field, "Hashimoto")
-    expect tab.attribute(
-      if opener == "Write a round" { css("form") } else { field },
-      "autocomplete",
-    ) == "off"
+    expect tab.attribute(css("form"), "autocomplete") == "off"
+    expect tab.attribute(field, "autocomplete") is none  // so it goes by its form's
     expect not is_on_device(tab, "Hashimoto") and not is_on_device(tab, "Mr Ito")
 
     tab.reload()
