@@ -5,7 +5,7 @@ import ../../src/diary
 
 pub helper earlier_tries() {
   var id = new_id()
-  var has_failed = false  // Until then there's nothing to look for.
+  var has_failed = false  // Until then there's nothing to ask about.
   pub live form_id = @id
 
   // An entry stays here as it was first seen, even if it's then edited or deleted elsewhere.
@@ -22,9 +22,10 @@ pub helper earlier_tries() {
     @known.get(Source { form_id: @id, household_id })
   }
 
-  // Call this when a save fails.
-  pub fn look() { @has_failed = true }
+  // Call this when a save fails, since it may have been only the reply that was lost.
+  pub fn ask_what_was_saved() { @has_failed = true }
 
+  // Call this when the form goes on to another entry.
   pub fn start_afresh() {
     @id = new_id()
     @has_failed = false

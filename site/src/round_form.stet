@@ -57,7 +57,7 @@ pub view RoundDialog(rows: [Watched], today: Date, on.close) {
 
   fn write(round: Round) {
     await Server.diary.add_round(round, @tries.form_id) catch refusal {
-      @tries.look()
+      @tries.ask_what_was_saved()
 
       // The refusal has given the new names, so the next press goes by those.
       if refusal.code == list_has_changed {

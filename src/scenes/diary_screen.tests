@@ -52,8 +52,7 @@ test "the calendar circles the active days, and begins on the right weekday"
   })
 }
 
-test "a round of visits is written in one sitting, and makes one active day"
-    with scenarios, test_tabs {
+test "two visits are written in one sitting, and make one active day" with scenarios, test_tabs {
   play(() => {
     tab = joined("ann").open_tab("/diary")
     tab.click("New entry")
