@@ -80,6 +80,18 @@ A diary is private from the app's other users, and not from whoever runs it, so 
 
 A page can't keep everything off a device. The browser's history has each screen's address and title, which show that the watch list was opened, and which months and totals were, but no name or note. A keyboard, an input method, a spelling dictionary, an extension or the clipboard may remember words, and the system may write the browser's memory to disk. On a shared computer, a private window avoids the history. The tests search Chromium's files after a sign-out, but no other browser's.
 
+## Known limits
+- **One visit can count twice in the ward's year.** If an entry is moved from an accepted month to another that's then accepted, both count it until a correction of the first is accepted. Only its commissioner is reminded, and no clerk can tell.
+- **A deleted entry's note can stay readable in the server's files.** The store also keeps a copy of an edited entry or household for about a day, even if that's then deleted.
+- **A printed return can show that a diary has changed.** It then has a "Diary now" column, with totals that haven't been handed in.
+- **A clerk can change the name on their past decisions.** The history and the seal show their present name, and nothing shows that it was changed.
+- **A clerk is never told of a bad address.** Someone whose reminder the relay refuses still counts as chased.
+- **A question's mail is lost if the relay is down for three days.** A reminder's isn't.
+- **Enabling a leaver by mistake makes them owe the months since they left.** The menu doesn't ask first, and disabling them again doesn't undo it. Setting their last month does.
+- **A clerk who is made a commissioner owes no returns** until someone sets their first month, and nothing asks for it.
+- **Inviting someone again can excuse months.** It sends a new link, and replaces their role, district, first month and last month with those in the form, without a warning.
+- **A district such as 3-12 is written `'3-12` in the month's spreadsheet.**
+
 ## Putting it online
 Stet's pages are experimental.
 
