@@ -120,16 +120,24 @@ export mutation add(edit db: State, edit tx: Tx, entry: Entry, form_id: FormId? 
 export mutation add_round(edit db: State, edit tx: Tx, round: Round, form_id: FormId? = none) {
   claim if fails { identical(db, old db) }
   claim if succeeds {
-    tx.role < Role.clerk.rank()
-      and round.date <= calendar.today(tx.now)
-      and writes_stops(round.stops, round.date, form_id, tx.user_id, old db, db)
+    writes_stops(round.stops, round.date, form_id, tx.user_id, old db, db)
   }
 
-  // No household is written twice by one form, or under a name that it no longer has.
+  claim if succeeds {
+    tx.role < Role.clerk.rank() and round.date <= calendar.today(tx.now)
+  }
+
+  // Nothing is written under a name that the household no longer has.
+  claim if succeeds {
+    every stop in round.stops {
+      db.household_of(tx.user_id, stop.household_id)?.name == stop.name
+    }
+  }
+
+  // A form writes each household only once.
   claim if succeeds {
     every stop in round.stops {
       writes_first_from(source_in(form_id, stop.household_id), tx.user_id, old db, db)
-        and db.household_of(tx.user_id, stop.household_id)?.name == stop.name
     }
   }
 
